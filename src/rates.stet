@@ -1,0 +1,45 @@
+// The operator's prices, which are the same at every lot.
+import json { Json }
+
+// An amount in the site file or on a pay station's log. The range keeps a fee from overflowing.
+pub type Cents = Int where 0 <= it <= 100_000_000
+type Minutes = Int where 0 <= it <= 1_000_000
+type PeriodMinutes = Minutes where it >= 1
+
+pub data Rates {
+  grace_minutes: Minutes,
+  period_minutes: PeriodMinutes,
+  period_cents: Cents,
+  rider_discount_cents: Cents,
+  daily_cap_cents: Cents,
+}
+
+pub Rates is Json
+
+// The price of one stay, before the discount and the cap. The grace comes off every stay, and not
+// just the short ones, so that the walk from the pay station doesn't start another period.
+pub fn Rates.fee(self, stay: Duration) -> Int {
+  claim result >= 0
+
+  billed_micros = stay.micros() - @grace_minutes * 60_000_000
+  if billed_micros <= 0 { return 0 }
+  billed_micros.ceil_div(@period_minutes * 60_000_000) * @period_cents
+}
+
+// What a ticket owes for a day whose fees add up to `fees`.
+pub fn Rates.owed(self, fees: Int, is_rider: Bool) -> Cents {
+  require fees >= 0
+  claim result <= @daily_cap_cents and result <= fees
+
+  discount = if is_rider { @rider_discount_cents } else { 0 }
+  min(max(fees - discount, 0), @daily_cap_cents)
+}
+
+pub proof fn riding_never_costs_more(rates: Rates, fees: Size) {
+  claim rates.owed(fees, true) <= rates.owed(fees, false)
+}
+
+pub proof fn leaving_sooner_never_costs_more(rates: Rates, shorter: Duration, longer: Duration) {
+  require shorter <= longer
+  claim rates.fee(shorter) <= rates.fee(longer)
+}
