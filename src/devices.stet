@@ -1,0 +1,28 @@
+// The gates, pay stations and validators, and the tickets that they see.
+import json { Json }
+
+// A device's name is also a file's name, so it's kept to what means the same on every disk.
+pub type DeviceName = Text
+  where not it.is_empty() and it.bytes.all(byte => byte is 'a'..='z' | '0'..='9' | '-' | '_'),
+    "must be lower-case letters, digits, - and _"
+
+pub type LotName = Text where not it.is_empty() and not it.has('-'), "can't be blank or have a -"
+
+pub type Action = entry | exit | payment | validation
+
+pub table Kind | records: Action {
+  entry_gate   | :entry
+  exit_gate    | :exit
+  pay_station  | :payment
+  validator    | :validation
+}
+
+// `lots` are the lots whose tickets the device accepts.
+pub data Device { name: DeviceName, kind: Kind, lots: List<LotName> }
+
+pub Device is Json
+
+// A ticket such as north-1042 begins with the name of its lot.
+pub fn lot_of(ticket: Str) -> Str { ticket.cut('-').0 }
+
+expect lot_of("north-10-42") == "north"

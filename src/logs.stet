@@ -1,0 +1,135 @@
+// What has been read of one device's log for one day.
+//
+// Events are kept by their numbers, and not by the pages that brought them. So a page that comes
+// twice, overlaps another or has holes in it needs no special care.
+import json { Json }
+import ./devices { Action }
+import ./rates { Cents }
+
+pub type Count = Int where 0 <= it <= 4_294_967_295
+pub type Number = Count where it >= 1
+
+pub data Event { number: Number, at: Moment, ticket: Text, action: Action, cents: Cents? = none }
+  where (action == :payment) == (cents is not none), "only a payment has cents, and it must"
+
+pub Event is Json
+
+// The shape of a closed log, which each of its pages repeats. Page 1 has the events from 1 to
+// `page_size`, and so on.
+pub data Extent { total_events: Count, page_size: Number }
+
+// Numbers from `first` to `last`, inclusive.
+pub data Gap { first: Int, last: Int }
+
+// `extent` is none until a page has come.
+pub type Log { pub readonly extent: Extent? = none, pub readonly events: Map<Int, Event> = Map() }
+  // An event is kept under its own number, so no number is here twice.
+  claim every number, event in @events {
+    event.number == number and @extent is some(extent) and number <= extent.total_events
+  }
+
+pub type Contradiction = extent_changed | past_the_end(Int) | event_changed(Int)
+
+pub Contradiction is Shown {
+  fn text(self) -> Text {
+    match self {
+      :extent_changed => "its total_events or page_size has changed"
+      :past_the_end(number) => "event {number} is past total_events"
+      :event_changed(number) => "event {number} has two versions"
+    }
+  }
+}
+
+pub fn Log.new() -> Log { Log {} }
+
+// Takes in a page. If the device contradicts itself, none of the page is trusted.
+pub fn Log.add(edit self, extent: Extent, page: [Event]) {
+  claim if fails { identical(self, old self) }
+  claim every number, event in old @events { @events.get(number) == event }
+  claim if succeeds {
+    every event in page { @events.get(event.number) == event }
+  }
+
+  claim every number, event in @events { (old @events).has(number) or page.has(event) }
+
+  if @extent is some(known) and known != extent { fail Contradiction.extent_changed }
+
+  arrived = by_number(page)
+  for number, event in arrived {
+    if number > extent.total_events { fail Contradiction.past_the_end(number) }
+    if @events.get(number) is some(known) and known != event {
+      fail Contradiction.event_changed(number)
+    }
+  }
+
+  @extent = extent
+  for number, event in arrived {
+    invariant every key: Int {
+      is_added = arrived.has(key) and not _rest.has(key)
+      @events.get(key) == if is_added { arrived.get(key) } else { (old @events).get(key) }
+    }
+
+    @events[number] = event
+  }
+}
+
+fn by_number(page: [Event]) -> Map<Int, Event> {
+  claim if succeeds {
+    every event in page { result.get(event.number) == event }
+  }
+
+  claim if succeeds {
+    every number, event in result { event.number == number and page.has(event) }
+  }
+
+  var events = Map<Int, Event>()
+  for event in page {
+    if events.get(event.number) is some(known) and known != event {
+      fail Contradiction.event_changed(event.number)
+    }
+
+    events[event.number] = event
+  }
+
+  events
+}
+
+// Whether the device has said how many events it has, and every one of them is here.
+pub fn Log.is_read(self) -> Bool {
+  extent = @extent else return false
+  @has_all(1, extent.total_events)
+}
+
+pub fn Log.has_page(self, page: Int) -> Bool {
+  extent = @extent else return false
+  @has_all((page - 1) * extent.page_size + 1, min(page * extent.page_size, extent.total_events))
+}
+
+fn Log.has_all(self, first: Int, last: Int) -> Bool {
+  every number in first..=last { @events.has(number) }
+}
+
+// The page to ask for after this one, or none if the log is read. It goes round the gaps in turn,
+// so that a page that never comes doesn't hide the ones behind it.
+pub fn Log.next_page(self, after: Int) -> Int? {
+  extent = @extent else return 1
+  pages = extent.total_events.ceil_div(extent.page_size)
+  for step in 0..pages {
+    page = (after + step) % pages + 1
+    if not @has_page(page) { return page }
+  }
+
+  none
+}
+
+// The event numbers that are known to be missing.
+pub fn Log.gaps(self) -> List<Gap> {
+  extent = @extent else return []
+  var gaps = List<Gap>(), first = 1
+  for number in @events.keys().sorted() + [extent.total_events + 1] {
+    if first < number { gaps.push(Gap { first, last: number - 1 }) }
+    first = number + 1
+  }
+
+  gaps
+}
