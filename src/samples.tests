@@ -1,4 +1,5 @@
 // Values that the tests of several modules share.
+import time
 import ./rates { Rates }
 
 pub const usual_rates = Rates {
@@ -8,3 +9,7 @@ pub const usual_rates = Rates {
   rider_discount_cents: 300,
   daily_cap_cents: 800,
 }
+
+pub const day = time.Date { year: 2027, month: 1, day: 6 }
+
+pub fn hour(hours: Int) -> Moment { day.start_of_day() + 1h * hours }

@@ -1,0 +1,95 @@
+// Brings together what all the devices saw of each ticket, and pairs its entries with its exits.
+import ./logs { Event }
+
+// Everything that's known of one ticket's day.
+pub data Activity {
+  entries: List<Moment> = [],
+  exits: List<Moment> = [],
+  paid_cents: Int = 0,
+  is_rider: Bool = false,
+} where paid_cents >= 0
+
+pub data Stay { entered: Moment, exited: Moment } where entered <= exited
+
+// `no_passage` stands for a ticket that was paid or validated, but that no gate saw.
+pub type Visit = whole(Stay) | no_exit(entered: Moment) | no_entry(exited: Moment) | no_passage
+
+pub fn gather(events: [Event]) -> Map<Text, Activity> {
+  claim every event in events { result.has(event.ticket) }
+  claim every ticket, activity in result { activity.paid_cents == paid_for(ticket, events) }
+
+  var tickets = Map<Text, Activity>()
+  for at, event in events {
+    invariant every earlier in events[..at] { tickets.has(earlier.ticket) }
+    invariant every ticket: Text {
+      (tickets.get(ticket)?.paid_cents else 0) == paid_for(ticket, events[..at])
+    }
+
+    tickets.get_or_insert(event.ticket, Activity {}).record(event)
+  }
+
+  tickets
+}
+
+pub spec fn paid_for(ticket: Str, events: [Event]) -> Int {
+  events.sum(event => if event.ticket == ticket { event.cents else 0 } else { 0 })
+}
+
+fn Activity.record(edit self, event: Event) {
+  match event.action {
+    :entry => @entries.push(event.at)
+    :exit => @exits.push(event.at)
+    :payment => @paid_cents += event.cents else panic("a payment has cents")
+    :validation => @is_rider = true
+  }
+}
+
+// The ticket's visits in order of time. An entry is paired with the next exit, unless the ticket
+// entered again before that.
+pub fn Activity.visits(self) -> List<Visit> {
+  claim result.size > 0
+
+  if @entries.is_empty() and @exits.is_empty() { return [:no_passage] }
+
+  entries = @entries.sorted()
+  exits = @exits.sorted()
+  var visits = List<Visit>(), next_exit = 0
+  for at, entered in entries {
+    while exits.get(next_exit) is some(exited) and exited < entered {
+      visits.push(:no_entry(exited))
+      next_exit += 1
+    }
+
+    if exits.get(next_exit) is some(exited)
+        and not (entries.get(at + 1) is some(again) and again < exited) {
+      visits.push(:whole(Stay { entered, exited }))
+      next_exit += 1
+    } else {
+      visits.push(:no_exit(entered))
+    }
+  }
+
+  for exited in exits[next_exit..] { visits.push(:no_entry(exited)) }
+
+  visits
+}
+
+pub fn Visit.stay(self) -> Stay? {
+  if self is :whole(stay) { stay } else { none }
+}
+
+pub fn Visit.entered(self) -> Moment? {
+  match self {
+    :whole(stay) => stay.entered
+    :no_exit(entered) => entered
+    :no_entry(_) | :no_passage => none
+  }
+}
+
+pub fn Visit.exited(self) -> Moment? {
+  match self {
+    :whole(stay) => stay.exited
+    :no_entry(exited) => exited
+    :no_exit(_) | :no_passage => none
+  }
+}
