@@ -1,0 +1,65 @@
+// Prices a ticket's stays, and sets its payments against them.
+import ./rates { Rates }
+import ./tickets { Stay }
+
+// `fee_cents` is the price before the discount and the cap, and `charged_cents` is after them.
+pub data Line { stay: Stay, fee_cents: Int, charged_cents: Int, paid_cents: Int }
+
+pub type Status = paid | underpaid | overpaid
+
+pub fn Line.status(self) -> Status {
+  if @paid_cents < @charged_cents {
+    :underpaid
+  } else if @paid_cents > @charged_cents {
+    :overpaid
+  } else {
+    :paid
+  }
+}
+
+// Each stay is charged what it adds to the ticket's day, so the discount goes to the first stays,
+// and the cap spares the last. Payments go to the earliest charges, and any excess to the last.
+pub fn bill(stays: [Stay], rates: Rates, is_rider: Bool, paid_cents: Int) -> List<Line> {
+  require not stays.is_empty(), paid_cents >= 0
+
+  claim result.size == stays.size
+  claim result.sum(line => line.charged_cents) <= rates.daily_cap_cents
+  claim result.sum(line => line.charged_cents) == day_total(result, rates, is_rider)
+  claim every line in result { 0 <= line.charged_cents <= line.fee_cents }
+
+  // No cent is lost, and a driver who paid enough for the day has no underpaid visit.
+  claim result.sum(line => line.paid_cents) == paid_cents
+  claim if paid_cents >= result.sum(line => line.charged_cents) {
+    every line in result { line.status() != :underpaid }
+  }
+
+  var lines = List<Line>(), fees = 0, owed = 0, unspent = paid_cents
+  for at, stay in stays {
+    invariant lines.size == at and fees >= 0 and unspent >= 0
+    invariant fees == lines.sum(line => line.fee_cents)
+    invariant owed == lines.sum(line => line.charged_cents)
+    invariant owed == day_total(lines, rates, is_rider)
+    invariant unspent == paid_cents - lines.sum(line => line.paid_cents)
+    invariant unspent == if at == stays.size { 0 } else { max(paid_cents - owed, 0) }
+    invariant every line in lines { 0 <= line.charged_cents <= line.fee_cents }
+    invariant if paid_cents >= owed {
+      every line in lines { line.paid_cents >= line.charged_cents }
+    }
+
+    fee_cents = rates.fee(stay.exited - stay.entered)
+    fees += fee_cents
+    charged_cents = rates.owed(fees, is_rider) - owed
+    owed += charged_cents
+    share = if at == stays.size - 1 { unspent } else { min(unspent, charged_cents) }
+    unspent -= share
+    lines.push(Line { stay, fee_cents, charged_cents, paid_cents: share })
+  }
+
+  lines
+}
+
+spec fn day_total(lines: [Line], rates: Rates, is_rider: Bool) -> Int {
+  fees = lines.sum(line => line.fee_cents)
+  discounted = if is_rider { fees - rates.rider_discount_cents } else { fees }
+  if discounted < 0 { 0 } else { min(discounted, rates.daily_cap_cents) }
+}
