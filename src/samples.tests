@@ -1,5 +1,6 @@
 // Values that the tests of several modules share.
 import time
+import ./devices { Device }
 import ./rates { Rates }
 
 pub const usual_rates = Rates {
@@ -13,3 +14,8 @@ pub const usual_rates = Rates {
 pub const day = time.Date { year: 2027, month: 1, day: 6 }
 
 pub fn hour(hours: Int) -> Moment { day.start_of_day() + 1h * hours }
+
+pub const north_in = Device { name: "north-in", kind: :entry_gate, lots: ["north"] }
+pub const north_out = Device { name: "north-out", kind: :exit_gate, lots: ["north"] }
+pub const north_pay = Device { name: "north-pay", kind: :pay_station, lots: ["north"] }
+pub const bus = Device { name: "bus", kind: :validator, lots: ["north", "south"] }

@@ -1,0 +1,67 @@
+// Decides whether one ticket's visits are settled or held. They share a discount, a cap and
+// payments, so they're all settled together or not at all.
+import ./bills { Line, bill }
+import ./devices { Device }
+import ./rates { Rates }
+import ./tickets { Activity, Visit }
+
+pub type Verdict = settled(List<Line>) | held(Hold)
+
+pub data Hold { visits: List<Visit>, paid_cents: Int, reason: Reason }
+
+// A rerun can end only the first of these. The others need a person.
+pub type Reason = waiting(List<Device>) | unpaired | unknown_lot
+
+// `unread` are the unread devices that could have seen this ticket.
+pub fn decide(activity: Activity, rates: Rates, unread: [Device]) -> Verdict {
+  claim if result is :settled(lines) {
+    lines.sum(line => line.charged_cents) <= rates.daily_cap_cents
+      and lines.sum(line => line.paid_cents) == activity.paid_cents
+      and (every device in unread { device.kind == :validator })
+      and (unread.is_empty() or every line in lines { line.status() != :underpaid })
+  }
+
+  claim if result is :held(hold) { hold.paid_cents == activity.paid_cents }
+  claim if result is :held(hold) and hold.reason is :waiting(devices) {
+    not devices.is_empty() and every device in devices { unread.has(device) }
+  }
+
+  // Nothing is held without a cause.
+  claim if unread.is_empty() and activity.visits().all(visit => visit is :whole(_)) {
+    result is :settled(_)
+  }
+
+  visits = activity.visits()
+  if not visits.all(visit => visit is :whole(_)) {
+    return held(activity, if unread.is_empty() { :unpaired } else { :waiting(copy unread) })
+  }
+
+  // A gate could add a visit, and there's no telling what that visit would need.
+  if unread.any(device => device.kind is :entry_gate | :exit_gate) {
+    return held(activity, :waiting(copy unread))
+  }
+
+  stays = visits.map(visit => visit.stay() else panic("every visit is whole"))
+  lines = bill(stays, rates, activity.is_rider, activity.paid_cents)
+  needs_validators = lines.any(line => line.status() == :underpaid)
+    or lines != bill(stays, rates, true, activity.paid_cents)
+
+  // A pay station always matters, since even a driver who has paid in full may have paid twice.
+  awaited = unread.filter(device => device.kind == :pay_station or needs_validators)
+  if awaited.is_empty() { :settled(lines) } else { held(activity, :waiting(awaited)) }
+}
+
+pub fn held(activity: Activity, take reason: Reason) -> Verdict {
+  :held(Hold { visits: activity.visits(), paid_cents: activity.paid_cents, reason })
+}
+
+// Only validators can be unread when a ticket is settled. Whether or not one of them turns out to
+// have seen the ticket, its lines stay as they are.
+pub proof fn settled_is_final(activity: Activity, rates: Rates, unread: [Device]) {
+  require not unread.is_empty()
+
+  claim if decide(activity, rates, unread) is :settled(lines) {
+    decide(activity, rates, []) == :settled(lines)
+      and decide(Activity { ..activity, is_rider: true }, rates, []) == :settled(lines)
+  }
+}

@@ -1,0 +1,48 @@
+import ./samples { bus, hour, north_in, north_out, north_pay, usual_rates }
+
+fn parked(hours: Int, paid_cents: Int, is_rider: Bool = false) -> Activity {
+  Activity { entries: [hour(8)], exits: [hour(8 + hours)], paid_cents, is_rider }
+}
+
+fn verdict_on(activity: Activity, unread: [Device]) -> Text {
+  match decide(activity, usual_rates, unread) {
+    :settled(lines) => lines.map(line => "{line.status().name} {line.charged_cents}").join(", ")
+    :held(hold) => match hold.reason {
+      :waiting(devices) => "waits for {devices.map(device => "{device.name}").join(" ")}"
+      :unpaired => "unpaired"
+      :unknown_lot => "unknown lot"
+    }
+  }
+}
+
+test "a visit is underpaid only once every device is read" {
+  expect verdict_on(parked(3, 150), [north_pay, bus]) == "waits for north-pay bus"
+  expect verdict_on(parked(3, 150), [north_pay]) == "waits for north-pay"
+  expect verdict_on(parked(3, 150), [bus]) == "waits for bus"
+  expect verdict_on(parked(12, 150), [bus]) == "waits for bus"
+  expect verdict_on(parked(3, 150), []) == "underpaid 450"
+}
+
+test "a paid visit waits for a device that could show a second payment or another visit" {
+  expect verdict_on(parked(3, 450), [north_pay]) == "waits for north-pay"
+  expect verdict_on(parked(3, 450), [north_in]) == "waits for north-in"
+  expect verdict_on(parked(3, 450), [north_out]) == "waits for north-out"
+}
+
+test "a paid visit waits for a validator only if the discount would change it" {
+  expect verdict_on(parked(3, 450), [bus]) == "waits for bus"
+  expect verdict_on(parked(3, 150, is_rider: true), [bus]) == "paid 150"
+  expect verdict_on(parked(3, 150, is_rider: true), [north_pay, bus]) == "waits for north-pay"
+  expect verdict_on(parked(0, 0), [bus]) == "paid 0"
+  expect verdict_on(parked(12, 800), [bus]) == "paid 800"
+}
+
+test "a car that never left waits for the devices, and then for a person" {
+  still_there = Activity { entries: [hour(8)] }
+  expect verdict_on(still_there, [north_out]) == "waits for north-out"
+  expect verdict_on(still_there, []) == "unpaired"
+}
+
+test "one unpaired visit holds the ticket's others" {
+  expect verdict_on(Activity { entries: [hour(8), hour(20)], exits: [hour(9)] }, []) == "unpaired"
+}
