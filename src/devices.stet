@@ -22,6 +22,8 @@ pub data Device { name: DeviceName, kind: Kind, lots: List<LotName> }
 
 pub Device is Json
 
+pub fn Device.serves(self, lot: Str) -> Bool { @lots.any(listed => listed == lot) }
+
 // A ticket such as north-1042 begins with the name of its lot.
 pub fn lot_of(ticket: Str) -> Str { ticket.cut('-').0 }
 

@@ -1,0 +1,68 @@
+// Settles a whole day. The result depends only on the logs and the rates, and nothing is carried
+// over from an earlier run's result, so a rerun can't count anything twice.
+import ./devices { Device, LotName, lot_of }
+import ./logs { Event, Log }
+import ./rates { Rates }
+import ./tickets
+import ./verdicts { Verdict }
+
+pub data Source { device: Device, log: Log }
+
+pub fn settle(sources: [Source], rates: Rates) -> Map<Text, Verdict> {
+  claim every ticket, verdict in result { is_safe(ticket, verdict, sources, rates) }
+
+  // Every ticket that was seen has a verdict, which accounts for exactly what was paid on it.
+  claim every event in all_events(sources) { result.has(event.ticket) }
+  claim every ticket, verdict in result {
+    accounted_for(verdict) == tickets.paid_for(ticket, all_events(sources))
+  }
+
+  lots = Set.of(sources.flat_map(source => source.device.lots))
+  unread = unread_devices(sources, lots)
+  var by_ticket = Map<Text, Verdict>()
+  for ticket, activity in tickets.gather(all_events(sources)) {
+    lot = lot_of(ticket)
+    by_ticket[ticket] = if lots.has(lot) {
+      verdicts.decide(activity, rates, unread.filter(device => device.serves(lot)))
+    } else {
+      verdicts.held(activity, :unknown_lot)
+    }
+  }
+
+  by_ticket
+}
+
+// The three ways in which a settled ticket could wrong its driver.
+spec fn is_safe(ticket: Str, verdict: Verdict, sources: [Source], rates: Rates) -> Bool {
+  :settled(lines) = verdict else return true
+  lines.sum(line => line.charged_cents) <= rates.daily_cap_cents and every source in sources {
+    if source.device.serves(lot_of(ticket)) and not source.log.is_read() {
+      source.device.kind == :validator
+        and every line in lines { line.paid_cents >= line.charged_cents }
+    }
+  }
+}
+
+spec fn accounted_for(verdict: Verdict) -> Int {
+  match verdict {
+    :settled(lines) => lines.sum(line => line.paid_cents)
+    :held(hold) => hold.paid_cents
+  }
+}
+
+fn all_events(sources: [Source]) -> List<Event> {
+  sources.flat_map(source => source.log.events.values())
+}
+
+fn unread_devices(sources: [Source], lots: Set<LotName>) -> List<Device> {
+  sources.filter(source => not source.log.is_read()).map(source => source.with_lots_seen(lots))
+}
+
+// A device that has logged another lot's ticket may hold more of them, whatever the site file says.
+fn Source.with_lots_seen(self, lots: Set<LotName>) -> Device {
+  others = lots.keys().filter(lot => {
+    not @device.serves(lot) and @log.events.any((_, event) => lot_of(event.ticket) == lot)
+  })
+
+  Device { ..@device, lots: @device.lots + others }
+}

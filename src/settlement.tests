@@ -1,0 +1,140 @@
+import ./devices { Action }
+import ./logs { Extent }
+import ./samples { bus, hour, north_in, north_out, north_pay, usual_rates }
+
+const site: List<Device> = [
+  north_in,
+  north_out,
+  north_pay,
+  bus,
+  Device { name: "south-in", kind: :entry_gate, lots: ["south"] },
+  Device { name: "south-out", kind: :exit_gate, lots: ["south"] },
+  Device { name: "south-pay", kind: :pay_station, lots: ["south"] },
+]
+
+table Car | ticket: Str {
+  red     | "north-1"
+  blue    | "north-2"
+  green   | "south-1"
+}
+
+type Hours = Int where 0 <= it <= 7
+type Coins = Int where 0 <= it <= 6
+
+// A car comes some hours after it last left, and pays in coins of 150 cents.
+data Trip { car: Car, away: Hours, stay: Hours, coins: Coins, rides: Bool }
+
+// The events of a day of trips, still to be numbered.
+fn events_of(trips: [Trip]) -> List<Event> {
+  var events = List<Event>(), left_at = Map<Car, Int>()
+  for trip in trips {
+    entered = (left_at.get(trip.car) else 0) + trip.away
+    left_at[trip.car] = entered + trip.stay
+    entry = Event { number: 1, at: hour(entered), ticket: trip.car.ticket, action: :entry }
+    exit = Event { ..entry, at: hour(entered + trip.stay), action: :exit }
+    events.extend([entry, exit])
+    if trip.coins > 0 {
+      events.push(Event { ..exit, action: :payment, cents: trip.coins * 150 })
+    }
+
+    if trip.rides { events.push(Event { ..entry, action: :validation }) }
+  }
+
+  events
+}
+
+// A source that has these events, apart from the one at `lost`. If that's past the end, it's
+// silent.
+fn source_of(device: Device, events: [Event], lost: Int? = none) -> Source {
+  var log = Log()
+  if lost is some(at) and at >= events.size { return Source { device, log } }
+  for at, event in events {
+    if at != lost {
+      log.add(Extent { total_events: events.size, page_size: 1 }, [
+        Event { ..event, number: at + 1 },
+      ])
+    }
+  }
+
+  log.add(Extent { total_events: events.size, page_size: 1 }, [])
+  Source { device, log }
+}
+
+type DeviceIndex = Int where 0 <= it <= 6
+data Loss { device: DeviceIndex, event: Hours }
+
+fn day_of(trips: [Trip], losses: [Loss] = []) -> Map<Text, Verdict> {
+  events = events_of(trips)
+  var sources = List<Source>()
+  for at, device in site {
+    own = events.filter(event => {
+      event.action == device.kind.records and device.serves(lot_of(event.ticket))
+    })
+
+    sources.push(source_of(device, own, losses.first_where(loss => loss.device == at)?.event))
+  }
+
+  settle(sources, usual_rates)
+}
+
+test "with every device read, the totals match a plain model" (trips: List<Trip>) {
+  day = day_of(trips)
+  for car in Car.all {
+    own = trips.filter(trip => trip.car == car)
+    if own.is_empty() {
+      expect not day.has(car.ticket)
+      continue
+    }
+
+    var owed = own.sum(trip => trip.stay * 150)
+    if own.any(trip => trip.rides) { owed = max(owed - 300, 0) }
+    expect day[car.ticket] is :settled(lines)
+      and lines.map(line => line.fee_cents) == own.map(trip => trip.stay * 150)
+      and lines.sum(line => line.charged_cents) == min(owed, 800)
+      and lines.sum(line => line.paid_cents) == own.sum(trip => trip.coins * 150)
+  }
+}
+
+test "what's settled from part of the logs is what the whole logs say" (
+  trips: List<Trip>,
+  losses: List<Loss>,
+) {
+  truth = day_of(trips)
+  some_losses = losses.first_items(2)
+  for ticket, verdict in day_of(trips, some_losses) {
+    if verdict is :held(hold) {
+      expect hold.reason is :waiting(awaited)
+        and awaited.all(device => some_losses.any(loss => site[loss.device] == device))
+    } else {
+      expect verdict == truth[ticket]
+    }
+  }
+}
+
+test "one lot's missing device doesn't hold another lot" {
+  trips = Car.all.map(car => Trip { car, away: 7, stay: 2, coins: 1, rides: false })
+  day = day_of(trips, [Loss { device: 2, event: 1 }])
+  expect day["north-1"] is :held(hold) and hold.reason == :waiting([north_pay])
+  expect day["south-1"] is :settled([line]) and line.status() == :underpaid
+}
+
+test "a half-read device that took another lot's ticket holds that lot too" {
+  events = events_of([Trip { car: :green, away: 7, stay: 2, coins: 1, rides: false }])
+  day = settle(
+    [
+      source_of(site[4], [events[0]]),
+      source_of(site[5], [events[1]]),
+      source_of(north_pay, [events[2], events[2]], lost: 1),
+    ],
+    usual_rates,
+  )
+  expect day["south-1"] is :held(hold)
+    and hold.reason is :waiting([device])
+    and device.name == "north-pay"
+}
+
+test "a ticket of no known lot is held, with its money" {
+  stray = Event { number: 1, at: hour(8), ticket: "", action: :payment, cents: 200 }
+  expect settle([source_of(north_pay, [stray])], usual_rates)[""]
+    == :held(verdicts.Hold { visits: [:no_passage], paid_cents: 200, reason: :unknown_lot })
+}
