@@ -1,0 +1,225 @@
+// These tests run the real main against fake devices, on a simulated disk, network and clock.
+import json
+import server/scenarios {
+  Behavior, CommandResult, FakeResponse, PeerRequest, Peers, checkpoint, peer_address, read_file,
+  run_command, set_peer, set_peer_behavior, write_file,
+}
+import ./devices { Action, Device }
+import ./logs { Event }
+import ./samples { bus, hour, north_in, north_out, north_pay, usual_rates }
+import ./rates
+
+with scenarios
+
+// ## The fake devices
+
+const roster: List<Device> = [north_in, north_out, north_pay, bus]
+
+// north-1 is a rider who stays for three hours and pays in two parts. north-2 stays for two and
+// pays for one. north-3 is a rider who stays all day and pays the cap.
+table true_log(device: Str) -> List<(Int, Text, Int?)> {
+  "north-in"  => [(6, "north-3", none), (8, "north-1", none), (9, "north-2", none)]
+  "north-out" => [(11, "north-1", none), (11, "north-2", none), (18, "north-3", none)]
+  "north-pay" => [
+    (10, "north-1", 100),
+    (10, "north-2", 150),
+    (11, "north-1", 50),
+    (17, "north-3", 500),
+    (18, "north-3", 300),
+  ]
+  else        => [(7, "north-3", none), (8, "north-1", none)]
+}
+
+const all_settled = """
+  ticket,entered,exited,fee_cents,charged_cents,paid_cents,status
+  north-1,2027-01-06T08:00:00.000Z,2027-01-06T11:00:00.000Z,450,150,150,paid
+  north-2,2027-01-06T09:00:00.000Z,2027-01-06T11:00:00.000Z,300,300,150,underpaid
+  north-3,2027-01-06T06:00:00.000Z,2027-01-06T18:00:00.000Z,1800,800,800,paid
+
+  """
+const none_held = "ticket,entered,exited,paid_cents,reason,waiting_for\n"
+
+// A page has two events, and repeats the last one of the page before.
+fn page_body(device: Device, page: Int) -> Text {
+  log = true_log(device.name)
+  var events = List<Text>()
+  for at in max(page * 2 - 3, 0)..min(page * 2, log.size) {
+    (hours, ticket, cents) = log[at]
+    event = Event {
+      number: at + 1,
+      at: hour(hours),
+      ticket,
+      action: device.kind.records,
+      cents: cents.map(n => rates.Cents(n)),
+    }
+
+    events.push(json.encode(event))
+  }
+
+  json.object()
+    .put("device", device.name)
+    .put("day", "2027-01-06")
+    .put("total_events", log.size)
+    .put("page_size", 2)
+    .raw_list("events", events)
+    .finish()
+}
+
+shared type FakeDevices {}
+
+FakeDevices is Peers {
+  fn respond(edit self, request: PeerRequest) -> FakeResponse {
+    device = roster.first_where(device => device.name == request.peer) else panic("it's listed")
+    ["GET", "2027-01-06", page] = request.route else return FakeResponse { status: 404 }
+    FakeResponse { body: page_body(device, page.to_int() else panic("a page is a number")) }
+  }
+}
+
+with Peers = FakeDevices {}
+
+// ## Running the tool
+
+fn site_file(listed: [Device] = roster) -> Text {
+  listings = listed.map(device => {
+    json.object()
+      .put("name", device.name)
+      .put("kind", device.kind.name)
+      .put("lots", device.lots)
+      .put("url", peer_address(device.name))
+      .finish()
+  })
+
+  json.object().put("rates", usual_rates).raw_list("devices", listings).finish()
+}
+
+fn with_site(scene: fn()) {
+  scenarios.run(main, autostart: false, files: [("site.json", site_file().bytes)], scene)
+}
+
+fn command(cutoff: Str = "30s") -> Text {
+  "2027-01-06 --site site.json --books books --cutoff {cutoff}"
+}
+
+fn close(cutoff: Str = "30s") -> CommandResult { run_command(command(cutoff)) }
+
+fn settled() -> Text? { read_file("books/2027-01-06/settled.csv") }
+fn held() -> Text? { read_file("books/2027-01-06/held.csv") }
+
+// Each held ticket, and what it waits for.
+fn awaited() -> List<Text> {
+  (held() else panic("there's a held list")).lines()[1..].map(row => {
+    "{row.cut(',').0}: {row.cut_last(',').1 else panic("a row has commas")}"
+  })
+}
+
+fn break_page(device: Str, page: Int, body: Text? = none) {
+  response: scenarios.PeerResponse = if body is none { :status(500) } else { :ok }
+  set_peer_behavior(device, Behavior { path: "/2027-01-06/{page}", response, body })
+}
+
+// ## Collecting
+
+test "a day with every device read is settled whole" {
+  with_site(() => {
+    result = close()
+    expect result.exit_code == 0 and result.stderr == ""
+    expect result.stdout.starts_with("Settled: 3 visits, charged $12.50\n")
+    expect settled() == all_settled and held() == none_held
+  })
+}
+
+test "a dead validator holds the visits that it could change, until the cutoff" {
+  with_site(() => {
+    set_peer("bus", each(:down, :stall, :drop, :status(404)))
+    started = Clock.monotonic()
+    result = close()
+    expect 30s <= Clock.monotonic() - started < 31s
+    expect result.exit_code == 1
+      and result.stdout.contains("Unread: bus: nothing was read (page 1: ")
+    expect awaited() == ["north-1: bus", "north-2: bus"]
+    expect settled()?.lines() == [all_settled.lines()[0], all_settled.lines()[3]]
+  })
+}
+
+test "the devices are read at the same time" {
+  with_site(() => {
+    for device in roster { set_peer(device.name, :slow(5s)) }
+    expect close("16s").exit_code == 0
+  })
+}
+
+test "a device that's slower than the first timeout is still read" {
+  with_site(() => {
+    set_peer("bus", :slow(25s))
+    expect close("2m").exit_code == 0
+  })
+}
+
+test "a page that never comes doesn't hide the ones behind it" {
+  with_site(() => {
+    break_page("north-pay", 2)
+    expect close().stdout.ends_with("Unread: north-pay: missing events 3 (page 2: status 500)\n")
+    expect awaited() == ["north-1: north-pay", "north-2: north-pay", "north-3: north-pay"]
+  })
+}
+
+test "a gap is asked for again until it's filled" {
+  with_site(() => {
+    break_page("north-pay", 2)
+    (result, _) = tasks.all(
+      () => close(),
+      () => {
+        _ = tasks.sleep(20s)
+        set_peer_behavior("north-pay", Behavior {})
+      },
+    )
+    expect result.exit_code == 0 and settled() == all_settled
+  })
+}
+
+table Damage   | before: Str             | after: Str         | complaint: Str {
+  other_device | `"north-pay"`           | `"south-pay"`      | `it's the log of "south-pay"`
+  other_day    | `"2027-01-06"`          | `"2027-01-05"`     | "for 2027-01-05"
+  other_kind   | `"payment","cents":50}` | `"exit"}`          | "event 3 is no payment"
+  rewritten    | `"cents":150`           | `"cents":15`       | "event 2 has two versions"
+  shrunk       | `"total_events":5`      | `"total_events":4` | "has changed"
+  renumbered   | `"number":3`            | `"number":1`       | "event 1 has two versions"
+  negative     | `"cents":50}`           | `"cents":-50}`     | "cents"
+  cut_off      | "]\}"                   | ""                 | "page 2: "
+}
+
+test "a page that can't be trusted leaves its device unread" {
+  damage = each(Damage.all)
+  with_site(() => {
+    break_page("north-pay", 2, page_body(north_pay, 2).replace(damage.before, damage.after))
+    result = close()
+    expect result.exit_code == 1 and result.stdout.contains(damage.complaint)
+    expect awaited().size == 3
+  })
+}
+
+test "a device that answers with the wrong page isn't taken as read" {
+  with_site(() => {
+    break_page("north-pay", 2, page_body(north_pay, 1))
+    expect close().stdout.contains("missing events 3 (page 2: some of its events were left out)")
+  })
+}
+
+test "a mistake in the site file is refused before any device is asked" {
+  (before, after, complaint) = each(
+    (`"north-out"`, `"north-in"`, "two devices are named north-in"),
+    (`"north-out"`, `"../out"`, "must be lower-case letters"),
+    (`["north"]`, "[]", "can't be empty"),
+    (`["north"]`, `["north-side"]`, "have a -"),
+    ("http:", "ftp:", "north-in has a bad url"),
+    (`"period_minutes":60`, `"period_minutes":0`, "period_minutes"),
+    ("daily_cap_cents", "daily_cap", "daily_cap"),
+  )
+  with_site(() => {
+    write_file("site.json", site_file().replace(before, after))
+    since = checkpoint()
+    result = close()
+    expect result.exit_code == 2 and result.stderr.contains(complaint)
+    expect since.outgoing_calls("GET").is_empty() and settled() is none
+  })
+}

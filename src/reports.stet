@@ -1,0 +1,116 @@
+// The settled list, the held list and the summary of a day.
+import csv
+import time
+import ./bills { Line, Status }
+import ./logs { Log }
+import ./tickets { Visit }
+import ./verdicts { Reason, Verdict }
+
+// The rows are in order of ticket and then of time, so the same logs always give the same files.
+pub fn settled_csv(day: Map<Text, Verdict>) -> Text {
+  var sheet = new_sheet()
+  sheet.write_row([
+    "ticket", "entered", "exited", "fee_cents", "charged_cents", "paid_cents", "status",
+  ])
+  for ticket in day.keys().sorted() {
+    :settled(lines) = day[ticket] else continue
+    for line in lines {
+      sheet.write_row([
+        ticket,
+        time.format(line.stay.entered),
+        time.format(line.stay.exited),
+        "{line.fee_cents}",
+        "{line.charged_cents}",
+        "{line.paid_cents}",
+        line.status().name,
+      ])
+    }
+  }
+
+  sheet.take_text()
+}
+
+// What a ticket has paid so far is on its first row, so that the column adds up.
+pub fn held_csv(day: Map<Text, Verdict>) -> Text {
+  var sheet = new_sheet()
+  sheet.write_row(["ticket", "entered", "exited", "paid_cents", "reason", "waiting_for"])
+  for ticket in day.keys().sorted() {
+    :held(hold) = day[ticket] else continue
+    awaited = if hold.reason is :waiting(devices) {
+      devices.map(device => "{device.name}").join(" ")
+    } else {
+      ""
+    }
+
+    for at, visit in hold.visits {
+      sheet.write_row([
+        ticket,
+        time_cell(visit.entered()),
+        time_cell(visit.exited()),
+        "{if at == 0 { hold.paid_cents } else { 0 }}",
+        reason_cell(hold.reason, visit),
+        awaited,
+      ])
+    }
+  }
+
+  sheet.take_text()
+}
+
+// Tickets come from the devices, so a spreadsheet mustn't be able to run one as a formula.
+fn new_sheet() -> csv.Writer { csv.Writer.for_people(',', line_ending: :lf) }
+
+fn time_cell(at: Moment?) -> Text {
+  if at is some(moment) { time.format(moment) } else { "" }
+}
+
+table reason_cell(reason: Reason, visit: Visit) -> Str {
+  :waiting(_)  | _            => "waiting"
+  :unknown_lot | _            => "unknown_lot"
+  :unpaired    | :no_exit(_)  => "no_exit"
+  :unpaired    | :no_entry(_) => "no_entry"
+  :unpaired    | :no_passage  => "no_passage"
+  :unpaired    | :whole(_)    => "other_visit_unpaired"
+}
+
+pub fn summary(day: Map<Text, Verdict>) -> Text {
+  var settled = List<Line>(), waiting = 0, for_a_person = 0
+  for _, verdict in day {
+    match verdict {
+      :settled(lines) => settled.extend(lines)
+      :held(hold) if hold.reason is :waiting(_) => waiting += hold.visits.size
+      :held(hold) => for_a_person += hold.visits.size
+    }
+  }
+
+  """
+    Settled: {visit_count(settled.size)}, charged {dollars(settled.sum(line => line.charged_cents))}
+    Underpaid: {imbalance(settled, :underpaid)}
+    Overpaid: {imbalance(settled, :overpaid)}
+    Held for a device: {visit_count(waiting)}
+    Held for a person: {visit_count(for_a_person)}
+    """
+}
+
+fn imbalance(settled: [Line], status: Status) -> Text {
+  lines = settled.filter(line => line.status() == status)
+  cents = lines.sum(line => (line.charged_cents - line.paid_cents).abs())
+  "{visit_count(lines.size)}, by {dollars(cents)}"
+}
+
+fn visit_count(count: Int) -> Text { count.with_noun("visit", "visits") }
+
+type Dollars = Decimal(2)
+
+fn dollars(cents: Int) -> Text { "${Dollars.units(cents)}" }
+
+// Says what an unread log lacks.
+pub fn shortfall(log: Log) -> Text {
+  if log.extent is none { return "nothing was read" }
+
+  ranges = log.gaps().map(gap => {
+    if gap.first == gap.last { "{gap.first}" } else { "{gap.first}-{gap.last}" }
+  })
+
+  "missing events {ranges.join(", ")}"
+}
