@@ -4,6 +4,7 @@ import json { Json }
 import tasks
 import time
 import web
+import ./books { Books }
 import ./devices { Device }
 import ./logs { Count, Event, Extent, Log, Number }
 
@@ -23,16 +24,34 @@ type Setback = timed_out | failed(Text)
 const first_timeout = 10s
 const longest_pause = 5s
 
-// Asks for the pages that the log lacks, until it's read or the task is canceled. Returns the last
-// thing that went wrong, if anything did.
-pub fn pull(edit log: Log, device: Device, address: web.Site, day: time.Date) -> Text? {
+// Each save rewrites the whole log, so saving after every page would make a long one slow.
+const save_interval = 5s
+
+// Asks for the pages that the log lacks, until it's read or the task is canceled, and saves what
+// comes. Returns the last thing that went wrong, if anything did.
+pub fn pull(
+  edit log: Log,
+  device: Device,
+  address: web.Site,
+  day: time.Date,
+  books: Books,
+) -> Text? {
   var pauses = backoff.Backoff.new(max_delay: longest_pause)
   var page = 0, timeout = first_timeout, problem: Text? = none
+  var saved = progress(log), saved_at = Clock.monotonic()
   while not tasks.is_canceled() {
+    if progress(log) != saved and Clock.monotonic() - saved_at >= save_interval {
+      save(books, device, log)
+      (saved, saved_at) = (progress(log), Clock.monotonic())
+    }
+
     page = log.next_page(after: page) else break
     pull_page(edit log, device, web.Client { site: address, timeout }, day, page) catch setback {
       // A call that the cutoff ended says less than the last one that the device failed.
-      if tasks.is_canceled() { return problem else "page {page}: no answer yet" }
+      if tasks.is_canceled() {
+        problem = problem else "page {page}: no answer yet"
+        break
+      }
 
       problem = match setback {
         :timed_out => "page {page}: no answer in {timeout}"
@@ -49,7 +68,16 @@ pub fn pull(edit log: Log, device: Device, address: web.Site, day: time.Date) ->
     timeout = first_timeout
   }
 
+  if progress(log) != saved { save(books, device, log) }
   problem
+}
+
+// A log only grows, so it has changed exactly when this has.
+fn progress(log: Log) -> (Bool, Int) { (log.extent is not none, log.events.size) }
+
+// The cutoff ends the asking, and mustn't end a save.
+fn save(books: Books, device: Device, log: Log) {
+  tasks.uncanceled(forever, () => books.save_log(device.name, log))
 }
 
 fn pull_page(edit log: Log, device: Device, api: web.Client, day: time.Date, number: Int) {

@@ -28,6 +28,8 @@ pub type Log { pub readonly extent: Extent? = none, pub readonly events: Map<Int
     event.number == number and @extent is some(extent) and number <= extent.total_events
   }
 
+pub Log is Json { is_saved = true }
+
 pub type Contradiction = extent_changed | past_the_end(Int) | event_changed(Int)
 
 pub Contradiction is Shown {

@@ -4,11 +4,10 @@ import client
 import io
 import printf
 import settings
-import system
 import tasks
 import time
+import ./books
 import ./collector
-import ./logs { Log }
 import ./reports
 import ./settlement { Source }
 import ./site { Site }
@@ -36,7 +35,7 @@ table Ending  | exit_code: u8 {
 }
 
 // A device's log, and the last thing that went wrong in reading it.
-data Reading { source: Source, problem: Text? }
+data Reading { source: Source, problem: Text? = none }
 
 fn main() -> u8 {
   options = cli.read<Options>("closeout") catch e { return cli.report(e) }
@@ -53,19 +52,20 @@ fn main() -> u8 {
 }
 
 fn close_day(options: Options, site: Site) -> Ending {
-  folder: Path = "{options.books.path()}/{options.day}"
-  io.make_folders(folder)
+  books = books.open(options.books.path(), options.day)
+  var readings = site.terms.devices.map(device => {
+    Reading { source: Source { device, log: books.load_log(device.name) } }
+  })
 
   // Every device has a task of its own, so that dead ones can't use up the places in a pool.
-  readings = tasks.limit_waits(options.cutoff, () => tasks.map(site.terms.devices, device => {
-    var log = Log()
-    problem = collector.pull(edit log, device, site.addresses[device.name], options.day)
-    Reading { source: Source { device, log }, problem }
+  tasks.limit_waits(options.cutoff, () => tasks.each(edit readings, (_, edit reading) => {
+    device = reading.source.device
+    address = site.addresses[device.name]
+    reading.problem = collector.pull(edit reading.source.log, device, address, options.day, books)
   }))
 
   verdicts = settlement.settle(readings.map(reading => reading.source), site.terms.rates)
-  io.save("{folder}/settled.csv", reports.settled_csv(verdicts))
-  io.save("{folder}/held.csv", reports.held_csv(verdicts))
+  books.save_lists(reports.settled_csv(verdicts), reports.held_csv(verdicts))
 
   Console.print(reports.summary(verdicts))
   unread = readings.filter(reading => not reading.source.log.is_read())

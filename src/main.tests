@@ -1,8 +1,10 @@
 // These tests run the real main against fake devices, on a simulated disk, network and clock.
 import json
+import sim
 import server/scenarios {
   Behavior, CommandResult, FakeResponse, PeerRequest, Peers, checkpoint, peer_address, read_file,
-  run_command, set_peer, set_peer_behavior, write_file,
+  remove_file, run_command, set_disk_fault, set_peer, set_peer_behavior, start_command, wait,
+  write_file,
 }
 import ./devices { Action, Device }
 import ./logs { Event }
@@ -221,5 +223,136 @@ test "a mistake in the site file is refused before any device is asked" {
     result = close()
     expect result.exit_code == 2 and result.stderr.contains(complaint)
     expect since.outgoing_calls("GET").is_empty() and settled() is none
+  })
+}
+
+// ## Reruns
+
+test "a rerun asks only for the gaps, and settles what was held" {
+  with_site(() => {
+    break_page("north-pay", 2)
+    expect close().exit_code == 1
+
+    set_peer_behavior("north-pay", Behavior {})
+    since = checkpoint()
+    expect close().exit_code == 0
+    expect since.outgoing_calls("GET").size == 1
+    expect since.outgoing_calls("GET /2027-01-06/2").size == 1
+    expect settled() == all_settled and held() == none_held
+  })
+}
+
+test "a closed day comes out the same when the devices have gone" {
+  with_site(() => {
+    first = close()
+    for device in roster { set_peer(device.name, :down, optional: true) }
+    expect close(each("30s", "0s")) == first
+    expect settled() == all_settled and held() == none_held
+  })
+}
+
+test "a device can't change an event that an earlier run saved" {
+  with_site(() => {
+    break_page("north-pay", 2)
+    expect close().exit_code == 1
+
+    break_page("north-pay", 2, page_body(north_pay, 2).replace(`"cents":150`, `"cents":300`))
+    expect close().stdout.contains("event 2 has two versions")
+  })
+}
+
+test "a run that's killed keeps the pages that it had for a while" {
+  with_site(() => {
+    break_page("north-pay", 2)
+    process = start_command(command("1h"))
+    wait(20s)
+    process.signal(:kill)
+    _ = process.wait_for_exit(1s)
+    expect close("0s").stdout.ends_with("Unread: north-pay: missing events 3\n")
+  })
+}
+
+test "a damaged log stops the run, until it's removed" {
+  with_site(() => {
+    _ = close()
+    path = "books/2027-01-06/logs/north-pay.json"
+    saved = read_file(path) else panic("it was saved")
+    write_file(path, each("", saved.replace(`"number":2`, `"number":1`)))
+    result = close()
+    expect result.exit_code == 3 and result.stderr.contains("logs/north-pay.json is damaged")
+
+    remove_file(path)
+    expect close().exit_code == 0 and settled() == all_settled
+  })
+}
+
+test "a full disk is reported" {
+  with_site(() => {
+    set_disk_fault(:full)
+    expect close().exit_code == 3 and settled() is none
+  })
+}
+
+test "of two runs at once, one closes the day and the other gives way" {
+  with_site(() => {
+    set_peer("bus", :slow(2s))
+    results = simulate(only: [], () => {
+      sim.set_max_delay(10ms)  // Or one run could be put off until the other has ended.
+      tasks.map_index(2, _ => close())
+    })
+
+    expect results.map(result => result.exit_code).sorted() == [0, 3]
+    expect results.any(result => result.stderr.contains("another run is closing this day"))
+    expect settled() == all_settled and held() == none_held
+  })
+}
+
+fn expect_only_true_rows() {
+  if settled() is some(sheet) {
+    expect sheet.lines().all(row => all_settled.lines().has(row))
+  }
+}
+
+test "whatever fails, nothing is settled wrongly, and a rerun finishes the day" {
+  set_time_limit(120s)
+  with_site(() => {
+    _ = simulate(() => close("3s"))
+    expect_only_true_rows()
+
+    expect close().exit_code == 0
+    expect settled() == all_settled and held() == none_held
+  })
+}
+
+test "however a rerun ends, each visit is in a list" {
+  set_time_limit(120s)
+  with_site(() => {
+    set_peer("bus", :down)
+    expect close("1s").exit_code == 1
+
+    set_peer("bus", :ok, optional: true)
+    _ = simulate(() => close("3s"))
+    expect_only_true_rows()
+    for ticket in ["north-1", "north-2", "north-3"] {
+      expect [settled(), held()].any(list => list is some(sheet) and sheet.contains(ticket))
+    }
+  })
+}
+
+test "flaky devices and short runs add up to the same day" {
+  set_time_limit(120s)
+  with_site(() => {
+    for device in roster { set_peer(device.name, :flaky(40), optional: true) }
+    simulate(
+      only: [],
+      () => for _ in 0..3 {
+        expect close("1s").exit_code <= 1
+        expect_only_true_rows()
+      },
+    )
+
+    for device in roster { set_peer(device.name, :ok, optional: true) }
+    expect close().exit_code == 0
+    expect settled() == all_settled and held() == none_held
   })
 }
