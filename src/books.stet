@@ -1,9 +1,10 @@
-// One day's folder, with the logs that have been read and the lists that were made from them.
+// One day's folder, with its terms, the logs that have been read and the lists made from them.
 import io
-import json
+import json { Json }
 import time
 import ./devices { DeviceName }
 import ./logs { Log }
+import ./terms { Terms }
 
 // While this is open, no other run can open the same day.
 pub type Books { folder: Path, lock: io.Lock }
@@ -31,13 +32,16 @@ pub fn open(root: Path, day: time.Date) -> Books {
   Books { folder, lock }
 }
 
-pub fn Books.load_log(self, name: DeviceName) -> Log {
-  saved = io.read("{@folder}/logs/{name}.json") catch io.Error { reason: :missing, .. } {
-    return Log()
-  }
+// Returns the terms that this day is closed on, given those of today's site file.
+pub fn Books.record_terms(self, current: Terms) -> Terms {
+  saved = load<Terms>("{@folder}/terms.json", "terms.json")
+  terms = if saved is some(earlier) { earlier.for_rerun(current.devices) } else { current }
+  if saved != terms { io.save("{@folder}/terms.json", json.encode(terms)) }
+  terms
+}
 
-  // The device may no longer have this day, so a damaged file isn't replaced unasked.
-  json.decode_saved<Log>(saved) catch e { fail Trouble.damaged("logs/{name}.json is damaged: {e}") }
+pub fn Books.load_log(self, name: DeviceName) -> Log {
+  load<Log>("{@folder}/logs/{name}.json", "logs/{name}.json") else Log()
 }
 
 pub fn Books.save_log(self, name: DeviceName, log: Log) {
@@ -48,4 +52,10 @@ pub fn Books.save_log(self, name: DeviceName, log: Log) {
 pub fn Books.save_lists(self, settled: Str, held: Str) {
   io.save("{@folder}/settled.csv", settled)
   io.save("{@folder}/held.csv", held)
+}
+
+// What a damaged file held may be nowhere else by now, so it isn't replaced unasked.
+fn load<T: Json + Owned>(path: Path, name: Str) -> T? {
+  saved = io.read(path) catch io.Error { reason: :missing, .. } { return none }
+  json.decode_saved<T>(saved) catch e { fail Trouble.damaged("{name} is damaged: {e}") }
 }

@@ -53,18 +53,25 @@ fn main() -> u8 {
 
 fn close_day(options: Options, site: Site) -> Ending {
   books = books.open(options.books.path(), options.day)
-  var readings = site.terms.devices.map(device => {
+  terms = books.record_terms(site.terms)
+  if terms.rates != site.terms.rates {
+    io.print_error("closeout: the rates have changed, and this day keeps those in its terms.json")
+  }
+
+  var readings = terms.devices.map(device => {
     Reading { source: Source { device, log: books.load_log(device.name) } }
   })
 
   // Every device has a task of its own, so that dead ones can't use up the places in a pool.
   tasks.limit_waits(options.cutoff, () => tasks.each(edit readings, (_, edit reading) => {
     device = reading.source.device
-    address = site.addresses[device.name]
-    reading.problem = collector.pull(edit reading.source.log, device, address, options.day, books)
+    reading.problem = match site.addresses.get(device.name) {
+      some(address) => collector.pull(edit reading.source.log, device, address, options.day, books)
+      none => "it's no longer in the site file"
+    }
   }))
 
-  verdicts = settlement.settle(readings.map(reading => reading.source), site.terms.rates)
+  verdicts = settlement.settle(readings.map(reading => reading.source), terms.rates)
   books.save_lists(reports.settled_csv(verdicts), reports.held_csv(verdicts))
 
   Console.print(reports.summary(verdicts))

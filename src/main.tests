@@ -356,3 +356,36 @@ test "flaky devices and short runs add up to the same day" {
     expect settled() == all_settled and held() == none_held
   })
 }
+
+// ## A site file that changes between runs
+
+test "new rates don't reprice a day, unless its terms are removed" {
+  with_site(() => {
+    _ = close()
+    write_file("site.json", site_file().replace(`"period_cents":150`, `"period_cents":200`))
+    expect close().stderr.contains("the rates have changed")
+    expect settled() == all_settled
+
+    remove_file("books/2027-01-06/terms.json")
+    expect close().stdout.starts_with("Settled: 3 visits, charged $15.00\n")
+  })
+}
+
+test "taking a dead pay station out of the site file doesn't make anyone underpaid" {
+  with_site(() => {
+    set_peer("north-pay", :down)
+    _ = close()
+    write_file("site.json", site_file([north_in, north_out, bus]))
+    expect close().stdout.contains("north-pay: nothing was read (it's no longer in the site file)")
+    expect awaited() == ["north-1: north-pay", "north-2: north-pay", "north-3: north-pay"]
+  })
+}
+
+test "a pay station that was forgotten counts once it's listed" {
+  with_site(() => {
+    write_file("site.json", site_file([north_in, north_out, bus]))
+    _ = close()
+    write_file("site.json", site_file())
+    expect close().exit_code == 0 and settled() == all_settled
+  })
+}

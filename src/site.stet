@@ -5,9 +5,7 @@ import system
 import web
 import ./devices { Device, DeviceName, Kind, LotName }
 import ./rates { Rates }
-
-// All that decides a day's verdicts, apart from its logs.
-pub data Terms { rates: Rates, devices: List<Device> }
+import ./terms { Terms }
 
 // `addresses` is keyed by the device's name.
 pub data Site { terms: Terms, addresses: Map<Text, web.Site> }
