@@ -22,6 +22,7 @@ Page is Json
 type Setback = timed_out | failed(Text)
 
 const first_timeout = 10s
+const longest_timeout = 1m  // Or one call that hangs could last past the device's recovery.
 const longest_pause = 5s
 
 // Each save rewrites the whole log, so saving after every page would make a long one slow.
@@ -59,7 +60,7 @@ pub fn pull(
       }
 
       // A device on a slow line would never be read if it always got the same time.
-      if setback is :timed_out { timeout = timeout * 2 }
+      if setback is :timed_out { timeout = min(timeout * 2, longest_timeout) }
       _ = tasks.sleep(pauses.next_delay())
       continue
     }

@@ -157,6 +157,20 @@ test "a device that's slower than the first timeout is still read" {
   })
 }
 
+test "a device that hangs for most of the run is read when it recovers" {
+  with_site(() => {
+    set_peer("bus", :stall)
+    (result, _) = tasks.all(
+      () => close("10m"),
+      () => {
+        _ = tasks.sleep(8m)
+        set_peer("bus", :ok, optional: true)
+      },
+    )
+    expect result.exit_code == 0
+  })
+}
+
 test "a page that never comes doesn't hide the ones behind it" {
   with_site(() => {
     break_page("north-pay", 2)
