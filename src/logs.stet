@@ -98,6 +98,8 @@ fn by_number(page: [Event]) -> Map<Int, Event> {
 
 // Whether the device has said how many events it has, and every one of them is here.
 pub fn Log.is_read(self) -> Bool {
+  claim result == (@extent is some(known) and every n in 1..=known.total_events { @events.has(n) })
+
   extent = @extent else return false
   @has_all(1, extent.total_events)
 }

@@ -12,9 +12,12 @@ pub fn settle(sources: [Source], rates: Rates) -> Map<Text, Verdict> {
   claim every ticket, verdict in result { is_safe(ticket, verdict, sources, rates) }
 
   // Every ticket that was seen has a verdict, which accounts for exactly what was paid on it.
-  claim every event in all_events(sources) { result.has(event.ticket) }
+  claim every source in sources {
+    every event in source.log.events.values() { result.has(event.ticket) }
+  }
+
   claim every ticket, verdict in result {
-    accounted_for(verdict) == tickets.paid_for(ticket, all_events(sources))
+    accounted_for(verdict) == logged_payments(ticket, sources)
   }
 
   lots = Set.of(sources.flat_map(source => source.device.lots))
@@ -50,8 +53,33 @@ spec fn accounted_for(verdict: Verdict) -> Int {
   }
 }
 
+spec fn logged_payments(ticket: Str, sources: [Source]) -> Int {
+  sources.sum(source => tickets.paid_for(ticket, source.log.events.values()))
+}
+
 fn all_events(sources: [Source]) -> List<Event> {
-  sources.flat_map(source => source.log.events.values())
+  claim every ticket: Text {
+    tickets.paid_for(ticket, result) == logged_payments(ticket, sources)
+  }
+
+  claim every source in sources {
+    every event in source.log.events.values() { result.has(event) }
+  }
+
+  var events = List<Event>()
+  for at, source in sources {
+    invariant every ticket: Text {
+      tickets.paid_for(ticket, events) == logged_payments(ticket, sources[..at])
+    }
+
+    invariant every earlier in sources[..at] {
+      every event in earlier.log.events.values() { events.has(event) }
+    }
+
+    events.append(source.log.events.values())
+  }
+
+  events
 }
 
 fn unread_devices(sources: [Source], lots: Set<LotName>) -> List<Device> {
