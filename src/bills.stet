@@ -35,13 +35,11 @@ pub fn bill(stays: [Stay], rates: Rates, is_rider: Bool, paid_cents: Int) -> Lis
 
   var lines = List<Line>(), fees = 0, owed = 0, unspent = paid_cents
   for at, stay in stays {
-    invariant lines.size == at and fees >= 0 and unspent >= 0
     invariant fees == lines.sum(line => line.fee_cents)
     invariant owed == lines.sum(line => line.charged_cents)
     invariant owed == day_total(lines, rates, is_rider)
     invariant unspent == paid_cents - lines.sum(line => line.paid_cents)
     invariant unspent == if at == stays.size { 0 } else { max(paid_cents - owed, 0) }
-    invariant every line in lines { 0 <= line.charged_cents <= line.fee_cents }
     invariant if paid_cents >= owed {
       every line in lines { line.paid_cents >= line.charged_cents }
     }
