@@ -19,4 +19,24 @@ SPEC.md is a brief, so these were decided here. The owner should confirm them.
 3. No ticket is charged more than the daily cap, however many visits it makes.
 4. A settled visit doesn't change when a missing device is finally read.
 5. No visit and no cent that was read goes missing: each is in the settled list or the held list.
-6. A dead or slow device doesn't keep the others from being read, or the run going past its cutoff.
+6. A dead or slow device never holds up the reading of the others, or keeps the asking past the cutoff.
+
+## Other rules
+- A ticket's visits are settled together or held together.
+- An unread pay station holds even a visit that's paid in full, since it may show a second payment.
+- An unread validator holds a ticket if the discount would change it, or if it would be underpaid.
+- A ticket's payments go to its earliest charges, whenever they were made, and any excess goes to its
+  last visit. In the held list they're all on the ticket's first row.
+- A validation counts for the ticket's whole day, whatever its time. A second one adds nothing.
+- The device decides which day an event is in. Times are taken as they come, and written in UTC.
+- A page that's malformed, is another device's or day's, or contradicts what was read is refused whole
+  and asked for again. So is one over 16 MiB, or with an amount over $1,000,000.
+- An event counts even if its device isn't listed for the ticket's lot. That lot then waits for the
+  device too.
+- A call gets 10 seconds, and twice as long after each timeout, up to a minute. The pause after a
+  failure grows to 5 seconds.
+- The cutoff is counted from when the asking starts. With `--cutoff 0s` no device is asked, and the
+  lists are made from what's saved.
+- A rerun keeps the day's first rates. It gains any device or lot that the site file has gained, which
+  may change or hold a visit that was settled, and it goes on waiting for a device that was removed.
+- After a crash between the two lists, a visit may be in both until the next run.
