@@ -77,9 +77,9 @@ These hold for the day's verdicts, whatever the logs and the rates are.
 
 ## What's only tested
 
-- The fee for a stay, pairing entries with exits, finding a ticket's lot, and that the held list names
-  all of the right devices. Generated days are compared with a plain model, and with the same days
-  when some of their events are missing.
+- The fee for a stay, pairing entries with exits, finding a ticket's lot and that lot's devices, and
+  that the held list names all of the right ones. Generated days are compared with a plain model, and
+  with the same days when some of their events are missing.
 - Fetching, the cutoff, saving, reruns, a changed site file and the text of the lists. The whole
   program is run against fake devices, with lost replies, kills, power cuts and failing disks.
 - test/busy_day.py closes 50,000 tickets from 120 devices over real HTTP. By hand, a day of 500,000
