@@ -31,6 +31,8 @@ SPEC.md is a brief, so these were decided here. The owner should confirm them.
 - The device decides which day an event is in. Times are taken as they come, and written in UTC.
 - A page that's malformed, is another device's or day's, or contradicts what was read is refused whole
   and asked for again. So is one over 16 MiB, or with an amount over $1,000,000.
+- A saved log names its device and day. One that's in another's place, or has another kind's events,
+  stops the run with 3. One that the first version saved names neither, and only its kind is checked.
 - An event counts even if its device isn't listed for the ticket's lot. That lot then waits for the
   device too.
 - A call gets 10 seconds, and twice as long after each timeout, up to a minute. The pause after a

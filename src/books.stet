@@ -2,12 +2,13 @@
 import io
 import json { Json }
 import time
-import ./devices { DeviceName }
+import ./devices { Device }
 import ./logs { Log }
+import ./sources { Source }
 import ./terms { Terms }
 
 // While this is open, no other run can open the same day.
-pub type Books { folder: Path, lock: io.Lock }
+pub type Books { folder: Path, day: time.Date, lock: io.Lock }
 
 pub type Trouble = busy | damaged(Text)
 
@@ -29,7 +30,7 @@ pub fn open(root: Path, day: time.Date) -> Books {
   io.make_folders("{folder}/logs")
 
   lock = io.lock("{folder}/", 0s) catch io.Error { reason: :busy, .. } { fail Trouble.busy }
-  Books { folder, lock }
+  Books { folder, day, lock }
 }
 
 // Returns the terms that this day is closed on, given those of today's site file.
@@ -40,12 +41,14 @@ pub fn Books.record_terms(self, current: Terms) -> Terms {
   terms
 }
 
-pub fn Books.load_log(self, name: DeviceName) -> Log {
-  load<Log>("{@folder}/logs/{name}.json", "logs/{name}.json") else Log()
+pub fn Books.load_source(self, device: Device) -> Source {
+  name = "logs/{device.name}.json"
+  saved = load<Log>("{@folder}/logs/{device.name}.json", name) else Log()
+  Source(device, @day, saved) catch e { fail Trouble.damaged("{name} is out of place: {e}") }
 }
 
-pub fn Books.save_log(self, name: DeviceName, log: Log) {
-  io.save("{@folder}/logs/{name}.json", json.encode(log))
+pub fn Books.save_log(self, source: Source) {
+  io.save("{@folder}/logs/{source.device.name}.json", json.encode(source.log))
 }
 
 // A rerun moves visits from held to settled, so in this order a crash can't leave one in neither.

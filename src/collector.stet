@@ -5,8 +5,8 @@ import tasks
 import time
 import web
 import ./books { Books }
-import ./devices { Device }
 import ./logs { Count, Event, Extent, Log, Number }
+import ./sources { Source }
 
 data Page {
   device: Text,
@@ -30,24 +30,18 @@ const save_interval = 5s
 
 // Asks for the pages that the log lacks, until it's read or the task is canceled, and saves what
 // comes. Returns the last thing that went wrong, if anything did.
-pub fn pull(
-  edit log: Log,
-  device: Device,
-  address: web.Site,
-  day: time.Date,
-  books: Books,
-) -> Text? {
+pub fn pull(edit source: Source, address: web.Site, day: time.Date, books: Books) -> Text? {
   var pauses = backoff.Backoff.new(max_delay: longest_pause)
   var page = 0, timeout = first_timeout, problem: Text? = none
-  var saved = progress(log), saved_at = Clock.monotonic()
+  var saved = progress(source.log), saved_at = Clock.monotonic()
   while not tasks.is_canceled() {
-    if progress(log) != saved and Clock.monotonic() - saved_at >= save_interval {
-      save(books, device, log)
-      (saved, saved_at) = (progress(log), Clock.monotonic())
+    if progress(source.log) != saved and Clock.monotonic() - saved_at >= save_interval {
+      save(books, source)
+      (saved, saved_at) = (progress(source.log), Clock.monotonic())
     }
 
-    page = log.next_page(after: page) else break
-    pull_page(edit log, device, web.Client { site: address, timeout }, day, page) catch setback {
+    page = source.log.next_page(after: page) else break
+    pull_page(edit source, web.Client { site: address, timeout }, day, page) catch setback {
       // A call that the cutoff ended says less than the last one that the device failed.
       if tasks.is_canceled() {
         problem = problem else "page {page}: no answer yet"
@@ -69,7 +63,7 @@ pub fn pull(
     timeout = first_timeout
   }
 
-  if progress(log) != saved { save(books, device, log) }
+  if progress(source.log) != saved { save(books, source) }
   problem
 }
 
@@ -77,24 +71,17 @@ pub fn pull(
 fn progress(log: Log) -> (Bool, Int) { (log.extent is not none, log.events.size) }
 
 // The cutoff ends the asking, and mustn't end a save.
-fn save(books: Books, device: Device, log: Log) {
-  tasks.uncanceled(forever, () => books.save_log(device.name, log))
-}
+fn save(books: Books, source: Source) { tasks.uncanceled(forever, () => books.save_log(source)) }
 
-fn pull_page(edit log: Log, device: Device, api: web.Client, day: time.Date, number: Int) {
+fn pull_page(edit source: Source, api: web.Client, day: time.Date, number: Int) {
   page = fetch(api, day, number)
-  if page.device != device.name or page.day != day {
+  if page.device != source.device.name or page.day != day {
     fail Setback.failed("it's the log of {json.quote(page.device)} for {page.day}")
   }
 
-  // What a missing device could change is judged by its kind, so the kind has to be right.
-  if page.events.first_where(event => event.action != device.kind.records) is some(event) {
-    fail Setback.failed("event {event.number} is no {device.kind.records.name}")
-  }
-
   extent = Extent { total_events: page.total_events, page_size: page.page_size }
-  log.add(extent, page.events) catch e { fail Setback.failed("{e}") }
-  if not log.has_page(number) { fail Setback.failed("some of its events were left out") }
+  source.add(extent, page.events) catch e { fail Setback.failed("{e}") }
+  if not source.log.has_page(number) { fail Setback.failed("some of its events were left out") }
 }
 
 fn fetch(api: web.Client, day: time.Date, number: Int) -> Page {

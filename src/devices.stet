@@ -24,6 +24,8 @@ pub Device is Json
 
 pub fn Device.serves(self, lot: Str) -> Bool { @lots.any(listed => listed == lot) }
 
+pub fn Device.may_record(self, action: Action) -> Bool { @kind.records == action }
+
 // A ticket such as north-1042 begins with the name of its lot.
 pub fn lot_of(ticket: Str) -> Str { ticket.cut('-').0 }
 

@@ -3,7 +3,8 @@
 // Events are kept by their numbers, and not by the pages that brought them. So a page that comes
 // twice, overlaps another or has holes in it needs no special care.
 import json { Json }
-import ./devices { Action }
+import time
+import ./devices { Action, DeviceName }
 import ./rates { Cents }
 
 pub type Count = Int where 0 <= it <= 4_294_967_295
@@ -21,8 +22,15 @@ pub data Extent { total_events: Count, page_size: Number }
 // Numbers from `first` to `last`, inclusive.
 pub data Gap { first: Int, last: Int }
 
-// `extent` is none until a page has come.
-pub type Log { pub readonly extent: Extent? = none, pub readonly events: Map<Int, Event> = Map() }
+// Whose log it is. This is saved with it, so that a file that's copied or moved can't pass for
+// another's.
+pub data Origin { device: DeviceName, day: time.Date }
+
+pub type Log {
+  pub readonly origin: Origin? = none,  // The first version saved none.
+  pub readonly extent: Extent? = none,  // This is none until a page has come.
+  pub readonly events: Map<Int, Event> = Map(),
+}
   // An event is kept under its own number, so no number is here twice.
   claim every number, event in @events {
     event.number == number and @extent is some(extent) and number <= extent.total_events
@@ -44,9 +52,12 @@ pub Contradiction is Shown {
 
 pub fn Log.new() -> Log { Log {} }
 
+pub fn Log.with_origin(take self, origin: Origin) -> Log { Log { ..self, origin } }
+
 // Takes in a page. If the device contradicts itself, none of the page is trusted.
 pub fn Log.add(edit self, extent: Extent, page: [Event]) {
   claim if fails { identical(self, old self) }
+  claim @origin == old @origin
   claim every number, event in old @events { @events.get(number) == event }
   claim if succeeds {
     every event in page { @events.get(event.number) == event }

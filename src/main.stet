@@ -9,8 +9,9 @@ import time
 import ./books
 import ./collector
 import ./reports
-import ./settlement { Source }
+import ./settlement
 import ./site { Site }
+import ./sources { Source }
 
 // Collects a day's logs from the devices, and settles the visits that no missing device could
 // change.
@@ -58,15 +59,12 @@ fn close_day(options: Options, site: Site) -> Ending {
     io.print_error("closeout: the rates have changed, and this day keeps those in its terms.json")
   }
 
-  var readings = terms.devices.map(device => {
-    Reading { source: Source { device, log: books.load_log(device.name) } }
-  })
+  var readings = terms.devices.map(device => Reading { source: books.load_source(device) })
 
   // Every device has a task of its own, so that dead ones can't use up the places in a pool.
   tasks.limit_waits(options.cutoff, () => tasks.each(edit readings, (_, edit reading) => {
-    device = reading.source.device
-    reading.problem = match site.addresses.get(device.name) {
-      some(address) => collector.pull(edit reading.source.log, device, address, options.day, books)
+    reading.problem = match site.addresses.get(reading.source.device.name) {
+      some(address) => collector.pull(edit reading.source, address, options.day, books)
       none => "it's no longer in the site file"
     }
   }))

@@ -300,6 +300,40 @@ test "a damaged log stops the run, until it's removed" {
   })
 }
 
+fn log_path(device: Str) -> Text { "books/2027-01-06/logs/{device}.json" }
+fn saved_log(device: Str) -> Text { read_file(log_path(device)) else panic("it was saved") }
+
+// A log as the first version saved it.
+fn without_origin(log: Str) -> Text {
+  "\{" + (log.cut_text("},").1 else panic("the origin comes first"))
+}
+
+test "a log that's another device's or another day's stops the run" {
+  with_site(() => {
+    _ = close()
+    (log, complaint) = each(
+      (saved_log("north-pay"), "it's the log of north-pay for 2027-01-06"),
+      (saved_log("bus").replace(`"2027-01-06"`, `"2027-01-05"`), "the log of bus for 2027-01-05"),
+      (without_origin(saved_log("north-pay")), "event 1 is no validation"),
+    )
+    write_file(log_path("bus"), log)
+    result = close()
+    expect result.exit_code == 3 and result.stderr.contains("logs/bus.json is out of place")
+    expect result.stderr.contains(complaint) and settled() == all_settled
+  })
+}
+
+test "logs that the first version saved still count" {
+  with_site(() => {
+    first = close()
+    for device in roster {
+      write_file(log_path(device.name), without_origin(saved_log(device.name)))
+    }
+
+    expect close("0s") == first and settled() == all_settled
+  })
+}
+
 test "a full disk is reported" {
   with_site(() => {
     set_disk_fault(:full)

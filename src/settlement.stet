@@ -1,12 +1,11 @@
 // Settles a whole day. The result depends only on the logs and the rates, and nothing is carried
 // over from an earlier run's result, so a rerun can't count anything twice.
 import ./devices { Device, LotName, lot_of }
-import ./logs { Event, Log }
+import ./logs { Event }
 import ./rates { Rates }
+import ./sources { Source }
 import ./tickets
 import ./verdicts { Verdict }
-
-pub data Source { device: Device, log: Log }
 
 pub fn settle(sources: [Source], rates: Rates) -> Map<Text, Verdict> {
   claim every ticket, verdict in result { is_safe(ticket, verdict, sources, rates) }
@@ -83,14 +82,15 @@ fn all_events(sources: [Source]) -> List<Event> {
 }
 
 fn unread_devices(sources: [Source], lots: Set<LotName>) -> List<Device> {
-  sources.filter(source => not source.log.is_read()).map(source => source.with_lots_seen(lots))
+  sources.filter(source => not source.log.is_read()).map(source => with_lots_seen(source, lots))
 }
 
 // A device that has logged another lot's ticket may hold more of them, whatever the site file says.
-fn Source.with_lots_seen(self, lots: Set<LotName>) -> Device {
+fn with_lots_seen(source: Source, lots: Set<LotName>) -> Device {
   others = lots.keys().filter(lot => {
-    not @device.serves(lot) and @log.events.any((_, event) => lot_of(event.ticket) == lot)
+    not source.device.serves(lot)
+      and source.log.events.any((_, event) => lot_of(event.ticket) == lot)
   })
 
-  Device { ..@device, lots: @device.lots + others }
+  Device { ..source.device, lots: source.device.lots + others }
 }

@@ -46,18 +46,18 @@ fn events_of(trips: [Trip]) -> List<Event> {
 // A source that has these events, apart from the one at `lost`. If that's past the end, it's
 // silent.
 fn source_of(device: Device, events: [Event], lost: Int? = none) -> Source {
-  var log = Log()
-  if lost is some(at) and at >= events.size { return Source { device, log } }
+  var source = Source(device, samples.day)
+  if lost is some(at) and at >= events.size { return source }
   for at, event in events {
     if at != lost {
-      log.add(Extent { total_events: events.size, page_size: 1 }, [
+      source.add(Extent { total_events: events.size, page_size: 1 }, [
         Event { ..event, number: at + 1 },
       ])
     }
   }
 
-  log.add(Extent { total_events: events.size, page_size: 1 }, [])
-  Source { device, log }
+  source.add(Extent { total_events: events.size, page_size: 1 }, [])
+  source
 }
 
 type DeviceIndex = Int where 0 <= it <= 6

@@ -1,0 +1,56 @@
+// A device together with its log. What a missing device could change is judged by how it's listed,
+// so a log has to be the device's own, whether it comes from a page or from a file.
+import time
+import ./devices { Device }
+import ./logs { Event, Extent, Log, Origin }
+
+pub type Source { pub readonly device: Device, pub readonly log: Log }
+  claim @log.origin is some(origin) and origin.device == @device.name
+  claim every _, event in @log.events { @device.may_record(event.action) }
+
+pub type Misfit = other_origin(Origin) | other_kind(number: Int, device: Device)
+
+pub Misfit is Shown {
+  fn text(self) -> Text {
+    match self {
+      :other_origin(origin) => "it's the log of {origin.device} for {origin.day}"
+      :other_kind(number, device) => "event {number} is no {device.kind.records.name}"
+    }
+  }
+}
+
+// `saved` is what earlier runs have read.
+pub fn Source.new(device: Device, day: time.Date, take saved: Log = Log()) -> Source {
+  claim succeeds
+    == ((old saved.origin is none or old saved.origin == Origin { device: device.name, day })
+      and every _, event in old saved.events { device.may_record(event.action) })
+
+  claim if succeeds {
+    result.device == device
+      and result.log.origin?.day == day
+      and result.log.extent == old saved.extent
+      and identical(result.log.events, old saved.events)
+  }
+
+  origin = Origin { device: device.name, day }
+  if saved.origin is some(other) and other != origin { fail Misfit.other_origin(other) }
+  for _, event in saved.events { check_kind(device, event) }
+  Source { device, log: saved.with_origin(origin) }
+}
+
+// Takes in a page, or refuses all of it.
+pub fn Source.add(edit self, extent: Extent, page: [Event]) {
+  claim if fails { identical(self, old self) }
+  claim @device == old @device
+  claim every number, event in old @log.events { @log.events.get(number) == event }
+  claim if succeeds {
+    every event in page { @log.events.get(event.number) == event }
+  }
+
+  for event in page { check_kind(@device, event) }
+  @log.add(extent, page)
+}
+
+fn check_kind(device: Device, event: Event) {
+  if not device.may_record(event.action) { fail Misfit.other_kind(event.number, device) }
+}
