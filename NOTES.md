@@ -41,4 +41,6 @@ SPEC.md is a brief, so these were decided here. The owner should confirm them.
   lists are made from what's saved.
 - A rerun keeps the day's first rates. It gains any device or lot that the site file has gained, which
   may change or hold a visit that was settled, and it goes on waiting for a device that was removed.
+- A device whose kind changes between a day's runs counts as each of those kinds. It's waited for as
+  any of them would be, and may log any of their events.
 - After a crash between the two lists, a visit may be in both until the next run.

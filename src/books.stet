@@ -5,7 +5,7 @@ import time
 import ./devices { Device }
 import ./logs { Log }
 import ./sources { Source }
-import ./terms { Terms }
+import ./terms { Terms, names_differ }
 
 // While this is open, no other run can open the same day.
 pub type Books { folder: Path, day: time.Date, lock: io.Lock }
@@ -35,7 +35,27 @@ pub fn open(root: Path, day: time.Date) -> Books {
 
 // Returns the terms that this day is closed on, given those of today's site file.
 pub fn Books.record_terms(self, current: Terms) -> Terms {
+  require names_differ(current.devices)
+
+  claim if succeeds {
+    names_differ(result.devices) and result.awaits_all(current.devices)
+  }
+
+  claim if succeeds {
+    every load<Terms>(_, _) returned saved {
+      if saved is some(earlier) {
+        result.rates == earlier.rates and result.awaits_all(earlier.devices)
+      } else {
+        result == current
+      }
+    }
+  }
+
   saved = load<Terms>("{@folder}/terms.json", "terms.json")
+  if saved is some(earlier) and not names_differ(earlier.devices) {
+    fail Trouble.damaged("terms.json is damaged: two devices have the same name")
+  }
+
   terms = if saved is some(earlier) { earlier.for_rerun(current.devices) } else { current }
   if saved != terms { io.save("{@folder}/terms.json", json.encode(terms)) }
   terms

@@ -17,14 +17,23 @@ pub table Kind | records: Action {
   validator    | :validation
 }
 
-// `lots` are the lots whose tickets the device accepts.
-pub data Device { name: DeviceName, kind: Kind, lots: List<LotName> }
+// `lots` are the lots whose tickets the device accepts. `former_kinds` are the other kinds that the
+// day's earlier runs listed it as. There's no telling which listing was right, so it may be any.
+pub data Device { name: DeviceName, kind: Kind, lots: List<LotName>, former_kinds: List<Kind> = [] }
 
 pub Device is Json
 
 pub fn Device.serves(self, lot: Str) -> Bool { @lots.any(listed => listed == lot) }
 
-pub fn Device.may_record(self, action: Action) -> Bool { @kind.records == action }
+pub fn Device.may_be(self, kind: Kind) -> Bool { @kind == kind or @former_kinds.has(kind) }
+
+pub fn Device.may_record(self, action: Action) -> Bool {
+  @kind.records == action or @former_kinds.any(kind => kind.records == action)
+}
+
+pub spec fn Device.only_validates(self) -> Bool {
+  @kind == :validator and every kind in @former_kinds { kind == :validator }
+}
 
 // A ticket such as north-1042 begins with the name of its lot.
 pub fn lot_of(ticket: Str) -> Str { ticket.cut('-').0 }

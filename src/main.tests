@@ -6,7 +6,7 @@ import server/scenarios {
   remove_file, run_command, set_disk_fault, set_peer, set_peer_behavior, start_command, wait,
   write_file,
 }
-import ./devices { Action, Device }
+import ./devices { Action, Device, Kind }
 import ./logs { Event }
 import ./samples { bus, hour, north_in, north_out, north_pay, usual_rates }
 import ./rates
@@ -435,5 +435,48 @@ test "a pay station that was forgotten counts once it's listed" {
     _ = close()
     write_file("site.json", site_file())
     expect close().exit_code == 0 and settled() == all_settled
+  })
+}
+
+fn with_kind(name: Str, kind: Kind) -> List<Device> {
+  roster.map(device => if device.name == name { Device { ..device, kind } } else { device })
+}
+
+test "listing a dead device as a validator settles nothing that was waiting for it" {
+  name = each("north-pay", "north-out")
+  with_site(() => {
+    break_page(name, each(1, 2))
+    _ = close()
+    (was_settled, was_held) = (settled(), held())
+    expect awaited().size == 3
+
+    write_file("site.json", site_file(with_kind(name, :validator)))
+    for _ in 0..2 {
+      expect close().exit_code == 1
+      expect settled() == was_settled and held() == was_held
+    }
+
+    set_peer_behavior(name, Behavior {})
+    expect close().exit_code == 0 and settled() == all_settled
+  })
+}
+
+test "a device that was listed as the wrong kind is read once that's put right" {
+  with_site(() => {
+    write_file("site.json", site_file(with_kind("north-pay", :validator)))
+    expect close().stdout.contains("north-pay: nothing was read (page 1: event 1 is no validation)")
+
+    write_file("site.json", site_file())
+    expect close().exit_code == 0 and settled() == all_settled
+  })
+}
+
+test "saved terms that list a device twice stop the run" {
+  with_site(() => {
+    _ = close()
+    path = "books/2027-01-06/terms.json"
+    write_file(path, (read_file(path) else panic("it was saved")).replace("north-in", "north-pay"))
+    result = close()
+    expect result.exit_code == 3 and result.stderr.contains("two devices have the same name")
   })
 }

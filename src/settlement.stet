@@ -39,7 +39,7 @@ spec fn is_safe(ticket: Str, verdict: Verdict, sources: [Source], rates: Rates) 
   :settled(lines) = verdict else return true
   lines.sum(line => line.charged_cents) <= rates.daily_cap_cents and every source in sources {
     if source.device.serves(lot_of(ticket)) and not source.log.is_read() {
-      source.device.kind == :validator
+      source.device.only_validates()
         and every line in lines { line.paid_cents >= line.charged_cents }
     }
   }

@@ -1,21 +1,66 @@
 // All that decides a day's verdicts, apart from its logs. The site file moves on with time, so each
 // day keeps its own terms.
 import json { Json }
-import ./devices { Device }
+import ./devices { Device, Kind }
 import ./rates { Rates }
 
 pub data Terms { rates: Rates, devices: List<Device> }
 
 pub Terms is Json { is_saved = true }
 
+// A device that was there twice would have its log counted twice.
+pub fn names_differ(devices: [Device]) -> Bool {
+  every later in 0..devices.size {
+    every earlier in 0..later { devices[earlier].name != devices[later].name }
+  }
+}
+
 // The terms for a rerun. A later price doesn't apply to this day, and a device that has since been
-// removed or moved may still hold its payments. But so may one that was left out by mistake.
+// removed, moved or listed as another kind may still hold its payments. But so may one that was
+// listed wrongly, or left out by mistake.
 pub fn Terms.for_rerun(self, listed: [Device]) -> Terms {
+  require names_differ(@devices), names_differ(listed)
+
+  claim result.rates == @rates and names_differ(result.devices)
+  claim result.awaits_all(@devices) and result.awaits_all(listed)
+  claim every device in result.devices {
+    @devices.has(device) or any other in listed { other.name == device.name }
+  }
+
   still_listed = listed.map(device => {
     earlier = @devices.first_where(known => known.name == device.name) else return copy device
-    Device { ..device, lots: earlier.lots + device.lots.filter(lot => not earlier.serves(lot)) }
+    relisted(earlier, device)
   })
 
   removed = @devices.filter(known => not listed.any(device => device.name == known.name))
   Terms { rates: @rates, devices: still_listed + removed }
+}
+
+// Whether each of these devices is in the terms, with all of its lots and all of its kinds.
+pub spec fn Terms.awaits_all(self, devices: [Device]) -> Bool {
+  every device in devices {
+    any kept in @devices { kept.name == device.name and covers(kept, device) }
+  }
+}
+
+spec fn covers(wide: Device, narrow: Device) -> Bool {
+  (every lot in narrow.lots { wide.lots.has(lot) }) and every kind: Kind {
+    if narrow.may_be(kind) { wide.may_be(kind) }
+  }
+}
+
+fn relisted(earlier: Device, now: Device) -> Device {
+  claim result.name == now.name and covers(result, earlier) and covers(result, now)
+  claim every lot in result.lots { earlier.lots.has(lot) or now.lots.has(lot) }
+  claim every kind: Kind {
+    result.may_be(kind) == (earlier.may_be(kind) or now.may_be(kind))
+  }
+
+  Device {
+    ..now,
+    lots: earlier.lots + now.lots.filter(lot => not earlier.serves(lot)),
+    former_kinds: Kind.all.filter(kind => {
+      kind != now.kind and (earlier.may_be(kind) or now.may_be(kind))
+    }),
+  }
 }

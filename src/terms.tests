@@ -16,3 +16,12 @@ test "a device that has moved serves both lots" {
   expect first_run.for_rerun([north_in, moved]).devices
     == [north_in, Device { ..north_pay, lots: ["north", "south"] }]
 }
+
+test "a device keeps each kind that it has been listed as" {
+  as_validator = Device { ..north_pay, kind: :validator }
+  second_run = first_run.for_rerun([as_validator])
+  expect second_run.devices[0] == Device { ..as_validator, former_kinds: [:pay_station] }
+  expect second_run.for_rerun([as_validator]) == second_run
+  expect second_run.for_rerun([north_pay]).devices[0]
+    == Device { ..north_pay, former_kinds: [:validator] }
+}

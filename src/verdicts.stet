@@ -17,7 +17,7 @@ pub fn decide(activity: Activity, rates: Rates, unread: [Device]) -> Verdict {
   claim if result is :settled(lines) {
     lines.sum(line => line.charged_cents) <= rates.daily_cap_cents
       and lines.sum(line => line.paid_cents) == activity.paid_cents
-      and (every device in unread { device.kind == :validator })
+      and (every device in unread { device.only_validates() })
       and (unread.is_empty() or every line in lines { line.status() != :underpaid })
   }
 
@@ -37,7 +37,7 @@ pub fn decide(activity: Activity, rates: Rates, unread: [Device]) -> Verdict {
   }
 
   // A gate could add a visit, and there's no telling what that visit would need.
-  if unread.any(device => device.kind is :entry_gate | :exit_gate) {
+  if unread.any(device => device.may_be(:entry_gate) or device.may_be(:exit_gate)) {
     return held(activity, :waiting(copy unread))
   }
 
@@ -47,7 +47,7 @@ pub fn decide(activity: Activity, rates: Rates, unread: [Device]) -> Verdict {
     or lines != bill(stays, rates, true, activity.paid_cents)
 
   // A pay station always matters, since even a driver who has paid in full may have paid twice.
-  awaited = unread.filter(device => device.kind == :pay_station or needs_validators)
+  awaited = unread.filter(device => device.may_be(:pay_station) or needs_validators)
   if awaited.is_empty() { :settled(lines) } else { held(activity, :waiting(awaited)) }
 }
 
