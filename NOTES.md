@@ -12,6 +12,9 @@ SPEC.md is a brief, so these were decided here. The owner should confirm them.
   stay is far over the cap pays the cap, as anyone else does.
 - **What does a car that stays overnight owe?** Its entry and exit are in different days' logs, and
   the brief gives no rate for that. It's held for a person on both days, and never called underpaid.
+- **How is a renamed device told from a new one?** A page has no serial number, so it's by the events.
+  Two logs are taken as one if they share an event and differ on none, and its events count once. So
+  two real devices whose logs match in every number, time, ticket and amount would hold their lot.
 
 ## Rules that must always hold
 1. Nobody is marked underpaid while a device that could hold their payment or discount is unread.
@@ -43,4 +46,7 @@ SPEC.md is a brief, so these were decided here. The owner should confirm them.
   may change or hold a visit that was settled, and it goes on waiting for a device that was removed.
 - A device whose kind changes between a day's runs counts as each of those kinds. It's waited for as
   any of them would be, and may log any of their events.
+- A renamed device's old name is no longer waited for once its whole log is read under the new one.
+  If nothing was read under the old name, the two can't be matched, and the day goes on waiting.
+- If two devices in the site file have the same log, the later one counts as unread.
 - After a crash between the two lists, a visit may be in both until the next run.

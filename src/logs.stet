@@ -107,6 +107,21 @@ fn by_number(page: [Event]) -> Map<Int, Event> {
   events
 }
 
+// Drops the numbers that `other` has.
+pub fn Log.forget(edit self, other: Log) {
+  claim @origin == old @origin and @extent == old @extent
+  claim every number: Int {
+    @events.get(number) == if other.events.has(number) { none } else { (old @events).get(number) }
+  }
+
+  @events.retain((number, _) => not other.events.has(number))
+}
+
+// Leaves a log that's read, and has no events.
+pub fn Log.retire(edit self) {
+  self = Log { origin: @origin, extent: Extent { total_events: 0, page_size: 1 } }
+}
+
 // Whether the device has said how many events it has, and every one of them is here.
 pub fn Log.is_read(self) -> Bool {
   claim result == (@extent is some(known) and every n in 1..=known.total_events { @events.has(n) })

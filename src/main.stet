@@ -8,6 +8,7 @@ import tasks
 import time
 import ./books
 import ./collector
+import ./repeats
 import ./reports
 import ./settlement
 import ./site { Site }
@@ -69,16 +70,30 @@ fn close_day(options: Options, site: Site) -> Ending {
     }
   }))
 
-  verdicts = settlement.settle(readings.map(reading => reading.source), terms.rates)
+  collected = readings.map(reading => reading.source)
+  warn_of_repeats(collected)
+  counted = repeats.count_once(collected, site.terms.devices)
+  verdicts = settlement.settle(counted, terms.rates)
   books.save_lists(reports.settled_csv(verdicts), reports.held_csv(verdicts))
 
   Console.print(reports.summary(verdicts))
-  unread = readings.filter(reading => not reading.source.log.is_read())
-  for reading in unread { Console.print(reading.unread_line()) }
-  if unread.is_empty() { :all_read } else { :some_unread }
+  for at, source in counted {
+    if not source.log.is_read() { Console.print(unread_line(source, readings[at].problem)) }
+  }
+
+  if counted.all(source => source.log.is_read()) { :all_read } else { :some_unread }
 }
 
-fn Reading.unread_line(self) -> Text {
-  cause = if @problem is some(problem) { " ({printf.replace_control_chars(problem)})" } else { "" }
-  "Unread: {@source.device.name}: {reports.shortfall(@source.log)}{cause}"
+fn warn_of_repeats(collected: [Source]) {
+  for at, source in collected {
+    first =
+      collected[..at].first_where(other => repeats.is_repeat(source.log, other.log)) else continue
+    names = "{first.device.name} and {source.device.name}"
+    io.print_error("closeout: {names} have the same log, and its events are counted once")
+  }
+}
+
+fn unread_line(source: Source, problem: Text?) -> Text {
+  cause = if problem is some(text) { " ({printf.replace_control_chars(text)})" } else { "" }
+  "Unread: {source.device.name}: {reports.shortfall(source.log)}{cause}"
 }

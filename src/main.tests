@@ -17,19 +17,22 @@ with scenarios
 
 const roster: List<Device> = [north_in, north_out, north_pay, bus]
 
+// This is north-pay under another name.
+const pay2 = Device { ..north_pay, name: "pay2" }
+
 // north-1 is a rider who stays for three hours and pays in two parts. north-2 stays for two and
 // pays for one. north-3 is a rider who stays all day and pays the cap.
 table true_log(device: Str) -> List<(Int, Text, Int?)> {
-  "north-in"  => [(6, "north-3", none), (8, "north-1", none), (9, "north-2", none)]
-  "north-out" => [(11, "north-1", none), (11, "north-2", none), (18, "north-3", none)]
-  "north-pay" => [
+  "north-in"            => [(6, "north-3", none), (8, "north-1", none), (9, "north-2", none)]
+  "north-out"           => [(11, "north-1", none), (11, "north-2", none), (18, "north-3", none)]
+  "north-pay" or "pay2" => [
     (10, "north-1", 100),
     (10, "north-2", 150),
     (11, "north-1", 50),
     (17, "north-3", 500),
     (18, "north-3", 300),
   ]
-  else        => [(7, "north-3", none), (8, "north-1", none)]
+  else                  => [(7, "north-3", none), (8, "north-1", none)]
 }
 
 const all_settled = """
@@ -71,7 +74,8 @@ shared type FakeDevices {}
 
 FakeDevices is Peers {
   fn respond(edit self, request: PeerRequest) -> FakeResponse {
-    device = roster.first_where(device => device.name == request.peer) else panic("it's listed")
+    known = roster + [pay2]
+    device = known.first_where(device => device.name == request.peer) else panic("it's listed")
     ["GET", "2027-01-06", page] = request.route else return FakeResponse { status: 404 }
     FakeResponse { body: page_body(device, page.to_int() else panic("a page is a number")) }
   }
@@ -478,5 +482,39 @@ test "saved terms that list a device twice stop the run" {
     write_file(path, (read_file(path) else panic("it was saved")).replace("north-in", "north-pay"))
     result = close()
     expect result.exit_code == 3 and result.stderr.contains("two devices have the same name")
+  })
+}
+
+const same_log = "closeout: pay2 and north-pay have the same log, and its events are counted once\n"
+
+test "a renamed pay station's payments count once" {
+  with_site(() => {
+    if each(false, true) { break_page("north-pay", 2) }
+    _ = close()
+    write_file("site.json", site_file([north_in, north_out, pay2, bus]))
+    for _ in 0..2 {
+      result = close()
+      expect result.exit_code == 0 and result.stderr == same_log
+      expect settled() == all_settled and held() == none_held
+    }
+  })
+}
+
+test "a log that's listed under two names counts once, and holds its lot until one goes" {
+  with_site(() => {
+    _ = close()
+    write_file("site.json", site_file([pay2] + roster))
+    result = close()
+    expect result.exit_code == 1 and result.stderr == same_log
+    expect result.stdout.ends_with("Unread: north-pay: missing events 1-5\n")
+    expect held()?.lines().map(row => row.split(',').list()[3..].join(" ")) == [
+      "paid_cents reason waiting_for",
+      "150 waiting north-pay",
+      "150 waiting north-pay",
+      "800 waiting north-pay",
+    ]
+
+    write_file("site.json", site_file())
+    expect close().exit_code == 0 and settled() == all_settled
   })
 }

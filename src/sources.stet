@@ -51,6 +51,9 @@ pub fn Source.add(edit self, extent: Extent, page: [Event]) {
   @log.add(extent, page)
 }
 
+pub fn Source.forget(edit self, other: Log) { @log.forget(other) }
+pub fn Source.retire(edit self) { @log.retire() }
+
 fn check_kind(device: Device, event: Event) {
   if not device.may_record(event.action) { fail Misfit.other_kind(event.number, device) }
 }

@@ -1,0 +1,124 @@
+// Finds a log that has been read under two names, as a renamed device's is. A page says nothing
+// else of who sent it, so such a log is known by its events.
+import ./devices { Device }
+import ./logs { Event, Log }
+import ./sources { Source }
+
+// Whether these could be two readings of one log. A closed log never changes, so two that differ
+// on any number are two devices', even if they happen to agree on another.
+pub fn is_repeat(log: Log, other: Log) -> Bool {
+  (every number, event in log.events { (other.events.get(number) else event) == event })
+    and any number, _ in log.events { other.events.has(number) }
+}
+
+// Leaves each repeated event in only the first log that has it. `listed` is today's site file, and
+// its devices have to come first for a renamed device to be recognized.
+pub fn count_once(take sources: List<Source>, listed: [Device]) -> List<Source> {
+  claim result.size == old sources.size
+  claim every at in 0..result.size {
+    is_trimmed(result[at], (old sources)[at], (old sources)[..at], listed)
+  }
+
+  // From the last, so that each is compared with logs that are still whole.
+  for at in reverse 0..sources.size {
+    invariant sources.size == old sources.size
+    invariant every before in 0..at { identical(sources[before], (old sources)[before]) }
+    invariant every done in at..sources.size {
+      is_trimmed(sources[done], (old sources)[done], (old sources)[..done], listed)
+    }
+
+    trim(edit sources[at], sources[..at], listed)
+  }
+
+  sources
+}
+
+fn trim(edit source: Source, earlier: [Source], listed: [Device]) {
+  claim is_trimmed(source, old source, earlier, listed)
+
+  originals = earlier.filter(other => is_repeat(source.log, other.log))
+  if originals.any(other => is_renamed(source, other, listed)) {
+    source.retire()
+    return
+  }
+
+  // These gaps hold its lots, since a device that's still unread may be behind either name.
+  for at, other in originals {
+    invariant source.device == old source.device and source.log.extent == old source.log.extent
+    invariant every number: Int {
+      is_gone = any done in originals[..at] { done.log.events.has(number) }
+      source.log.events.get(number)
+        == if is_gone { none } else { (old source).log.events.get(number) }
+    }
+
+    source.forget(other.log)
+  }
+}
+
+// Whether `source` is a name that's no longer used, for a device that has been read as `other`.
+fn is_renamed(source: Source, other: Source, listed: [Device]) -> Bool {
+  not listed.any(device => device.name == source.device.name)
+    and other.log.is_read()
+    and other.log.extent?.total_events == source.log.extent?.total_events
+}
+
+// `kept` has just those events of `whole` that no earlier reading of the same log has.
+pub spec fn is_trimmed(kept: Source, whole: Source, earlier: [Source], listed: [Device]) -> Bool {
+  kept.device == whole.device
+    and (every number: Int {
+      is_earlier = any other in earlier {
+        is_repeat(whole.log, other.log) and other.log.events.has(number)
+      }
+
+      kept.log.events.get(number) == if is_earlier { none } else { whole.log.events.get(number) }
+    })
+    and kept.log.is_read()
+      == if any other in earlier { is_repeat(whole.log, other.log) } {
+        any other in earlier {
+          is_repeat(whole.log, other.log) and is_renamed(whole, other, listed)
+        }
+      } else {
+        whole.log.is_read()
+      }
+}
+
+// No event is lost, and none of a log that was read under two names is counted under both.
+pub proof fn each_event_counts_once(
+  sources: List<Source>,
+  listed: [Device],
+  at: Int,
+  event: Event,
+) {
+  require 0 <= at < sources.size and sources[at].log.events.get(event.number) == event
+
+  spec counted = count_once(sources, listed)
+  claim any kept in counted { kept.log.events.get(event.number) == event }
+  claim every earlier in 0..at {
+    if is_repeat(sources[at].log, sources[earlier].log) {
+      not (counted[earlier].log.events.has(event.number)
+        and counted[at].log.events.has(event.number))
+    }
+  }
+
+  // The first log that has an event keeps it.
+  if sources.find_where(source => source.log.events.get(event.number) == event) is some(first) {
+    prove every other in sources[..first] { other.log.events.get(event.number) != event }
+    prove every other in sources[..first] {
+      not (is_repeat(sources[first].log, other.log) and other.log.events.has(event.number))
+    }
+
+    prove is_trimmed(counted[first], sources[first], sources[..first], listed)
+    prove counted[first].log.events.get(event.number) == event
+  }
+}
+
+// A device that's still in the site file is never taken as read on another's word.
+pub proof fn listed_is_still_awaited(sources: List<Source>, listed: [Device], at: Int) {
+  require 0 <= at < sources.size and not sources[at].log.is_read()
+
+  claim if count_once(sources, listed)[at].log.is_read() {
+    (every device in listed { device.name != sources[at].device.name }) and any other in sources {
+      other.log.is_read() and is_repeat(sources[at].log, other.log)
+    }
+  }
+}
