@@ -20,10 +20,24 @@ pub Rates is Json
 // just the short ones, so that the walk from the pay station doesn't start another period.
 pub fn Rates.fee(self, stay: Duration) -> Int {
   claim result >= 0
+  claim result == @periods_begun(stay) * @period_cents
 
   billed_micros = stay.micros() - @grace_minutes * 60_000_000
   if billed_micros <= 0 { return 0 }
   billed_micros.ceil_div(@period_minutes * 60_000_000) * @period_cents
+}
+
+// The fewest periods that, with the grace, last as long as the stay.
+pub spec fn Rates.periods_begun(self, stay: Duration) -> Int {
+  claim result >= 0 and stay.micros() <= @micros_covered(result)
+  claim result == 0 or stay.micros() > @micros_covered(result - 1)
+
+  if stay.micros() <= @micros_covered(0) { return 0 }
+  (stay.micros() - @micros_covered(0) - 1) / (@period_minutes * 60_000_000) + 1
+}
+
+spec fn Rates.micros_covered(self, periods: Int) -> Int {
+  (@grace_minutes + periods * @period_minutes) * 60_000_000
 }
 
 // What a ticket owes for a day whose fees add up to `fees`.

@@ -1,4 +1,5 @@
 // Brings together what all the devices saw of each ticket, and pairs its entries with its exits.
+import ./devices { Action }
 import ./logs { Event }
 
 // Everything that's known of one ticket's day.
@@ -17,12 +18,24 @@ pub type Visit = whole(Stay) | no_exit(entered: Moment) | no_entry(exited: Momen
 pub fn gather(events: [Event]) -> Map<Text, Activity> {
   claim every event in events { result.has(event.ticket) }
   claim every ticket, activity in result { activity.paid_cents == paid_for(ticket, events) }
+  claim every ticket, activity in result {
+    activity.entries == times_of(ticket, :entry, events)
+      and activity.exits == times_of(ticket, :exit, events)
+      and activity.is_rider == not times_of(ticket, :validation, events).is_empty()
+  }
 
   var tickets = Map<Text, Activity>()
   for at, event in events {
     invariant every earlier in events[..at] { tickets.has(earlier.ticket) }
     invariant every ticket: Text {
       (tickets.get(ticket)?.paid_cents else 0) == paid_for(ticket, events[..at])
+    }
+
+    invariant every ticket: Text {
+      so_far = tickets.get(ticket) else Activity {}
+      so_far.entries == times_of(ticket, :entry, events[..at])
+        and so_far.exits == times_of(ticket, :exit, events[..at])
+        and so_far.is_rider == not times_of(ticket, :validation, events[..at]).is_empty()
     }
 
     tickets.get_or_insert(event.ticket, Activity {}).record(event)
@@ -33,6 +46,10 @@ pub fn gather(events: [Event]) -> Map<Text, Activity> {
 
 pub spec fn paid_for(ticket: Str, events: [Event]) -> Int {
   events.sum(event => if event.ticket == ticket { event.cents else 0 } else { 0 })
+}
+
+pub spec fn times_of(ticket: Str, action: Action, events: [Event]) -> [Moment] {
+  events.filter(event => event.ticket == ticket and event.action == action).map(event => event.at)
 }
 
 fn Activity.record(edit self, event: Event) {
@@ -48,6 +65,7 @@ fn Activity.record(edit self, event: Event) {
 // entered again before that.
 pub fn Activity.visits(self) -> List<Visit> {
   claim result.size > 0
+  claim entry_times(result) == @entries.sorted() and exit_times(result) == @exits.sorted()
 
   if @entries.is_empty() and @exits.is_empty() { return [:no_passage] }
 
@@ -55,7 +73,11 @@ pub fn Activity.visits(self) -> List<Visit> {
   exits = @exits.sorted()
   var visits = List<Visit>(), next_exit = 0
   for at, entered in entries {
+    invariant entry_times(visits) == entries[..at] and exit_times(visits) == exits[..next_exit]
+
     while exits.get(next_exit) is some(exited) and exited < entered {
+      invariant entry_times(visits) == entries[..at] and exit_times(visits) == exits[..next_exit]
+
       visits.push(:no_entry(exited))
       next_exit += 1
     }
@@ -69,9 +91,29 @@ pub fn Activity.visits(self) -> List<Visit> {
     }
   }
 
-  for exited in exits[next_exit..] { visits.push(:no_entry(exited)) }
+  for at, exited in exits[next_exit..] {
+    invariant entry_times(visits) == entries and exit_times(visits) == exits[..next_exit + at]
+
+    visits.push(:no_entry(exited))
+  }
 
   visits
+}
+
+pub spec fn entry_times(visits: [Visit]) -> [Moment] {
+  visits.flat_map(visit => match visit {
+    :whole(stay) => [stay.entered]
+    :no_exit(entered) => [entered]
+    :no_entry(_) | :no_passage => []
+  })
+}
+
+pub spec fn exit_times(visits: [Visit]) -> [Moment] {
+  visits.flat_map(visit => match visit {
+    :whole(stay) => [stay.exited]
+    :no_entry(exited) => [exited]
+    :no_exit(_) | :no_passage => []
+  })
 }
 
 pub fn Visit.stay(self) -> Stay? {

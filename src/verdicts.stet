@@ -1,9 +1,9 @@
 // Decides whether one ticket's visits are settled or held. They share a discount, a cap and
 // payments, so they're all settled together or not at all.
-import ./bills { Line, bill }
+import ./bills { Line, bill, day_total, is_priced }
 import ./devices { Device }
 import ./rates { Rates }
-import ./tickets { Activity, Visit }
+import ./tickets { Activity, Visit, entry_times, exit_times }
 
 pub type Verdict = settled(List<Line>) | held(Hold)
 
@@ -21,6 +21,9 @@ pub fn decide(activity: Activity, rates: Rates, unread: [Device]) -> Verdict {
       and (unread.is_empty() or every line in lines { line.status() != :underpaid })
   }
 
+  claim result.is_priced(rates, activity.is_rider)
+  claim result.entry_times() == activity.entries.sorted()
+  claim result.exit_times() == activity.exits.sorted()
   claim if result is :held(hold) { hold.paid_cents == activity.paid_cents }
   claim if result is :held(hold) and hold.reason is :waiting(devices) {
     not devices.is_empty() and every device in devices { unread.has(device) }
@@ -43,6 +46,7 @@ pub fn decide(activity: Activity, rates: Rates, unread: [Device]) -> Verdict {
 
   stays = visits.map(visit => visit.stay() else panic("every visit is whole"))
   lines = bill(stays, rates, activity.is_rider, activity.paid_cents)
+  proof whole_visits(visits, lines)
   needs_validators = lines.any(line => line.status() == :underpaid)
     or lines != bill(stays, rates, true, activity.paid_cents)
 
@@ -53,6 +57,33 @@ pub fn decide(activity: Activity, rates: Rates, unread: [Device]) -> Verdict {
 
 pub fn held(activity: Activity, take reason: Reason) -> Verdict {
   :held(Hold { visits: activity.visits(), paid_cents: activity.paid_cents, reason })
+}
+
+// Each stay has its own fee, and the day's charges are those fees less any discount, up to the cap.
+pub spec fn Verdict.is_priced(self, rates: Rates, is_rider: Bool) -> Bool {
+  :settled(lines) = self else return true
+  (every line in lines { is_priced(line, rates) })
+    and lines.sum(line => line.charged_cents) == day_total(lines, rates, is_rider)
+}
+
+pub spec fn Verdict.entry_times(self) -> [Moment] {
+  match self {
+    :settled(lines) => lines.map(line => line.stay.entered)
+    :held(hold) => entry_times(hold.visits)
+  }
+}
+
+pub spec fn Verdict.exit_times(self) -> [Moment] {
+  match self {
+    :settled(lines) => lines.map(line => line.stay.exited)
+    :held(hold) => exit_times(hold.visits)
+  }
+}
+
+proof fn whole_visits(visits: [Visit], lines: [Line]) {
+  require visits.size == lines.size, every at, line in lines { visits[at] == :whole(line.stay) }
+  claim entry_times(visits) == lines.map(line => line.stay.entered)
+  claim exit_times(visits) == lines.map(line => line.stay.exited)
 }
 
 // Only validators can be unread when a ticket is settled. Whether or not one of them turns out to
