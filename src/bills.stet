@@ -23,7 +23,10 @@ pub fn bill(stays: [Stay], rates: Rates, is_rider: Bool, paid_cents: Int) -> Lis
   require not stays.is_empty(), paid_cents >= 0
 
   claim result.size == stays.size
-  claim every at, line in result { line.stay == stays[at] and is_priced(line, rates) }
+  claim every at, line in result {
+    line.stay == stays[at] and line.fee_cents == price(line.stay, rates)
+  }
+
   claim result.sum(line => line.charged_cents) <= rates.daily_cap_cents
   claim result.sum(line => line.charged_cents) == day_total(result, rates, is_rider)
   claim every line in result { 0 <= line.charged_cents <= line.fee_cents }
@@ -36,7 +39,10 @@ pub fn bill(stays: [Stay], rates: Rates, is_rider: Bool, paid_cents: Int) -> Lis
 
   var lines = List<Line>(), fees = 0, owed = 0, unspent = paid_cents
   for at, stay in stays {
-    invariant every done, line in lines { line.stay == stays[done] and is_priced(line, rates) }
+    invariant every done, line in lines {
+      line.stay == stays[done] and line.fee_cents == price(line.stay, rates)
+    }
+
     invariant fees == lines.sum(line => line.fee_cents)
     invariant owed == lines.sum(line => line.charged_cents)
     invariant owed == day_total(lines, rates, is_rider)
@@ -58,12 +64,15 @@ pub fn bill(stays: [Stay], rates: Rates, is_rider: Bool, paid_cents: Int) -> Lis
   lines
 }
 
-pub spec fn is_priced(line: Line, rates: Rates) -> Bool {
-  line.fee_cents == rates.periods_begun(line.stay.exited - line.stay.entered) * rates.period_cents
+pub spec fn price(stay: Stay, rates: Rates) -> Int {
+  rates.periods_begun(stay.exited - stay.entered) * rates.period_cents
 }
 
 pub spec fn day_total(lines: [Line], rates: Rates, is_rider: Bool) -> Int {
-  fees = lines.sum(line => line.fee_cents)
+  due(lines.sum(line => line.fee_cents), rates, is_rider)
+}
+
+pub spec fn due(fees: Int, rates: Rates, is_rider: Bool) -> Int {
   discounted = if is_rider { fees - rates.rider_discount_cents } else { fees }
   if discounted < 0 { 0 } else { min(discounted, rates.daily_cap_cents) }
 }

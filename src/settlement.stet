@@ -29,19 +29,73 @@ pub fn settle(sources: [Source], rates: Rates) -> Map<Text, Verdict> {
   // validation.
   claim every ticket, verdict in result { verdict.is_priced(rates, is_validated(ticket, sources)) }
 
-  lots = Set.of(sources.flat_map(source => source.device.lots))
+  claim every ticket, verdict in result { names_its_devices(ticket, verdict, sources, rates) }
+
+  lots = known_lots(sources)
   unread = unread_devices(sources, lots)
   var by_ticket = Map<Text, Verdict>()
   for ticket, activity in activities(sources) {
-    lot = lot_of(ticket)
-    by_ticket[ticket] = if lots.has(lot) {
-      verdicts.decide(activity, rates, unread.filter(device => device.serves(lot)))
-    } else {
-      verdicts.held(activity, :unknown_lot)
-    }
+    by_ticket[ticket] = judge(ticket, activity, rates, lots, unread)
   }
 
   by_ticket
+}
+
+fn judge(
+  ticket: Str,
+  activity: Activity,
+  rates: Rates,
+  lots: Set<LotName>,
+  unread: [Device],
+) -> Verdict {
+  claim accounted_for(result) == activity.paid_cents and result.is_priced(rates, activity.is_rider)
+  claim is_permutation(result.entry_times(), activity.entries)
+  claim is_permutation(result.exit_times(), activity.exits)
+  claim every sources: List<Source> {
+    if is_logged(activity, ticket, sources) and describes(lots, unread, lot_of(ticket), sources) {
+      is_safe(ticket, result, sources, rates) and names_its_devices(ticket, result, sources, rates)
+    }
+  }
+
+  lot = lot_of(ticket)
+  if not lots.has(lot) { return verdicts.held(activity, :unknown_lot) }
+  verdicts.decide(activity, rates, unread.filter(device => device.serves(lot)))
+}
+
+spec fn describes(lots: Set<LotName>, unread: [Device], lot: Str, sources: [Source]) -> Bool {
+  lots.has(lot) == is_known(lot, sources)
+    and (not lots.has(lot) or lists_unread(unread, lot, sources))
+}
+
+// A ticket waits only for unread devices that may hold more of it, and it names all of those. The
+// exception is a validator, for a ticket that has paid in full and would gain nothing by it.
+spec fn names_its_devices(ticket: Str, verdict: Verdict, sources: [Source], rates: Rates) -> Bool {
+  lot = lot_of(ticket)
+  if verdict is :held(hold) and hold.reason is :unknown_lot { return not is_known(lot, sources) }
+
+  is_known(lot, sources)
+    and (every named in verdict.awaited() {
+      any source in sources {
+        source.device.name == named.name and may_hold_more(source, lot)
+      }
+    })
+    and every source in sources {
+      if may_hold_more(source, lot) and not verdict.names(source.device) {
+        source.device.only_validates() and verdict.is_covered(rates, is_validated(ticket, sources))
+      }
+    }
+}
+
+spec fn is_known(lot: Str, sources: [Source]) -> Bool {
+  any source in sources { source.device.serves(lot) }
+}
+
+spec fn may_hold_more(source: Source, lot: Str) -> Bool {
+  not source.log.is_read() and takes_tickets_of(source, lot)
+}
+
+spec fn takes_tickets_of(source: Source, lot: Str) -> Bool {
+  source.device.serves(lot) or any _, event in source.log.events { lot_of(event.ticket) == lot }
 }
 
 // The three ways in which a settled ticket could wrong its driver.
@@ -125,12 +179,41 @@ fn all_events(sources: [Source]) -> List<Event> {
   events
 }
 
+fn known_lots(sources: [Source]) -> Set<LotName> {
+  claim every lot: Text { result.has(lot) == is_known(lot, sources) }
+
+  Set.of(sources.flat_map(source => source.device.lots))
+}
+
+// Whether those of `unread` that serve this lot are just the devices that may hold more of it.
+spec fn lists_unread(unread: [Device], lot: Str, sources: [Source]) -> Bool {
+  (every source in sources {
+    if may_hold_more(source, lot) {
+      any device in unread { device.serves(lot) and stands_for(device, source) }
+    }
+  })
+    and every device in unread {
+      if device.serves(lot) {
+        any source in sources { may_hold_more(source, lot) and stands_for(device, source) }
+      }
+    }
+}
+
+spec fn stands_for(device: Device, source: Source) -> Bool {
+  device.name == source.device.name and device.only_validates() == source.device.only_validates()
+}
+
 fn unread_devices(sources: [Source], lots: Set<LotName>) -> List<Device> {
+  claim every lot in lots { lists_unread(result, lot, sources) }
+
   sources.filter(source => not source.log.is_read()).map(source => with_lots_seen(source, lots))
 }
 
 // A device that has logged another lot's ticket may hold more of them, whatever the site file says.
 fn with_lots_seen(source: Source, lots: Set<LotName>) -> Device {
+  claim stands_for(result, source)
+  claim every lot in lots { result.serves(lot) == takes_tickets_of(source, lot) }
+
   others = lots.keys().filter(lot => {
     not source.device.serves(lot)
       and source.log.events.any((_, event) => lot_of(event.ticket) == lot)

@@ -24,6 +24,8 @@ type Coins = Int where 0 <= it <= 6
 // A car comes some hours after it last left, and pays in coins of 150 cents.
 data Trip { car: Car, away: Hours, stay: Hours, coins: Coins, rides: Bool }
 
+type Trips = List<Trip> where it.size <= 8
+
 // The events of a day of trips, still to be numbered.
 fn events_of(trips: [Trip]) -> List<Event> {
   var events = List<Event>(), left_at = Map<Car, Int>()
@@ -108,6 +110,19 @@ test "what's settled from part of the logs is what the whole logs say" (
     } else {
       expect verdict == truth[ticket]
     }
+  }
+}
+
+test "a held ticket is settled once the devices that it names are read" (
+  trips: Trips,
+  losses: List<Loss>,
+) {
+  some_losses = losses.first_items(3)
+  for ticket, verdict in day_of(trips, some_losses) {
+    :held(hold) = verdict else continue
+    :waiting(awaited) = hold.reason else panic("every trip is whole, so only a device can hold it")
+    others = some_losses.filter(loss => not awaited.has(site[loss.device]))
+    expect day_of(trips, others)[ticket] is :settled(_)
   }
 }
 

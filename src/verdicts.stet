@@ -1,6 +1,6 @@
 // Decides whether one ticket's visits are settled or held. They share a discount, a cap and
 // payments, so they're all settled together or not at all.
-import ./bills { Line, bill, day_total, is_priced }
+import ./bills { Line, bill, day_total, due, price }
 import ./devices { Device }
 import ./rates { Rates }
 import ./tickets { Activity, Visit, entry_times, exit_times }
@@ -29,10 +29,17 @@ pub fn decide(activity: Activity, rates: Rates, unread: [Device]) -> Verdict {
     not devices.is_empty() and every device in devices { unread.has(device) }
   }
 
+  claim every device in unread {
+    result.names(device)
+      or (device.only_validates() and result.is_covered(rates, activity.is_rider))
+  }
+
   // Nothing is held without a cause.
   claim if unread.is_empty() and activity.visits().all(visit => visit is :whole(_)) {
     result is :settled(_)
   }
+
+  claim not (result is :held(hold) and hold.reason is :unknown_lot)
 
   visits = activity.visits()
   if not visits.all(visit => visit is :whole(_)) {
@@ -49,6 +56,8 @@ pub fn decide(activity: Activity, rates: Rates, unread: [Device]) -> Verdict {
   proof whole_visits(visits, lines)
   needs_validators = lines.any(line => line.status() == :underpaid)
     or lines != bill(stays, rates, true, activity.paid_cents)
+  prove fees_of(visits, rates) == lines.sum(line => line.fee_cents)
+  prove needs_validators or lines.sum(line => line.charged_cents) <= activity.paid_cents
 
   // A pay station always matters, since even a driver who has paid in full may have paid twice.
   awaited = unread.filter(device => device.may_be(:pay_station) or needs_validators)
@@ -62,8 +71,32 @@ pub fn held(activity: Activity, take reason: Reason) -> Verdict {
 // Each stay has its own fee, and the day's charges are those fees less any discount, up to the cap.
 pub spec fn Verdict.is_priced(self, rates: Rates, is_rider: Bool) -> Bool {
   :settled(lines) = self else return true
-  (every line in lines { is_priced(line, rates) })
+  (every line in lines { line.fee_cents == price(line.stay, rates) })
     and lines.sum(line => line.charged_cents) == day_total(lines, rates, is_rider)
+}
+
+pub spec fn Verdict.awaited(self) -> [Device] {
+  if self is :held(hold) and hold.reason is :waiting(devices) { devices } else { [] }
+}
+
+pub spec fn Verdict.names(self, device: Device) -> Bool {
+  any named in @awaited() { named.name == device.name }
+}
+
+// Whether the ticket has paid all that it owes, and would owe no less with a validation.
+pub spec fn Verdict.is_covered(self, rates: Rates, is_rider: Bool) -> Bool {
+  (fees, paid_cents) = match self {
+    :settled(lines) => (lines.sum(line => line.fee_cents), lines.sum(line => line.paid_cents))
+    :held(hold) if hold.visits.all(visit => visit is :whole(_)) =>
+      (fees_of(hold.visits, rates), hold.paid_cents)
+    :held(_) => return false
+  }
+
+  due(fees, rates, true) == due(fees, rates, is_rider) <= paid_cents
+}
+
+spec fn fees_of(visits: [Visit], rates: Rates) -> Int {
+  visits.sum(visit => if visit is :whole(stay) { price(stay, rates) } else { 0 })
 }
 
 pub spec fn Verdict.entry_times(self) -> [Moment] {
