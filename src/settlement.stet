@@ -1,5 +1,7 @@
 // Settles a whole day. The result depends only on the logs and the rates, and nothing is carried
 // over from an earlier run's result, so a rerun can't count anything twice.
+part finality
+
 import ./devices { Action, Device, LotName, lot_of }
 import ./logs { Event }
 import ./rates { Rates }
@@ -16,7 +18,7 @@ pub fn settle(sources: [Source], rates: Rates) -> Map<Text, Verdict> {
   }
 
   claim every ticket, verdict in result {
-    accounted_for(verdict) == logged_payments(ticket, sources)
+    is_seen(ticket, sources) and accounted_for(verdict) == logged_payments(ticket, sources)
   }
 
   // Each logged entry and exit is in exactly one of its ticket's visits, and no other is.
@@ -30,6 +32,9 @@ pub fn settle(sources: [Source], rates: Rates) -> Map<Text, Verdict> {
   claim every ticket, verdict in result { verdict.is_priced(rates, is_validated(ticket, sources)) }
 
   claim every ticket, verdict in result { names_its_devices(ticket, verdict, sources, rates) }
+
+  // This is for `settled_is_final`, which compares two runs.
+  claim every ticket, verdict in result { is_decided(ticket, verdict, sources, rates) }
 
   lots = known_lots(sources)
   unread = unread_devices(sources, lots)
@@ -57,11 +62,26 @@ fn judge(
     }
   }
 
+  claim every sources: List<Source> {
+    if is_logged(activity, ticket, sources) and describes(lots, unread, lot_of(ticket), sources) {
+      is_decided(ticket, result, sources, rates)
+    }
+  }
+
   lot = lot_of(ticket)
   if not lots.has(lot) { return verdicts.held(activity, :unknown_lot) }
-  verdicts.decide(activity, rates, unread.filter(device => device.serves(lot)))
+  at_lot = unread.filter(device => device.serves(lot))
+  verdict = verdicts.decide(activity, rates, at_lot)
+  prove every sources: List<Source> {
+    if is_logged(activity, ticket, sources) and describes(lots, unread, lot, sources) {
+      decides(activity, at_lot, ticket, verdict, sources, rates)
+    }
+  }
+
+  verdict
 }
 
+// Whether `lots` and `unread` say of this lot what the sources do.
 spec fn describes(lots: Set<LotName>, unread: [Device], lot: Str, sources: [Source]) -> Bool {
   lots.has(lot) == is_known(lot, sources)
     and (not lots.has(lot) or lists_unread(unread, lot, sources))
@@ -125,6 +145,12 @@ spec fn logged_times(ticket: Str, action: Action, sources: [Source]) -> [Moment]
   sources.flat_map(source => tickets.times_of(ticket, action, source.log.events.values()))
 }
 
+spec fn is_seen(ticket: Str, sources: [Source]) -> Bool {
+  any source in sources {
+    any _, event in source.log.events { event.ticket == ticket }
+  }
+}
+
 spec fn is_validated(ticket: Str, sources: [Source]) -> Bool {
   not logged_times(ticket, :validation, sources).is_empty()
 }
@@ -134,6 +160,7 @@ fn activities(sources: [Source]) -> Map<Text, Activity> {
     every event in source.log.events.values() { result.has(event.ticket) }
   }
 
+  claim every ticket, _ in result { is_seen(ticket, sources) }
   claim every ticket, activity in result { is_logged(activity, ticket, sources) }
 
   tickets.gather(all_events(sources))
@@ -159,8 +186,11 @@ fn all_events(sources: [Source]) -> List<Event> {
     every event in source.log.events.values() { result.has(event) }
   }
 
+  claim every event in result { is_seen(event.ticket, sources) }
+
   var events = List<Event>()
   for at, source in sources {
+    invariant every event in events { is_seen(event.ticket, sources) }
     invariant every ticket: Text {
       tickets.paid_for(ticket, events) == logged_payments(ticket, sources[..at])
     }

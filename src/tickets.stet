@@ -17,6 +17,10 @@ pub type Visit = whole(Stay) | no_exit(entered: Moment) | no_entry(exited: Momen
 
 pub fn gather(events: [Event]) -> Map<Text, Activity> {
   claim every event in events { result.has(event.ticket) }
+  claim every ticket, _ in result {
+    any event in events { event.ticket == ticket }
+  }
+
   claim every ticket, activity in result { activity.paid_cents == paid_for(ticket, events) }
   claim every ticket, activity in result {
     activity.entries == times_of(ticket, :entry, events)
@@ -26,6 +30,10 @@ pub fn gather(events: [Event]) -> Map<Text, Activity> {
 
   var tickets = Map<Text, Activity>()
   for at, event in events {
+    invariant every ticket, _ in tickets {
+      any event in events { event.ticket == ticket }
+    }
+
     invariant every earlier in events[..at] { tickets.has(earlier.ticket) }
     invariant every ticket: Text {
       (tickets.get(ticket)?.paid_cents else 0) == paid_for(ticket, events[..at])

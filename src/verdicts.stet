@@ -129,3 +129,21 @@ pub proof fn settled_is_final(activity: Activity, rates: Rates, unread: [Device]
       and decide(Activity { ..activity, is_rider: true }, rates, []) == :settled(lines)
   }
 }
+
+// The same goes for a rerun that reads only some of those validators.
+pub proof fn stays_settled(
+  activity: Activity,
+  later: Activity,
+  rates: Rates,
+  unread: [Device],
+  still_unread: [Device],
+) {
+  require identical(later, activity)
+    or (not unread.is_empty() and identical(later, Activity { ..activity, is_rider: true }))
+  require every device in still_unread { device.only_validates() and not unread.is_empty() }
+
+  claim if decide(activity, rates, unread) returns :settled(lines)
+      and decide(later, rates, still_unread) returns verdict {
+    verdict == :settled(lines)
+  }
+}

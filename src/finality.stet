@@ -1,0 +1,146 @@
+// The proof that what's settled stays settled as the missing devices are read.
+part of settlement
+
+// A ticket that's settled from one run's logs is settled in just the same way from a later run's.
+pub proof fn settled_is_final(ticket: Text, first: [Source], later: [Source], rates: Rates) {
+  require first.size == later.size
+  require every at in 0..first.size { reads_on(first[at], later[at], lot_of(ticket)) }
+
+  claim if settle(first, rates) returns before
+      and settle(later, rates) returns after
+      and before.get(ticket) is some(:settled(lines)) {
+    after.get(ticket) == :settled(lines)
+  }
+
+  if settle(first, rates) returns before
+      and settle(later, rates) returns after
+      and before.get(ticket) is some(:settled(lines)) {
+    lot = lot_of(ticket)
+    prove every source in first {
+      if may_hold_more(source, lot) { source.device.only_validates() }
+    }
+
+    prove every at in 0..first.size { adds_only_validations(ticket, first[at], later[at]) } by {
+      one_device(ticket, first[at], later[at])
+    }
+
+    all_devices(ticket, first, later)
+    prove is_known(lot, first) and is_known(lot, later)
+    prove is_seen(ticket, first)
+    prove is_seen(ticket, later)
+    prove after.has(ticket)
+    prove every source in later {
+      if may_hold_more(source, lot) {
+        source.device.only_validates() and any earlier in first { may_hold_more(earlier, lot) }
+      }
+    }
+
+    prove every activity: Activity, unread: List<Device>, later_activity: Activity, still_unread: List<Device> {
+      if decides(activity, unread, ticket, before[ticket], first, rates)
+          and decides(later_activity, still_unread, ticket, after[ticket], later, rates) {
+        after[ticket] == :settled(lines)
+      }
+    } by {
+      prove unread.is_empty() == every source in first { not may_hold_more(source, lot) }
+      verdicts.stays_settled(activity, later_activity, rates, unread, still_unread)
+    }
+
+    prove is_decided(ticket, before[ticket], first, rates)
+    prove is_decided(ticket, after[ticket], later, rates)
+    prove every activity: Activity, unread: List<Device> {
+      if decides(activity, unread, ticket, before[ticket], first, rates) {
+        after[ticket] == :settled(lines)
+      }
+    }
+
+    prove after[ticket] == :settled(lines)
+    prove after.get(ticket) == :settled(lines)
+  }
+}
+
+// A log that was read is left as it is, and any other only grows. This takes the site file's word
+// that a device won't bring up a lot that it isn't listed for, unless it already has.
+spec fn reads_on(first: Source, later: Source, lot: Str) -> Bool {
+  if first.log.is_read() { return identical(later, first) }
+
+  later.device == first.device
+    and (every number, event in first.log.events { later.log.events.get(number) == event })
+    and (takes_tickets_of(first, lot) or not takes_tickets_of(later, lot))
+}
+
+// Whether the verdict is what `decide` makes of the ticket's events and its lot's unread devices.
+spec fn is_decided(ticket: Str, verdict: Verdict, sources: [Source], rates: Rates) -> Bool {
+  not is_known(lot_of(ticket), sources) or any activity: Activity, unread: List<Device> {
+    decides(activity, unread, ticket, verdict, sources, rates)
+  }
+}
+
+spec fn decides(
+  activity: Activity,
+  unread: [Device],
+  ticket: Str,
+  verdict: Verdict,
+  sources: [Source],
+  rates: Rates,
+) -> Bool {
+  is_logged(activity, ticket, sources)
+    and lists_unread(unread, lot_of(ticket), sources)
+    and (every device in unread { device.serves(lot_of(ticket)) })
+    and verdicts.decide(activity, rates, unread) returns _
+    and verdicts.decide(activity, rates, unread) == verdict
+}
+
+spec fn adds_only_validations(ticket: Str, first: Source, later: Source) -> Bool {
+  (before, after) = (first.log.events.values(), later.log.events.values())
+  was_validated = not tickets.times_of(ticket, :validation, before).is_empty()
+  is_now = not tickets.times_of(ticket, :validation, after).is_empty()
+  tickets.times_of(ticket, :entry, after) == tickets.times_of(ticket, :entry, before)
+    and tickets.times_of(ticket, :exit, after) == tickets.times_of(ticket, :exit, before)
+    and tickets.paid_for(ticket, after) == tickets.paid_for(ticket, before)
+    and (is_now == was_validated or (is_now and may_hold_more(first, lot_of(ticket))))
+}
+
+proof fn one_device(ticket: Text, first: Source, later: Source) {
+  require reads_on(first, later, lot_of(ticket))
+  require not may_hold_more(first, lot_of(ticket)) or first.device.only_validates()
+
+  claim adds_only_validations(ticket, first, later)
+
+  if not first.log.is_read() {
+    (before, after) = (first.log.events.values(), later.log.events.values())
+    prove every event in before { after.has(event) }
+    prove every event in after {
+      event.ticket != ticket
+        or (event.action == :validation and may_hold_more(first, lot_of(ticket)))
+    }
+
+    only_validated(ticket, before)
+    only_validated(ticket, after)
+  }
+}
+
+proof fn only_validated(ticket: Text, events: [Event]) {
+  require every event in events { event.ticket != ticket or event.action == :validation }
+
+  claim tickets.times_of(ticket, :entry, events).is_empty()
+  claim tickets.times_of(ticket, :exit, events).is_empty()
+  claim tickets.paid_for(ticket, events) == 0
+  claim tickets.times_of(ticket, :validation, events).is_empty()
+    == every event in events { event.ticket != ticket }
+}
+
+proof fn all_devices(ticket: Text, first: [Source], later: [Source]) {
+  require first.size == later.size
+  require every at in 0..first.size { adds_only_validations(ticket, first[at], later[at]) }
+
+  claim logged_times(ticket, :entry, later) == logged_times(ticket, :entry, first)
+  claim logged_times(ticket, :exit, later) == logged_times(ticket, :exit, first)
+  claim logged_payments(ticket, later) == logged_payments(ticket, first)
+  claim is_validated(ticket, later) == is_validated(ticket, first)
+    or (is_validated(ticket, later)
+      and any source in first { may_hold_more(source, lot_of(ticket)) })
+
+  if first.size > 0 {
+    all_devices(ticket, first[..first.size - 1], later[..first.size - 1])
+  }
+}
