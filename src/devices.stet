@@ -36,6 +36,11 @@ pub spec fn Device.only_validates(self) -> Bool {
 }
 
 // A ticket such as north-1042 begins with the name of its lot.
-pub fn lot_of(ticket: Str) -> Str { ticket.cut('-').0 }
+pub fn lot_of(ticket: Str) -> Str {
+  claim not result.has('-') and ticket.starts_with(result)
+  claim ticket.size == result.size or ticket[result.size] == '-'
+
+  ticket.cut('-').0
+}
 
 expect lot_of("north-10-42") == "north"

@@ -32,6 +32,7 @@ pub fn settle(sources: [Source], rates: Rates) -> Map<Text, Verdict> {
   claim every ticket, verdict in result { verdict.is_priced(rates, is_validated(ticket, sources)) }
 
   claim every ticket, verdict in result { names_its_devices(ticket, verdict, sources, rates) }
+  claim every _, verdict in result { verdict.has_cause() }
 
   // This is for `settled_is_final`, which compares two runs.
   claim every ticket, verdict in result { is_decided(ticket, verdict, sources, rates) }
@@ -54,6 +55,7 @@ fn judge(
   unread: [Device],
 ) -> Verdict {
   claim accounted_for(result) == activity.paid_cents and result.is_priced(rates, activity.is_rider)
+  claim result.has_cause()
   claim is_permutation(result.entry_times(), activity.entries)
   claim is_permutation(result.exit_times(), activity.exits)
   claim every sources: List<Source> {

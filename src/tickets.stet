@@ -74,6 +74,7 @@ fn Activity.record(edit self, event: Event) {
 pub fn Activity.visits(self) -> List<Visit> {
   claim result.size > 0
   claim entry_times(result) == @entries.sorted() and exit_times(result) == @exits.sorted()
+  claim result.all(visit => visit is :whole(_)) == alternate(@entries.sorted(), @exits.sorted())
 
   if @entries.is_empty() and @exits.is_empty() { return [:no_passage] }
 
@@ -82,9 +83,23 @@ pub fn Activity.visits(self) -> List<Visit> {
   var visits = List<Visit>(), next_exit = 0
   for at, entered in entries {
     invariant entry_times(visits) == entries[..at] and exit_times(visits) == exits[..next_exit]
+    invariant if alternate(entries, exits) {
+      next_exit == at and visits.all(visit => visit is :whole(_))
+    }
+
+    invariant if visits.all(visit => visit is :whole(_)) {
+      next_exit == at and every done in 0..at { is_in_turn(entries, exits, done) }
+    }
 
     while exits.get(next_exit) is some(exited) and exited < entered {
       invariant entry_times(visits) == entries[..at] and exit_times(visits) == exits[..next_exit]
+      invariant if alternate(entries, exits) {
+        next_exit == at and visits.all(visit => visit is :whole(_))
+      }
+
+      invariant if visits.all(visit => visit is :whole(_)) {
+        next_exit == at and every done in 0..at { is_in_turn(entries, exits, done) }
+      }
 
       visits.push(:no_entry(exited))
       next_exit += 1
@@ -99,13 +114,26 @@ pub fn Activity.visits(self) -> List<Visit> {
     }
   }
 
+  spec were_whole = visits.all(visit => visit is :whole(_))
   for at, exited in exits[next_exit..] {
     invariant entry_times(visits) == entries and exit_times(visits) == exits[..next_exit + at]
+    invariant visits.all(visit => visit is :whole(_)) == (at == 0 and were_whole)
 
     visits.push(:no_entry(exited))
   }
 
   visits
+}
+
+// Whether the ticket went in and out by turns, and ended outside.
+pub spec fn alternate(entries: [Moment], exits: [Moment]) -> Bool {
+  entries.size == exits.size > 0 and every at in 0..entries.size { is_in_turn(entries, exits, at) }
+}
+
+spec fn is_in_turn(entries: [Moment], exits: [Moment], at: Int) -> Bool {
+  entries.get(at) is some(entered)
+    and exits.get(at) is some(exited)
+    and entered <= exited <= (entries.get(at + 1) else exited)
 }
 
 pub spec fn entry_times(visits: [Visit]) -> [Moment] {

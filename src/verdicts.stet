@@ -3,7 +3,7 @@
 import ./bills { Line, bill, day_total, due, price }
 import ./devices { Device }
 import ./rates { Rates }
-import ./tickets { Activity, Visit, entry_times, exit_times }
+import ./tickets { Activity, Visit, alternate, entry_times, exit_times }
 
 pub type Verdict = settled(List<Line>) | held(Hold)
 
@@ -39,6 +39,7 @@ pub fn decide(activity: Activity, rates: Rates, unread: [Device]) -> Verdict {
     result is :settled(_)
   }
 
+  claim result.has_cause()
   claim not (result is :held(hold) and hold.reason is :unknown_lot)
 
   visits = activity.visits()
@@ -73,6 +74,21 @@ pub spec fn Verdict.is_priced(self, rates: Rates, is_rider: Bool) -> Bool {
   :settled(lines) = self else return true
   (every line in lines { line.fee_cents == price(line.stay, rates) })
     and lines.sum(line => line.charged_cents) == day_total(lines, rates, is_rider)
+}
+
+// Settled stays never overlap, and a ticket is held as unpaired only if its passages don't pair up.
+pub spec fn Verdict.has_cause(self) -> Bool {
+  (entries, exits) = (@entry_times(), @exit_times())
+  :held(hold) = self else return alternate(entries, exits)
+  match hold.reason {
+    :waiting(devices) => not devices.is_empty()
+    :unpaired => is_in_order(entries) and is_in_order(exits) and not alternate(entries, exits)
+    :unknown_lot => true
+  }
+}
+
+spec fn is_in_order(times: [Moment]) -> Bool {
+  every at in 1..times.size { times[at - 1] <= times[at] }
 }
 
 pub spec fn Verdict.awaited(self) -> [Device] {
