@@ -49,4 +49,5 @@ SPEC.md is a brief, so these were decided here. The owner should confirm them.
 - A renamed device's old name is no longer waited for once its whole log is read under the new one.
   If nothing was read under the old name, the two can't be matched, and the day goes on waiting.
 - If two devices in the site file have the same log, the later one counts as unread.
-- After a crash between the two lists, a visit may be in both until the next run.
+- After a crash while the lists are being saved, a visit may be in both until the next run. The lists
+  are only complete once a run has ended with 0 or 1.

@@ -4,6 +4,7 @@ import json { Json }
 import time
 import ./devices { Device }
 import ./logs { Log }
+import ./reports
 import ./sources { Source }
 import ./terms { Terms, names_differ }
 
@@ -71,10 +72,14 @@ pub fn Books.save_log(self, source: Source) {
   io.save("{@folder}/logs/{source.device.name}.json", json.encode(source.log))
 }
 
-// A rerun moves visits from held to settled, so in this order a crash can't leave one in neither.
+// A rerun can move visits either way. Each joins its new list before it leaves its old one, so that
+// a crash can't leave it in neither.
 pub fn Books.save_lists(self, settled: Str, held: Str) {
+  earlier = io.read("{@folder}/held.csv") catch io.Error { reason: :missing, .. } { [] }
+  leaving = reports.rows_leaving(earlier.utf8_lossy(), held)
+  io.save("{@folder}/held.csv", held + leaving)
   io.save("{@folder}/settled.csv", settled)
-  io.save("{@folder}/held.csv", held)
+  if not leaving.is_empty() { io.save("{@folder}/held.csv", held) }
 }
 
 // What a damaged file held may be nowhere else by now, so it isn't replaced unasked.

@@ -391,6 +391,20 @@ test "however a rerun ends, each visit is in a list" {
   })
 }
 
+test "however a rerun ends, a visit that goes back to being held is in a list" {
+  set_time_limit(120s)
+  with_site(() => {
+    write_file("site.json", site_file([north_in, north_out, north_pay]))
+    expect close().exit_code == 0
+
+    write_file("site.json", site_file())
+    _ = simulate(() => close("0s"))
+    for ticket in ["north-1", "north-2", "north-3"] {
+      expect [settled(), held()].any(list => list is some(sheet) and sheet.contains(ticket))
+    }
+  })
+}
+
 test "flaky devices and short runs add up to the same day" {
   set_time_limit(120s)
   with_site(() => {

@@ -57,6 +57,21 @@ pub fn held_csv(day: Map<Text, Verdict>) -> Text {
   sheet.take_text()
 }
 
+// The rows of an earlier held list whose tickets aren't in this one.
+pub fn rows_leaving(earlier: Str, held: Str) -> Text {
+  var staying = Set<Text>(), leaving = csv.Writer.for_programs(',', line_ending: :lf)
+  each_row(held, row => { staying.add(row[0]) }) catch _ { panic("held_csv writes valid CSV") }
+
+  // The list is about to be replaced, so one that someone has spoiled mustn't stop the run.
+  each_row(earlier, row => if not staying.has(row[0]) { leaving.write_row(row) }) catch _ {}
+  leaving.take_text()
+}
+
+fn each_row(sheet: Str, visit: fn([Text])) {
+  var reader = csv.reader(sheet, ',')
+  while reader.next() { visit(reader.row) }
+}
+
 // Tickets come from the devices, so a spreadsheet mustn't be able to run one as a formula.
 fn new_sheet() -> csv.Writer { csv.Writer.for_people(',', line_ending: :lf) }
 

@@ -1,3 +1,4 @@
+import ./devices { Device }
 import ./logs { Event, Extent }
 import ./samples { bus, hour, north_pay, usual_rates }
 import ./tickets { Activity }
@@ -52,4 +53,52 @@ test "an unread log's gaps are listed" {
   entry = Event { number: 2, at: hour(8), ticket: "north-1", action: :entry }
   log.add(Extent { total_events: 9, page_size: 3 }, [entry])
   expect shortfall(log) == "missing events 1, 3-9"
+}
+
+test "the rows that leave the held list are those of the tickets that aren't held now" {
+  held = held_csv(mixed_day())
+  gone = "\"north,\n9\",,,0,no_passage,\n'=1,,,0,unknown_lot,\n"
+  expect rows_leaving(held + gone, held) == gone
+  expect rows_leaving(each("", "\n\n", "\"spoiled", held), held) == ""
+}
+
+test "the lists read back as the verdicts, whatever is in a ticket" (
+  ticket: Text,
+  activity: Activity,
+  unread: List<Device>,
+) {
+  verdict = verdicts.decide(activity, usual_rates, unread)
+  day: Map<Text, Verdict> = Map.of_pairs([(ticket, verdict)])
+  settled = csv.rows(settled_csv(day), ',')[1..]
+  held = csv.rows(held_csv(day), ',')[1..]
+  expect (settled + held).all(row => csv.unescape_formula(row[0]) == ticket)
+  expect rows_leaving(held_csv(day), held_csv(day)) == ""
+  match verdict {
+    :settled(lines) => {
+      expect held.is_empty()
+      expect settled.map(row => (row[3].to_int(), row[4].to_int(), row[5].to_int())) == lines.map(
+        line => (some(line.fee_cents), some(line.charged_cents), some(line.paid_cents))
+      )
+    }
+    :held(hold) => {
+      names = if hold.reason is :waiting(devices) {
+        devices.map(device => "{device.name}")
+      } else {
+        []
+      }
+
+      expect settled.is_empty() and held.size == hold.visits.size
+      expect held.sum(row => row[3].to_int() else panic("it's a number")) == hold.paid_cents
+      expect held.all(row => csv.unescape_formula(row[5]) == names.join(" "))
+    }
+  }
+}
+
+test "each passage with no partner has its own reason" {
+  day: Map<Text, Verdict> = Map.of_pairs([
+    ("north-1", verdicts.decide(Activity { exits: [hour(9)] }, usual_rates, [])),
+    ("north-2", verdicts.decide(Activity { paid_cents: 50 }, usual_rates, [])),
+  ])
+  expect held_csv(day).lines()[1..]
+    == ["north-1,,2027-01-06T09:00:00.000Z,0,no_entry,", "north-2,,,50,no_passage,"]
 }
