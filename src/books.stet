@@ -63,6 +63,8 @@ pub fn Books.record_terms(self, current: Terms) -> Terms {
 }
 
 pub fn Books.load_source(self, device: Device) -> Source {
+  claim if succeeds { result.device == device and result.log.origin?.day == @day }
+
   name = "logs/{device.name}.json"
   saved = load<Log>("{@folder}/logs/{device.name}.json", name) else Log()
   Source(device, @day, saved) catch e { fail Trouble.damaged("{name} is out of place: {e}") }

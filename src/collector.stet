@@ -31,6 +31,10 @@ const save_interval = 5s
 // Asks for the pages that the log lacks, until it's read or the task is canceled, and saves what
 // comes. Returns the last thing that went wrong, if anything did.
 pub fn pull(edit source: Source, address: web.Site, day: time.Date, books: Books) -> Text? {
+  claim source.device == old source.device
+  claim every number, event in old source.log.events { source.log.events.get(number) == event }
+  claim if (old source).log.is_read() { identical(source, old source) }
+
   var pauses = backoff.Backoff.new(max_delay: longest_pause)
   var page = 0, timeout = first_timeout, problem: Text? = none
   var saved = progress(source.log), saved_at = Clock.monotonic()

@@ -142,6 +142,9 @@ fn Log.has_all(self, first: Int, last: Int) -> Bool {
 // The page to ask for after this one, or none if the log is read. It goes round the gaps in turn,
 // so that a page that never comes doesn't hide the ones behind it.
 pub fn Log.next_page(self, after: Int) -> Int? {
+  require after >= 0
+  claim if @is_read() { result is none }
+
   extent = @extent else return 1
   pages = extent.total_events.ceil_div(extent.page_size)
   for step in 0..pages {

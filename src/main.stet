@@ -6,7 +6,7 @@ import printf
 import settings
 import tasks
 import time
-import ./books
+import ./books { Books }
 import ./collector
 import ./repeats
 import ./reports
@@ -54,6 +54,24 @@ fn main() -> u8 {
 }
 
 fn close_day(options: Options, site: Site) -> Ending {
+  // What's settled is every device in the day's terms, at the day's rates, with repeats left out.
+  claim before settlement.settle(given, rates) {
+    last Books.record_terms(_, _) returned recorded
+      and rates == recorded.rates
+      and given.size == recorded.devices.size
+      and every at, source in given { source.device == recorded.devices[at] }
+  }
+
+  claim before settlement.settle(given, _) {
+    last repeats.count_once(_, _) returned trimmed and identical(given, trimmed)
+  }
+
+  claim before Books.save_lists(_, settled, held) {
+    last settlement.settle(_, _) returned day
+      and settled == reports.settled_csv(day)
+      and held == reports.held_csv(day)
+  }
+
   books = books.open(options.books.path(), options.day)
   terms = books.record_terms(site.terms)
   if terms.rates != site.terms.rates {
@@ -64,6 +82,9 @@ fn close_day(options: Options, site: Site) -> Ending {
 
   // Every device has a task of its own, so that dead ones can't use up the places in a pool.
   tasks.limit_waits(options.cutoff, () => tasks.each(edit readings, (_, edit reading) => {
+    invariant readings.size == terms.devices.size
+    invariant every at, other in readings { other.source.device == terms.devices[at] }
+
     reading.problem = match site.addresses.get(reading.source.device.name) {
       some(address) => collector.pull(edit reading.source, address, options.day, books)
       none => "it's no longer in the site file"
