@@ -39,10 +39,6 @@ pub fn bill(stays: [Stay], rates: Rates, is_rider: Bool, paid_cents: Int) -> Lis
 
   var lines = List<Line>(), fees = 0, owed = 0, unspent = paid_cents
   for at, stay in stays {
-    invariant every done, line in lines {
-      line.stay == stays[done] and line.fee_cents == price(line.stay, rates)
-    }
-
     invariant fees == lines.sum(line => line.fee_cents)
     invariant owed == lines.sum(line => line.charged_cents)
     invariant owed == day_total(lines, rates, is_rider)

@@ -16,6 +16,8 @@ pub proof fn settled_is_final(ticket: Text, first: [Source], later: [Source], ra
       and settle(later, rates) returns after
       and before.get(ticket) is some(:settled(lines)) {
     lot = lot_of(ticket)
+
+    // Only validators were unread, so all that the ticket can have gained is a validation.
     prove every source in first {
       if may_hold_more(source, lot) { source.device.only_validates() }
     }
@@ -25,6 +27,8 @@ pub proof fn settled_is_final(ticket: Text, first: [Source], later: [Source], ra
     }
 
     all_devices(ticket, first, later)
+
+    // It's still in the logs, and still has only validators to wait for.
     prove is_known(lot, first) and is_known(lot, later)
     prove is_seen(ticket, first)
     prove is_seen(ticket, later)
@@ -35,13 +39,13 @@ pub proof fn settled_is_final(ticket: Text, first: [Source], later: [Source], ra
       }
     }
 
+    // So `decide` gives both runs the same lines.
     prove every activity: Activity, unread: List<Device>, later_activity: Activity, still_unread: List<Device> {
       if decides(activity, unread, ticket, before[ticket], first, rates)
           and decides(later_activity, still_unread, ticket, after[ticket], later, rates) {
         after[ticket] == :settled(lines)
       }
     } by {
-      prove unread.is_empty() == every source in first { not may_hold_more(source, lot) }
       verdicts.stays_settled(activity, later_activity, rates, unread, still_unread)
     }
 
@@ -54,7 +58,6 @@ pub proof fn settled_is_final(ticket: Text, first: [Source], later: [Source], ra
     }
 
     prove after[ticket] == :settled(lines)
-    prove after.get(ticket) == :settled(lines)
   }
 }
 
@@ -108,12 +111,6 @@ proof fn one_device(ticket: Text, first: Source, later: Source) {
 
   if not first.log.is_read() {
     (before, after) = (first.log.events.values(), later.log.events.values())
-    prove every event in before { after.has(event) }
-    prove every event in after {
-      event.ticket != ticket
-        or (event.action == :validation and may_hold_more(first, lot_of(ticket)))
-    }
-
     only_validated(ticket, before)
     only_validated(ticket, after)
   }

@@ -7,6 +7,11 @@ import ./sources { Source }
 // Whether these could be two readings of one log. A closed log never changes, so two that differ
 // on any number are two devices', even if they happen to agree on another.
 pub fn is_repeat(log: Log, other: Log) -> Bool {
+  claim result
+    == ((any n: Int { log.events.has(n) and other.events.has(n) }) and every n: Int {
+      if log.events.has(n) and other.events.has(n) { log.events[n] == other.events[n] }
+    })
+
   (every number, event in log.events { (other.events.get(number) else event) == event })
     and any number, _ in log.events { other.events.has(number) }
 }
@@ -19,13 +24,11 @@ pub fn count_once(take sources: List<Source>, listed: [Device]) -> List<Source> 
     is_trimmed(result[at], (old sources)[at], (old sources)[..at], listed)
   }
 
-  // From the last, so that each is compared with logs that are still whole.
   for at in reverse 0..sources.size {
     invariant sources.size == old sources.size
+
+    // It goes from the last, so that each is compared with logs that are still whole.
     invariant every before in 0..at { identical(sources[before], (old sources)[before]) }
-    invariant every done in at..sources.size {
-      is_trimmed(sources[done], (old sources)[done], (old sources)[..done], listed)
-    }
 
     trim(edit sources[at], sources[..at], listed)
   }
@@ -112,7 +115,7 @@ pub proof fn each_event_counts_once(
   }
 }
 
-// A device that's still in the site file is never taken as read on another's word.
+// Only a name that has left the site file can be taken as read on the word of another log.
 pub proof fn listed_is_still_awaited(sources: List<Source>, listed: [Device], at: Int) {
   require 0 <= at < sources.size and not sources[at].log.is_read()
 

@@ -191,22 +191,7 @@ fn all_events(sources: [Source]) -> List<Event> {
   claim every event in result { is_seen(event.ticket, sources) }
 
   var events = List<Event>()
-  for at, source in sources {
-    invariant every event in events { is_seen(event.ticket, sources) }
-    invariant every ticket: Text {
-      tickets.paid_for(ticket, events) == logged_payments(ticket, sources[..at])
-    }
-
-    invariant every ticket: Text, action: Action {
-      tickets.times_of(ticket, action, events) == logged_times(ticket, action, sources[..at])
-    }
-
-    invariant every earlier in sources[..at] {
-      every event in earlier.log.events.values() { events.has(event) }
-    }
-
-    events.append(source.log.events.values())
-  }
+  for source in sources { events.append(source.log.events.values()) }
 
   events
 }

@@ -162,4 +162,9 @@ pub proof fn stays_settled(
       and decide(later, rates, still_unread) returns verdict {
     verdict == :settled(lines)
   }
+
+  // Pairing doesn't look at validations.
+  prove if activity.visits() returns visits and later.visits() returns later_visits {
+    identical(later_visits, visits)
+  }
 }
