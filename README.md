@@ -61,28 +61,66 @@ begins with its lot's name and a `-`. A device is *read* once all of its numbers
 
 Each run rewrites both lists whole, so replace an earlier run's rows with them, and don't add to those.
 
+## Renaming a device
+
+Give it the new name in the site file, and run again. Once its log has been read under the new name, the
+run says that the two have the same log, and counts it once. If two devices that are both in the site
+file have the same log, the later one counts as unread: take out the name that's wrong, or if the
+devices' names were mixed up, put them right and remove both logs.
+
 ## What's proved
 
-These hold for the day's verdicts, whatever the logs and the rates are.
+These hold whatever the logs and the rates are, for a run that gets as far as its verdicts.
 
-- No visit is marked underpaid while any device that's listed for its lot is unread.
+**The day's verdicts**
+- No visit is marked underpaid while any device that's listed for its lot is unread, and none is
+  settled while a gate or a pay station of its lot is.
 - No ticket's settled visits are charged more than the daily cap in all.
-- No visit is settled while a gate or a pay station of its lot is unread. If a ticket is settled while
-  a validator is unread, it's settled in the same way with or without a validation.
-- A log holds each event once, under its number. Taking in a page never changes or drops an event that
-  was there, and a page that's refused changes nothing.
-- Every ticket in the logs is settled or held, with exactly the cents that the logs' payments add up to.
-- For one ticket: it's settled if its visits pair up and its devices are read, no visit is underpaid if
-  the payments cover the day's charges, and neither riding nor leaving sooner raises a price.
+- Every ticket in the logs is settled or held, and no other is. It has exactly the cents that its
+  payments add up to, and each of its entries and exits is in exactly one visit.
+- A settled stay's fee is the fewest periods that cover it after the grace. A settled ticket is charged
+  its fees, less the discount exactly if some log has its validation, up to the cap.
+- A held ticket names only unread devices that take its lot's tickets, and it names all of those. The
+  one exception is a validator, if the ticket has paid in full and a discount wouldn't lower its charge.
+- A ticket of a known lot is settled if it went in and out by turns and its lot's devices are read. One
+  that didn't go in and out by turns is never settled.
+- A settled ticket is settled in just the same way after more of the logs are read. This stops at the
+  terms: it supposes that they stay the same, that no device brings up a lot that it isn't listed for,
+  and that no log turns out to repeat another.
+- For one ticket, no visit is underpaid if the payments cover the day's charges, and neither riding nor
+  leaving sooner raises a price.
+
+**Counting each event once**
+- A log holds each event once, under its number. Collecting never changes or drops an event that was
+  there, and a page that contradicts the log changes nothing.
+- A device's log holds only events of its kind, or of a kind that the day's earlier runs listed it as. A
+  saved log that names another device or day is never taken.
+- If two logs share an event and differ on none, as a renamed device's do, no event counts in both, and
+  each still counts in one. Any other log counts in full. A device that's still in the site file is
+  never taken as read because another is.
+
+**Reruns**
+- A rerun keeps the rates that it finds in terms.json. Its terms have every device that's there or in the
+  site file, once, with all of its lots and all of its kinds.
+- What a run settles is a log for each device in those terms, at those rates, and both lists are made
+  from those verdicts.
 
 ## What's only tested
 
-- The fee for a stay, pairing entries with exits, finding a ticket's lot and that lot's devices, and
-  that the held list names all of the right ones. Generated days are compared with a plain model, and
-  with the same days when some of their events are missing.
-- Fetching, the cutoff, saving, reruns, a changed site file and the text of the lists. The whole
-  program is run against fake devices, with lost replies, kills, power cuts and failing disks.
+- That the files hold what was saved: the logs, the terms and the two lists, and that a crash leaves each
+  visit in a list. The whole program is run against fake devices, with lost replies, kills, power cuts,
+  failing disks, and a site file that changes between runs.
+- Fetching and the cutoff, and that a slow device doesn't hold up the others.
+- The text of the lists and the summary, including `waiting_for`. Generated verdicts are written and
+  read back.
+- That reading just the devices that a held ticket names is enough to settle it. Generated days are
+  compared with a plain model, and with the same days when some of their events are missing.
+- That a renamed device's old name stops being waited for.
 - test/busy_day.py closes 50,000 tickets from 120 devices over real HTTP. By hand, a day of 500,000
   took about 3 seconds and 750 MB to settle from its saved logs.
 
-Pages, the site file and saved files are checked as they're read.
+## What's checked as it runs
+
+Pages, the site file and saved files are checked as they're read, including that a page names the device
+and the day that were asked for. Nothing can check that the site file lists all of a device's lots, or
+that what answers under a device's name is that device.
