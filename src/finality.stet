@@ -46,7 +46,9 @@ pub proof fn settled_is_final(ticket: Text, first: [Source], later: [Source], ra
         after[ticket] == :settled(lines)
       }
     } by {
-      verdicts.stays_settled(activity, later_activity, rates, unread, still_unread)
+      // The two differ in nothing else.
+      prove identical(later_activity, Activity { ..activity, is_rider: later_activity.is_rider })
+      verdicts.stays_settled(activity, later_activity.is_rider, rates, unread, still_unread)
     }
 
     prove is_decided(ticket, before[ticket], first, rates)

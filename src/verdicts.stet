@@ -149,22 +149,23 @@ pub proof fn settled_is_final(activity: Activity, rates: Rates, unread: [Device]
 // The same goes for a rerun that reads only some of those validators.
 pub proof fn stays_settled(
   activity: Activity,
-  later: Activity,
+  is_rider: Bool,
   rates: Rates,
   unread: [Device],
   still_unread: [Device],
 ) {
-  require identical(later, activity)
-    or (not unread.is_empty() and identical(later, Activity { ..activity, is_rider: true }))
+  require is_rider == activity.is_rider or (is_rider and not unread.is_empty())
   require every device in still_unread { device.only_validates() and not unread.is_empty() }
 
   claim if decide(activity, rates, unread) returns :settled(lines)
-      and decide(later, rates, still_unread) returns verdict {
+      and decide(Activity { ..activity, is_rider }, rates, still_unread) returns verdict {
     verdict == :settled(lines)
+  } by {
+    cases is_rider == activity.is_rider
   }
 
-  // Pairing doesn't look at validations.
-  prove if activity.visits() returns visits and later.visits() returns later_visits {
-    identical(later_visits, visits)
+  // With no gate or pay station among them, they're either all waited for or none is.
+  prove every device in still_unread {
+    not (device.may_be(:entry_gate) or device.may_be(:exit_gate) or device.may_be(:pay_station))
   }
 }
