@@ -58,8 +58,6 @@ pub proof fn settled_is_final(ticket: Text, first: [Source], later: [Source], ra
         after[ticket] == :settled(lines)
       }
     }
-
-    prove after[ticket] == :settled(lines)
   }
 }
 

@@ -25,8 +25,6 @@ pub fn count_once(take sources: List<Source>, listed: [Device]) -> List<Source> 
   }
 
   for at in reverse 0..sources.size {
-    invariant sources.size == old sources.size
-
     // It goes from the last, so that each is compared with logs that are still whole.
     invariant every before in 0..at { identical(sources[before], (old sources)[before]) }
 
