@@ -532,3 +532,47 @@ test "a log that's listed under two names counts once, and holds its lot until o
     expect close().exit_code == 0 and settled() == all_settled
   })
 }
+
+// ## A device that answers under a dead one's name
+
+test "a dead pay station is still waited for when another is given its name" {
+  with_site(() => {
+    write_file("site.json", site_file(roster + [pay2]))
+    set_peer("pay2", :down)
+    expect close().exit_code == 1
+
+    // The one that works is now called pay2, and serves the same log as before.
+    write_file("site.json", site_file([north_in, north_out, pay2, bus]))
+    set_peer("pay2", :ok, optional: true)
+    for _ in 0..2 {
+      expect close().exit_code == 1
+      expect awaited().size == 3
+    }
+  })
+}
+
+// The whole log of the south lot's pay station, served under this name.
+fn south_page(name: Str) -> Text {
+  payment = Event { number: 1, at: hour(9), ticket: "south-1", action: :payment, cents: 150 }
+  json.object()
+    .put("device", name)
+    .put("day", "2027-01-06")
+    .put("total_events", 1)
+    .put("page_size", 2)
+    .put("events", [payment])
+    .finish()
+}
+
+test "a dead pay station is still waited for when another lot's answers under its name" {
+  with_site(() => {
+    write_file("site.json", site_file(roster + [Device { ..pay2, lots: ["south"] }]))
+    break_page("north-pay", 1)
+    break_page("pay2", 1, south_page("pay2"))
+    expect close().exit_code == 1
+
+    break_page("north-pay", 1, south_page("north-pay"))
+    expect close().exit_code == 1
+    expect awaited().first_items(3)
+      == ["north-1: north-pay", "north-2: north-pay", "north-3: north-pay"]
+  })
+}
