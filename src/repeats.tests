@@ -1,5 +1,8 @@
-import ./logs { Event, Extent }
-import ./samples { day, hour, north_pay }
+import ./devices { Action, Kind }
+import ./logs { Event, Extent, Number }
+import ./samples { day, hour, north_pay, usual_rates }
+import ./settlement
+import ./terms { Terms }
 
 const pay2 = Device { ..north_pay, name: "pay2" }
 
@@ -39,4 +42,74 @@ test "of two listed devices with the same log, one is unread" {
 test "two logs that differ both count in full, even where they agree" {
   expect counted([1, 2], [1, 3], [pay2]) == [([1, 2], true), ([1, 2], true)]
   expect counted([], [], [pay2, north_pay]) == [([], true), ([], true)]
+}
+
+// ## Pay stations whose names change between runs
+
+// Each station has a lot of its own, where one driver has paid in full, in two parts.
+type Station = east | west
+
+type Name = first | second | third | fourth
+type EventsSent = Int where 0 <= it <= 2
+
+// A line of the site file, and the station that's behind it in that run.
+data Listing { name: Name, station: Station, events_sent: EventsSent }
+type Listings = List<Listing> where it.size <= 3
+type Reruns = List<Listings> where it.size <= 3
+
+fn Listing.device(self) -> Device {
+  Device { name: @name.name, kind: :pay_station, lots: [@station.name] }
+}
+
+fn log_of(station: Station, action: Action) -> List<Event> {
+  event = Event { number: 1, at: hour(8), ticket: "{station.name}-1", action: :entry }
+  match action {
+    :entry => [event]
+    :exit => [Event { ..event, at: hour(10), action }]
+    else => [1, 2].map(number => Event { ..event, number: Number(number), action, cents: 150 })
+  }
+}
+
+fn gate(station: Station, kind: Kind) -> Source {
+  var source =
+    Source(Device { name: "{station.name}-{kind.name}", kind, lots: [station.name] }, day)
+  source.add(Extent { total_events: 1, page_size: 1 }, log_of(station, kind.records))
+  source
+}
+
+test "however stations are renamed, a settled driver has paid just what they did" (
+  east_sent: EventsSent,
+  west_sent: EventsSent,
+  reruns: Reruns,
+) {
+  // A station that's silent in the first run is dead for good.
+  first_run = [
+    Listing { name: :first, station: :east, events_sent: east_sent },
+    Listing { name: :second, station: :west, events_sent: west_sent },
+  ]
+  gates = Station.all.flat_map(station => [gate(station, :entry_gate), gate(station, :exit_gate)])
+  var terms = Terms { rates: usual_rates, devices: [] }, saved = Map<Text, Log>()
+  for run in [copy first_run] + reruns.map(listings => copy listings[..]) {
+    listings = Map.of(run, listing => (listing.name, listing)).values()
+    listed = listings.map(listing => listing.device())
+    terms = terms.for_rerun(listed)
+
+    var sources = List<Source>()
+    for at, device in terms.devices {
+      var source = Source(device, day, saved.get(device.name) else Log())
+      if listings.get(at) is some(listing) and first_run[Int(listing.station)].events_sent > 0 {
+        page = log_of(listing.station, :payment)[..listing.events_sent]
+        if not page.is_empty() {
+          source.add(Extent { total_events: 2, page_size: 1 }, page) catch _ {}
+        }
+      }
+
+      saved[device.name] = source.log
+      sources.push(source)
+    }
+
+    for _, verdict in settlement.settle(gates + count_once(sources, listed), usual_rates) {
+      if verdict is :settled(lines) { expect lines.map(line => line.paid_cents) == [300] }
+    }
+  }
 }
