@@ -48,6 +48,7 @@ SPEC.md is a brief, so these were decided here. The owner should confirm them.
   any of them would be, and may log any of their events.
 - A renamed device's old name is no longer waited for once its whole log is read under the new one.
   If nothing was read under the old name, the two can't be matched, and the day goes on waiting.
-- If two devices in the site file have the same log, the later one counts as unread.
+- Terms that were saved before `possible_old_names` was added know of no renames. So a day that had a
+  rename then is held on its next run, until the old name's log and terms.json are removed.
 - After a crash while the lists are being saved, a visit may be in both until the next run. The lists
   are only complete once a run has ended with 0 or 1.

@@ -63,10 +63,13 @@ Each run rewrites both lists whole, so replace an earlier run's rows with them, 
 
 ## Renaming a device
 
-Give it the new name in the site file, and run again. Once its log has been read under the new name, the
-run says that the two have the same log, and counts it once. If two devices that are both in the site
-file have the same log, the later one counts as unread: take out the name that's wrong, or if the
-devices' names were mixed up, put them right and remove both logs.
+Replace its name in the site file with one that the day hasn't used, and run again. Once its log has
+been read under the new name, the run says that the two have the same log, and counts it once.
+
+Names that were ever in the site file together are two devices'. If they have the same log, both count
+as unread, since one of those devices may never have answered. If the names were mixed up, put them
+right and remove both logs. If there's really just one device, take the wrong name out of the site file,
+and remove its log and terms.json.
 
 ## What's proved
 
@@ -98,6 +101,8 @@ These hold whatever the logs and the rates are, for a run that gets as far as it
 - If two logs share an event and differ on none, as a renamed device's do, no event counts in both, and
   each still counts in one. Any other log counts in full. A device that's still in the site file is
   never taken as read because another is.
+- If two such logs are under names that the terms have as two devices', neither device counts as read.
+  A rerun never turns two devices of the terms or of the site file into one renamed device.
 
 **Reruns**
 - A rerun keeps the rates that it finds in terms.json. Its terms have every device that's there or in the

@@ -45,7 +45,9 @@ pub fn Books.record_terms(self, current: Terms) -> Terms {
   claim if succeeds {
     every load<Terms>(_, _) returned saved {
       if saved is some(earlier) {
-        result.rates == earlier.rates and result.awaits_all(earlier.devices)
+        result.rates == earlier.rates
+          and result.awaits_all(earlier.devices)
+          and result == earlier.for_rerun(current.devices)
       } else {
         result == current
       }

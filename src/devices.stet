@@ -17,9 +17,18 @@ pub table Kind | records: Action {
   validator    | :validation
 }
 
-// `lots` are the lots whose tickets the device accepts. `former_kinds` are the other kinds that the
-// day's earlier runs listed it as. There's no telling which listing was right, so it may be any.
-pub data Device { name: DeviceName, kind: Kind, lots: List<LotName>, former_kinds: List<Kind> = [] }
+pub data Device {
+  name: DeviceName,
+  kind: Kind,
+  lots: List<LotName>,  // The lots whose tickets it accepts.
+
+  // The other kinds that the day's earlier runs listed it as. There's no telling which listing was
+  // right, so it may be any.
+  former_kinds: List<Kind> = [],
+
+  // The day's earlier names that have never been in the site file together with this one.
+  possible_old_names: List<DeviceName> = [],
+}
 
 pub Device is Json
 
@@ -29,6 +38,12 @@ pub fn Device.may_be(self, kind: Kind) -> Bool { @kind == kind or @former_kinds.
 
 pub fn Device.may_record(self, action: Action) -> Bool {
   @kind.records == action or @former_kinds.any(kind => kind.records == action)
+}
+
+// Whether these may be one device, before and after a rename. Names that were ever listed together
+// are two devices'.
+pub fn Device.may_be_renamed(self, other: Device) -> Bool {
+  @possible_old_names.has(other.name) or other.possible_old_names.has(@name)
 }
 
 pub spec fn Device.only_validates(self) -> Bool {

@@ -64,7 +64,7 @@ pub proof fn settled_is_final(ticket: Text, first: [Source], later: [Source], ra
 // A log that was read is left as it is, and any other only grows. This takes the site file's word
 // that a device won't bring up a lot that it isn't listed for, unless it already has.
 spec fn reads_on(first: Source, later: Source, lot: Str) -> Bool {
-  if first.log.is_read() { return identical(later, first) }
+  if first.is_read() { return identical(later, first) }
 
   later.device == first.device
     and (every number, event in first.log.events { later.log.events.get(number) == event })
@@ -109,7 +109,7 @@ proof fn one_device(ticket: Text, first: Source, later: Source) {
 
   claim adds_only_validations(ticket, first, later)
 
-  if not first.log.is_read() {
+  if not first.is_read() {
     (before, after) = (first.log.events.values(), later.log.events.values())
     only_validated(ticket, before)
     only_validated(ticket, after)

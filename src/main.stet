@@ -99,10 +99,10 @@ fn close_day(options: Options, site: Site) -> Ending {
 
   Console.print(reports.summary(verdicts))
   for at, source in counted {
-    if not source.log.is_read() { Console.print(unread_line(source, readings[at].problem)) }
+    if not source.is_read() { Console.print(unread_line(source, readings[at].problem)) }
   }
 
-  if counted.all(source => source.log.is_read()) { :all_read } else { :some_unread }
+  if counted.all(source => source.is_read()) { :all_read } else { :some_unread }
 }
 
 fn warn_of_repeats(collected: [Source]) {
@@ -115,6 +115,10 @@ fn warn_of_repeats(collected: [Source]) {
 }
 
 fn unread_line(source: Source, problem: Text?) -> Text {
+  if source.is_in_doubt {
+    return "Unread: {source.device.name}: its log may be another device's"
+  }
+
   cause = if problem is some(text) { " ({printf.replace_control_chars(text)})" } else { "" }
   "Unread: {source.device.name}: {reports.shortfall(source.log)}{cause}"
 }

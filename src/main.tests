@@ -514,21 +514,29 @@ test "a renamed pay station's payments count once" {
   })
 }
 
-test "a log that's listed under two names counts once, and holds its lot until one goes" {
+test "a log that's listed under two names counts once, and holds its lot until it's put right" {
   with_site(() => {
     _ = close()
     write_file("site.json", site_file([pay2] + roster))
     result = close()
     expect result.exit_code == 1 and result.stderr == same_log
-    expect result.stdout.ends_with("Unread: north-pay: missing events 1-5\n")
+    expect result.stdout.lines()[5..] == [
+      "Unread: pay2: its log may be another device's",
+      "Unread: north-pay: its log may be another device's",
+    ]
     expect held()?.lines().map(row => row.split(',').list()[3..].join(" ")) == [
       "paid_cents reason waiting_for",
-      "150 waiting north-pay",
-      "150 waiting north-pay",
-      "800 waiting north-pay",
+      "150 waiting pay2 north-pay",
+      "150 waiting pay2 north-pay",
+      "800 waiting pay2 north-pay",
     ]
 
+    // Taking pay2 out isn't enough, since it may be a station that has never answered.
     write_file("site.json", site_file())
+    expect close().exit_code == 1 and awaited().size == 3
+
+    remove_file(log_path("pay2"))
+    remove_file("books/2027-01-06/terms.json")
     expect close().exit_code == 0 and settled() == all_settled
   })
 }

@@ -24,26 +24,51 @@ pub fn count_once(take sources: List<Source>, listed: [Device]) -> List<Source> 
     is_trimmed(result[at], (old sources)[at], (old sources)[..at], listed)
   }
 
+  claim every at in 0..result.size {
+    result[at].is_in_doubt
+      == ((old sources)[at].is_in_doubt or is_mixed_up((old sources)[at], old sources))
+  }
+
+  mixed_up = sources.map(source => is_mixed_up(source, sources))
   for at in reverse 0..sources.size {
     // It goes from the last, so that each is compared with logs that are still whole.
     invariant every before in 0..at { identical(sources[before], (old sources)[before]) }
+    invariant every done in at..sources.size {
+      is_trimmed(sources[done], (old sources)[done], (old sources)[..done], listed)
+    }
 
-    trim(edit sources[at], sources[..at], listed)
+    invariant every done in at..sources.size {
+      sources[done].is_in_doubt == ((old sources)[done].is_in_doubt or mixed_up[done])
+    }
+
+    trim(edit sources[at], sources[..at], listed, mixed_up[at])
   }
 
   sources
 }
 
-fn trim(edit source: Source, earlier: [Source], listed: [Device]) {
-  claim is_trimmed(source, old source, earlier, listed)
+// Whether this log was also read under the name of what's known to be another device. One of the
+// two is then still unread, and there's no telling which.
+fn is_mixed_up(source: Source, sources: [Source]) -> Bool {
+  sources.any(other => {
+    other.device.name != source.device.name
+      and not source.device.may_be_renamed(other.device)
+      and is_repeat(source.log, other.log)
+  })
+}
 
+fn trim(edit source: Source, earlier: [Source], listed: [Device], is_mixed: Bool) {
+  claim is_trimmed(source, old source, earlier, listed)
+  claim source.is_in_doubt == (old source.is_in_doubt or is_mixed)
+
+  if is_mixed { source.doubt() }
   originals = earlier.filter(other => is_repeat(source.log, other.log))
   if originals.any(other => is_renamed(source, other, listed)) {
     source.retire()
     return
   }
 
-  // These gaps hold its lots, since a device that's still unread may be behind either name.
+  // These gaps hold its lots, until all of its log has been read under the other name.
   for at, other in originals {
     invariant source.device == old source.device and source.log.extent == old source.log.extent
     invariant every number: Int {
@@ -111,6 +136,17 @@ pub proof fn each_event_counts_once(
     prove is_trimmed(counted[first], sources[first], sources[..first], listed)
     prove counted[first].log.events.get(event.number) == event
   }
+}
+
+// One log never stands for two devices.
+pub proof fn mixed_up_is_unread(sources: List<Source>, listed: [Device], one: Int, other: Int) {
+  require 0 <= one < other < sources.size and is_repeat(sources[one].log, sources[other].log)
+  require sources[one].device.name != sources[other].device.name
+  require not sources[one].device.possible_old_names.has(sources[other].device.name)
+  require not sources[other].device.possible_old_names.has(sources[one].device.name)
+
+  spec counted = count_once(sources, listed)
+  claim not counted[one].is_read() and not counted[other].is_read()
 }
 
 // Only a name that has left the site file can be taken as read on the word of another log.

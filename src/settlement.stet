@@ -113,7 +113,7 @@ spec fn is_known(lot: Str, sources: [Source]) -> Bool {
 }
 
 spec fn may_hold_more(source: Source, lot: Str) -> Bool {
-  not source.log.is_read() and takes_tickets_of(source, lot)
+  not source.is_read() and takes_tickets_of(source, lot)
 }
 
 spec fn takes_tickets_of(source: Source, lot: Str) -> Bool {
@@ -124,7 +124,7 @@ spec fn takes_tickets_of(source: Source, lot: Str) -> Bool {
 spec fn is_safe(ticket: Str, verdict: Verdict, sources: [Source], rates: Rates) -> Bool {
   :settled(lines) = verdict else return true
   lines.sum(line => line.charged_cents) <= rates.daily_cap_cents and every source in sources {
-    if source.device.serves(lot_of(ticket)) and not source.log.is_read() {
+    if source.device.serves(lot_of(ticket)) and not source.is_read() {
       source.device.only_validates()
         and every line in lines { line.paid_cents >= line.charged_cents }
     }
@@ -223,7 +223,7 @@ spec fn stands_for(device: Device, source: Source) -> Bool {
 fn unread_devices(sources: [Source], lots: Set<LotName>) -> List<Device> {
   claim every lot in lots { lists_unread(result, lot, sources) }
 
-  sources.filter(source => not source.log.is_read()).map(source => with_lots_seen(source, lots))
+  sources.filter(source => not source.is_read()).map(source => with_lots_seen(source, lots))
 }
 
 // A device that has logged another lot's ticket may hold more of them, whatever the site file says.

@@ -4,7 +4,11 @@ import time
 import ./devices { Device }
 import ./logs { Event, Extent, Log, Origin }
 
-pub type Source { pub readonly device: Device, pub readonly log: Log }
+pub type Source {
+  pub readonly device: Device,
+  pub readonly log: Log,
+  pub readonly is_in_doubt: Bool = false,  // The log may be another device's.
+}
   claim @log.origin is some(origin) and origin.device == @device.name
   claim every _, event in @log.events { @device.may_record(event.action) }
 
@@ -51,6 +55,14 @@ pub fn Source.add(edit self, extent: Extent, page: [Event]) {
   @log.add(extent, page)
 }
 
+// Whether nothing more can come from this device. A whole log isn't enough, if it may be another's.
+pub fn Source.is_read(self) -> Bool {
+  claim result == (@log.is_read() and not @is_in_doubt)
+
+  not @is_in_doubt and @log.is_read()
+}
+
+pub fn Source.doubt(edit self) { @is_in_doubt = true }
 pub fn Source.forget(edit self, other: Log) { @log.forget(other) }
 pub fn Source.retire(edit self) { @log.retire() }
 

@@ -1,7 +1,7 @@
 // All that decides a day's verdicts, apart from its logs. The site file moves on with time, so each
 // day keeps its own terms.
 import json { Json }
-import ./devices { Device, Kind }
+import ./devices { Device, DeviceName, Kind }
 import ./rates { Rates }
 
 pub data Terms { rates: Rates, devices: List<Device> }
@@ -23,16 +23,35 @@ pub fn Terms.for_rerun(self, listed: [Device]) -> Terms {
 
   claim result.rates == @rates and names_differ(result.devices)
   claim result.awaits_all(@devices) and result.awaits_all(listed)
+  claim result.devices.size >= listed.size
+    and every at, device in listed { result.devices[at].name == device.name }
+
   claim every device in result.devices {
     @devices.has(device) or any other in listed { other.name == device.name }
   }
 
-  still_listed = listed.map(device => {
-    earlier = @devices.first_where(known => known.name == device.name) else return copy device
-    relisted(earlier, device)
-  })
+  // Names that are listed together are two devices', and no later run can make them one.
+  claim every one in result.devices[..listed.size] {
+    every other in listed { not one.possible_old_names.has(other.name) }
+  }
+
+  claim every earlier in @devices {
+    every now in result.devices {
+      if now.name == earlier.name {
+        every name in now.possible_old_names { earlier.possible_old_names.has(name) }
+      }
+    }
+  }
 
   removed = @devices.filter(known => not listed.any(device => device.name == known.name))
+  unlisted = removed.map(device => device.name)
+  still_listed = listed.map(
+    device => match @devices.first_where(known => known.name == device.name) {
+      some(earlier) => relisted(earlier, device, unlisted)
+      none => Device { ..device, possible_old_names: unlisted }
+    }
+  )
+
   Terms { rates: @rates, devices: still_listed + removed }
 }
 
@@ -49,11 +68,15 @@ spec fn covers(wide: Device, narrow: Device) -> Bool {
   }
 }
 
-fn relisted(earlier: Device, now: Device) -> Device {
+fn relisted(earlier: Device, now: Device, unlisted: [DeviceName]) -> Device {
   claim result.name == now.name and covers(result, earlier) and covers(result, now)
   claim every lot in result.lots { earlier.lots.has(lot) or now.lots.has(lot) }
   claim every kind: Kind {
     result.may_be(kind) == (earlier.may_be(kind) or now.may_be(kind))
+  }
+
+  claim every name in result.possible_old_names {
+    earlier.possible_old_names.has(name) and unlisted.has(name)
   }
 
   Device {
@@ -62,5 +85,6 @@ fn relisted(earlier: Device, now: Device) -> Device {
     former_kinds: Kind.all.filter(kind => {
       kind != now.kind and (earlier.may_be(kind) or now.may_be(kind))
     }),
+    possible_old_names: earlier.possible_old_names.filter(name => unlisted.has(name)),
   }
 }

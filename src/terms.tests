@@ -7,8 +7,19 @@ test "an unchanged site file changes nothing" {
 }
 
 test "a rerun gains devices, and loses none" {
+  gained = [north_out, bus].map(device => Device { ..device, possible_old_names: ["north-pay"] })
   expect first_run.for_rerun([north_in, north_out, bus]).devices
-    == [north_in, north_out, bus, north_pay]
+    == [north_in, gained[0], gained[1], north_pay]
+}
+
+test "a new name may stand for one that has gone, until they're listed together" {
+  pay2 = Device { ..north_pay, name: "pay2" }
+  renamed = first_run.for_rerun([north_in, pay2])
+  expect renamed.devices[1].may_be_renamed(north_pay)
+  expect renamed.for_rerun([north_in, pay2]) == renamed
+
+  together = renamed.for_rerun([north_in, pay2, north_pay])
+  expect together.for_rerun([north_in, pay2]).devices == [north_in, pay2, north_pay]
 }
 
 test "a device that has moved serves both lots" {
