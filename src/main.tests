@@ -20,6 +20,8 @@ const roster: List<Device> = [north_in, north_out, north_pay, bus]
 // This is north-pay under another name.
 const pay2 = Device { ..north_pay, name: "pay2" }
 
+const rear_door = Device { ..bus, name: "rear-door" }
+
 // north-1 is a rider who stays for three hours and pays in two parts. north-2 stays for two and
 // pays for one. north-3 is a rider who stays all day and pays the cap.
 table true_log(device: Str) -> List<(Int, Text, Int?)> {
@@ -74,7 +76,7 @@ shared type FakeDevices {}
 
 FakeDevices is Peers {
   fn respond(edit self, request: PeerRequest) -> FakeResponse {
-    known = roster + [pay2]
+    known = roster + [pay2, rear_door]
     device = known.first_where(device => device.name == request.peer) else panic("it's listed")
     ["GET", "2027-01-06", page] = request.route else return FakeResponse { status: 404 }
     FakeResponse { body: page_body(device, page.to_int() else panic("a page is a number")) }
@@ -541,7 +543,7 @@ test "a log that's listed under two names counts once, and holds its lot until i
   })
 }
 
-// ## A device that answers under a dead one's name
+// ## Telling two devices apart
 
 test "a dead pay station is still waited for when another is given its name" {
   with_site(() => {
@@ -559,28 +561,39 @@ test "a dead pay station is still waited for when another is given its name" {
   })
 }
 
-// The whole log of the south lot's pay station, served under this name.
-fn south_page(name: Str) -> Text {
-  payment = Event { number: 1, at: hour(9), ticket: "south-1", action: :payment, cents: 150 }
+// The whole log of a device that has just one event.
+fn only_page(name: Str, event: Event) -> Text {
   json.object()
     .put("device", name)
     .put("day", "2027-01-06")
     .put("total_events", 1)
     .put("page_size", 2)
-    .put("events", [payment])
+    .put("events", [event])
     .finish()
 }
 
 test "a dead pay station is still waited for when another lot's answers under its name" {
+  payment = Event { number: 1, at: hour(9), ticket: "south-1", action: :payment, cents: 150 }
   with_site(() => {
     write_file("site.json", site_file(roster + [Device { ..pay2, lots: ["south"] }]))
     break_page("north-pay", 1)
-    break_page("pay2", 1, south_page("pay2"))
+    break_page("pay2", 1, only_page("pay2", payment))
     expect close().exit_code == 1
 
-    break_page("north-pay", 1, south_page("north-pay"))
+    break_page("north-pay", 1, only_page("north-pay", payment))
     expect close().exit_code == 1
     expect awaited().first_items(3)
       == ["north-1: north-pay", "north-2: north-pay", "north-3: north-pay"]
+  })
+}
+
+test "a validator whose only event is also another's first is a device of its own" {
+  tap = Event { number: 1, at: hour(7), ticket: "north-3", action: :validation }
+  with_site(() => {
+    write_file("site.json", site_file(roster + [rear_door]))
+    break_page("rear-door", 1, only_page("rear-door", tap))
+    result = close()
+    expect result.exit_code == 0 and result.stderr == ""
+    expect settled() == all_settled and held() == none_held
   })
 }
