@@ -138,6 +138,30 @@ pub proof fn each_event_counts_once(
   }
 }
 
+// A device whose log can be told from every other device's keeps all of it, and isn't waited for
+// once it's read.
+pub proof fn own_log_counts_in_full(sources: List<Source>, listed: [Device], at: Int) {
+  require 0 <= at < sources.size
+  require every other_at, other in sources {
+    other_at == at
+      or (not sources[at].device.may_be_renamed(other.device)
+        and differ(sources[at].log, other.log))
+  }
+
+  spec counted = count_once(sources, listed)
+  claim every n: Int {
+    counted[at].log.events.get(n) == sources[at].log.events.get(n)
+  }
+
+  claim counted[at].is_read() == sources[at].is_read()
+}
+
+spec fn differ(log: Log, other: Log) -> Bool {
+  log.extent?.total_events != other.extent?.total_events or any n: Int {
+    log.events.has(n) and other.events.has(n) and log.events[n] != other.events[n]
+  }
+}
+
 // One log never stands for two devices.
 pub proof fn mixed_up_is_unread(sources: List<Source>, listed: [Device], one: Int, other: Int) {
   require 0 <= one < other < sources.size and is_repeat(sources[one].log, sources[other].log)
