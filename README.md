@@ -98,11 +98,11 @@ These hold whatever the logs and the rates are, for a run that gets as far as it
   there, and a page that contradicts the log changes nothing.
 - A device's log holds only events of its kind, or of a kind that the day's earlier runs listed it as. A
   saved log that names another device or day is never taken.
-- If two logs share an event and differ on none, as a renamed device's do, no event counts in both, and
-  each still counts in one. Any other log counts in full. A device that's still in the site file is
-  never taken as read because another is.
-- If two such logs are under names that the terms have as two devices', neither device counts as read.
-  A rerun never turns two devices of the terms or of the site file into one renamed device.
+- Two logs are *the same* if they share an event, differ on none, and either are as long or may be one
+  renamed device's. Then no event counts in both, and each still counts in one. Any other log counts in
+  full. A device that's still in the site file is never taken as read because another is.
+- If the terms have two names as two devices', and their logs are the same, neither counts as read. A
+  rerun never turns two devices of the terms or of the site file into one renamed device.
 
 **Reruns**
 - A rerun keeps the rates that it finds in terms.json. Its terms have every device that's there or in the

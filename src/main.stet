@@ -108,7 +108,7 @@ fn close_day(options: Options, site: Site) -> Ending {
 fn warn_of_repeats(collected: [Source]) {
   for at, source in collected {
     earlier = collected[..at]
-    first = earlier.first_where(other => repeats.is_repeat(source.log, other.log)) else continue
+    first = earlier.first_where(other => repeats.is_repeat(source, other)) else continue
     names = "{first.device.name} and {source.device.name}"
     io.print_error("closeout: {names} have the same log, and its events are counted once")
   }

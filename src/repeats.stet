@@ -5,15 +5,25 @@ import ./logs { Event, Log }
 import ./sources { Source }
 
 // Whether these could be two readings of one log. A closed log never changes, so two that differ
-// on any number are two devices', even if they happen to agree on another.
-pub fn is_repeat(log: Log, other: Log) -> Bool {
+// on any number are two devices', even if they happen to agree on another. So are two of different
+// lengths, unless there may have been a rename, where a wrong guess would count events twice.
+pub fn is_repeat(source: Source, other: Source) -> Bool {
   claim result
-    == ((any n: Int { log.events.has(n) and other.events.has(n) }) and every n: Int {
-      if log.events.has(n) and other.events.has(n) { log.events[n] == other.events[n] }
-    })
+    == (agree(source.log, other.log)
+      and (source.log.extent?.total_events == other.log.extent?.total_events
+        or source.device.may_be_renamed(other.device)))
 
-  (every number, event in log.events { (other.events.get(number) else event) == event })
-    and any number, _ in log.events { other.events.has(number) }
+  is_as_long = source.log.extent?.total_events == other.log.extent?.total_events
+  if not is_as_long and not source.device.may_be_renamed(other.device) { return false }
+
+  (every number, event in source.log.events { (other.log.events.get(number) else event) == event })
+    and any number, _ in source.log.events { other.log.events.has(number) }
+}
+
+spec fn agree(log: Log, other: Log) -> Bool {
+  (any n: Int { log.events.has(n) and other.events.has(n) }) and every n: Int {
+    if log.events.has(n) and other.events.has(n) { log.events[n] == other.events[n] }
+  }
 }
 
 // Leaves each repeated event in only the first log that has it. `listed` is today's site file, and
@@ -53,7 +63,7 @@ fn is_mixed_up(source: Source, sources: [Source]) -> Bool {
   sources.any(other => {
     other.device.name != source.device.name
       and not source.device.may_be_renamed(other.device)
-      and is_repeat(source.log, other.log)
+      and is_repeat(source, other)
   })
 }
 
@@ -62,7 +72,7 @@ fn trim(edit source: Source, earlier: [Source], listed: [Device], is_mixed: Bool
   claim source.is_in_doubt == (old source.is_in_doubt or is_mixed)
 
   if is_mixed { source.doubt() }
-  originals = earlier.filter(other => is_repeat(source.log, other.log))
+  originals = earlier.filter(other => is_repeat(source, other))
   if originals.any(other => is_renamed(source, other, listed)) {
     source.retire()
     return
@@ -92,17 +102,13 @@ fn is_renamed(source: Source, other: Source, listed: [Device]) -> Bool {
 pub spec fn is_trimmed(kept: Source, whole: Source, earlier: [Source], listed: [Device]) -> Bool {
   kept.device == whole.device
     and (every number: Int {
-      is_earlier = any other in earlier {
-        is_repeat(whole.log, other.log) and other.log.events.has(number)
-      }
+      is_earlier = any other in earlier { is_repeat(whole, other) and other.log.events.has(number) }
 
       kept.log.events.get(number) == if is_earlier { none } else { whole.log.events.get(number) }
     })
     and kept.log.is_read()
-      == if any other in earlier { is_repeat(whole.log, other.log) } {
-        any other in earlier {
-          is_repeat(whole.log, other.log) and is_renamed(whole, other, listed)
-        }
+      == if any other in earlier { is_repeat(whole, other) } {
+        any other in earlier { is_repeat(whole, other) and is_renamed(whole, other, listed) }
       } else {
         whole.log.is_read()
       }
@@ -120,7 +126,7 @@ pub proof fn each_event_counts_once(
   spec counted = count_once(sources, listed)
   claim any kept in counted { kept.log.events.get(event.number) == event }
   claim every earlier in 0..at {
-    if is_repeat(sources[at].log, sources[earlier].log) {
+    if is_repeat(sources[at], sources[earlier]) {
       not (counted[earlier].log.events.has(event.number)
         and counted[at].log.events.has(event.number))
     }
@@ -130,7 +136,7 @@ pub proof fn each_event_counts_once(
   if sources.find_where(source => source.log.events.get(event.number) == event) is some(first) {
     prove every other in sources[..first] { other.log.events.get(event.number) != event }
     prove every other in sources[..first] {
-      not (is_repeat(sources[first].log, other.log) and other.log.events.has(event.number))
+      not (is_repeat(sources[first], other) and other.log.events.has(event.number))
     }
 
     prove is_trimmed(counted[first], sources[first], sources[..first], listed)
@@ -164,7 +170,7 @@ spec fn differ(log: Log, other: Log) -> Bool {
 
 // One log never stands for two devices.
 pub proof fn mixed_up_is_unread(sources: List<Source>, listed: [Device], one: Int, other: Int) {
-  require 0 <= one < other < sources.size and is_repeat(sources[one].log, sources[other].log)
+  require 0 <= one < other < sources.size and is_repeat(sources[one], sources[other])
   require sources[one].device.name != sources[other].device.name
   require not sources[one].device.possible_old_names.has(sources[other].device.name)
   require not sources[other].device.possible_old_names.has(sources[one].device.name)
@@ -178,8 +184,7 @@ pub proof fn listed_is_still_awaited(sources: List<Source>, listed: [Device], at
   require 0 <= at < sources.size and not sources[at].log.is_read()
 
   claim if count_once(sources, listed)[at].log.is_read() {
-    (every device in listed { device.name != sources[at].device.name }) and any other in sources {
-      other.log.is_read() and is_repeat(sources[at].log, other.log)
-    }
+    (every device in listed { device.name != sources[at].device.name })
+      and any other in sources { other.log.is_read() and is_repeat(sources[at], other) }
   }
 }

@@ -44,6 +44,7 @@ test "of two listed devices with the same log, neither is read, even after one h
 test "two logs that differ both count in full, even where they agree" {
   expect counted([1, 2], [1, 3], [renamed]) == [([1, 2], true), ([1, 2], true)]
   expect counted([], [], [pay2, north_pay]) == [([], true), ([], true)]
+  expect counted([1], [1, 2], [pay2, north_pay]) == [([1], true), ([1, 2], true)]
 }
 
 // ## Pay stations whose names change between runs
