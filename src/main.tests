@@ -449,6 +449,22 @@ test "taking a dead pay station out of the site file doesn't make anyone underpa
   })
 }
 
+test "removing the terms doesn't lose the payments of a station that has left the site file" {
+  with_site(() => {
+    _ = close()
+    write_file("site.json", site_file([north_in, north_out, bus]))
+    remove_file("books/2027-01-06/terms.json")
+    for _ in 0..2 {
+      result = close()
+      expect settled() == all_settled
+      expect result.exit_code == 3 and result.stderr.contains("logs/north-pay.json")
+    }
+
+    write_file("site.json", site_file())
+    expect close("0s").exit_code == 0 and settled() == all_settled
+  })
+}
+
 test "a pay station that was forgotten counts once it's listed" {
   with_site(() => {
     write_file("site.json", site_file([north_in, north_out, bus]))
