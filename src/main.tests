@@ -465,6 +465,33 @@ test "removing the terms doesn't lose the payments of a station that has left th
   })
 }
 
+// What the operator does before a rerun. The entry gate stays, since a site needs some device.
+data Change { dropped: List<Kind>, is_renamed: Bool, removes_terms: Bool }
+
+type Changes = List<Change> where it.size <= 3
+
+fn column_total(sheet: Text?, column: Int) -> Int {
+  rows = (sheet else panic("there's a list")).lines()[1..]
+  rows.sum(row => row.split(',').list()[column].to_int() else panic("it's a number"))
+}
+
+test "whatever becomes of the site file and the terms, each cent that was read is in a list" (
+  changes: Changes,
+) {
+  with_site(() => {
+    expect close().exit_code == 0
+    for change in changes {
+      others = [north_out, if change.is_renamed { pay2 } else { north_pay }, bus]
+      kept = others.filter(device => not change.dropped.has(device.kind))
+      write_file("site.json", site_file([north_in] + kept))
+      if change.removes_terms { remove_file("books/2027-01-06/terms.json") }
+
+      _ = close()
+      expect column_total(settled(), 5) + column_total(held(), 3) == 1100
+    }
+  })
+}
+
 test "a pay station that was forgotten counts once it's listed" {
   with_site(() => {
     write_file("site.json", site_file([north_in, north_out, bus]))
