@@ -2,7 +2,7 @@
 import io
 import json { Json }
 import time
-import ./devices { Device }
+import ./devices { Device, DeviceName }
 import ./logs { Log }
 import ./reports
 import ./sources { Source }
@@ -62,6 +62,18 @@ pub fn Books.record_terms(self, current: Terms) -> Terms {
   terms = if saved is some(earlier) { earlier.for_rerun(current.devices) } else { current }
   if saved != terms { io.save("{@folder}/terms.json", json.encode(terms)) }
   terms
+}
+
+// Once terms.json has been removed, a log may be all that's left of a device that has gone from the
+// site file. Going on without it would mark its payers underpaid.
+pub fn Books.check_logs_belong(self, terms: Terms) {
+  for file in io.list_names("{@folder}/logs") {
+    stem = file.strip_suffix(".json") else continue
+    name = DeviceName.of(stem) else continue
+    if not terms.devices.any(device => device.name == name) {
+      fail Trouble.damaged("logs/{file} is left over: list {name} in the site file, or remove it")
+    }
+  }
 }
 
 pub fn Books.load_source(self, device: Device) -> Source {

@@ -74,6 +74,7 @@ fn close_day(options: Options, site: Site) -> Ending {
 
   books = books.open(options.books.path(), options.day)
   terms = books.record_terms(site.terms)
+  books.check_logs_belong(terms)
   if terms.rates != site.terms.rates {
     io.print_error("closeout: the rates have changed, and this day keeps those in its terms.json")
   }
