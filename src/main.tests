@@ -163,6 +163,13 @@ test "a device that's slower than the first timeout is still read" {
   })
 }
 
+test "a slow device is read if its pages fit before the cutoff, after one timeout" {
+  with_site(() => {
+    set_peer("north-pay", :slow(11s))
+    expect close("50s").exit_code == 0
+  })
+}
+
 test "a device that hangs for most of the run is read when it recovers" {
   with_site(() => {
     set_peer("bus", :stall)
