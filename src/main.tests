@@ -170,6 +170,20 @@ test "a slow device is read if its pages fit before the cutoff, after one timeou
   })
 }
 
+type Seconds = Int where 0 <= it <= 59
+
+test "at any steady pace, a device that has answered isn't asked twice" (seconds: Seconds) {
+  with_site(() => {
+    write_file("site.json", site_file([north_pay]))
+    set_peer("north-pay", :slow(1s * seconds))
+    since = checkpoint()
+    expect close("10m").exit_code == 0
+    for page in [2, 3] {
+      expect since.outgoing_calls("GET /2027-01-06/{page}").size == 1
+    }
+  })
+}
+
 test "a device that hangs for most of the run is read when it recovers" {
   with_site(() => {
     set_peer("bus", :stall)
