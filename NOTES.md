@@ -38,8 +38,8 @@ SPEC.md is a brief, so these were decided here. The owner should confirm them.
   stops the run with 3. One that the first version saved names neither, and only its kind is checked.
 - An event counts even if its device isn't listed for the ticket's lot. That lot then waits for the
   device too. Nothing foretells the first such event, so it can change or hold a visit that was settled.
-- A call gets 10 seconds, and twice as long after each timeout, up to a minute. The pause after a
-  failure grows to 5 seconds.
+- A call gets twice as long as the device's last answer or timeout took, but at least 10 seconds and at
+  most a minute. The pause after a failure grows to 5 seconds.
 - The cutoff is counted from when the asking starts. With `--cutoff 0s` no device is asked, and the
   lists are made from what's saved.
 - A rerun keeps the day's first rates. It gains any device or lot that the site file has gained, which

@@ -45,6 +45,7 @@ pub fn pull(edit source: Source, address: web.Site, day: time.Date, books: Books
     }
 
     page = source.log.next_page(after: page) else break
+    asked_at = Clock.monotonic()
     pull_page(edit source, web.Client { site: address, timeout }, day, page) catch setback {
       // A call that the cutoff ended says less than the last one that the device failed.
       if tasks.is_canceled() {
@@ -64,7 +65,9 @@ pub fn pull(edit source: Source, address: web.Site, day: time.Date, books: Books
     }
 
     pauses.reset()
-    timeout = first_timeout
+
+    // A slow device's next page will be slow too, and a quick one's hang should be cut short.
+    timeout = min(max((Clock.monotonic() - asked_at) * 2, first_timeout), longest_timeout)
   }
 
   if progress(source.log) != saved { save(books, source) }
