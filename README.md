@@ -95,7 +95,8 @@ These hold whatever the logs and the rates are, for a run that gets as far as it
 
 **Counting each event once**
 - A log holds each event once, under its number. Collecting never changes or drops an event that was
-  there, and a page that contradicts the log changes nothing.
+  there. A page is taken exactly if it agrees with itself, with the device's kind, and with the log's
+  events and length, and any other page changes nothing.
 - A device's log holds only events of its kind, or of a kind that the day's earlier runs listed it as. A
   saved log that names another device or day is never taken.
 - Two logs are *the same* if they share an event, differ on none, and either are as long or may be one

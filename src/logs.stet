@@ -65,6 +65,10 @@ pub fn Log.add(edit self, extent: Extent, page: [Event]) {
 
   claim every number, event in @events { (old @events).has(number) or page.has(event) }
 
+  // A log never gets shorter, which could make it look read. And any page that fits is taken.
+  claim if succeeds { @extent == extent }
+  claim succeeds == (old self).fits(extent, page)
+
   if @extent is some(known) and known != extent { fail Contradiction.extent_changed }
 
   arrived = by_number(page)
@@ -86,7 +90,21 @@ pub fn Log.add(edit self, extent: Extent, page: [Event]) {
   }
 }
 
+// Whether the page agrees with itself and with all that has been read.
+pub spec fn Log.fits(self, extent: Extent, page: [Event]) -> Bool {
+  (@extent is none or @extent == extent) and is_consistent(page) and every event in page {
+    event.number <= extent.total_events and (@events.get(event.number) else event) == event
+  }
+}
+
+spec fn is_consistent(page: [Event]) -> Bool {
+  every one in page {
+    every other in page { one.number != other.number or one == other }
+  }
+}
+
 fn by_number(page: [Event]) -> Map<Int, Event> {
+  claim succeeds == is_consistent(page)
   claim if succeeds {
     every event in page { result.get(event.number) == event }
   }

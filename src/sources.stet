@@ -51,6 +51,10 @@ pub fn Source.add(edit self, extent: Extent, page: [Event]) {
     every event in page { @log.events.get(event.number) == event }
   }
 
+  claim if succeeds { @log.extent == extent }
+  claim succeeds
+    == ((old @log).fits(extent, page) and every event in page { @device.may_record(event.action) })
+
   for event in page { check_kind(@device, event) }
   @log.add(extent, page)
 }
