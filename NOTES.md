@@ -12,9 +12,17 @@ SPEC.md is a brief, so these were decided here. The owner should confirm them.
   stay is far over the cap pays the cap, as anyone else does.
 - **What does a car that stays overnight owe?** Its entry and exit are in different days' logs, and
   the brief gives no rate for that. It's held for a person on both days, and never called underpaid.
-- **How is a renamed device told from a new one?** A page has no serial number, so it's by the events.
-  Two logs are taken as one if they share an event and differ on none, and its events count once. So
-  two real devices whose logs match in every number, time, ticket and amount would hold their lot.
+- **Can a device take a ticket of a lot that it isn't listed for?** Taken as no, so only a lot's own
+  devices hold it. If a south pay station takes north-1's money and is then unread, north-1 is marked
+  underpaid until it's read. A misspelled lot in the site file does the same. The alternative is to mark
+  nobody underpaid while any pay station or validator is unread, at any lot.
+- **Can the devices give a serial number?** Without one, a renamed device is known by its events, which
+  leaves three gaps. Two real devices with wholly identical logs hold their lots for good. If nothing was
+  read under an old name, the day waits for it until terms.json is removed. And a device that answers
+  under a dead one's name is noticed only if one of its events is read under both names.
+- **Can the devices' clocks be trusted?** Taken as yes. An entry gate whose clock has gone back to 1970
+  has its drivers charged the cap and marked underpaid. The alternative is to hold a visit for a person
+  if its times are far from the day, which needs the owner to say how far.
 
 ## Rules that must always hold
 1. Nobody is marked underpaid while a device that could hold their payment or discount is unread.
@@ -23,6 +31,7 @@ SPEC.md is a brief, so these were decided here. The owner should confirm them.
 4. A settled visit doesn't change when a missing device is finally read.
 5. No visit and no cent that was read goes missing: each is in the settled list or the held list.
 6. A dead or slow device never holds up the reading of the others, or keeps the asking past the cutoff.
+   That takes a connection for each device, so the hard limit on open files has to be above their number.
 
 ## Other rules
 - A ticket's visits are settled together or held together.
@@ -40,6 +49,7 @@ SPEC.md is a brief, so these were decided here. The owner should confirm them.
   device too. Nothing foretells the first such event, so it can change or hold a visit that was settled.
 - A call gets twice as long as the device's last answer or timeout took, but at least 10 seconds and at
   most a minute. The pause after a failure grows to 5 seconds.
+- No other page of a device is asked for until its page 1 has come.
 - The cutoff is counted from when the asking starts. With `--cutoff 0s` no device is asked, and the
   lists are made from what's saved.
 - A rerun keeps the day's first rates. It gains any device or lot that the site file has gained, which
@@ -47,7 +57,6 @@ SPEC.md is a brief, so these were decided here. The owner should confirm them.
 - A device whose kind changes between a day's runs counts as each of those kinds. It's waited for as
   any of them would be, and may log any of their events.
 - A renamed device's old name is no longer waited for once its whole log is read under the new one.
-  If nothing was read under the old name, the two can't be matched, and the day goes on waiting.
 - Terms that were saved before `possible_old_names` was added know of no renames. So a day that had a
   rename then is held on its next run, until the old name's log and terms.json are removed.
 - After a crash while the lists are being saved, a visit may be in both until the next run. The lists

@@ -8,7 +8,8 @@ device could change. The others are held, each with the devices that it's waitin
 
 Run it again for the same day to settle what was held. It asks only for what it lacks, and it's safe
 to stop at any point. It exits with 0 if every device was read, 1 if some weren't, 2 for a mistake in
-the command or the site file, and 3 if the books are damaged, can't be written or are in use.
+the command or the site file, and 3 if the books are damaged, can't be written or are in use. If
+the lists were saved but the summary can't be printed, it exits with 101, or 141 for a closed pipe.
 
 ## Try it
 
@@ -83,8 +84,9 @@ These hold whatever the logs and the rates are, for a run that gets as far as it
   payments add up to, and each of its entries and exits is in exactly one visit.
 - A settled stay's fee is the fewest periods that cover it after the grace. A settled ticket is charged
   its fees, less the discount exactly if some log has its validation, up to the cap.
-- A held ticket names only unread devices that take its lot's tickets, and it names all of those. The
-  one exception is a validator, if the ticket has paid in full and a discount wouldn't lower its charge.
+- A held ticket names only unread devices that take its lot's tickets, and it names all of those. It
+  may leave out a validator, if it has paid in full and a discount wouldn't lower its charge. A ticket of
+  a lot that no device is listed for names none.
 - A ticket of a known lot is settled if it went in and out by turns and its lot's devices are read. One
   that didn't go in and out by turns is never settled.
 - A settled ticket is settled in just the same way after more of the logs are read. This stops at the
@@ -121,7 +123,9 @@ These hold whatever the logs and the rates are, for a run that gets as far as it
   read back.
 - That reading just the devices that a held ticket names is enough to settle it. Generated days are
   compared with a plain model, and with the same days when some of their events are missing.
-- That a renamed device's old name stops being waited for.
+- That a renamed device's old name stops being waited for, and that a settled driver's payments come out
+  right over a series of renames. Generated renames are compared with what each real station holds.
+- That a saved log whose device isn't in the terms stops the run.
 - test/busy_day.py closes 50,000 tickets from 120 devices over real HTTP. By hand, a day of 500,000
   took about 3 seconds and 750 MB to settle from its saved logs.
 
