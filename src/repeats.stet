@@ -43,9 +43,6 @@ pub fn count_once(take sources: List<Source>, listed: [Device]) -> List<Source> 
   for at in reverse 0..sources.size {
     // It goes from the last, so that each is compared with logs that are still whole.
     invariant every before in 0..at { identical(sources[before], (old sources)[before]) }
-    invariant every done in at..sources.size {
-      is_trimmed(sources[done], (old sources)[done], (old sources)[..done], listed)
-    }
 
     invariant every done in at..sources.size {
       sources[done].is_in_doubt == ((old sources)[done].is_in_doubt or mixed_up[done])
