@@ -1,25 +1,6 @@
 # Notes
 
 ## Open questions
-SPEC.md is a brief, so these were decided here. The owner should confirm them.
-
-- **What do the devices speak?** No protocol is given. The program asks for JSON pages over HTTP,
-  with no credentials. Real devices may need an adapter.
-- **Can one ticket be used at several lots?** Taken as no: a ticket names its lot, as `north-1042`
-  does. Otherwise one unread gate would hold every lot's visits. A ticket may come and go several
-  times, and its visits share one discount, one cap and its payments.
-- **Does the discount come before the cap?** Taken as yes, in the brief's order. So a rider whose
-  stay is far over the cap pays the cap, as anyone else does.
-- **What does a car that stays overnight owe?** Its entry and exit are in different days' logs, and
-  the brief gives no rate for that. It's held for a person on both days, and never called underpaid.
-- **Can a device take a ticket of a lot that it isn't listed for?** Taken as no, so only a lot's own
-  devices hold it. If a south pay station takes north-1's money and is then unread, north-1 is marked
-  underpaid until it's read. A misspelled lot in the site file does the same. The alternative is to mark
-  nobody underpaid while any pay station or validator is unread, at any lot.
-- **Can the devices give a serial number?** Without one, a renamed device is known by its events, which
-  leaves three gaps. Two real devices with wholly identical logs hold their lots for good. If nothing was
-  read under an old name, the day waits for it until terms.json is removed. And a device that answers
-  under a dead one's name is noticed only if one of its events is read under both names.
 - **Can the devices' clocks be trusted?** Taken as yes. An entry gate whose clock has gone back to 1970
   has its drivers charged the cap and marked underpaid. The alternative is to hold a visit for a person
   if its times are far from the day, which needs the owner to say how far.
@@ -33,7 +14,16 @@ SPEC.md is a brief, so these were decided here. The owner should confirm them.
 6. A dead or slow device never holds up the reading of the others, or keeps the asking past the cutoff.
    That takes a connection for each device, so the hard limit on open files has to be above their number.
 
+Rules 1 and 4 take the site file's word for which devices are a lot's.
+
 ## Other rules
+- The devices speak JSON pages over HTTP, with no credentials.
+- A ticket belongs to one lot. It may come and go several times, and its visits share one discount, one
+  cap and its payments.
+- The discount comes before the cap, so a rider whose stay is far over the cap pays the cap.
+- A car that stays overnight has its entry and its exit in different days' logs. It's held for a person
+  on both days, and never called underpaid.
+- Only a lot's own devices hold its tickets, so a settled visit may change if the site file was wrong.
 - A ticket's visits are settled together or held together.
 - An unread pay station holds even a visit that's paid in full, since it may show a second payment.
 - An unread validator holds a ticket if the discount would change it, or if it would be underpaid.
@@ -45,8 +35,9 @@ SPEC.md is a brief, so these were decided here. The owner should confirm them.
   and asked for again. So is one over 16 MiB, or with an amount over $1,000,000.
 - A saved log names its device and day. One that's in another's place, or has another kind's events,
   stops the run with 3. One that the first version saved names neither, and only its kind is checked.
-- An event counts even if its device isn't listed for the ticket's lot. That lot then waits for the
-  device too. Nothing foretells the first such event, so it can change or hold a visit that was settled.
+- An event counts even if its device isn't listed for the ticket's lot. The device is then one of
+  that lot's own, and the lot waits for it too. Nothing foretells the first such event, so it can change
+  or hold a visit that was settled.
 - A call gets twice as long as the device's last answer or timeout took, but at least 10 seconds and at
   most a minute. The pause after a failure grows to 5 seconds.
 - No other page of a device is asked for until its page 1 has come.
@@ -56,6 +47,10 @@ SPEC.md is a brief, so these were decided here. The owner should confirm them.
   may change or hold a visit that was settled, and it goes on waiting for a device that was removed.
 - A device whose kind changes between a day's runs counts as each of those kinds. It's waited for as
   any of them would be, and may log any of their events.
+- The devices have no serial numbers, so a renamed device is known by its events. The owner accepts the
+  three gaps that this leaves. Two real devices with wholly identical logs hold their lots for good. If
+  nothing was read under an old name, the day waits for it until terms.json is removed. And a device that
+  answers under a dead one's name is noticed only if one of its events is read under both names.
 - A renamed device's old name is no longer waited for once its whole log is read under the new one.
 - Terms that were saved before `possible_old_names` was added know of no renames. So a day that had a
   rename then is held on its next run, until the old name's log and terms.json are removed.
