@@ -113,9 +113,14 @@ fn close(cutoff: Str = "30s") -> CommandResult { run_command(command(cutoff)) }
 fn settled() -> Text? { read_file("books/2027-01-06/settled.csv") }
 fn held() -> Text? { read_file("books/2027-01-06/held.csv") }
 
+// A list's rows, without its heading.
+fn rows(sheet: Text?) -> List<Text> {
+  (sheet else panic("there's a list")).lines()[1..].map(row => "{row}")
+}
+
 // Each held ticket, and what it waits for.
 fn awaited() -> List<Text> {
-  (held() else panic("there's a held list")).lines()[1..].map(row => {
+  rows(held()).map(row => {
     "{row.cut(',').0}: {row.cut_last(',').1 else panic("a row has commas")}"
   })
 }
@@ -492,8 +497,7 @@ data Change { dropped: List<Kind>, is_renamed: Bool, removes_terms: Bool }
 type Changes = List<Change> where it.size <= 3
 
 fn column_total(sheet: Text?, column: Int) -> Int {
-  rows = (sheet else panic("there's a list")).lines()[1..]
-  rows.sum(row => row.split(',').list()[column].to_int() else panic("it's a number"))
+  rows(sheet).sum(row => row.split(',').list()[column].to_int() else panic("it's a number"))
 }
 
 test "whatever becomes of the site file and the terms, each cent that was read is in a list" (
@@ -659,5 +663,129 @@ test "a validator whose only event is also another's first is a device of its ow
     result = close()
     expect result.exit_code == 0 and result.stderr == ""
     expect settled() == all_settled and held() == none_held
+  })
+}
+
+// ## Wrong clocks
+
+// Gives a device a log of one page. Each event is a time as the device writes it, a ticket and any
+// cents.
+fn serve_log(device: Device, log: [(Str, Str, Int?)]) {
+  var events = List<Text>()
+  for index, (at, ticket, cents) in log {
+    events.push(
+      json.object()
+        .put("number", index + 1)
+        .put("at", at)
+        .put("ticket", ticket)
+        .put("action", device.kind.records.name)
+        .put("cents", cents)
+        .finish()
+    )
+  }
+
+  page = json.object()
+    .put("device", device.name)
+    .put("day", "2027-01-06")
+    .put("total_events", log.size)
+    .put("page_size", 50)
+    .raw_list("events", events)
+    .finish()
+  break_page(device.name, 1, page)
+}
+
+test "an entry stamped 1970 is held for a person, but a payment or a validation counts" {
+  with_site(() => {
+    serve_log(north_in, [
+      ("1970-01-01T00:05:00Z", "north-1", none),
+      ("2027-01-06T08:00:00Z", "north-2", none),
+    ])
+    serve_log(north_out, [
+      ("2027-01-06T09:00:00Z", "north-1", none),
+      ("2027-01-06T11:00:00Z", "north-2", none),
+    ])
+    serve_log(north_pay, [
+      ("2027-01-06T08:58:00Z", "north-1", 150),
+      ("1970-01-01T02:00:00Z", "north-2", 150),
+    ])
+    serve_log(bus, [("1970-01-01T00:10:00Z", "north-2", none)])
+    result = close()
+    expect result.exit_code == 0
+      and result.stdout.lines() == [
+        "Settled: 1 visit, charged $1.50",
+        "Underpaid: 0 visits, by $0.00",
+        "Overpaid: 0 visits, by $0.00",
+        "Held for a device: 0 visits",
+        "Held for a person: 1 visit",
+      ]
+    was_held = held()
+    expect rows(was_held)
+      == ["north-1,1970-01-01T00:05:00.000Z,2027-01-06T09:00:00.000Z,150,bad_time,"]
+
+    // A day that an earlier version closed has the visit in its settled list.
+    was_settled = settled() else panic("there's a list")
+    underpaid =
+      "north-1,1970-01-01T00:05:00.000Z,2027-01-06T09:00:00.000Z,74967750,800,150,underpaid"
+    write_file("books/2027-01-06/settled.csv", "{was_settled}{underpaid}\n")
+    write_file("books/2027-01-06/held.csv", none_held)
+    expect close("0s") == result and settled() == was_settled and held() == was_held
+  })
+}
+
+test "a time is good from the start of the day before to the end of the day after, in UTC" {
+  with_site(() => {
+    serve_log(north_in, [
+      ("2027-01-05T00:00:00Z", "north-1", none),
+      ("2027-01-04T23:59:59.999Z", "north-2", none),
+      ("2027-01-07T22:00:00Z", "north-3", none),
+      ("2027-01-06T08:00:00Z", "north-4", none),
+      ("2027-01-07T23:00:00Z", "north-4", none),
+    ])
+    serve_log(north_out, [
+      ("2027-01-05T01:00:00Z", "north-1", none),
+      ("2027-01-05T01:00:00Z", "north-2", none),
+      ("2027-01-07T23:59:59.999Z", "north-3", none),
+      ("2027-01-06T09:00:00Z", "north-4", none),
+      ("2027-01-07T19:00:00-05:00", "north-4", none),
+    ])
+    serve_log(north_pay, [
+      ("2027-01-06T09:00:00Z", "north-1", 150),
+      ("2027-01-06T09:01:00Z", "north-2", 150),
+      ("2027-01-06T09:02:00Z", "north-3", 200),
+      ("2027-01-06T09:03:00Z", "north-4", 300),
+    ])
+    serve_log(bus, [])
+    result = close()
+    expect result.exit_code == 0
+      and result.stdout.lines() == [
+        "Settled: 2 visits, charged $4.50",
+        "Underpaid: 1 visit, by $1.00",
+        "Overpaid: 0 visits, by $0.00",
+        "Held for a device: 0 visits",
+        "Held for a person: 3 visits",
+      ]
+    expect rows(held()) == [
+      "north-2,2027-01-04T23:59:59.999Z,2027-01-05T01:00:00.000Z,150,bad_time,",
+      "north-4,2027-01-06T08:00:00.000Z,2027-01-06T09:00:00.000Z,300,bad_time,",
+      "north-4,2027-01-07T23:00:00.000Z,2027-01-08T00:00:00.000Z,0,bad_time,",
+    ]
+  })
+}
+
+test "an exit stamped 2099 waits for the validator, though the ticket has paid the cap" {
+  with_site(() => {
+    serve_log(north_in, [("2027-01-06T08:00:00Z", "north-1", none)])
+    serve_log(north_out, [("2099-01-01T00:00:00Z", "north-1", none)])
+    serve_log(north_pay, [("2027-01-06T08:58:00Z", "north-1", 800)])
+    set_peer("bus", :down)
+    expect close().exit_code == 1 and awaited() == ["north-1: bus"]
+    expect close("0s").stdout.lines() == [
+      "Settled: 0 visits, charged $0.00",
+      "Underpaid: 0 visits, by $0.00",
+      "Overpaid: 0 visits, by $0.00",
+      "Held for a device: 1 visit",
+      "Held for a person: 0 visits",
+      "Unread: bus: nothing was read",
+    ]
   })
 }
