@@ -72,6 +72,12 @@ fn close_day(options: Options, site: Site) -> Ending {
       and held == reports.held_csv(day)
   }
 
+  // Nobody is charged from a time that can't be this day's.
+  claim before Books.save_lists(_, _, _) {
+    last settlement.settle(_, _) returned day
+      and every _, verdict in day { verdict is :held(_) or not verdict.has_bad_time(options.day) }
+  }
+
   books = books.open(options.books.path(), options.day)
   terms = books.record_terms(site.terms)
   books.check_logs_belong(terms)

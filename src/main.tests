@@ -1,6 +1,7 @@
 // These tests run the real main against fake devices, on a simulated disk, network and clock.
 import json
 import sim
+import time
 import server/scenarios {
   Behavior, CommandResult, FakeResponse, PeerRequest, Peers, checkpoint, peer_address, read_file,
   remove_file, run_command, set_disk_fault, set_peer, set_peer_behavior, start_command, wait,
@@ -787,5 +788,43 @@ test "an exit stamped 2099 waits for the validator, though the ticket has paid t
       "Held for a person: 0 visits",
       "Unread: bus: nothing was read",
     ]
+  })
+}
+
+// What a device's clock may show. Most of these hours are within a day of the day that's closed.
+type NearbyHour = Int where -30 <= it <= 54
+type Stamp = nearby(NearbyHour) | anywhen(Moment)
+type Stamps = List<Stamp> where it.size <= 2
+
+fn Stamp.written(self) -> Text {
+  time.format(match self {
+    :nearby(hours) => hour(hours)
+    :anywhen(at) => at
+  })
+}
+
+test "whatever the clocks show, a ticket is held for its times exactly if a gate's date is off" (
+  entries: Stamps,
+  exits: Stamps,
+  paid_at: Stamp,
+  is_bus_dead: Bool,
+) {
+  (entered, exited) = (entries.map(at => at.written()), exits.map(at => at.written()))
+  good_dates = ["2027-01-05", "2027-01-06", "2027-01-07"]
+  is_off = (entered + exited).any(at => not good_dates.any(date => at.starts_with(date)))
+  with_site(() => {
+    serve_log(north_in, entered.map(at => (at[..], "north-1", none)))
+    serve_log(north_out, exited.map(at => (at[..], "north-1", none)))
+    serve_log(north_pay, [(paid_at.written(), "north-1", 800)])
+    if is_bus_dead { set_peer("bus", :down) } else { serve_log(bus, []) }
+
+    expect close("1s").exit_code == if is_bus_dead { 1 } else { 0 }
+    expect column_total(settled(), 5) + column_total(held(), 3) == 800
+    if is_off {
+      reason = if is_bus_dead { ",waiting,bus" } else { ",bad_time," }
+      expect rows(settled()).is_empty() and rows(held()).all(row => row.ends_with(reason))
+    } else {
+      expect not rows(held()).any(row => row.contains("bad_time"))
+    }
   })
 }

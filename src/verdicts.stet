@@ -1,5 +1,6 @@
 // Decides whether one ticket's visits are settled or held. They share a discount, a cap and
 // payments, so they're all settled together or not at all.
+import time
 import ./bills { Line, bill, day_total, due, price }
 import ./devices { Device }
 import ./rates { Rates }
@@ -85,6 +86,16 @@ pub spec fn Verdict.has_cause(self) -> Bool {
     :unpaired => is_in_order(entries) and is_in_order(exits) and not alternate(entries, exits)
     :unknown_lot => true
   }
+}
+
+// Whether an entry or an exit is dated more than a day from this one, in UTC.
+pub spec fn Verdict.has_bad_time(self, day: time.Date) -> Bool {
+  (any at in @entry_times() { days_off(at, day) > 1 })
+    or any at in @exit_times() { days_off(at, day) > 1 }
+}
+
+spec fn days_off(at: Moment, day: time.Date) -> Int {
+  (at.micros().floor_div(86_400_000_000) - day.day_number()).abs()
 }
 
 spec fn is_in_order(times: [Moment]) -> Bool {
