@@ -1,9 +1,7 @@
 # Notes
 
 ## Open questions
-- **Can the devices' clocks be trusted?** Taken as yes. An entry gate whose clock has gone back to 1970
-  has its drivers charged the cap and marked underpaid. The alternative is to hold a visit for a person
-  if its times are far from the day, which needs the owner to say how far.
+None.
 
 ## Rules that must always hold
 1. Nobody is marked underpaid while a device that could hold their payment or discount is unread.
@@ -13,6 +11,8 @@
 5. No visit and no cent that was read goes missing: each is in the settled list or the held list.
 6. A dead or slow device never holds up the reading of the others, or keeps the asking past the cutoff.
    That takes a connection for each device, so the hard limit on open files has to be above their number.
+7. No visit is charged or marked underpaid from an entry or exit with a bad time, and its ticket's
+   payments stay in the held list.
 
 Rules 1 and 4 take the site file's word for which devices are a lot's.
 
@@ -30,7 +30,10 @@ Rules 1 and 4 take the site file's word for which devices are a lot's.
 - A ticket's payments go to its earliest charges, whenever they were made, and any excess goes to its
   last visit. In the held list they're all on the ticket's first row.
 - A validation counts for the ticket's whole day, whatever its time. A second one adds nothing.
-- The device decides which day an event is in. Times are taken as they come, and written in UTC.
+- The device decides which day an event is in. An event with a bad time is kept, and its page is taken.
+  Times are written in UTC.
+- Of the reasons to hold a ticket, `unknown_lot` comes first, then `waiting`, then `bad_time`, and then
+  those for passages that don't pair up.
 - A page that's malformed, is another device's or day's, or contradicts what was read is refused whole
   and asked for again. So is one over 16 MiB, or with an amount over $1,000,000.
 - A saved log names its device and day. One that's in another's place, or has another kind's events,

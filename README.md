@@ -56,11 +56,18 @@ begins with its lot's name and a `-`. A device is *read* once all of its numbers
 | File | Holds |
 |-|-|
 | settled.csv | Each settled visit, with its fee, its charge after the discount and the cap, what was paid, and `paid`, `underpaid` or `overpaid` |
-| held.csv | Each held visit. If its reason is `waiting`, `waiting_for` names the devices. The other reasons need a person: `no_exit`, `no_entry`, `no_passage` (no gate saw the ticket), `other_visit_unpaired` and `unknown_lot` |
+| held.csv | Each held visit. If its reason is `waiting`, `waiting_for` names the devices. The other reasons need a person: `no_exit`, `no_entry`, `no_passage` (no gate saw the ticket), `other_visit_unpaired`, `bad_time` and `unknown_lot` |
 | logs/ | The events that have been read from each device. Remove a file to read that device afresh |
 | terms.json | The day's rates and devices. Remove it to close the day on the site file as it is now. A device that has left the site file is then no longer waited for, and if it has a log, the run stops with 3 until it's listed again or the log is removed |
 
 Each run rewrites both lists whole, so replace an earlier run's rows with them, and don't add to those.
+
+## Wrong clocks
+
+An entry or exit has a *bad time* unless its date in UTC is the day being closed, the day before or the
+day after. A ticket with one is never settled. It's `waiting` while any device of its lot is unread, and
+then each of its rows is held as `bad_time`. Payments and validations count whatever their times. A clock
+that's wrong by less can't be noticed, so its visits are charged by what it shows.
 
 ## Renaming a device
 

@@ -2,18 +2,24 @@
 part of settlement
 
 // A ticket that's settled from one run's logs is settled in just the same way from a later run's.
-pub proof fn settled_is_final(ticket: Text, first: [Source], later: [Source], rates: Rates) {
+pub proof fn settled_is_final(
+  ticket: Text,
+  first: [Source],
+  later: [Source],
+  rates: Rates,
+  day: time.Date,
+) {
   require first.size == later.size
   require every at in 0..first.size { reads_on(first[at], later[at], lot_of(ticket)) }
 
-  claim if settle(first, rates) returns before
-      and settle(later, rates) returns after
+  claim if settle(first, rates, day) returns before
+      and settle(later, rates, day) returns after
       and before.get(ticket) is some(:settled(lines)) {
     after.get(ticket) == :settled(lines)
   }
 
-  if settle(first, rates) returns before
-      and settle(later, rates) returns after
+  if settle(first, rates, day) returns before
+      and settle(later, rates, day) returns after
       and before.get(ticket) is some(:settled(lines)) {
     lot = lot_of(ticket)
 
@@ -41,20 +47,20 @@ pub proof fn settled_is_final(ticket: Text, first: [Source], later: [Source], ra
 
     // So `decide` gives both runs the same lines.
     prove every activity: Activity, unread: List<Device>, later_activity: Activity, still_unread: List<Device> {
-      if decides(activity, unread, ticket, before[ticket], first, rates)
-          and decides(later_activity, still_unread, ticket, after[ticket], later, rates) {
+      if decides(activity, unread, ticket, before[ticket], first, rates, day)
+          and decides(later_activity, still_unread, ticket, after[ticket], later, rates, day) {
         after[ticket] == :settled(lines)
       }
     } by {
       // The two differ in nothing else.
       prove identical(later_activity, Activity { ..activity, is_rider: later_activity.is_rider })
-      verdicts.stays_settled(activity, later_activity.is_rider, rates, unread, still_unread)
+      verdicts.stays_settled(activity, later_activity.is_rider, rates, day, unread, still_unread)
     }
 
-    prove is_decided(ticket, before[ticket], first, rates)
-    prove is_decided(ticket, after[ticket], later, rates)
+    prove is_decided(ticket, before[ticket], first, rates, day)
+    prove is_decided(ticket, after[ticket], later, rates, day)
     prove every activity: Activity, unread: List<Device> {
-      if decides(activity, unread, ticket, before[ticket], first, rates) {
+      if decides(activity, unread, ticket, before[ticket], first, rates, day) {
         after[ticket] == :settled(lines)
       }
     }
@@ -72,9 +78,15 @@ spec fn reads_on(first: Source, later: Source, lot: Str) -> Bool {
 }
 
 // Whether the verdict is what `decide` makes of the ticket's events and its lot's unread devices.
-spec fn is_decided(ticket: Str, verdict: Verdict, sources: [Source], rates: Rates) -> Bool {
+spec fn is_decided(
+  ticket: Str,
+  verdict: Verdict,
+  sources: [Source],
+  rates: Rates,
+  day: time.Date,
+) -> Bool {
   not is_known(lot_of(ticket), sources) or any activity: Activity, unread: List<Device> {
-    decides(activity, unread, ticket, verdict, sources, rates)
+    decides(activity, unread, ticket, verdict, sources, rates, day)
   }
 }
 
@@ -85,12 +97,13 @@ spec fn decides(
   verdict: Verdict,
   sources: [Source],
   rates: Rates,
+  day: time.Date,
 ) -> Bool {
   is_logged(activity, ticket, sources)
     and lists_unread(unread, lot_of(ticket), sources)
     and (every device in unread { device.serves(lot_of(ticket)) })
-    and verdicts.decide(activity, rates, unread) returns _
-    and verdicts.decide(activity, rates, unread) == verdict
+    and verdicts.decide(activity, rates, day, unread) returns _
+    and verdicts.decide(activity, rates, day, unread) == verdict
 }
 
 spec fn adds_only_validations(ticket: Str, first: Source, later: Source) -> Bool {

@@ -55,26 +55,27 @@ fn main() -> u8 {
 
 fn close_day(options: Options, site: Site) -> Ending {
   // What's settled is every device in the day's terms, at the day's rates, with repeats left out.
-  claim before settlement.settle(given, rates) {
+  claim before settlement.settle(given, rates, day) {
     last Books.record_terms(_, _) returned recorded
       and rates == recorded.rates
+      and day == options.day
       and given.size == recorded.devices.size
       and every at, source in given { source.device == recorded.devices[at] }
   }
 
-  claim before settlement.settle(given, _) {
+  claim before settlement.settle(given, _, _) {
     last repeats.count_once(_, _) returned trimmed and identical(given, trimmed)
   }
 
   claim before Books.save_lists(_, settled, held) {
-    last settlement.settle(_, _) returned day
+    last settlement.settle(_, _, _) returned day
       and settled == reports.settled_csv(day)
       and held == reports.held_csv(day)
   }
 
   // Nobody is charged from a time that can't be this day's.
   claim before Books.save_lists(_, _, _) {
-    last settlement.settle(_, _) returned day
+    last settlement.settle(_, _, _) returned day
       and every _, verdict in day { verdict is :held(_) or not verdict.has_bad_time(options.day) }
   }
 
@@ -101,7 +102,7 @@ fn close_day(options: Options, site: Site) -> Ending {
   collected = readings.map(reading => reading.source)
   warn_of_repeats(collected)
   counted = repeats.count_once(collected, site.terms.devices)
-  verdicts = settlement.settle(counted, terms.rates)
+  verdicts = settlement.settle(counted, terms.rates, options.day)
   books.save_lists(reports.settled_csv(verdicts), reports.held_csv(verdicts))
 
   Console.print(reports.summary(verdicts))

@@ -111,7 +111,7 @@ test "however stations are renamed, a settled driver has paid just what they did
       sources.push(source)
     }
 
-    for _, verdict in settlement.settle(gates + count_once(sources, listed), usual_rates) {
+    for _, verdict in settlement.settle(gates + count_once(sources, listed), usual_rates, day) {
       if verdict is :settled(lines) { expect lines.map(line => line.paid_cents) == [300] }
     }
   }

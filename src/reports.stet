@@ -82,6 +82,7 @@ fn time_cell(at: Moment?) -> Text {
 table reason_cell(reason: Reason, visit: Visit) -> Str {
   :waiting(_)  | _            => "waiting"
   :unknown_lot | _            => "unknown_lot"
+  :bad_time    | _            => "bad_time"
   :unpaired    | :no_exit(_)  => "no_exit"
   :unpaired    | :no_entry(_) => "no_entry"
   :unpaired    | :no_passage  => "no_passage"

@@ -7,10 +7,13 @@ fn mixed_day() -> Map<Text, Verdict> {
   parked = Activity { entries: [hour(8)], exits: [hour(10)], paid_cents: 150 }
   came_back = Activity { ..parked, entries: [hour(8), hour(20)] }
   Map.of_pairs([
-    ("north-5", verdicts.decide(came_back, usual_rates, [])),
-    ("north-4", verdicts.decide(parked, usual_rates, [north_pay, bus])),
-    ("north-2", verdicts.decide(Activity { ..parked, is_rider: true }, usual_rates, [])),
-    ("north-1", verdicts.decide(parked, usual_rates, [])),
+    ("north-5", verdicts.decide(came_back, usual_rates, samples.day, [])),
+    ("north-4", verdicts.decide(parked, usual_rates, samples.day, [north_pay, bus])),
+    (
+      "north-2",
+      verdicts.decide(Activity { ..parked, is_rider: true }, usual_rates, samples.day, []),
+    ),
+    ("north-1", verdicts.decide(parked, usual_rates, samples.day, [])),
   ])
 }
 
@@ -62,12 +65,22 @@ test "the rows that leave the held list are those of the tickets that aren't hel
   expect rows_leaving(each("", "\n\n", "\"spoiled", held), held) == ""
 }
 
+// Few drawn times are good ones, so this moves them all into the day.
+fn within_day(drawn: Activity) -> Activity {
+  Activity {
+    ..drawn,
+    entries: drawn.entries.map(at => hour(0) + (at - at.round_down(24h))),
+    exits: drawn.exits.map(at => hour(0) + (at - at.round_down(24h))),
+  }
+}
+
 test "the lists read back as the verdicts, whatever is in a ticket" (
   ticket: Text,
-  activity: Activity,
+  drawn: Activity,
   unread: List<Device>,
 ) {
-  verdict = verdicts.decide(activity, usual_rates, unread)
+  activity = each(drawn, within_day(drawn))
+  verdict = verdicts.decide(activity, usual_rates, samples.day, unread)
   day: Map<Text, Verdict> = Map.of_pairs([(ticket, verdict)])
   settled = csv.rows(settled_csv(day), ',')[1..]
   held = csv.rows(held_csv(day), ',')[1..]
@@ -96,8 +109,8 @@ test "the lists read back as the verdicts, whatever is in a ticket" (
 
 test "each passage with no partner has its own reason" {
   day: Map<Text, Verdict> = Map.of_pairs([
-    ("north-1", verdicts.decide(Activity { exits: [hour(9)] }, usual_rates, [])),
-    ("north-2", verdicts.decide(Activity { paid_cents: 50 }, usual_rates, [])),
+    ("north-1", verdicts.decide(Activity { exits: [hour(9)] }, usual_rates, samples.day, [])),
+    ("north-2", verdicts.decide(Activity { paid_cents: 50 }, usual_rates, samples.day, [])),
   ])
   expect held_csv(day).lines()[1..]
     == ["north-1,,2027-01-06T09:00:00.000Z,0,no_entry,", "north-2,,,50,no_passage,"]

@@ -1,7 +1,8 @@
-// Settles a whole day. The result depends only on the logs and the rates, and nothing is carried
-// over from an earlier run's result, so a rerun can't count anything twice.
+// Settles a whole day. The result depends only on the logs, the rates and the date, and nothing is
+// carried over from an earlier run's result, so a rerun can't count anything twice.
 part finality
 
+import time
 import ./devices { Action, Device, LotName, lot_of }
 import ./logs { Event }
 import ./rates { Rates }
@@ -9,7 +10,7 @@ import ./sources { Source }
 import ./tickets { Activity }
 import ./verdicts { Verdict }
 
-pub fn settle(sources: [Source], rates: Rates) -> Map<Text, Verdict> {
+pub fn settle(sources: [Source], rates: Rates, day: time.Date) -> Map<Text, Verdict> {
   claim every ticket, verdict in result { is_safe(ticket, verdict, sources, rates) }
 
   // Every ticket that was seen has a verdict, which accounts for exactly what was paid on it.
@@ -31,17 +32,17 @@ pub fn settle(sources: [Source], rates: Rates) -> Map<Text, Verdict> {
   // validation.
   claim every ticket, verdict in result { verdict.is_priced(rates, is_validated(ticket, sources)) }
 
-  claim every ticket, verdict in result { names_its_devices(ticket, verdict, sources, rates) }
-  claim every _, verdict in result { verdict.has_cause() }
+  claim every ticket, verdict in result { names_its_devices(ticket, verdict, sources, rates, day) }
+  claim every _, verdict in result { verdict.has_cause(day) }
 
   // This is for `settled_is_final`, which compares two runs.
-  claim every ticket, verdict in result { is_decided(ticket, verdict, sources, rates) }
+  claim every ticket, verdict in result { is_decided(ticket, verdict, sources, rates, day) }
 
   lots = known_lots(sources)
   unread = unread_devices(sources, lots)
   var by_ticket = Map<Text, Verdict>()
   for ticket, activity in activities(sources) {
-    by_ticket[ticket] = judge(ticket, activity, rates, lots, unread)
+    by_ticket[ticket] = judge(ticket, activity, rates, day, lots, unread)
   }
 
   by_ticket
@@ -51,32 +52,34 @@ fn judge(
   ticket: Str,
   activity: Activity,
   rates: Rates,
+  day: time.Date,
   lots: Set<LotName>,
   unread: [Device],
 ) -> Verdict {
   claim accounted_for(result) == activity.paid_cents and result.is_priced(rates, activity.is_rider)
-  claim result.has_cause()
+  claim result.has_cause(day)
   claim is_permutation(result.entry_times(), activity.entries)
   claim is_permutation(result.exit_times(), activity.exits)
   claim every sources: List<Source> {
     if is_logged(activity, ticket, sources) and describes(lots, unread, lot_of(ticket), sources) {
-      is_safe(ticket, result, sources, rates) and names_its_devices(ticket, result, sources, rates)
+      is_safe(ticket, result, sources, rates)
+        and names_its_devices(ticket, result, sources, rates, day)
     }
   }
 
   claim every sources: List<Source> {
     if is_logged(activity, ticket, sources) and describes(lots, unread, lot_of(ticket), sources) {
-      is_decided(ticket, result, sources, rates)
+      is_decided(ticket, result, sources, rates, day)
     }
   }
 
   lot = lot_of(ticket)
   if not lots.has(lot) { return verdicts.held(activity, :unknown_lot) }
   at_lot = unread.filter(device => device.serves(lot))
-  verdict = verdicts.decide(activity, rates, at_lot)
+  verdict = verdicts.decide(activity, rates, day, at_lot)
   prove every sources: List<Source> {
     if is_logged(activity, ticket, sources) and describes(lots, unread, lot, sources) {
-      decides(activity, at_lot, ticket, verdict, sources, rates)
+      decides(activity, at_lot, ticket, verdict, sources, rates, day)
     }
   }
 
@@ -90,8 +93,15 @@ spec fn describes(lots: Set<LotName>, unread: [Device], lot: Str, sources: [Sour
 }
 
 // A ticket waits only for unread devices that may hold more of it, and it names all of those. The
-// exception is a validator, for a ticket that has paid in full and would gain nothing by it.
-spec fn names_its_devices(ticket: Str, verdict: Verdict, sources: [Source], rates: Rates) -> Bool {
+// exception is a validator, for a ticket with no bad time that has paid in full and would gain
+// nothing by it.
+spec fn names_its_devices(
+  ticket: Str,
+  verdict: Verdict,
+  sources: [Source],
+  rates: Rates,
+  day: time.Date,
+) -> Bool {
   lot = lot_of(ticket)
   if verdict is :held(hold) and hold.reason is :unknown_lot { return not is_known(lot, sources) }
 
@@ -103,7 +113,9 @@ spec fn names_its_devices(ticket: Str, verdict: Verdict, sources: [Source], rate
     })
     and every source in sources {
       if may_hold_more(source, lot) and not verdict.names(source.device) {
-        source.device.only_validates() and verdict.is_covered(rates, is_validated(ticket, sources))
+        source.device.only_validates()
+          and not verdict.has_bad_time(day)
+          and verdict.is_covered(rates, is_validated(ticket, sources))
       }
     }
 }

@@ -76,7 +76,12 @@ fn day_of(trips: [Trip], losses: [Loss] = []) -> Map<Text, Verdict> {
     sources.push(source_of(device, own, losses.first_where(loss => loss.device == at)?.event))
   }
 
-  settle(sources, usual_rates)
+  settle(sources, usual_rates, samples.day)
+}
+
+// Whether the car's last exit is dated later than the day after.
+fn leaves_too_late(ticket: Str, trips: [Trip]) -> Bool {
+  trips.filter(trip => trip.car.ticket == ticket).sum(trip => trip.away + trip.stay) >= 48
 }
 
 test "with every device read, the totals match a plain model" (trips: List<Trip>) {
@@ -85,6 +90,14 @@ test "with every device read, the totals match a plain model" (trips: List<Trip>
     own = trips.filter(trip => trip.car == car)
     if own.is_empty() {
       expect not day.has(car.ticket)
+      continue
+    }
+
+    if leaves_too_late(car.ticket, trips) {
+      expect day[car.ticket] is :held(hold)
+        and hold.reason == :bad_time
+        and hold.visits.size == own.size
+        and hold.paid_cents == own.sum(trip => trip.coins * 150)
       continue
     }
 
@@ -104,7 +117,7 @@ test "what's settled from part of the logs is what the whole logs say" (
   truth = day_of(trips)
   some_losses = losses.first_items(2)
   for ticket, verdict in day_of(trips, some_losses) {
-    if verdict is :held(hold) {
+    if verdict is :held(hold) and hold.reason != :bad_time {
       expect hold.reason is :waiting(awaited)
         and awaited.all(device => some_losses.any(loss => site[loss.device] == device))
     } else {
@@ -120,9 +133,15 @@ test "a held ticket is settled once the devices that it names are read" (
   some_losses = losses.first_items(3)
   for ticket, verdict in day_of(trips, some_losses) {
     :held(hold) = verdict else continue
+    is_late = leaves_too_late(ticket, trips)
+    if is_late and hold.reason == :bad_time { continue }
+
     :waiting(awaited) = hold.reason else panic("every trip is whole, so only a device can hold it")
     others = some_losses.filter(loss => not awaited.has(site[loss.device]))
-    expect day_of(trips, others)[ticket] is :settled(_)
+    match day_of(trips, others)[ticket] {
+      :settled(_) => expect not is_late
+      :held(still) => expect is_late and still.reason == :bad_time
+    }
   }
 }
 
@@ -142,6 +161,7 @@ test "a half-read device that took another lot's ticket holds that lot too" {
       source_of(north_pay, [events[2], events[2]], lost: 1),
     ],
     usual_rates,
+    samples.day,
   )
   expect day["south-1"] is :held(hold)
     and hold.reason is :waiting([device])
@@ -150,6 +170,12 @@ test "a half-read device that took another lot's ticket holds that lot too" {
 
 test "a ticket of no known lot is held, with its money" {
   stray = Event { number: 1, at: hour(8), ticket: "", action: :payment, cents: 200 }
-  expect settle([source_of(north_pay, [stray])], usual_rates)[""]
+  expect settle([source_of(north_pay, [stray])], usual_rates, samples.day)[""]
     == :held(verdicts.Hold { visits: [:no_passage], paid_cents: 200, reason: :unknown_lot })
+}
+
+test "an unknown lot is named before a bad time" {
+  stray = Event { number: 1, at: Moment.epoch(), ticket: "east-1", action: :entry }
+  expect settle([source_of(north_in, [stray])], usual_rates, samples.day)["east-1"] is :held(hold)
+    and hold.reason == :unknown_lot
 }

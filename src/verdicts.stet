@@ -11,10 +11,10 @@ pub type Verdict = settled(List<Line>) | held(Hold)
 pub data Hold { visits: List<Visit>, paid_cents: Int, reason: Reason }
 
 // A rerun can end only the first of these. The others need a person.
-pub type Reason = waiting(List<Device>) | unpaired | unknown_lot
+pub type Reason = waiting(List<Device>) | bad_time | unpaired | unknown_lot
 
 // `unread` are the unread devices that could have seen this ticket.
-pub fn decide(activity: Activity, rates: Rates, unread: [Device]) -> Verdict {
+pub fn decide(activity: Activity, rates: Rates, day: time.Date, unread: [Device]) -> Verdict {
   claim if result is :settled(lines) {
     lines.sum(line => line.charged_cents) <= rates.daily_cap_cents
       and lines.sum(line => line.paid_cents) == activity.paid_cents
@@ -35,13 +35,22 @@ pub fn decide(activity: Activity, rates: Rates, unread: [Device]) -> Verdict {
       or (device.only_validates() and result.is_covered(rates, activity.is_rider))
   }
 
-  // Nothing is held without a cause.
-  claim if unread.is_empty() and activity.visits().all(visit => visit is :whole(_)) {
-    result is :settled(_)
+  claim if result.has_bad_time(day) {
+    every device in unread { result.names(device) }
   }
 
-  claim result.has_cause()
+  // Nothing is held without a cause.
+  claim if unread.is_empty() and activity.visits().all(visit => visit is :whole(_)) {
+    result is :settled(_) or result.has_bad_time(day)
+  }
+
+  claim result.has_cause(day)
   claim not (result is :held(hold) and hold.reason is :unknown_lot)
+
+  if activity.entries.any(at => is_bad_time(at, day))
+      or activity.exits.any(at => is_bad_time(at, day)) {
+    return held(activity, if unread.is_empty() { :bad_time } else { :waiting(copy unread) })
+  }
 
   visits = activity.visits()
   if not visits.all(visit => visit is :whole(_)) {
@@ -66,6 +75,14 @@ pub fn decide(activity: Activity, rates: Rates, unread: [Device]) -> Verdict {
   if awaited.is_empty() { :settled(lines) } else { held(activity, :waiting(awaited)) }
 }
 
+// Whether only a wrong clock could show this time.
+fn is_bad_time(at: Moment, day: time.Date) -> Bool {
+  claim result == (days_off(at, day) > 1)
+
+  midnight = day.start_of_day()
+  at < midnight - 24h or at >= midnight + 48h
+}
+
 pub fn held(activity: Activity, take reason: Reason) -> Verdict {
   :held(Hold { visits: activity.visits(), paid_cents: activity.paid_cents, reason })
 }
@@ -77,13 +94,19 @@ pub spec fn Verdict.is_priced(self, rates: Rates, is_rider: Bool) -> Bool {
     and lines.sum(line => line.charged_cents) == day_total(lines, rates, is_rider)
 }
 
-// Settled stays never overlap, and a ticket is held as unpaired only if its passages don't pair up.
-pub spec fn Verdict.has_cause(self) -> Bool {
+// Settled stays never overlap or have a bad time, and a ticket is held for a person only for a
+// reason that's true of it. A bad time is named first, since it may be why the passages don't pair
+// up.
+pub spec fn Verdict.has_cause(self, day: time.Date) -> Bool {
   (entries, exits) = (@entry_times(), @exit_times())
-  :held(hold) = self else return alternate(entries, exits)
+  :held(hold) = self else return alternate(entries, exits) and not @has_bad_time(day)
   match hold.reason {
     :waiting(devices) => not devices.is_empty()
-    :unpaired => is_in_order(entries) and is_in_order(exits) and not alternate(entries, exits)
+    :bad_time => @has_bad_time(day)
+    :unpaired => is_in_order(entries)
+      and is_in_order(exits)
+      and not alternate(entries, exits)
+      and not @has_bad_time(day)
     :unknown_lot => true
   }
 }
@@ -148,12 +171,12 @@ proof fn whole_visits(visits: [Visit], lines: [Line]) {
 
 // Only validators can be unread when a ticket is settled. Whether or not one of them turns out to
 // have seen the ticket, its lines stay as they are.
-pub proof fn settled_is_final(activity: Activity, rates: Rates, unread: [Device]) {
+pub proof fn settled_is_final(activity: Activity, rates: Rates, day: time.Date, unread: [Device]) {
   require not unread.is_empty()
 
-  claim if decide(activity, rates, unread) is :settled(lines) {
-    decide(activity, rates, []) == :settled(lines)
-      and decide(Activity { ..activity, is_rider: true }, rates, []) == :settled(lines)
+  claim if decide(activity, rates, day, unread) is :settled(lines) {
+    decide(activity, rates, day, []) == :settled(lines)
+      and decide(Activity { ..activity, is_rider: true }, rates, day, []) == :settled(lines)
   }
 }
 
@@ -162,14 +185,15 @@ pub proof fn stays_settled(
   activity: Activity,
   is_rider: Bool,
   rates: Rates,
+  day: time.Date,
   unread: [Device],
   still_unread: [Device],
 ) {
   require is_rider == activity.is_rider or (is_rider and not unread.is_empty())
   require every device in still_unread { device.only_validates() and not unread.is_empty() }
 
-  claim if decide(activity, rates, unread) returns :settled(lines)
-      and decide(Activity { ..activity, is_rider }, rates, still_unread) returns verdict {
+  claim if decide(activity, rates, day, unread) returns :settled(lines)
+      and decide(Activity { ..activity, is_rider }, rates, day, still_unread) returns verdict {
     verdict == :settled(lines)
   } by {
     cases is_rider == activity.is_rider

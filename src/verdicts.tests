@@ -1,14 +1,15 @@
-import ./samples { bus, hour, north_in, north_out, north_pay, usual_rates }
+import ./samples { bus, day, hour, north_in, north_out, north_pay, usual_rates }
 
 fn parked(hours: Int, paid_cents: Int, is_rider: Bool = false) -> Activity {
   Activity { entries: [hour(8)], exits: [hour(8 + hours)], paid_cents, is_rider }
 }
 
 fn verdict_on(activity: Activity, unread: [Device]) -> Text {
-  match decide(activity, usual_rates, unread) {
+  match decide(activity, usual_rates, day, unread) {
     :settled(lines) => lines.map(line => "{line.status().name} {line.charged_cents}").join(", ")
     :held(hold) => match hold.reason {
       :waiting(devices) => "waits for {devices.map(device => "{device.name}").join(" ")}"
+      :bad_time => "bad time"
       :unpaired => "unpaired"
       :unknown_lot => "unknown lot"
     }
@@ -45,4 +46,15 @@ test "a car that never left waits for the devices, and then for a person" {
 
 test "one unpaired visit holds the ticket's others" {
   expect verdict_on(Activity { entries: [hour(8), hour(20)], exits: [hour(9)] }, []) == "unpaired"
+}
+
+test "a bad time waits for every device, and then for a person, paired or not" {
+  activity = each(
+    parked(40, 800),
+    Activity { entries: [hour(-25)] },
+    Activity { entries: [hour(8)], exits: [hour(9), hour(48)] },
+  )
+  expect verdict_on(activity, [north_pay, bus]) == "waits for north-pay bus"
+  expect verdict_on(activity, [bus]) == "waits for bus"
+  expect verdict_on(activity, []) == "bad time"
 }
