@@ -23,19 +23,25 @@ const pay2 = Device { ..north_pay, name: "pay2" }
 
 const rear_door = Device { ..bus, name: "rear-door" }
 
+// Nobody uses these. They keep a lot complete while a test moves or drops its other devices.
+const spare_in = Device { ..north_in, name: "spare-in" }
+const spare_out = Device { ..north_out, name: "spare-out" }
+const spare_pay = Device { ..north_pay, name: "spare-pay" }
+
 // north-1 is a rider who stays for three hours and pays in two parts. north-2 stays for two and
 // pays for one. north-3 is a rider who stays all day and pays the cap.
 table true_log(device: Str) -> List<(Int, Text, Int?)> {
-  "north-in"            => [(6, "north-3", none), (8, "north-1", none), (9, "north-2", none)]
-  "north-out"           => [(11, "north-1", none), (11, "north-2", none), (18, "north-3", none)]
-  "north-pay" or "pay2" => [
+  "north-in"                               => [(6, "north-3", none), (8, "north-1", none), (9, "north-2", none)]
+  "north-out"                              => [(11, "north-1", none), (11, "north-2", none), (18, "north-3", none)]
+  "north-pay" or "pay2"                    => [
     (10, "north-1", 100),
     (10, "north-2", 150),
     (11, "north-1", 50),
     (17, "north-3", 500),
     (18, "north-3", 300),
   ]
-  else                  => [(7, "north-3", none), (8, "north-1", none)]
+  "spare-in" or "spare-out" or "spare-pay" => []
+  else                                     => [(7, "north-3", none), (8, "north-1", none)]
 }
 
 const all_settled = """
@@ -77,7 +83,7 @@ shared type FakeDevices {}
 
 FakeDevices is Peers {
   fn respond(edit self, request: PeerRequest) -> FakeResponse {
-    known = roster + [pay2, rear_door]
+    known = roster + [pay2, rear_door, spare_in, spare_out, spare_pay]
     device = known.first_where(device => device.name == request.peer) else panic("it's listed")
     ["GET", "2027-01-06", page] = request.route else return FakeResponse { status: 404 }
     FakeResponse { body: page_body(device, page.to_int() else panic("a page is a number")) }
@@ -180,12 +186,12 @@ type Seconds = Int where 0 <= it <= 59
 
 test "at any steady pace, a device that has answered isn't asked twice" (seconds: Seconds) {
   with_site(() => {
-    write_file("site.json", site_file([north_pay]))
     set_peer("north-pay", :slow(1s * seconds))
     since = checkpoint()
     expect close("10m").exit_code == 0
     for page in [2, 3] {
-      expect since.outgoing_calls("GET /2027-01-06/{page}").size == 1
+      calls = since.outgoing_calls("GET /2027-01-06/{page}")
+      expect calls.count(call => call.peer == "north-pay") == 1
     }
   })
 }
@@ -478,8 +484,9 @@ test "taking a dead pay station out of the site file doesn't make anyone underpa
 
 test "removing the terms doesn't lose the payments of a station that has left the site file" {
   with_site(() => {
+    write_file("site.json", site_file(roster + [spare_pay]))
     _ = close()
-    write_file("site.json", site_file([north_in, north_out, bus]))
+    write_file("site.json", site_file([north_in, north_out, spare_pay, bus]))
     remove_file("books/2027-01-06/terms.json")
     for _ in 0..2 {
       result = close()
@@ -487,12 +494,13 @@ test "removing the terms doesn't lose the payments of a station that has left th
       expect result.exit_code == 3 and result.stderr.contains("logs/north-pay.json")
     }
 
-    write_file("site.json", site_file())
+    write_file("site.json", site_file(roster + [spare_pay]))
     expect close("0s").exit_code == 0 and settled() == all_settled
   })
 }
 
-// What the operator does before a rerun. The entry gate stays, since a site needs some device.
+// What the operator does before a rerun. The entry gate and two spares stay, to keep the lot
+// complete.
 data Change { dropped: List<Kind>, is_renamed: Bool, removes_terms: Bool }
 
 type Changes = List<Change> where it.size <= 3
@@ -505,14 +513,15 @@ test "whatever becomes of the site file and the terms, each cent that was read i
   changes: Changes,
 ) {
   with_site(() => {
+    write_file("site.json", site_file(roster + [spare_out, spare_pay]))
     expect close().exit_code == 0
     for change in changes {
       others = [north_out, if change.is_renamed { pay2 } else { north_pay }, bus]
       kept = others.filter(device => not change.dropped.has(device.kind))
-      write_file("site.json", site_file([north_in] + kept))
+      write_file("site.json", site_file([north_in, spare_out, spare_pay] + kept))
       if change.removes_terms { remove_file("books/2027-01-06/terms.json") }
 
-      _ = close()
+      expect close().exit_code != 2
       expect column_total(settled(), 5) + column_total(held(), 3) == 1100
     }
   })
@@ -520,9 +529,9 @@ test "whatever becomes of the site file and the terms, each cent that was read i
 
 test "a pay station that was forgotten counts once it's listed" {
   with_site(() => {
-    write_file("site.json", site_file([north_in, north_out, bus]))
-    _ = close()
-    write_file("site.json", site_file())
+    write_file("site.json", site_file([north_in, north_out, spare_pay, bus]))
+    expect close().exit_code == 0
+    write_file("site.json", site_file(roster + [spare_pay]))
     expect close().exit_code == 0 and settled() == all_settled
   })
 }
@@ -552,10 +561,10 @@ test "listing a dead device as a validator settles nothing that was waiting for 
 
 test "a device that was listed as the wrong kind is read once that's put right" {
   with_site(() => {
-    write_file("site.json", site_file(with_kind("north-pay", :validator)))
+    write_file("site.json", site_file(with_kind("north-pay", :validator) + [spare_pay]))
     expect close().stdout.contains("north-pay: nothing was read (page 1: event 1 is no validation)")
 
-    write_file("site.json", site_file())
+    write_file("site.json", site_file(roster + [spare_pay]))
     expect close().exit_code == 0 and settled() == all_settled
   })
 }
@@ -644,7 +653,8 @@ fn only_page(name: Str, event: Event) -> Text {
 test "a dead pay station is still waited for when another lot's answers under its name" {
   payment = Event { number: 1, at: hour(9), ticket: "south-1", action: :payment, cents: 150 }
   with_site(() => {
-    write_file("site.json", site_file(roster + [Device { ..pay2, lots: ["south"] }]))
+    south = [spare_in, spare_out, pay2].map(device => Device { ..device, lots: ["south"] })
+    write_file("site.json", site_file(roster + south))
     break_page("north-pay", 1)
     break_page("pay2", 1, only_page("pay2", payment))
     expect close().exit_code == 1

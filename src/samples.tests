@@ -18,4 +18,4 @@ pub fn hour(hours: Int) -> Moment { day.start_of_day() + 1h * hours }
 pub const north_in = Device { name: "north-in", kind: :entry_gate, lots: ["north"] }
 pub const north_out = Device { name: "north-out", kind: :exit_gate, lots: ["north"] }
 pub const north_pay = Device { name: "north-pay", kind: :pay_station, lots: ["north"] }
-pub const bus = Device { name: "bus", kind: :validator, lots: ["north", "south"] }
+pub const bus = Device { name: "bus", kind: :validator, lots: ["north"] }

@@ -6,7 +6,7 @@ const site: List<Device> = [
   north_in,
   north_out,
   north_pay,
-  bus,
+  Device { ..bus, lots: ["north", "south"] },
   Device { name: "south-in", kind: :entry_gate, lots: ["south"] },
   Device { name: "south-out", kind: :exit_gate, lots: ["south"] },
   Device { name: "south-pay", kind: :pay_station, lots: ["south"] },
