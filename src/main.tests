@@ -3,9 +3,9 @@ import json
 import sim
 import time
 import server/scenarios {
-  Behavior, CommandResult, FakeResponse, PeerRequest, Peers, checkpoint, peer_address, read_file,
-  remove_file, run_command, set_disk_fault, set_peer, set_peer_behavior, start_command, wait,
-  write_file,
+  Behavior, CommandResult, FakeResponse, PeerRequest, Peers, checkpoint, main_host, peer_address,
+  read_file, remove_file, run_command, set_disk_fault, set_peer, set_peer_behavior, start_command,
+  wait, write_file,
 }
 import ./devices { Action, Device, Kind }
 import ./logs { Event }
@@ -836,5 +836,90 @@ test "whatever the clocks show, a ticket is held for its times exactly if a gate
     } else {
       expect not rows(held()).any(row => row.contains("bad_time"))
     }
+  })
+}
+
+// ## Slips in the site file
+
+fn books_files() -> List<(Text, List<u8>)> {
+  main_host().edit_disk(disk => {
+    disk.files.keys()
+      .sorted()
+      .filter(path => path.contains("books/"))
+      .map(path => (path, disk.files[path]))
+  })
+}
+
+// Runs on a site file that has to be refused without a trace, and returns standard error.
+fn refusal_of(site: Str) -> Text {
+  write_file("site.json", site)
+  (before, since) = (books_files(), checkpoint())
+  result = close()
+  expect result.exit_code == 2 and result.stdout == ""
+  expect since.outgoing_calls("GET").is_empty() and books_files() == before
+  result.stderr
+}
+
+fn lacks(lot: Str, kinds: Str) -> Text {
+  "closeout: lot \"{lot}\" in the site file has no {kinds}\n"
+}
+
+test "a misspelled lot is refused, and none of that site file reaches the next run" {
+  with_site(() => {
+    serve_log(north_in, [
+      ("2027-01-06T06:00:00Z", "north-2", none),
+      ("2027-01-06T08:00:00Z", "north-1", none),
+    ])
+    serve_log(north_out, [
+      ("2027-01-06T09:00:00Z", "north-1", none),
+      ("2027-01-06T18:00:00Z", "north-2", none),
+    ])
+    serve_log(north_pay, [("2027-01-06T17:58:00Z", "north-2", 800)])
+    set_peer("bus", :down)
+    wrong = site_file([north_in, north_out, north_pay, Device { ..bus, lots: ["nrth"] }])
+    expect refusal_of(wrong.replace(`"daily_cap_cents":800`, `"daily_cap_cents":900`))
+      == lacks("nrth", "entry_gate or exit_gate or pay_station")
+
+    write_file("site.json", site_file())
+    expect close().exit_code == 1
+    result = close("0s")
+    expect result.stderr == ""
+      and result.stdout.lines() == [
+        "Settled: 1 visit, charged $8.00",
+        "Underpaid: 0 visits, by $0.00",
+        "Overpaid: 0 visits, by $0.00",
+        "Held for a device: 1 visit",
+        "Held for a person: 0 visits",
+        "Unread: bus: nothing was read",
+      ]
+  })
+}
+
+test "a lot whose only pay station is left out or misspelled is refused" {
+  with_site(() => {
+    expect refusal_of(site_file([north_in, north_out, bus])) == lacks("north", "pay_station")
+    expect refusal_of(site_file([north_in, north_out, Device { ..north_pay, lots: ["nrth"] }]))
+      == lacks("north", "pay_station") + lacks("nrth", "entry_gate or exit_gate")
+  })
+}
+
+test "a pay station that's only in the day's terms completes its lot" {
+  with_site(() => {
+    serve_log(north_in, [("2027-01-06T08:00:00Z", "north-1", none)])
+    serve_log(north_out, [("2027-01-06T09:00:00Z", "north-1", none)])
+    serve_log(bus, [])
+    set_peer("north-pay", :down)
+    _ = close()
+    write_file("site.json", site_file([north_in, north_out, bus]))
+    result = close("0s")
+    expect result.exit_code == 1
+      and result.stdout.lines() == [
+        "Settled: 0 visits, charged $0.00",
+        "Underpaid: 0 visits, by $0.00",
+        "Overpaid: 0 visits, by $0.00",
+        "Held for a device: 1 visit",
+        "Held for a person: 0 visits",
+        "Unread: north-pay: nothing was read (it's no longer in the site file)",
+      ]
   })
 }
