@@ -6,7 +6,7 @@ import ./devices { Device, DeviceName }
 import ./logs { Log }
 import ./reports
 import ./sources { Source }
-import ./terms { Terms, names_differ }
+import ./terms { Terms, is_complete, names_differ }
 
 // While this is open, no other run can open the same day.
 pub type Books { folder: Path, day: time.Date, lock: io.Lock }
@@ -40,6 +40,13 @@ pub fn Books.record_terms(self, current: Terms) -> Terms {
 
   claim if succeeds {
     names_differ(result.devices) and result.awaits_all(current.devices)
+  }
+
+  // A lot with no gate or no pay station would have nothing to wait for.
+  claim if succeeds {
+    every device in current.devices {
+      every lot in device.lots { is_complete(lot, result.devices) }
+    }
   }
 
   claim if succeeds {

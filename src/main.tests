@@ -923,3 +923,60 @@ test "a pay station that's only in the day's terms completes its lot" {
       ]
   })
 }
+
+type Lot = north | south | nrth
+type RosterIndex = Int where 0 <= it <= 3
+
+// A way in which one of the roster's devices may be listed differently.
+type Slip = left_out | moved(Lot) | also_at(Lot) | listed_as(Kind)
+type Slips = List<(RosterIndex, Slip)> where it.size <= 4
+type SiteFiles = List<Slips> where it.size <= 4
+
+fn roster_with(slips: Slips) -> List<Device> {
+  var listed = Map.of(roster, device => (device.name, device))
+  for (at, slip) in slips {
+    edit device = listed.get(roster[at].name) else continue
+    match slip {
+      :left_out => { listed.retain((name, _) => name != roster[at].name) }
+      :moved(lot) => device.lots = [lot.name]
+      :also_at(lot) => device.lots.push(lot.name)
+      :listed_as(kind) => device.kind = kind
+    }
+  }
+
+  listed.values() + [spare_in]
+}
+
+test "a site file is refused exactly if a lot that it names is incomplete" (sites: SiteFiles) {
+  with_site(() => {
+    // Each lot and each kind that a name has had, in the site files that were taken.
+    var past_lots = Set<(Text, Text)>(), past_kinds = Set<(Text, Kind)>()
+    for slips in sites {
+      listed = roster_with(slips)
+      var complaints = List<Text>()
+      for lot in Lot.all.filter(lot => listed.any(device => device.lots.has(lot.name))) {
+        missing = [Kind.entry_gate, Kind.exit_gate, Kind.pay_station].filter(kind => {
+          not listed.any(device => device.kind == kind and device.lots.has(lot.name))
+            and not past_lots.any(((name, had)) => had == lot.name and past_kinds.has((name, kind)))
+        })
+
+        if not missing.is_empty() {
+          complaints.push(lacks(lot.name, missing.map(kind => kind.name).join(" or ")))
+        }
+      }
+
+      if not complaints.is_empty() {
+        expect refusal_of(site_file(listed)).lines().map(line => "{line}\n").sorted()
+          == complaints.sorted()
+        continue
+      }
+
+      write_file("site.json", site_file(listed))
+      expect close("1s").exit_code <= 1
+      for device in listed {
+        past_kinds.add((device.name, device.kind))
+        for lot in device.lots { past_lots.add((device.name, lot)) }
+      }
+    }
+  })
+}

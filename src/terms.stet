@@ -62,6 +62,12 @@ pub spec fn Terms.awaits_all(self, devices: [Device]) -> Bool {
   }
 }
 
+pub spec fn is_complete(lot: Str, devices: [Device]) -> Bool {
+  every kind: Kind {
+    kind == :validator or any device in devices { device.serves(lot) and device.may_be(kind) }
+  }
+}
+
 spec fn covers(wide: Device, narrow: Device) -> Bool {
   (every lot in narrow.lots { wide.lots.has(lot) }) and every kind: Kind {
     if narrow.may_be(kind) { wide.may_be(kind) }
