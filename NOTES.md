@@ -13,6 +13,7 @@ None.
    That takes a connection for each device, so the hard limit on open files has to be above their number.
 7. No visit is charged or marked underpaid from an entry or exit with a bad time, and its ticket's
    payments stay in the held list.
+8. A site file that's refused changes nothing in the day's terms, logs or lists.
 
 Rules 1 and 4 take the site file's word for which devices are a lot's.
 
@@ -46,6 +47,11 @@ Rules 1 and 4 take the site file's word for which devices are a lot's.
 - No other page of a device is asked for until its page 1 has come.
 - The cutoff is counted from when the asking starts. With `--cutoff 0s` no device is asked, and the
   lists are made from what's saved.
+- Only the lots that the site file names have to be complete, so one that's only in the day's terms doesn't
+  stop a run. A device counts as the site file lists it and as the terms have it, but not as a mix of the
+  two: a north pay station that's now listed as a south validator doesn't give south a pay station.
+- Lots are checked once the books are open. So books that are in use stop the run with 3 first, and a
+  refused first run leaves the day's empty folders.
 - A rerun keeps the day's first rates. It gains any device or lot that the site file has gained, which
   may change or hold a visit that was settled, and it goes on waiting for a device that was removed.
 - A device whose kind changes between a day's runs counts as each of those kinds. It's waited for as

@@ -37,6 +37,14 @@ One driver paid less than the full fee, and is held in case the validator has th
   is limited to `daily_cap_cents`.
 - **Devices.** `kind` is `entry_gate`, `exit_gate`, `pay_station` or `validator`. `lots` has to list
   every lot whose tickets the device accepts, since those are the lots that wait for it.
+- **Lots.** Each lot that the file names needs an entry gate, an exit gate and a pay station. A validator
+  is optional. A device in the day's terms.json counts too, for all the lots and kinds that it has there.
+  Otherwise the file is refused, and standard error names each such lot and what it lacks. A lot that's
+  merely left off one device's list can still go unnoticed, and its drivers may then be marked underpaid
+  while that device is unread.
+
+A site file that's refused asks no device and prints no summary. The day's terms, logs and lists stay as
+they were.
 
 ## What a device serves
 

@@ -6,7 +6,7 @@ import ./devices { Device, DeviceName }
 import ./logs { Log }
 import ./reports
 import ./sources { Source }
-import ./terms { Terms, is_complete, names_differ }
+import ./terms { Terms, check_lots, is_complete, names_differ }
 
 // While this is open, no other run can open the same day.
 pub type Books { folder: Path, day: time.Date, lock: io.Lock }
@@ -34,7 +34,8 @@ pub fn open(root: Path, day: time.Date) -> Books {
   Books { folder, day, lock }
 }
 
-// Returns the terms that this day is closed on, given those of today's site file.
+// Returns the terms that this day is closed on, given those of today's site file, or refuses that
+// file and saves nothing.
 pub fn Books.record_terms(self, current: Terms) -> Terms {
   require names_differ(current.devices)
 
@@ -47,6 +48,13 @@ pub fn Books.record_terms(self, current: Terms) -> Terms {
     every device in current.devices {
       every lot in device.lots { is_complete(lot, result.devices) }
     }
+  }
+
+  claim if succeeds { check_lots returned _ }
+  claim before check_lots(listed, known) {
+    last load<Terms>(_, _) returned saved
+      and listed == current.devices
+      and known == (saved?.devices else [])
   }
 
   claim if succeeds {
@@ -65,6 +73,8 @@ pub fn Books.record_terms(self, current: Terms) -> Terms {
   if saved is some(earlier) and not names_differ(earlier.devices) {
     fail Trouble.damaged("terms.json is damaged: two devices have the same name")
   }
+
+  check_lots(current.devices, saved?.devices else [])
 
   terms = if saved is some(earlier) { earlier.for_rerun(current.devices) } else { current }
   if saved != terms { io.save("{@folder}/terms.json", json.encode(terms)) }

@@ -2,6 +2,7 @@
 import cli
 import client
 import io
+import json
 import printf
 import settings
 import tasks
@@ -13,6 +14,7 @@ import ./reports
 import ./settlement
 import ./site { Site }
 import ./sources { Source }
+import ./terms { IncompleteLots }
 
 // Collects a day's logs from the devices, and settles the visits that no missing device could
 // change.
@@ -39,6 +41,14 @@ table Ending  | exit_code: u8 {
 // A device's log, and the last thing that went wrong in reading it.
 data Reading { source: Source, problem: Text? = none }
 
+// No file is changed and no device is asked until the site file has been accepted.
+claim before io.save(_, _) { is_site_accepted() }
+claim before collector.pull(_, _, _, _) { is_site_accepted() }
+claim never uses files except [files.read, io.save, io.make_folders, io.lock]
+claim never uses network except [collector.pull]
+
+spec fn is_site_accepted() -> Bool { settings.load returned _ and terms.check_lots returned _ }
+
 fn main() -> u8 {
   options = cli.read<Options>("closeout") catch e { return cli.report(e) }
   site = settings.load(() => site.read(cli.given<Options>().site.path())) catch e {
@@ -48,9 +58,21 @@ fn main() -> u8 {
   // The summary says what's wrong with each device, so the client needn't log every failed call.
   with Http = client.new_pool(quiet: true) {
     close_day(options, site).exit_code catch e {
-      io.report(Ending.bad_books.exit_code, "closeout: {e}")
+      match e {
+        IncompleteLots(incomplete) => report_lots(incomplete)
+        else => io.report(Ending.bad_books.exit_code, "closeout: {e}")
+      }
     }
   }
+}
+
+fn report_lots(incomplete: IncompleteLots) -> u8 {
+  for lot, kinds in incomplete.lacking {
+    names = kinds.map(kind => kind.name).join(" or ")
+    io.print_error("closeout: lot {json.quote(lot)} in the site file has no {names}")
+  }
+
+  Ending.bad_site.exit_code
 }
 
 fn close_day(options: Options, site: Site) -> Ending {

@@ -11,6 +11,7 @@ import ./devices { Action, Device, Kind }
 import ./logs { Event }
 import ./samples { bus, hour, north_in, north_out, north_pay, usual_rates }
 import ./rates
+import ./terms { Terms }
 
 with scenarios
 
@@ -271,11 +272,7 @@ test "a mistake in the site file is refused before any device is asked" {
     ("daily_cap_cents", "daily_cap", "daily_cap"),
   )
   with_site(() => {
-    write_file("site.json", site_file().replace(before, after))
-    since = checkpoint()
-    result = close()
-    expect result.exit_code == 2 and result.stderr.contains(complaint)
-    expect since.outgoing_calls("GET").is_empty() and settled() is none
+    expect refusal_of(site_file().replace(before, after)).contains(complaint) and settled() is none
   })
 }
 
@@ -921,6 +918,26 @@ test "a pay station that's only in the day's terms completes its lot" {
         "Held for a person: 0 visits",
         "Unread: north-pay: nothing was read (it's no longer in the site file)",
       ]
+  })
+}
+
+test "a device's new lot doesn't get the kind that it had at another" {
+  with_site(() => {
+    _ = close()
+    south = [spare_in, spare_out, Device { ..north_pay, kind: :validator }].map(device => Device {
+      ..device,
+      lots: ["south"],
+    })
+
+    expect refusal_of(site_file(south)) == lacks("south", "pay_station")
+  })
+}
+
+test "a misspelled lot that an earlier version saved doesn't stop the corrected site file" {
+  with_site(() => {
+    devices = [north_in, north_out, north_pay, Device { ..bus, lots: ["nrth"] }]
+    write_file("books/2027-01-06/terms.json", json.encode(Terms { rates: usual_rates, devices }))
+    expect close().exit_code == 0 and settled() == all_settled
   })
 }
 

@@ -1,7 +1,7 @@
 // All that decides a day's verdicts, apart from its logs. The site file moves on with time, so each
 // day keeps its own terms.
 import json { Json }
-import ./devices { Device, DeviceName, Kind }
+import ./devices { Device, DeviceName, Kind, LotName }
 import ./rates { Rates }
 
 pub data Terms { rates: Rates, devices: List<Device> }
@@ -62,12 +62,6 @@ pub spec fn Terms.awaits_all(self, devices: [Device]) -> Bool {
   }
 }
 
-pub spec fn is_complete(lot: Str, devices: [Device]) -> Bool {
-  every kind: Kind {
-    kind == :validator or any device in devices { device.serves(lot) and device.may_be(kind) }
-  }
-}
-
 spec fn covers(wide: Device, narrow: Device) -> Bool {
   (every lot in narrow.lots { wide.lots.has(lot) }) and every kind: Kind {
     if narrow.may_be(kind) { wide.may_be(kind) }
@@ -92,5 +86,43 @@ fn relisted(earlier: Device, now: Device, unlisted: [DeviceName]) -> Device {
       kind != now.kind and (earlier.may_be(kind) or now.may_be(kind))
     }),
     possible_old_names: earlier.possible_old_names.filter(name => unlisted.has(name)),
+  }
+}
+
+// The site file's lots that lack some kind of device, each with the kinds that it lacks.
+pub data IncompleteLots { lacking: Map<LotName, List<Kind>> }
+
+// Refuses a site file with a misspelled or unfinished lot. `saved` are the devices in the day's
+// terms.
+pub fn check_lots(listed: [Device], saved: [Device]) {
+  claim succeeds == every device in listed {
+    every lot in device.lots { is_complete(lot, listed + saved) }
+  }
+
+  devices = listed + saved
+  var lacking = Map<LotName, List<Kind>>()
+  lots = Set.of(listed.flat_map(device => device.lots))
+  for lot in lots {
+    invariant lacking.is_empty()
+      == every done in lots { _rest.has(done) or is_complete(done, devices) }
+
+    kinds = kinds_lacking(lot, devices)
+    if not kinds.is_empty() { lacking[lot] = kinds }
+  }
+
+  if not lacking.is_empty() { fail IncompleteLots { lacking } }
+}
+
+fn kinds_lacking(lot: Str, devices: [Device]) -> List<Kind> {
+  claim result.is_empty() == is_complete(lot, devices)
+
+  [Kind.entry_gate, Kind.exit_gate, Kind.pay_station].filter(kind => {
+    not devices.any(device => device.may_be(kind) and device.serves(lot))
+  })
+}
+
+pub spec fn is_complete(lot: Str, devices: [Device]) -> Bool {
+  every kind: Kind {
+    kind == :validator or any device in devices { device.serves(lot) and device.may_be(kind) }
   }
 }
