@@ -997,3 +997,16 @@ test "a site file is refused exactly if a lot that it names is incomplete" (site
     }
   })
 }
+
+// The roster's site file, with the bus under a name of this many letters.
+fn with_long_name(letters: Int) -> Text {
+  site_file().replace(`"name":"bus"`, "\"name\":\"{"b".repeat(letters)}\"")
+}
+
+test "a very long device name is refused, and the corrected site file closes the day" {
+  with_site(() => {
+    expect refusal_of(with_long_name(each(255, 201))).contains("200 characters")
+    write_file("site.json", site_file())
+    expect close().exit_code == 0 and settled() == all_settled
+  })
+}
