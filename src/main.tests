@@ -1010,3 +1010,21 @@ test "a very long device name is refused, and the corrected site file closes the
     expect close().exit_code == 0 and settled() == all_settled
   })
 }
+
+type NameLength = Int where 1 <= it <= 400
+
+test "a name of any length is either refused or kept in books that open again" (drawn: NameLength) {
+  letters = each(drawn, 200)
+  with_site(() => {
+    if letters > 200 {
+      expect refusal_of(with_long_name(letters)).contains("200 characters")
+      return
+    }
+
+    write_file("site.json", with_long_name(letters))
+    break_page("bus", 1, page_body(Device { ..bus, name: "b".repeat(letters) }, 1))
+    for cutoff in ["30s", "0s"] {
+      expect close(cutoff).exit_code == 0 and settled() == all_settled
+    }
+  })
+}
