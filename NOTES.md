@@ -63,5 +63,7 @@ Rules 1 and 4 take the site file's word for which devices are a lot's.
 - A renamed device's old name is no longer waited for once its whole log is read under the new one.
 - Terms that were saved before `possible_old_names` was added know of no renames. So a day that had a
   rename then is held on its next run, until the old name's log and terms.json are removed.
+- The limit of 200 characters is only on the site file, so saved books with a longer name still open. If
+  terms.json has one that's too long for a file's name, the day stops with 3 until terms.json is removed.
 - After a crash while the lists are being saved, a visit may be in both until the next run. The lists
   are only complete once a run has ended with 0 or 1.

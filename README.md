@@ -35,8 +35,9 @@ One driver paid less than the full fee, and is held in case the validator has th
 - **Rates.** `grace_minutes` come off each stay, and each period that's begun after that costs
   `period_cents`. A validated ticket gets `rider_discount_cents` off its day's fees, and what's left
   is limited to `daily_cap_cents`.
-- **Devices.** `kind` is `entry_gate`, `exit_gate`, `pay_station` or `validator`. `lots` has to list
-  every lot whose tickets the device accepts, since those are the lots that wait for it.
+- **Devices.** `name` has at most 200 characters. `kind` is `entry_gate`, `exit_gate`, `pay_station` or
+  `validator`. `lots` has to list every lot whose tickets the device accepts, since those are the lots
+  that wait for it.
 - **Lots.** Each lot that the file names needs an entry gate, an exit gate and a pay station. A validator
   is optional. A device in the day's terms.json counts too, for all the lots and kinds that it has there.
   Otherwise the file is refused, and standard error names each such lot and what it lacks. A lot that's

@@ -1028,3 +1028,14 @@ test "a name of any length is either refused or kept in books that open again" (
     }
   })
 }
+
+test "books that an earlier version saved with a longer name still open" {
+  with_site(() => {
+    _ = close()
+    (path, name) = ("books/2027-01-06/terms.json", "b".repeat(240))
+    write_file(path, (read_file(path) else panic("it was saved")).replace("bus", name))
+    write_file(log_path(name), saved_log("bus").replace("bus", name))
+    remove_file(log_path("bus"))
+    expect close().exit_code == 0 and settled() == all_settled
+  })
+}

@@ -11,9 +11,12 @@ import ./terms { Terms }
 pub data Site { terms: Terms, addresses: Map<Text, web.Site> }
 
 data SiteFile { rates: Rates, devices: Listings }
-data Listing { name: DeviceName, kind: Kind, lots: Lots, url: system.Setting }
+data Listing { name: ListedName, kind: Kind, lots: Lots, url: system.Setting }
 type Listings = List<Listing> where not it.is_empty(), "can't be empty"
 type Lots = List<LotName> where not it.is_empty(), "can't be empty"
+
+// A name has to fit in its log's file name. Saved books may have longer ones, and still open.
+type ListedName = DeviceName where it.size <= 200, "can't be over 200 characters"
 
 SiteFile is Json
 
