@@ -95,16 +95,18 @@ These hold whatever the logs and the rates are, for a run that gets as far as it
 **The day's verdicts**
 - No visit is marked underpaid while any device that's listed for its lot is unread, and none is
   settled while a gate or a pay station of its lot is.
+- A ticket with a bad time is never settled, and no other is held as `bad_time`. If its lot is known, it's
+  `waiting` while any of that lot's devices is unread, and `bad_time` once they're read.
 - No ticket's settled visits are charged more than the daily cap in all.
 - Every ticket in the logs is settled or held, and no other is. It has exactly the cents that its
   payments add up to, and each of its entries and exits is in exactly one visit.
 - A settled stay's fee is the fewest periods that cover it after the grace. A settled ticket is charged
   its fees, less the discount exactly if some log has its validation, up to the cap.
 - A held ticket names only unread devices that take its lot's tickets, and it names all of those. It
-  may leave out a validator, if it has paid in full and a discount wouldn't lower its charge. A ticket of
-  a lot that no device is listed for names none.
-- A ticket of a known lot is settled if it went in and out by turns and its lot's devices are read. One
-  that didn't go in and out by turns is never settled.
+  may leave out a validator, if it has no bad time, it has paid in full and a discount wouldn't lower its
+  charge. A ticket of a lot that no device is listed for names none.
+- A ticket of a known lot is settled if it went in and out by turns, it has no bad time and its lot's
+  devices are read. One that didn't go in and out by turns is never settled.
 - A settled ticket is settled in just the same way after more of the logs are read. This stops at the
   terms: it supposes that they stay the same, that no device brings up a lot that it isn't listed for,
   and that no log turns out to repeat another.
@@ -123,11 +125,16 @@ These hold whatever the logs and the rates are, for a run that gets as far as it
 - If the terms have two names as two devices', and their logs are the same, neither counts as read. A
   rerun never turns two devices of the terms or of the site file into one renamed device.
 
+**The site file**
+- Its lots are accepted exactly if each has an entry gate, an exit gate and a pay station, in the file or
+  in the day's saved terms.
+- No file is saved and no device is asked until it has been read and its lots have been accepted.
+
 **Reruns**
 - A rerun keeps the rates that it finds in terms.json. Its terms have every device that's there or in the
   site file, once, with all of its lots and all of its kinds.
-- What a run settles is a log for each device in those terms, at those rates, and both lists are made
-  from those verdicts.
+- What a run settles is a log for each device in those terms, at those rates and for the day that was
+  asked for, and both lists are made from those verdicts.
 
 ## What's only tested
 
@@ -142,11 +149,14 @@ These hold whatever the logs and the rates are, for a run that gets as far as it
 - That a renamed device's old name stops being waited for, and that a settled driver's payments come out
   right over a series of renames. Generated renames are compared with what each real station holds.
 - That a saved log whose device isn't in the terms stops the run.
+- That a refused site file exits with 2, prints no summary, and has each incomplete lot named with what
+  it lacks. Generated series of site files are compared with a plain model.
+- That any device name that's accepted can be saved and read back.
 - test/busy_day.py closes 50,000 tickets from 120 devices over real HTTP. By hand, a day of 500,000
   took about 3 seconds and 750 MB to settle from its saved logs.
 
 ## What's checked as it runs
 
 Pages, the site file and saved files are checked as they're read, including that a page names the device
-and the day that were asked for. Nothing can check that the site file lists all of a device's lots, or
-that what answers under a device's name is that device.
+and the day that were asked for. Nothing can check that the site file lists all of a device's lots, that
+a clock that shows a good time is right, or that what answers under a device's name is that device.
