@@ -27,7 +27,8 @@ Rules 1 and 4 take the site file's word for which devices are a lot's.
 - Only a lot's own devices hold its tickets, so a settled visit may change if the site file was wrong.
 - A ticket's visits are settled together or held together.
 - An unread pay station holds even a visit that's paid in full, since it may show a second payment.
-- An unread validator holds a ticket if the discount would change it, or if it would be underpaid.
+- An unread validator holds a ticket if the discount would change it, if it would be underpaid, or if it
+  would be held for a person for a bad time or an unpaired passage.
 - A ticket's payments go to its earliest charges, whenever they were made, and any excess goes to its
   last visit. In the held list they're all on the ticket's first row.
 - A validation counts for the ticket's whole day, whatever its time. A second one adds nothing.
