@@ -1,19 +1,28 @@
 # Notes
 
 ## Open questions
-None.
+- Should what an overnight car paid on its first day count on its second? Each day has its own books, so
+  for now it doesn't, and adding the entry can mark such a driver underpaid. README.md says to accept it
+  on both days instead.
+- How should the office finish a ticket that a device logged with a blank name? A row with no subject is
+  refused, so for now it stays held as `unknown_lot`.
 
 ## Rules that must always hold
-1. Nobody is marked underpaid while a device that could hold their payment or discount is unread.
+1. Nobody is marked underpaid while a device that could hold their payment or discount is unread,
+   given up or not.
 2. Each numbered event counts once, however often it's sent and however often the day is rerun.
-3. No ticket is charged more than the daily cap, however many visits it makes.
-4. A settled visit doesn't change when a missing device is finally read.
-5. No visit and no cent that was read goes missing: each is in the settled list or the held list.
+3. No ticket is charged more than the daily cap, however many visits it makes and whatever is decided.
+4. A settled visit doesn't change when a missing device is finally read, so long as the decisions stay
+   the same and that device wasn't given up.
+5. No visit and no cent that was read goes missing: whatever is decided, each is in exactly one of the
+   two lists. Only a passage that the office drops is left out.
 6. A dead or slow device never holds up the reading of the others, or keeps the asking past the cutoff.
    That takes a connection for each device, so the hard limit on open files has to be above their number.
-7. No visit is charged or marked underpaid from an entry or exit with a bad time, and its ticket's
-   payments stay in the held list.
-8. A site file that's refused changes nothing in the day's terms, logs or lists.
+7. No fee is worked out from an entry or exit with a bad time. Its ticket's payments stay in the held list
+   until the office drops that passage or accepts the ticket.
+8. A site file or a decisions file that's refused changes nothing in the day's terms, logs, lists or kept
+   decisions.
+9. Decisions never alter a logged event, or a visit that settles without them on the same logs.
 
 Rules 1 and 4 take the site file's word for which devices are a lot's.
 
@@ -23,7 +32,7 @@ Rules 1 and 4 take the site file's word for which devices are a lot's.
   cap and its payments.
 - The discount comes before the cap, so a rider whose stay is far over the cap pays the cap.
 - A car that stays overnight has its entry and its exit in different days' logs. It's held for a person
-  on both days, and never called underpaid.
+  on both days, until the office decides it.
 - Only a lot's own devices hold its tickets, so a settled visit may change if the site file was wrong.
 - A ticket's visits are settled together or held together.
 - An unread pay station holds even a visit that's paid in full, since it may show a second payment.
@@ -58,9 +67,10 @@ Rules 1 and 4 take the site file's word for which devices are a lot's.
 - A device whose kind changes between a day's runs counts as each of those kinds. It's waited for as
   any of them would be, and may log any of their events.
 - The devices have no serial numbers, so a renamed device is known by its events. The owner accepts the
-  three gaps that this leaves. Two real devices with wholly identical logs hold their lots for good. If
-  nothing was read under an old name, the day waits for it until terms.json is removed. And a device that
-  answers under a dead one's name is noticed only if one of its events is read under both names.
+  three gaps that this leaves. Two real devices with wholly identical logs hold their lots until both are
+  given up. If nothing was read under an old name, the day waits for it until it's given up or terms.json
+  is removed. And a device that answers under a dead one's name is noticed only if one of its events is
+  read under both names.
 - A renamed device's old name is no longer waited for once its whole log is read under the new one.
 - Terms that were saved before `possible_old_names` was added know of no renames. So a day that had a
   rename then is held on its next run, until the old name's log and terms.json are removed.
@@ -68,3 +78,16 @@ Rules 1 and 4 take the site file's word for which devices are a lot's.
   terms.json has one that's too long for a file's name, the day stops with 3 until terms.json is removed.
 - After a crash while the lists are being saved, a visit may be in both until the next run. The lists
   are only complete once a run has ended with 0 or 1.
+- A decisions file may have a byte-order mark and any line endings, and rows whose cells are all empty are
+  skipped. Any other row needs exactly five cells. Cells aren't trimmed, but a subject of just spaces is no
+  subject. Bytes that aren't UTF-8 are read as U+FFFD, so a note in another encoding doesn't stop the day.
+- A bad row is named by the file's line on which it starts, so line breaks in earlier notes count.
+- A subject may be copied from the lists with the `'` that keeps a spreadsheet from running it. decided.csv
+  marks its cells in the same way, and otherwise has them as they were written.
+- A new set of decisions is kept before any device is asked, so it stands even if that run is stopped. A
+  bare header counts as a set, so the day has a decided.csv from then on.
+- Kept decisions that are damaged or are another day's stop the run with 3, unless it's given a new set.
+- A drop has to match a logged passage, and not one that's added.
+- A given-up device's lots include any whose tickets it has logged. A device whose log may be another's
+  counts as unread, so it can be given up. If a given-up name's whole log is then read under a new name,
+  it's read after all, and its row becomes unused.
