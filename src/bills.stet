@@ -3,18 +3,29 @@ import ./rates { Rates }
 import ./tickets { Stay }
 
 // `fee_cents` is the price before the discount and the cap, and `charged_cents` is after them.
-pub data Line { stay: Stay, fee_cents: Int, charged_cents: Int, paid_cents: Int }
+pub data Line {
+  stay: Stay,
+  fee_cents: Int,
+  charged_cents: Int,
+  paid_cents: Int,
+  is_written_off: Bool = false,
+}
 
-pub type Status = paid | underpaid | overpaid
+pub type Status = paid | underpaid | overpaid | written_off
 
 pub fn Line.status(self) -> Status {
   if @paid_cents < @charged_cents {
-    :underpaid
+    if @is_written_off { :written_off } else { :underpaid }
   } else if @paid_cents > @charged_cents {
     :overpaid
   } else {
     :paid
   }
+}
+
+// The same amounts, with any shortfall no longer put down to the driver.
+pub fn Line.written_off(self) -> Line {
+  Line { ..self, is_written_off: @paid_cents < @charged_cents }
 }
 
 // Each stay is charged what it adds to the ticket's day, so the discount goes to the first stays,
@@ -24,7 +35,7 @@ pub fn bill(stays: [Stay], rates: Rates, is_rider: Bool, paid_cents: Int) -> Lis
 
   claim result.size == stays.size
   claim every at, line in result {
-    line.stay == stays[at] and line.fee_cents == price(line.stay, rates)
+    line.stay == stays[at] and line.fee_cents == price(line.stay, rates) and not line.is_written_off
   }
 
   claim result.sum(line => line.charged_cents) <= rates.daily_cap_cents

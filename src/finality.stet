@@ -67,10 +67,10 @@ pub proof fn settled_is_final(
   }
 }
 
-// A log that was read is left as it is, and any other only grows. This takes the site file's word
-// that a device won't bring up a lot that it isn't listed for, unless it already has.
+// A log that was read or given up is left as it is, and any other only grows. This takes the site
+// file's word that a device won't bring up a lot that it isn't listed for, unless it already has.
 spec fn reads_on(first: Source, later: Source, lot: Str) -> Bool {
-  if first.is_read() { return identical(later, first) }
+  if not first.is_awaited() { return identical(later, first) }
 
   later.device == first.device
     and (every number, event in first.log.events { later.log.events.get(number) == event })
@@ -122,7 +122,7 @@ proof fn one_device(ticket: Text, first: Source, later: Source) {
 
   claim adds_only_validations(ticket, first, later)
 
-  if not first.is_read() {
+  if first.is_awaited() {
     (before, after) = (first.log.events.values(), later.log.events.values())
     only_validated(ticket, before)
     only_validated(ticket, after)

@@ -1,6 +1,6 @@
 // Settles a whole day. The result depends only on the logs, the rates and the date, and nothing is
 // carried over from an earlier run's result, so a rerun can't count anything twice.
-part finality
+part closing, finality
 
 import time
 import ./devices { Action, Device, LotName, lot_of }
@@ -10,6 +10,7 @@ import ./sources { Source }
 import ./tickets { Activity }
 import ./verdicts { Verdict }
 
+// This is the day before the office's decisions, except that it waits for no given-up device.
 pub fn settle(sources: [Source], rates: Rates, day: time.Date) -> Map<Text, Verdict> {
   claim every ticket, verdict in result { is_safe(ticket, verdict, sources, rates) }
 
@@ -125,7 +126,7 @@ spec fn is_known(lot: Str, sources: [Source]) -> Bool {
 }
 
 spec fn may_hold_more(source: Source, lot: Str) -> Bool {
-  not source.is_read() and takes_tickets_of(source, lot)
+  source.is_awaited() and takes_tickets_of(source, lot)
 }
 
 spec fn takes_tickets_of(source: Source, lot: Str) -> Bool {
@@ -136,7 +137,7 @@ spec fn takes_tickets_of(source: Source, lot: Str) -> Bool {
 spec fn is_safe(ticket: Str, verdict: Verdict, sources: [Source], rates: Rates) -> Bool {
   :settled(lines) = verdict else return true
   lines.sum(line => line.charged_cents) <= rates.daily_cap_cents and every source in sources {
-    if source.device.serves(lot_of(ticket)) and not source.is_read() {
+    if source.device.serves(lot_of(ticket)) and source.is_awaited() {
       source.device.only_validates()
         and every line in lines { line.paid_cents >= line.charged_cents }
     }
@@ -235,7 +236,7 @@ spec fn stands_for(device: Device, source: Source) -> Bool {
 fn unread_devices(sources: [Source], lots: Set<LotName>) -> List<Device> {
   claim every lot in lots { lists_unread(result, lot, sources) }
 
-  sources.filter(source => not source.is_read()).map(source => with_lots_seen(source, lots))
+  sources.filter(source => source.is_awaited()).map(source => with_lots_seen(source, lots))
 }
 
 // A device that has logged another lot's ticket may hold more of them, whatever the site file says.

@@ -65,8 +65,7 @@ fn source_of(device: Device, events: [Event], lost: Int? = none) -> Source {
 type DeviceIndex = Int where 0 <= it <= 6
 data Loss { device: DeviceIndex, event: Hours }
 
-fn day_of(trips: [Trip], losses: [Loss] = []) -> Map<Text, Verdict> {
-  events = events_of(trips)
+fn sources_of(events: [Event], losses: [Loss] = []) -> List<Source> {
   var sources = List<Source>()
   for at, device in site {
     own = events.filter(event => {
@@ -76,7 +75,11 @@ fn day_of(trips: [Trip], losses: [Loss] = []) -> Map<Text, Verdict> {
     sources.push(source_of(device, own, losses.first_where(loss => loss.device == at)?.event))
   }
 
-  settle(sources, usual_rates, samples.day)
+  sources
+}
+
+fn day_of(trips: [Trip], losses: [Loss] = []) -> Map<Text, Verdict> {
+  settle(sources_of(events_of(trips), losses), usual_rates, samples.day)
 }
 
 // Whether the car's last exit is dated later than the day after.
@@ -178,4 +181,57 @@ test "an unknown lot is named before a bad time" {
   stray = Event { number: 1, at: Moment.epoch(), ticket: "east-1", action: :entry }
   expect settle([source_of(north_in, [stray])], usual_rates, samples.day)["east-1"] is :held(hold)
     and hold.reason == :unknown_lot
+}
+
+// ## The office's decisions
+
+fn giving_up(take sources: List<Source>, names: [Str]) -> Map<Text, Verdict> {
+  for edit source in sources {
+    if names.has(source.device.name) { source.give_up() }
+  }
+
+  close(sources, usual_rates, samples.day)
+}
+
+// Each visit's status, charge and payment, or why the ticket is held.
+fn described(verdict: Verdict) -> Text {
+  match verdict {
+    :settled(lines) =>
+      lines.map(line => "{line.status().name} {line.charged_cents} {line.paid_cents}").join(", ")
+    :held(hold) if hold.reason is :waiting(devices) =>
+      "waits for {devices.map(device => "{device.name}").join(" ")}"
+    :held(hold) => "{hold.reason}"
+  }
+}
+
+fn two_hours(car: Car, coins: Coins) -> Trip { Trip { car, away: 7, stay: 2, coins, rides: false } }
+
+test "what a given-up device might have shown is written off, in its own lots" {
+  trips = [two_hours(:red, 2), two_hours(:red, 1), two_hours(:blue, 2), two_hours(:green, 1)]
+  day = giving_up(sources_of(events_of(trips), [Loss { device: 2, event: 2 }]), ["north-pay"])
+  expect described(day["north-1"]) == "paid 300 300, written_off 300 150"
+  expect described(day["north-2"]) == "written_off 300 0"
+  expect described(day["south-1"]) == "underpaid 300 150"
+}
+
+test "giving up on one device leaves the others waited for" {
+  losses = [Loss { device: 2, event: 7 }, Loss { device: 3, event: 7 }]
+  sources = sources_of(events_of([two_hours(:red, 2)]), losses)
+  expect described(giving_up(sources, ["north-pay"])["north-1"]) == "waits for bus"
+  expect described(giving_up(sources, ["bus"])["north-1"]) == "waits for north-pay"
+}
+
+test "giving up on a device that's read writes nothing off" {
+  day = giving_up(sources_of(events_of([two_hours(:red, 1)])), ["north-pay"])
+  expect described(day["north-1"]) == "underpaid 300 150"
+}
+
+test "a given-up device's lots include one whose ticket it has logged" {
+  events = events_of([two_hours(:green, 1)])
+  sources = [
+    source_of(site[4], [events[0]]),
+    source_of(site[5], [events[1]]),
+    source_of(north_pay, [events[2], events[2]], lost: 1),
+  ]
+  expect described(giving_up(sources, ["north-pay"])["south-1"]) == "written_off 300 150"
 }

@@ -8,6 +8,7 @@ pub type Source {
   pub readonly device: Device,
   pub readonly log: Log,
   pub readonly is_in_doubt: Bool = false,  // The log may be another device's.
+  pub readonly is_given_up: Bool = false,  // The office no longer waits for it.
 }
   claim @log.origin is some(origin) and origin.device == @device.name
   claim every _, event in @log.events { @device.may_record(event.action) }
@@ -66,6 +67,9 @@ pub fn Source.is_read(self) -> Bool {
   not @is_in_doubt and @log.is_read()
 }
 
+pub fn Source.is_awaited(self) -> Bool { not @is_given_up and not @is_read() }
+
+pub fn Source.give_up(edit self) { @is_given_up = true }
 pub fn Source.doubt(edit self) { @is_in_doubt = true }
 pub fn Source.forget(edit self, other: Log) { @log.forget(other) }
 pub fn Source.retire(edit self) { @log.retire() }

@@ -13,7 +13,7 @@ pub data Hold { visits: List<Visit>, paid_cents: Int, reason: Reason }
 // A rerun can end only the first of these. The others need a person.
 pub type Reason = waiting(List<Device>) | bad_time | unpaired | unknown_lot
 
-// `unread` are the unread devices that could have seen this ticket.
+// `unread` are the unread devices that could have seen this ticket, and haven't been given up.
 pub fn decide(activity: Activity, rates: Rates, day: time.Date, unread: [Device]) -> Verdict {
   claim if result is :settled(lines) {
     lines.sum(line => line.charged_cents) <= rates.daily_cap_cents
@@ -90,8 +90,9 @@ pub fn held(activity: Activity, take reason: Reason) -> Verdict {
 // Each stay has its own fee, and the day's charges are those fees less any discount, up to the cap.
 pub spec fn Verdict.is_priced(self, rates: Rates, is_rider: Bool) -> Bool {
   :settled(lines) = self else return true
-  (every line in lines { line.fee_cents == price(line.stay, rates) })
-    and lines.sum(line => line.charged_cents) == day_total(lines, rates, is_rider)
+  (every line in lines {
+    line.fee_cents == price(line.stay, rates) and not line.is_written_off
+  }) and lines.sum(line => line.charged_cents) == day_total(lines, rates, is_rider)
 }
 
 // Settled stays never overlap or have a bad time, and a ticket is held for a person only for a
