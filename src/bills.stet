@@ -1,23 +1,26 @@
 // Prices a ticket's stays, and sets its payments against them.
 import ./rates { Rates }
-import ./tickets { Stay }
+import ./tickets { Stay, Visit }
 
 // `fee_cents` is the price before the discount and the cap, and `charged_cents` is after them.
+// A visit that the office has accepted has no fee, and needn't be whole.
 pub data Line {
-  stay: Stay,
-  fee_cents: Int,
+  visit: Visit,
+  fee_cents: Int?,
   charged_cents: Int,
   paid_cents: Int,
   is_written_off: Bool = false,
 }
 
-pub type Status = paid | underpaid | overpaid | written_off
+pub type Status = paid | underpaid | overpaid | written_off | accepted
 
 pub fn Line.status(self) -> Status {
   if @paid_cents < @charged_cents {
     if @is_written_off { :written_off } else { :underpaid }
   } else if @paid_cents > @charged_cents {
     :overpaid
+  } else if @fee_cents is none {
+    :accepted
   } else {
     :paid
   }
@@ -34,13 +37,11 @@ pub fn bill(stays: [Stay], rates: Rates, is_rider: Bool, paid_cents: Int) -> Lis
   require not stays.is_empty(), paid_cents >= 0
 
   claim result.size == stays.size
-  claim every at, line in result {
-    line.stay == stays[at] and line.fee_cents == price(line.stay, rates) and not line.is_written_off
-  }
+  claim every at, line in result { line.visit == :whole(stays[at]) and line.is_priced(rates) }
 
   claim result.sum(line => line.charged_cents) <= rates.daily_cap_cents
   claim result.sum(line => line.charged_cents) == day_total(result, rates, is_rider)
-  claim every line in result { 0 <= line.charged_cents <= line.fee_cents }
+  claim every line in result { 0 <= line.charged_cents <= (line.fee_cents else 0) }
 
   // No cent is lost, and a driver who paid enough for the day has no underpaid visit.
   claim result.sum(line => line.paid_cents) == paid_cents
@@ -50,7 +51,7 @@ pub fn bill(stays: [Stay], rates: Rates, is_rider: Bool, paid_cents: Int) -> Lis
 
   var lines = List<Line>(), fees = 0, owed = 0, unspent = paid_cents
   for at, stay in stays {
-    invariant fees == lines.sum(line => line.fee_cents)
+    invariant fees == total_fees(lines)
     invariant owed == lines.sum(line => line.charged_cents)
     invariant owed == day_total(lines, rates, is_rider)
     invariant unspent == paid_cents - lines.sum(line => line.paid_cents)
@@ -65,18 +66,36 @@ pub fn bill(stays: [Stay], rates: Rates, is_rider: Bool, paid_cents: Int) -> Lis
     owed += charged_cents
     share = if at == stays.size - 1 { unspent } else { min(unspent, charged_cents) }
     unspent -= share
-    lines.push(Line { stay, fee_cents, charged_cents, paid_cents: share })
+    lines.push(Line { visit: :whole(stay), fee_cents, charged_cents, paid_cents: share })
   }
 
   lines
 }
+
+// Closes a ticket on what it paid, whatever its visits were.
+pub fn accept(visits: [Visit], rates: Rates, paid_cents: Int) -> List<Line> {
+  require not visits.is_empty()
+
+  charged_cents = min(paid_cents, rates.daily_cap_cents)
+  first = Line { visit: visits[0], fee_cents: none, charged_cents, paid_cents }
+  others =
+    visits[1..].map(visit => Line { visit, fee_cents: none, charged_cents: 0, paid_cents: 0 })
+  [first] + others
+}
+
+// Whether this is a whole stay at its own fee, with nothing written off.
+pub spec fn Line.is_priced(self, rates: Rates) -> Bool {
+  @visit is :whole(stay) and @fee_cents == price(stay, rates) and not @is_written_off
+}
+
+pub spec fn total_fees(lines: [Line]) -> Int { lines.sum(line => line.fee_cents else 0) }
 
 pub spec fn price(stay: Stay, rates: Rates) -> Int {
   rates.periods_begun(stay.exited - stay.entered) * rates.period_cents
 }
 
 pub spec fn day_total(lines: [Line], rates: Rates, is_rider: Bool) -> Int {
-  due(lines.sum(line => line.fee_cents), rates, is_rider)
+  due(total_fees(lines), rates, is_rider)
 }
 
 pub spec fn due(fees: Int, rates: Rates, is_rider: Bool) -> Int {

@@ -3,8 +3,10 @@ import ./samples { hour, usual_rates }
 // The fee, the charge, the payment and the status of each stay, at 150 cents an hour.
 fn billed(hours: [(Int, Int)], is_rider: Bool, paid_cents: Int) -> List<(Int, Int, Int, Status)> {
   stays = hours.map(((entered, exited)) => Stay { entered: hour(entered), exited: hour(exited) })
-  bill(stays, usual_rates, is_rider, paid_cents)
-    .map(line => (line.fee_cents, line.charged_cents, line.paid_cents, line.status()))
+  bill(stays, usual_rates, is_rider, paid_cents).map(line => {
+    fee = line.fee_cents else panic("a stay has a fee")
+    (fee, line.charged_cents, line.paid_cents, line.status())
+  })
 }
 
 test "a stay is paid, underpaid or overpaid to the cent" {
@@ -27,4 +29,12 @@ test "payments go to the earliest visits, and any excess to the last" {
     == [(300, 300, 300, :paid), (300, 300, 100, :underpaid)]
   expect billed([(8, 10), (11, 13)], false, 700)
     == [(300, 300, 300, :paid), (300, 300, 400, :overpaid)]
+}
+
+test "an accepted ticket is charged what it paid, up to the cap" {
+  (paid, charged, status) =
+    each((0, 0, Status.accepted), (800, 800, :accepted), (801, 800, :overpaid))
+  lines = accept([:no_entry(hour(7)), :no_exit(hour(8))], usual_rates, paid)
+  expect lines.map(line => (line.charged_cents, line.paid_cents, line.status()))
+    == [(charged, paid, status), (0, 0, :accepted)]
 }

@@ -17,9 +17,9 @@ pub fn settled_csv(day: Map<Text, Verdict>) -> Text {
     for line in lines {
       sheet.write_row([
         ticket,
-        time.format(line.stay.entered),
-        time.format(line.stay.exited),
-        "{line.fee_cents}",
+        time_cell(line.visit.entered()),
+        time_cell(line.visit.exited()),
+        if line.fee_cents is some(fee) { "{fee}" } else { "" },
         "{line.charged_cents}",
         "{line.paid_cents}",
         line.status().name,

@@ -1,3 +1,4 @@
+import ./bills
 import ./devices { Device }
 import ./logs { Event, Extent }
 import ./samples { bus, hour, north_pay, usual_rates }
@@ -89,9 +90,8 @@ test "the lists read back as the verdicts, whatever is in a ticket" (
   match verdict {
     :settled(lines) => {
       expect held.is_empty()
-      expect settled.map(row => (row[3].to_int(), row[4].to_int(), row[5].to_int())) == lines.map(
-        line => (some(line.fee_cents), some(line.charged_cents), some(line.paid_cents))
-      )
+      expect settled.map(row => (row[3].to_int(), row[4].to_int(), row[5].to_int()))
+        == lines.map(line => (line.fee_cents, some(line.charged_cents), some(line.paid_cents)))
     }
     :held(hold) => {
       names = if hold.reason is :waiting(devices) {
@@ -114,4 +114,17 @@ test "each passage with no partner has its own reason" {
   ])
   expect held_csv(day).lines()[1..]
     == ["north-1,,2027-01-06T09:00:00.000Z,0,no_entry,", "north-2,,,50,no_passage,"]
+}
+
+test "an accepted visit has no fee, and only the times that it had" {
+  visits = Activity { entries: [Moment.epoch(), hour(12)], exits: [hour(9)] }.visits()
+  day: Map<Text, Verdict> = Map.of_pairs([
+    ("north-1", :settled(bills.accept(visits, usual_rates, 1050))),
+    ("north-2", :settled(bills.accept([:no_passage], usual_rates, 300))),
+  ])
+  expect settled_csv(day).lines()[1..] == [
+    "north-1,1970-01-01T00:00:00.000Z,2027-01-06T09:00:00.000Z,,800,1050,overpaid",
+    "north-1,2027-01-06T12:00:00.000Z,,,0,0,accepted",
+    "north-2,,,,300,300,accepted",
+  ]
 }

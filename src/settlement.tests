@@ -107,7 +107,7 @@ test "with every device read, the totals match a plain model" (trips: List<Trip>
     var owed = own.sum(trip => trip.stay * 150)
     if own.any(trip => trip.rides) { owed = max(owed - 300, 0) }
     expect day[car.ticket] is :settled(lines)
-      and lines.map(line => line.fee_cents) == own.map(trip => trip.stay * 150)
+      and lines.map(line => line.fee_cents) == own.map(trip => some(trip.stay * 150))
       and lines.sum(line => line.charged_cents) == min(owed, 800)
       and lines.sum(line => line.paid_cents) == own.sum(trip => trip.coins * 150)
   }

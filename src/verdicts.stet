@@ -1,7 +1,7 @@
 // Decides whether one ticket's visits are settled or held. They share a discount, a cap and
 // payments, so they're all settled together or not at all.
 import time
-import ./bills { Line, bill, day_total, due, price }
+import ./bills { Line, bill, day_total, due, price, total_fees }
 import ./devices { Device }
 import ./rates { Rates }
 import ./tickets { Activity, Visit, alternate, entry_times, exit_times }
@@ -64,10 +64,10 @@ pub fn decide(activity: Activity, rates: Rates, day: time.Date, unread: [Device]
 
   stays = visits.map(visit => visit.stay() else panic("every visit is whole"))
   lines = bill(stays, rates, activity.is_rider, activity.paid_cents)
-  proof whole_visits(visits, lines)
+  prove lines.map(line => line.visit) == visits
   needs_validators = lines.any(line => line.status() == :underpaid)
     or lines != bill(stays, rates, true, activity.paid_cents)
-  prove fees_of(visits, rates) == lines.sum(line => line.fee_cents)
+  prove fees_of(visits, rates) == total_fees(lines)
   prove needs_validators or lines.sum(line => line.charged_cents) <= activity.paid_cents
 
   // A pay station always matters, since even a driver who has paid in full may have paid twice.
@@ -90,9 +90,8 @@ pub fn held(activity: Activity, take reason: Reason) -> Verdict {
 // Each stay has its own fee, and the day's charges are those fees less any discount, up to the cap.
 pub spec fn Verdict.is_priced(self, rates: Rates, is_rider: Bool) -> Bool {
   :settled(lines) = self else return true
-  (every line in lines {
-    line.fee_cents == price(line.stay, rates) and not line.is_written_off
-  }) and lines.sum(line => line.charged_cents) == day_total(lines, rates, is_rider)
+  (every line in lines { line.is_priced(rates) })
+    and lines.sum(line => line.charged_cents) == day_total(lines, rates, is_rider)
 }
 
 // Settled stays never overlap or have a bad time, and a ticket is held for a person only for a
@@ -137,7 +136,7 @@ pub spec fn Verdict.names(self, device: Device) -> Bool {
 // Whether the ticket has paid all that it owes, and would owe no less with a validation.
 pub spec fn Verdict.is_covered(self, rates: Rates, is_rider: Bool) -> Bool {
   (fees, paid_cents) = match self {
-    :settled(lines) => (lines.sum(line => line.fee_cents), lines.sum(line => line.paid_cents))
+    :settled(lines) => (total_fees(lines), lines.sum(line => line.paid_cents))
     :held(hold) if hold.visits.all(visit => visit is :whole(_)) =>
       (fees_of(hold.visits, rates), hold.paid_cents)
     :held(_) => return false
@@ -150,25 +149,15 @@ spec fn fees_of(visits: [Visit], rates: Rates) -> Int {
   visits.sum(visit => if visit is :whole(stay) { price(stay, rates) } else { 0 })
 }
 
-pub spec fn Verdict.entry_times(self) -> [Moment] {
+pub spec fn Verdict.visits(self) -> [Visit] {
   match self {
-    :settled(lines) => lines.map(line => line.stay.entered)
-    :held(hold) => entry_times(hold.visits)
+    :settled(lines) => lines.map(line => line.visit)
+    :held(hold) => hold.visits
   }
 }
 
-pub spec fn Verdict.exit_times(self) -> [Moment] {
-  match self {
-    :settled(lines) => lines.map(line => line.stay.exited)
-    :held(hold) => exit_times(hold.visits)
-  }
-}
-
-proof fn whole_visits(visits: [Visit], lines: [Line]) {
-  require visits.size == lines.size, every at, line in lines { visits[at] == :whole(line.stay) }
-  claim entry_times(visits) == lines.map(line => line.stay.entered)
-  claim exit_times(visits) == lines.map(line => line.stay.exited)
-}
+pub spec fn Verdict.entry_times(self) -> [Moment] { entry_times(@visits()) }
+pub spec fn Verdict.exit_times(self) -> [Moment] { exit_times(@visits()) }
 
 // Only validators can be unread when a ticket is settled. Whether or not one of them turns out to
 // have seen the ticket, its lines stay as they are.
