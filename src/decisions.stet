@@ -20,6 +20,16 @@ pub data Row { decision: Decision, cells: List<Text> }
 // A day's whole set of decisions, with the text that it was read from.
 pub data Sheet { text: Text, rows: List<Row> }
 
+// What became of a decision.
+pub type Outcome =
+  | used
+  | already_settled  // The ticket settles without it.
+  | waiting          // A device has still to be read or given up.
+  | unknown_lot      // The ticket can only be accepted.
+  | unmatched_drop   // One of the ticket's drops matches no logged passage.
+  | bad_time         // The ticket's adds and drops would leave a bad time.
+  | unpaired         // They wouldn't have it go in and out by turns.
+
 pub const header: List<Text> = ["day", "action", "subject", "time", "note"]
 
 pub data Mistake { line: Int, problem: Text }

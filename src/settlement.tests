@@ -174,7 +174,12 @@ test "a half-read device that took another lot's ticket holds that lot too" {
 test "a ticket of no known lot is held, with its money" {
   stray = Event { number: 1, at: hour(8), ticket: "", action: :payment, cents: 200 }
   expect settle([source_of(north_pay, [stray])], usual_rates, samples.day)[""]
-    == :held(verdicts.Hold { visits: [:no_passage], paid_cents: 200, reason: :unknown_lot })
+    == :held(verdicts.Hold {
+      visits: [:no_passage],
+      paid_cents: 200,
+      is_rider: false,
+      reason: :unknown_lot,
+    })
 }
 
 test "an unknown lot is named before a bad time" {

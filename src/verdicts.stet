@@ -8,7 +8,7 @@ import ./tickets { Activity, Visit, alternate, entry_times, exit_times }
 
 pub type Verdict = settled(List<Line>) | held(Hold)
 
-pub data Hold { visits: List<Visit>, paid_cents: Int, reason: Reason }
+pub data Hold { visits: List<Visit>, paid_cents: Int, is_rider: Bool, reason: Reason }
 
 // A rerun can end only the first of these. The others need a person.
 pub type Reason = waiting(List<Device>) | bad_time | unpaired | unknown_lot
@@ -84,7 +84,12 @@ fn is_bad_time(at: Moment, day: time.Date) -> Bool {
 }
 
 pub fn held(activity: Activity, take reason: Reason) -> Verdict {
-  :held(Hold { visits: activity.visits(), paid_cents: activity.paid_cents, reason })
+  :held(Hold {
+    visits: activity.visits(),
+    paid_cents: activity.paid_cents,
+    is_rider: activity.is_rider,
+    reason,
+  })
 }
 
 // Each stay has its own fee, and the day's charges are those fees less any discount, up to the cap.
