@@ -23,6 +23,11 @@ pub data Sheet { text: Text, rows: List<Row> }
 // What became of a decision.
 pub type Outcome =
   | used
+  | repeated         // An earlier row has the same action, subject and moment.
+  | already_read     // There's nothing to give up on.
+  | unknown_device   // It isn't one of the day's devices.
+  | unknown_ticket   // Nothing that has been read shows the ticket.
+  | outranked        // The ticket also has an `accept`.
   | already_settled  // The ticket settles without it.
   | waiting          // A device has still to be read or given up.
   | unknown_lot      // The ticket can only be accepted.
@@ -36,6 +41,11 @@ pub data Mistake { line: Int, problem: Text }
 
 pub Mistake is Shown {
   fn text(self) -> Text { "line {@line}: {@problem}" }
+}
+
+// The names of the devices that these decisions give up on.
+pub fn given_up(decided: [Decision]) -> Set<Text> {
+  Set.of(decided.filter(decision => decision.action == :give_up).map(decision => decision.subject))
 }
 
 // Fails with the first mistake in the file.

@@ -1,7 +1,7 @@
 // Applies the office's decisions about one ticket to its verdict.
 import time
 import ./bills
-import ./decisions { Action, Outcome }
+import ./decisions { Action, Decision, Outcome }
 import ./rates { Rates }
 import ./tickets { Activity }
 import ./verdicts { Hold, Verdict }
@@ -15,7 +15,17 @@ pub data Ruling {
 
 pub data Correction { added: Set<Moment> = Set(), dropped: Set<Moment> = Set() }
 
-pub fn Ruling.record(edit self, action: Action) {
+pub fn gather(decided: [Decision]) -> Map<Text, Ruling> {
+  var by_ticket = Map<Text, Ruling>()
+  for decision in decided {
+    if decision.action == :give_up { continue }
+    by_ticket.get_or_insert(decision.subject, Ruling {}).record(decision.action)
+  }
+
+  by_ticket
+}
+
+fn Ruling.record(edit self, action: Action) {
   require action != :give_up
 
   match action {

@@ -3,9 +3,11 @@
 part closing, finality
 
 import time
+import ./decisions { Decision, Outcome }
 import ./devices { Action, Device, LotName, lot_of }
 import ./logs { Event }
 import ./rates { Rates }
+import ./rulings { Ruling }
 import ./sources { Source }
 import ./tickets { Activity }
 import ./verdicts { Verdict }

@@ -190,12 +190,17 @@ test "an unknown lot is named before a bad time" {
 
 // ## The office's decisions
 
-fn giving_up(take sources: List<Source>, names: [Str]) -> Map<Text, Verdict> {
+fn closed(take sources: List<Source>, decided: [Decision]) -> Closing {
+  names = decisions.given_up(decided)
   for edit source in sources {
     if names.has(source.device.name) { source.give_up() }
   }
 
-  close(sources, usual_rates, samples.day)
+  close(sources, decided, usual_rates, samples.day)
+}
+
+fn giving_up(sources: List<Source>, names: [Str]) -> Map<Text, Verdict> {
+  closed(sources, names.map(name => Decision { action: :give_up, subject: name })).verdicts
 }
 
 // Each visit's status, charge and payment, or why the ticket is held.
@@ -239,4 +244,29 @@ test "a given-up device's lots include one whose ticket it has logged" {
     source_of(north_pay, [events[2], events[2]], lost: 1),
   ]
   expect described(giving_up(sources, ["north-pay"])["south-1"]) == "written_off 300 150"
+}
+
+test "each decision is used, or has a reason why not" {
+  events = events_of([two_hours(:red, 1), two_hours(:blue, 1), two_hours(:green, 2)])
+  missed = events.filter(event => event.action != :exit or event.ticket == "south-1")
+  cases: List<(decisions.Action, Text, Outcome)> = [
+    (:give_up, "north-out", :used),
+    (:give_up, "north-out", :repeated),
+    (:give_up, "bus", :already_read),
+    (:give_up, "north-1", :unknown_device),
+    (:add_exit(hour(9)), "north-1", :used),
+    (:add_exit(hour(9)), "north-1", :repeated),
+    (:add_exit(hour(9)), "north-2", :outranked),
+    (:accept, "north-2", :used),
+    (:accept, "south-1", :already_settled),
+    (:accept, "bus", :unknown_ticket),
+  ]
+  closing = closed(
+    sources_of(missed, [Loss { device: 1, event: 0 }]),
+    cases.map(((action, subject, _)) => Decision { action, subject }),
+  )
+  expect closing.outcomes == cases.map(case => case.2)
+  expect described(closing.verdicts["north-1"]) == "written_off 300 150"
+  expect described(closing.verdicts["north-2"]) == "accepted 150 150"
+  expect described(closing.verdicts["south-1"]) == "paid 300 300"
 }
