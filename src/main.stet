@@ -1,4 +1,4 @@
-// closeout DAY [--site FILE] [--books FOLDER] [--cutoff DURATION]
+// closeout DAY [--site FILE] [--books FOLDER] [--cutoff DURATION] [--decisions FILE]
 import cli
 import client
 import io
@@ -9,6 +9,7 @@ import tasks
 import time
 import ./books { Books }
 import ./collector
+import ./decisions { Sheet }
 import ./repeats
 import ./reports
 import ./settlement
@@ -23,41 +24,50 @@ data Options {
   site: cli.File,        // the JSON file of rates and devices
   books: cli.File,       // the folder to write in
   cutoff: Cutoff = 10m,  // how long to keep asking the devices
+  decisions: cli.File?,  // the CSV file of the office's decisions for the day
 }
 
 type Cutoff = Duration where it >= 0s, "can't be negative"
 
 Options is cli.Cli {
-  day as "DAY", site as "--site FILE", books as "--books FOLDER"
+  day as "DAY", site as "--site FILE", books as "--books FOLDER", decisions as "--decisions FILE"
 }
 
-table Ending  | exit_code: u8 {
-  all_read    | 0
-  some_unread | 1
-  bad_site    | 2
-  bad_books   | 3
+table Ending   | exit_code: u8 {
+  none_awaited | 0
+  some_awaited | 1
+  bad_input    | 2
+  bad_books    | 3
 }
 
 // A device's log, and the last thing that went wrong in reading it.
 data Reading { source: Source, problem: Text? = none }
 
-// No file is changed and no device is asked until the site file has been accepted.
-claim before io.save(_, _) { is_site_accepted() }
-claim before collector.pull(_, _, _, _) { is_site_accepted() }
+// No file is changed and no device is asked until the site file and any decisions file have been
+// accepted.
+claim before io.save(_, _) { is_input_accepted() }
+claim before collector.pull(_, _, _, _) { is_input_accepted() }
 claim never uses files except [files.read, io.save, io.make_folders, io.lock]
 claim never uses network except [collector.pull]
 
-spec fn is_site_accepted() -> Bool { settings.load returned _ and terms.check_lots returned _ }
+spec fn is_input_accepted() -> Bool {
+  settings.load returned _ and read_decisions returned _ and terms.check_lots returned _
+}
 
 fn main() -> u8 {
   options = cli.read<Options>("closeout") catch e { return cli.report(e) }
   site = settings.load(() => site.read(cli.given<Options>().site.path())) catch e {
-    return io.report(Ending.bad_site.exit_code, "closeout: {e}")
+    return io.report(Ending.bad_input.exit_code, "closeout: {e}")
+  }
+
+  new_sheet = read_decisions(options) catch e {
+    io.print_error("closeout: --decisions: {e}")
+    return Ending.bad_input.exit_code
   }
 
   // The summary says what's wrong with each device, so the client needn't log every failed call.
   with Http = client.new_pool(quiet: true) {
-    close_day(options, site).exit_code catch e {
+    close_day(options, site, new_sheet).exit_code catch e {
       match e {
         IncompleteLots(incomplete) => report_lots(incomplete)
         else => io.report(Ending.bad_books.exit_code, "closeout: {e}")
@@ -66,18 +76,23 @@ fn main() -> u8 {
   }
 }
 
+fn read_decisions(options: Options) -> Sheet? {
+  file = try options.decisions
+  decisions.parse(io.read(file.path()), options.day)
+}
+
 fn report_lots(incomplete: IncompleteLots) -> u8 {
   for lot, kinds in incomplete.lacking {
     names = kinds.map(kind => kind.name).join(" or ")
     io.print_error("closeout: lot {json.quote(lot)} in the site file has no {names}")
   }
 
-  Ending.bad_site.exit_code
+  Ending.bad_input.exit_code
 }
 
-fn close_day(options: Options, site: Site) -> Ending {
+fn close_day(options: Options, site: Site, new_sheet: Sheet?) -> Ending {
   // What's settled is every device in the day's terms, at the day's rates, with repeats left out.
-  claim before settlement.settle(given, rates, day) {
+  claim before settlement.close(given, _, rates, day) {
     last Books.record_terms(_, _) returned recorded
       and rates == recorded.rates
       and day == options.day
@@ -85,20 +100,23 @@ fn close_day(options: Options, site: Site) -> Ending {
       and every at, source in given { source.device == recorded.devices[at] }
   }
 
-  claim before settlement.settle(given, _, _) {
+  claim before settlement.close(given, _, _, _) {
     last repeats.count_once(_, _) returned trimmed and identical(given, trimmed)
   }
 
   claim before Books.save_lists(_, settled, held) {
-    last settlement.settle(_, _, _) returned day
-      and settled == reports.settled_csv(day)
-      and held == reports.held_csv(day)
+    last settlement.close(_, _, _, _) returned day
+      and settled == reports.settled_csv(day.verdicts)
+      and held == reports.held_csv(day.verdicts)
   }
 
-  // Nobody is charged from a time that can't be this day's.
+  // No fee is worked out from a time that can't be this day's.
   claim before Books.save_lists(_, _, _) {
-    last settlement.settle(_, _, _) returned day
-      and every _, verdict in day { verdict is :held(_) or not verdict.has_bad_time(options.day) }
+    last settlement.close(_, _, _, _) returned day and every _, verdict in day.verdicts {
+      if verdict is :settled(lines) and verdict.has_bad_time(options.day) {
+        every line in lines { line.fee_cents is none }
+      }
+    }
   }
 
   books = books.open(options.books.path(), options.day)
@@ -109,11 +127,18 @@ fn close_day(options: Options, site: Site) -> Ending {
   }
 
   var readings = terms.devices.map(device => Reading { source: books.load_source(device) })
+  decided = (new_sheet?.rows else []).map(row => row.decision)
+  given_up = decisions.given_up(decided)
 
   // Every device has a task of its own, so that dead ones can't use up the places in a pool.
   tasks.limit_waits(options.cutoff, () => tasks.each(edit readings, (_, edit reading) => {
     invariant readings.size == terms.devices.size
     invariant every at, other in readings { other.source.device == terms.devices[at] }
+
+    if given_up.has(reading.source.device.name) {
+      reading.source.give_up()
+      return
+    }
 
     reading.problem = match site.addresses.get(reading.source.device.name) {
       some(address) => collector.pull(edit reading.source, address, options.day, books)
@@ -124,15 +149,15 @@ fn close_day(options: Options, site: Site) -> Ending {
   collected = readings.map(reading => reading.source)
   warn_of_repeats(collected)
   counted = repeats.count_once(collected, site.terms.devices)
-  verdicts = settlement.settle(counted, terms.rates, options.day)
-  books.save_lists(reports.settled_csv(verdicts), reports.held_csv(verdicts))
+  closing = settlement.close(counted, decided, terms.rates, options.day)
+  books.save_lists(reports.settled_csv(closing.verdicts), reports.held_csv(closing.verdicts))
 
-  Console.print(reports.summary(verdicts))
+  Console.print(reports.summary(closing.verdicts, closing.outcomes))
   for at, source in counted {
     if not source.is_read() { Console.print(unread_line(source, readings[at].problem)) }
   }
 
-  if counted.all(source => source.is_read()) { :all_read } else { :some_unread }
+  if counted.any(source => source.is_awaited()) { :some_awaited } else { :none_awaited }
 }
 
 fn warn_of_repeats(collected: [Source]) {
@@ -145,6 +170,7 @@ fn warn_of_repeats(collected: [Source]) {
 }
 
 fn unread_line(source: Source, problem: Text?) -> Text {
+  if source.is_given_up { return "Given up: {source.device.name}" }
   if source.is_in_doubt {
     return "Unread: {source.device.name}: its log may be another device's"
   }

@@ -847,14 +847,18 @@ fn books_files() -> List<(Text, List<u8>)> {
   })
 }
 
-// Runs on a site file that has to be refused without a trace, and returns standard error.
-fn refusal_of(site: Str) -> Text {
-  write_file("site.json", site)
+// Runs a command that has to be refused without a trace, and returns standard error.
+fn refusal_to(arguments: Str) -> Text {
   (before, since) = (books_files(), checkpoint())
-  result = close()
+  result = run_command(arguments)
   expect result.exit_code == 2 and result.stdout == ""
   expect since.outgoing_calls("GET").is_empty() and books_files() == before
   result.stderr
+}
+
+fn refusal_of(site: Str) -> Text {
+  write_file("site.json", site)
+  refusal_to(command())
 }
 
 fn lacks(lot: Str, kinds: Str) -> Text {
@@ -1037,5 +1041,93 @@ test "books that an earlier version saved with a longer name still open" {
     write_file(log_path(name), saved_log("bus").replace("bus", name))
     remove_file(log_path("bus"))
     expect close().exit_code == 0 and settled() == all_settled
+  })
+}
+
+// ## The office's decisions
+
+// A decisions file for the day. Each row is an action, a subject, a time and a note.
+fn sheet_of(rows: [Str]) -> Text {
+  "day,action,subject,time,note\n" + rows.map(row => "2027-01-06,{row}\n").join("")
+}
+
+fn close_with(sheet: Str, cutoff: Str = "30s") -> CommandResult {
+  write_file("decisions.csv", sheet)
+  run_command("{command(cutoff)} --decisions decisions.csv")
+}
+
+test "a given-up device isn't asked or waited for, and what was read from it counts" {
+  with_site(() => {
+    break_page("north-pay", 2)
+    expect close().exit_code == 1
+    log = saved_log("north-pay")
+
+    set_peer_behavior("north-pay", Behavior {})
+    since = checkpoint()
+    result = close_with(sheet_of(["give_up,north-pay,,"]))
+    expect since.outgoing_calls("GET").is_empty() and saved_log("north-pay") == log
+    expect result.exit_code == 0
+      and result.stdout.lines() == [
+        "Settled: 3 visits, charged $12.50",
+        "Underpaid: 0 visits, by $0.00",
+        "Overpaid: 0 visits, by $0.00",
+        "Held for a device: 0 visits",
+        "Held for a person: 0 visits",
+        "Written off: 2 visits, by $2.00",
+        "Decisions: 1 used, 0 unused",
+        "Given up: north-pay",
+      ]
+    expect rows(settled()) == [
+      "north-1,2027-01-06T08:00:00.000Z,2027-01-06T11:00:00.000Z,450,150,100,written_off",
+      "north-2,2027-01-06T09:00:00.000Z,2027-01-06T11:00:00.000Z,300,300,150,written_off",
+      "north-3,2027-01-06T06:00:00.000Z,2027-01-06T18:00:00.000Z,1800,800,800,paid",
+    ]
+  })
+}
+
+test "a station that has left the site file can be given up" {
+  with_site(() => {
+    set_peer("north-pay", :down)
+    _ = close()
+    write_file("site.json", site_file([north_in, north_out, pay2, bus]))
+    result = close_with(sheet_of(["give_up,north-pay,,renamed"]))
+    expect result.exit_code == 0 and result.stdout.ends_with("Given up: north-pay\n")
+    expect settled() == all_settled.replace("underpaid", "written_off")
+  })
+}
+
+test "giving up on an old name is unused once its log is read under the new one" {
+  with_site(() => {
+    break_page("north-pay", 2)
+    _ = close()
+    write_file("site.json", site_file([north_in, north_out, pay2, bus]))
+    result = close_with(sheet_of(["give_up,north-pay,,"]))
+    expect result.exit_code == 0 and result.stdout.ends_with("Decisions: 0 used, 1 unused\n")
+    expect settled() == all_settled
+  })
+}
+
+test "two devices with the same log can be given up, and it counts once" {
+  with_site(() => {
+    write_file("site.json", site_file(roster + [pay2]))
+    expect close().exit_code == 1
+    expect close_with(sheet_of(["give_up,pay2,,"])).exit_code == 1 and awaited().size == 3
+
+    result = close_with(sheet_of(["give_up,pay2,,", "give_up,north-pay,,"]))
+    expect result.exit_code == 0
+      and result.stdout.ends_with("2 used, 0 unused\nGiven up: north-pay\nGiven up: pay2\n")
+    expect settled() == all_settled.replace("underpaid", "written_off")
+  })
+}
+
+test "a decisions file that's missing or has a mistake is refused, and changes nothing" {
+  with_site(() => {
+    set_peer("bus", :down, optional: true)
+    if each(false, true) { _ = close_with(sheet_of(["accept,north-1,,"])) }
+
+    write_file("wrong.csv", sheet_of(["give_up,bus,,", "waive,north-1,,", "accept,,,"]))
+    expect refusal_to("{command()} --decisions wrong.csv")
+      == "closeout: --decisions: line 3: \"waive\" isn't an action\n"
+    expect refusal_to("{command()} --decisions missing.csv").contains("missing.csv")
   })
 }

@@ -2,6 +2,7 @@
 import csv
 import time
 import ./bills { Line, Status }
+import ./decisions { Outcome }
 import ./logs { Log }
 import ./tickets { Visit }
 import ./verdicts { Reason, Verdict }
@@ -89,7 +90,7 @@ table reason_cell(reason: Reason, visit: Visit) -> Str {
   :unpaired    | :whole(_)    => "other_visit_unpaired"
 }
 
-pub fn summary(day: Map<Text, Verdict>) -> Text {
+pub fn summary(day: Map<Text, Verdict>, outcomes: [Outcome]) -> Text {
   var settled = List<Line>(), waiting = 0, for_a_person = 0
   for _, verdict in day {
     match verdict {
@@ -99,12 +100,20 @@ pub fn summary(day: Map<Text, Verdict>) -> Text {
     }
   }
 
-  """
+  totals = """
     Settled: {visit_count(settled.size)}, charged {dollars(settled.sum(line => line.charged_cents))}
     Underpaid: {imbalance(settled, :underpaid)}
     Overpaid: {imbalance(settled, :overpaid)}
     Held for a device: {visit_count(waiting)}
     Held for a person: {visit_count(for_a_person)}
+    """
+  if outcomes.is_empty() { return totals }
+
+  used = outcomes.count(outcome => outcome == :used)
+  """
+    {totals}
+    Written off: {imbalance(settled, :written_off)}
+    Decisions: {used} used, {outcomes.size - used} unused
     """
 }
 

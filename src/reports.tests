@@ -36,7 +36,7 @@ test "the held list names the devices that each visit waits for" {
 }
 
 test "the summary adds up both lists" {
-  expect summary(mixed_day()).lines() == [
+  expect summary(mixed_day(), []).lines() == [
     "Settled: 2 visits, charged $3.00",
     "Underpaid: 1 visit, by $1.50",
     "Overpaid: 1 visit, by $1.50",
