@@ -1,7 +1,9 @@
-// One day's folder, with its terms, the logs that have been read and the lists made from them.
+// One day's folder, with its terms, its decisions, the logs that have been read and the lists made
+// from them.
 import io
 import json { Json }
 import time
+import ./decisions { Sheet }
 import ./devices { Device, DeviceName }
 import ./logs { Log }
 import ./reports
@@ -93,6 +95,19 @@ pub fn Books.check_logs_belong(self, terms: Terms) {
   }
 }
 
+// Returns the decisions that this day is closed on, or none if it has never had any. A new set
+// replaces the one that's kept.
+pub fn Books.record_decisions(self, take new_sheet: Sheet?) -> Sheet? {
+  path: Path = "{@folder}/kept_decisions.csv"
+  if new_sheet is some(sheet) {
+    io.save(path, sheet.file)
+    return new_sheet
+  }
+
+  kept = io.read(path) catch io.Error { reason: :missing, .. } { return none }
+  decisions.parse(kept, @day) catch e { fail Trouble.damaged("kept_decisions.csv is damaged: {e}") }
+}
+
 pub fn Books.load_source(self, device: Device) -> Source {
   claim if succeeds { result.device == device and result.log.origin?.day == @day }
 
@@ -114,6 +129,8 @@ pub fn Books.save_lists(self, settled: Str, held: Str) {
   io.save("{@folder}/settled.csv", settled)
   if not leaving.is_empty() { io.save("{@folder}/held.csv", held) }
 }
+
+pub fn Books.save_decided(self, decided: Str) { io.save("{@folder}/decided.csv", decided) }
 
 // What a damaged file held may be nowhere else by now, so it isn't replaced unasked.
 fn load<T: Json + Owned>(path: Path, name: Str) -> T? {

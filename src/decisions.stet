@@ -17,8 +17,8 @@ pub data Decision { action: Action, subject: Text }
 // `cells` are as the office wrote them, so that it can find the row again.
 pub data Row { decision: Decision, cells: List<Text> }
 
-// A day's whole set of decisions, with the text that it was read from.
-pub data Sheet { text: Text, rows: List<Row> }
+// A day's whole set of decisions, with the file that it was read from.
+pub data Sheet { file: List<u8>, rows: List<Row> }
 
 // What became of a decision.
 pub type Outcome =
@@ -63,7 +63,7 @@ pub fn parse(file: [u8], day: time.Date) -> Sheet {
     rows.push(parse_row(reader.row, reader.line, day))
   }
 
-  Sheet { text, rows }
+  Sheet { file, rows }
 }
 
 fn next_row(edit reader: csv.Reader) -> Bool {

@@ -36,7 +36,7 @@ test "a file is read as a spreadsheet saves it" {
   sheet = parse(lines.join(each("\r\n", "\n", "\r")), day)
   expect sheet.rows.map(row => row.cells)
     == [["2027-01-06", "accept", "north-1", "", `gate was up, "free flow"`]]
-  expect parse(sheet.text, day).rows == sheet.rows
+  expect parse(sheet.file, day).rows == sheet.rows
 }
 
 test "a note that isn't UTF-8 doesn't spoil its row" {

@@ -127,7 +127,8 @@ fn close_day(options: Options, site: Site, new_sheet: Sheet?) -> Ending {
   }
 
   var readings = terms.devices.map(device => Reading { source: books.load_source(device) })
-  decided = (new_sheet?.rows else []).map(row => row.decision)
+  sheet = books.record_decisions(new_sheet)
+  decided = (sheet?.rows else []).map(row => row.decision)
   given_up = decisions.given_up(decided)
 
   // Every device has a task of its own, so that dead ones can't use up the places in a pool.
@@ -151,6 +152,9 @@ fn close_day(options: Options, site: Site, new_sheet: Sheet?) -> Ending {
   counted = repeats.count_once(collected, site.terms.devices)
   closing = settlement.close(counted, decided, terms.rates, options.day)
   books.save_lists(reports.settled_csv(closing.verdicts), reports.held_csv(closing.verdicts))
+  if sheet is some(kept) {
+    books.save_decided(reports.decided_csv(kept.rows, closing.outcomes))
+  }
 
   Console.print(reports.summary(closing.verdicts, closing.outcomes))
   for at, source in counted {

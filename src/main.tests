@@ -1131,3 +1131,113 @@ test "a decisions file that's missing or has a mistake is refused, and changes n
     expect refusal_to("{command()} --decisions missing.csv").contains("missing.csv")
   })
 }
+
+fn decided() -> Text? { read_file("books/2027-01-06/decided.csv") }
+
+const kept_path = "books/2027-01-06/kept_decisions.csv"
+
+test "a set of decisions is kept until another replaces it, and taking a row out undoes it" {
+  with_site(() => {
+    set_peer("bus", :down)
+    expect close().exit_code == 1
+    (undecided, was_settled, was_held) = (close("0s"), settled(), held())
+    expect decided() is none
+
+    sheet = sheet_of([
+      `give_up,bus,,"stolen, ""we think"""`,
+      "add_exit,north-9,2027-01-06T06:00:00-05:00,",
+    ])
+    first = close_with(sheet, "0s")
+    remove_file("decisions.csv")
+    remove_file("books/2027-01-06/decided.csv")
+    expect close("0s") == first and first.stdout.contains("Given up: bus") and held() == none_held
+    expect decided()?.lines() == [
+      "day,action,subject,time,note,outcome",
+      `2027-01-06,give_up,bus,,"stolen, ""we think""",used`,
+      "2027-01-06,add_exit,north-9,2027-01-06T06:00:00-05:00,,unknown_ticket",
+    ]
+
+    expect close_with(sheet_of([]), "0s") == undecided and close("0s") == undecided
+    expect settled() == was_settled and held() == was_held
+    expect decided() == "day,action,subject,time,note,outcome\n"
+
+    set_peer("bus", :ok, optional: true)
+    expect close().exit_code == 0 and settled() == all_settled
+  })
+}
+
+test "a decision that was waiting takes effect on the run that reads the last device" {
+  with_site(() => {
+    serve_log(north_out, [("2027-01-06T11:00:00Z", "north-2", none)])
+    set_peer("bus", :down)
+    _ = close_with(sheet_of(["add_exit,north-1,2027-01-06T11:00:00Z,", "accept,north-3,,"]))
+    expect rows(decided()).all(row => row.ends_with(",waiting")) and awaited().size == 3
+
+    set_peer("bus", :ok, optional: true)
+    expect close().exit_code == 0 and held() == none_held
+    expect rows(decided()).all(row => row.ends_with(",used"))
+    expect rows(settled())
+      == rows(all_settled)[..2] + ["north-3,2027-01-06T06:00:00.000Z,,,800,800,accepted"]
+  })
+}
+
+test "a refused site file leaves the kept decisions as they were" {
+  with_site(() => {
+    _ = close_with(sheet_of(["accept,north-1,,"]))
+    write_file("decisions.csv", sheet_of([]))
+    write_file("site.json", each("", site_file(roster + [Device { ..rear_door, lots: ["nrth"] }])))
+    _ = refusal_to("{command()} --decisions decisions.csv")
+  })
+}
+
+test "damaged decisions stop the run, until they're replaced" {
+  with_site(() => {
+    sheet = sheet_of(["accept,north-1,,"])
+    first = close_with(sheet)
+    write_file(kept_path, each("", sheet.replace("01-06", "01-05")))
+    result = close()
+    expect result.exit_code == 3 and result.stderr.contains("kept_decisions.csv is damaged")
+    expect close_with(sheet) == first and close() == first
+  })
+}
+
+test "a run that gives way to another doesn't replace its decisions" {
+  with_site(() => {
+    set_peer("bus", :slow(2s))
+    for name in ["0", "1"] {
+      write_file("{name}.csv", sheet_of(["accept,north-{name},,"]))
+    }
+
+    results = simulate(only: [], () => {
+      sim.set_max_delay(10ms)  // Or one run could be put off until the other has ended.
+      tasks.map_index(2, at => run_command("{command()} --decisions {at}.csv"))
+    })
+
+    expect results.map(result => result.exit_code).sorted() == [0, 3]
+    winner = if results[0].exit_code == 0 { 0 } else { 1 }
+    expect read_file(kept_path) == read_file("{winner}.csv")
+    expect rows(decided())[0].contains("north-{winner}")
+  })
+}
+
+test "however a run with new decisions ends, each visit is in a list, and one whole set is kept" {
+  set_time_limit(120s)
+  with_site(() => {
+    // Going from the first set to the second settles north-1, and holds north-3 again.
+    serve_log(north_out, [("2027-01-06T11:00:00Z", "north-2", none)])
+    sheets = [sheet_of(["accept,north-3,,"]), sheet_of(["accept,north-1,,"])]
+    expect close_with(sheets[0]).exit_code == 0
+
+    write_file("decisions.csv", sheets[1])
+    result = simulate(() => run_command("{command("0s")} --decisions decisions.csv"))
+    for ticket in ["north-1", "north-2", "north-3"] {
+      expect [settled(), held()].any(list => list is some(sheet) and sheet.contains(ticket))
+    }
+
+    is_replaced = read_file(kept_path) == sheets[1]
+    expect is_replaced or (result.exit_code != 0 and read_file(kept_path) == sheets[0])
+    expect close("0s").exit_code == 0
+    expect awaited() == [if is_replaced { "north-3: " } else { "north-1: " }]
+    expect column_total(settled(), 5) + column_total(held(), 3) == 1100
+  })
+}

@@ -1,8 +1,8 @@
-// The settled list, the held list and the summary of a day.
+// The settled list, the held list, the decided list and the summary of a day.
 import csv
 import time
 import ./bills { Line, Status }
-import ./decisions { Outcome }
+import ./decisions { Outcome, Row }
 import ./logs { Log }
 import ./tickets { Visit }
 import ./verdicts { Reason, Verdict }
@@ -55,6 +55,15 @@ pub fn held_csv(day: Map<Text, Verdict>) -> Text {
     }
   }
 
+  sheet.take_text()
+}
+
+pub fn decided_csv(rows: [Row], outcomes: [Outcome]) -> Text {
+  require rows.size == outcomes.size
+
+  var sheet = new_sheet()
+  sheet.write_row(decisions.header + ["outcome"])
+  for at, row in rows { sheet.write_row(row.cells + [outcomes[at].name]) }
   sheet.take_text()
 }
 

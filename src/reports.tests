@@ -128,3 +128,11 @@ test "an accepted visit has no fee, and only the times that it had" {
     "north-2,,,,300,300,accepted",
   ]
 }
+
+test "the decided list reads back as the rows, with no formula in it" (note: Text) {
+  cells: List<Text> = ["2027-01-06", "accept", "=1+1", "", note]
+  row = Row { decision: decisions.Decision { action: :accept, subject: "=1+1" }, cells }
+  [_, written] = csv.rows(decided_csv([row], [:waiting]), ',') else panic("it has one row")
+  expect written.map(cell => csv.unescape_formula(cell)) == cells + ["waiting"]
+  expect not written.any(cell => cell.starts_with("="))
+}
