@@ -8,7 +8,7 @@ import server/scenarios {
   wait, write_file,
 }
 import ./devices { Action, Device, Kind }
-import ./logs { Event }
+import ./logs { Event, Extent }
 import ./samples { bus, hour, north_in, north_out, north_pay, usual_rates }
 import ./rates
 import ./terms { Terms }
@@ -1239,5 +1239,219 @@ test "however a run with new decisions ends, each visit is in a list, and one wh
     expect close("0s").exit_code == 0
     expect awaited() == [if is_replaced { "north-3: " } else { "north-1: " }]
     expect column_total(settled(), 5) + column_total(held(), 3) == 1100
+  })
+}
+
+// ## The cases in the ticket for decisions
+
+// Saves a device's whole log. Each event is a time as the device writes it, a ticket and any cents.
+fn write_log(device: Device, log: [(Str, Str, Int?)]) {
+  var source = Source(device, samples.day), events = List<Event>()
+  for (written, ticket, cents) in log {
+    events.push(Event {
+      number: events.size + 1,
+      at: time.parse(written) else panic("it's a time"),
+      ticket,
+      action: device.kind.records,
+      cents: cents.map(n => rates.Cents(n)),
+    })
+  }
+
+  source.add(Extent { total_events: log.size, page_size: 50 }, events)
+  write_file(log_path(device.name), json.encode(source.log))
+}
+
+fn outcomes() -> Text {
+  rows(decided()).map(row => "{row.cut_last(',').1 else panic("a row has commas")}").join(" ")
+}
+
+test "missed, doubled and misdated passages are put right, until another set replaces that" {
+  with_site(() => {
+    write_log(north_in, [
+      ("2027-01-06T08:00:00Z", "north-1", none),
+      ("2027-01-06T08:00:00Z", "north-2", none),
+      ("2027-01-06T08:00:03Z", "north-2", none),
+      ("1970-01-01T00:05:00Z", "north-3", none),
+      ("2027-01-06T18:00:00Z", "north-5", none),
+      ("2027-01-06T12:00:00Z", "north-6", none),
+    ])
+    write_log(north_out, [
+      ("2027-01-06T07:00:00Z", "north-4", none),
+      ("2027-01-06T09:00:00Z", "north-3", none),
+      ("2027-01-06T10:00:00Z", "north-2", none),
+      ("2027-01-06T13:00:00Z", "north-6", none),
+    ])
+    write_log(north_pay, [
+      ("2027-01-06T06:55:00Z", "north-4", 800),
+      ("2027-01-06T08:55:00Z", "north-3", 150),
+      ("2027-01-06T09:55:00Z", "north-2", 100),
+      ("2027-01-06T10:55:00Z", "north-1", 150),
+    ])
+    write_log(bus, [("2027-01-06T08:10:00Z", "north-1", none)])
+    first = close_with(
+      sheet_of([
+        "add_exit,north-1,2027-01-06T11:00:00Z,", "drop_entry,north-2,2027-01-06T09:00:03+01:00,",
+        "add_entry,north-3,2027-01-06T08:00:00Z,", "drop_entry,north-3,1970-01-01T00:05:00Z,",
+        "add_entry,north-4,2027-01-05T18:00:00Z,", "accept,north-5,,", "accept,north-6,,",
+      ]),
+      "0s",
+    )
+    expect first.exit_code == 0
+    expect first.stdout.lines() == [
+      "Settled: 6 visits, charged $15.50",
+      "Underpaid: 2 visits, by $3.50",
+      "Overpaid: 0 visits, by $0.00",
+      "Held for a device: 0 visits",
+      "Held for a person: 0 visits",
+      "Written off: 0 visits, by $0.00",
+      "Decisions: 6 used, 1 unused",
+    ]
+    expect outcomes() == "used used used used used used already_settled"
+
+    write_file("yesterday.csv", sheet_of(["accept,north-2,,"]) + "2027-01-05,accept,north-4,,\n")
+    expect refusal_to("{command("0s")} --decisions yesterday.csv").contains("line 3")
+    expect close("0s") == first
+
+    second = close_with(
+      sheet_of([
+        "add_exit,north-1,2027-01-06T11:00:00Z,", "add_exit,north-1,2027-01-06T06:00:00-05:00,",
+        "drop_entry,north-2,2027-01-06T08:00:03Z,", "drop_exit,north-2,2027-01-06T10:01:00Z,",
+        "drop_entry,north-3,1970-01-01T00:05:00Z,", "add_entry,north-4,2027-01-04T18:00:00Z,",
+        "accept,north-99,,", "give_up,bus,,", "give_up,tram,,",
+      ]),
+      "0s",
+    )
+    expect second.exit_code == 0
+    expect second.stdout.lines() == [
+      "Settled: 2 visits, charged $3.00",
+      "Underpaid: 1 visit, by $1.50",
+      "Overpaid: 0 visits, by $0.00",
+      "Held for a device: 0 visits",
+      "Held for a person: 5 visits",
+      "Written off: 0 visits, by $0.00",
+      "Decisions: 1 used, 8 unused",
+    ]
+    expect outcomes()
+      == "used repeated unmatched_drop unmatched_drop unpaired bad_time "
+        + "unknown_ticket already_read unknown_device"
+  })
+}
+
+test "accepted tickets are closed on what they paid" {
+  with_site(() => {
+    write_log(north_in, [
+      ("2027-01-06T08:00:00Z", "north-1", none),
+      ("2027-01-06T12:00:00Z", "north-1", none),
+      ("1970-01-01T00:05:00Z", "north-3", none),
+    ])
+    write_log(north_out, [
+      ("2027-01-06T09:00:00Z", "north-1", none),
+      ("2027-01-06T09:00:00Z", "north-3", none),
+    ])
+    write_log(north_pay, [
+      ("2027-01-06T08:55:00Z", "north-1", 800),
+      ("2027-01-06T15:00:00Z", "north-1", 250),
+      ("2027-01-06T10:00:00Z", "north-2", 300),
+      ("2027-01-06T08:55:00Z", "north-3", 150),
+      ("2027-01-06T11:00:00Z", "nrth-4", 450),
+    ])
+    write_log(bus, [])
+    sheet = sheet_of([
+      "add_exit,north-1,2027-01-06T13:00:00Z,",
+      "accept,north-1,,",
+      "accept,north-1,,",
+      `accept,north-2,,"gate was up, ""free flow"""`,
+      "accept,north-3,,",
+      "accept,nrth-4,,",
+    ])
+    result = close_with("\u{feff}" + sheet.replace("\n", "\r\n"), "0s")
+    expect result.exit_code == 0
+    expect result.stdout.lines() == [
+      "Settled: 5 visits, charged $17.00",
+      "Underpaid: 0 visits, by $0.00",
+      "Overpaid: 1 visit, by $2.50",
+      "Held for a device: 0 visits",
+      "Held for a person: 0 visits",
+      "Written off: 0 visits, by $0.00",
+      "Decisions: 4 used, 2 unused",
+    ]
+    expect outcomes() == "outranked used repeated used used used"
+    expect rows(settled()) == [
+      "north-1,2027-01-06T08:00:00.000Z,2027-01-06T09:00:00.000Z,,800,1050,overpaid",
+      "north-1,2027-01-06T12:00:00.000Z,,,0,0,accepted",
+      "north-2,,,,300,300,accepted",
+      "north-3,1970-01-01T00:05:00.000Z,2027-01-06T09:00:00.000Z,,150,150,accepted",
+      "nrth-4,,,,450,450,accepted",
+    ]
+  })
+}
+
+test "a dead pay station is given up, and the rest follows once the validator is read" {
+  south_in = Device { ..north_in, name: "south-in", lots: ["south"] }
+  south_out = Device { ..north_out, name: "south-out", lots: ["south"] }
+  south_pay = Device { ..north_pay, name: "south-pay", lots: ["south"] }
+  north: List<Device> = [north_in, north_out, north_pay, Device { ..north_pay, name: "north-pay2" }]
+  with_site(() => {
+    others = [south_in, south_out, south_pay, Device { ..bus, lots: ["north", "south"] }]
+    write_file("site.json", site_file(north + others))
+    write_log(north_in, [
+      ("2027-01-06T08:00:00Z", "north-1", none),
+      ("2027-01-06T08:00:00Z", "north-2", none),
+      ("2027-01-06T08:00:00Z", "north-3", none),
+    ])
+    write_log(north_out, [
+      ("2027-01-06T17:00:00Z", "north-1", none),
+      ("2027-01-06T12:00:00Z", "north-2", none),
+    ])
+    write_log(north_pay, [
+      ("2027-01-06T16:55:00Z", "north-1", 800),
+      ("2027-01-06T11:00:00Z", "nrth-4", 450),
+    ])
+    write_log(south_in, [("2027-01-06T08:00:00Z", "south-1", none)])
+    write_log(south_out, [("2027-01-06T09:00:00Z", "south-1", none)])
+    write_log(south_pay, [])
+    first = close_with(
+      sheet_of([
+        "give_up,north-pay2,,", "add_exit,north-3,2027-01-06T09:00:00Z,", "accept,nrth-4,,",
+      ]),
+      "0s",
+    )
+    expect first.exit_code == 1
+    expect first.stdout.lines() == [
+      "Settled: 1 visit, charged $8.00",
+      "Underpaid: 0 visits, by $0.00",
+      "Overpaid: 0 visits, by $0.00",
+      "Held for a device: 3 visits",
+      "Held for a person: 1 visit",
+      "Written off: 0 visits, by $0.00",
+      "Decisions: 1 used, 2 unused",
+      "Given up: north-pay2",
+      "Unread: bus: nothing was read",
+    ]
+
+    write_log(bus, [("2027-01-06T08:10:00Z", "north-2", none)])
+    second = close("0s")
+    expect second.exit_code == 0
+    expect second.stdout.lines() == [
+      "Settled: 5 visits, charged $18.50",
+      "Underpaid: 1 visit, by $1.50",
+      "Overpaid: 0 visits, by $0.00",
+      "Held for a device: 0 visits",
+      "Held for a person: 0 visits",
+      "Written off: 2 visits, by $4.50",
+      "Decisions: 3 used, 0 unused",
+      "Given up: north-pay2",
+    ]
+
+    undone = close_with(sheet_of([]), "0s")
+    expect undone.exit_code == 1
+    expect undone.stdout.lines() == [
+      "Settled: 1 visit, charged $1.50",
+      "Underpaid: 1 visit, by $1.50",
+      "Overpaid: 0 visits, by $0.00",
+      "Held for a device: 3 visits",
+      "Held for a person: 1 visit",
+      "Unread: north-pay2: nothing was read",
+    ]
   })
 }
