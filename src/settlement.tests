@@ -270,3 +270,180 @@ test "each decision is used, or has a reason why not" {
   expect described(closing.verdicts["north-2"]) == "accepted 150 150"
   expect described(closing.verdicts["south-1"]) == "paid 300 300"
 }
+
+// ## Generated decisions, against a plain model
+
+// Drawn days are small, and their times are few, so that decisions often hit something.
+table Plate | ticket: Str {
+  first     | "north-1"
+  second    | "south-1"
+  stray     | "nrth-1"
+}
+
+table Time | hours: Int {
+  eight    | 8
+  ten      | 10
+  evening  | 20
+  reset    | -100
+}
+
+data Sighting { plate: Plate, action: Action, time: Time, coins: Coins }
+data Fault { device: DeviceIndex, event: Hours, is_given_up: Bool }
+data Order { plate: Plate, is_drop: Bool, is_exit: Bool, time: Time }
+
+type Sightings = List<Sighting> where it.size <= 6
+type Faults = List<Fault> where it.size <= 2
+type Orders = List<Order> where it.size <= 3
+
+fn Order.decision(self) -> Decision {
+  at = hour(@time.hours)
+  action: decisions.Action = match (@is_drop, @is_exit) {
+    (false, false) => :add_entry(at)
+    (false, true) => :add_exit(at)
+    (true, false) => :drop_entry(at)
+    (true, true) => :drop_exit(at)
+  }
+
+  Decision { action, subject: @plate.ticket }
+}
+
+// Makes the adds and drops in a copy of the logs. The result is none if a drop matches nothing.
+fn edited(logged: [Event], orders: [Order]) -> List<Event>? {
+  var events = copy logged, added = List<Event>()
+  for index, order in orders {
+    if orders[..index].has(order) { continue }
+    action: Action = if order.is_exit { :exit } else { :entry }
+    passage = Event { number: 1, at: hour(order.time.hours), ticket: order.plate.ticket, action }
+    if order.is_drop {
+      _ = events.remove(try events.find_where(event => Event { ..event, number: 1 } == passage))
+    } else {
+      added.push(passage)
+    }
+  }
+
+  events + added
+}
+
+// What the office's decisions should make of a ticket that's held for a person, if they're used.
+fn modeled(hold: verdicts.Hold, logged: [Event], orders: [Order], is_accepted: Bool) -> Text? {
+  if is_accepted {
+    paid = logged.sum(event => event.cents else 0)
+    first = if paid > 800 { "overpaid 800 {paid}" } else { "accepted {paid} {paid}" }
+    return first + ", accepted 0 0".repeat(hold.visits.size - 1)
+  }
+
+  if hold.reason == :unknown_lot { return none }
+  events = try edited(logged, orders)
+  verdict = try settle(sources_of(events), usual_rates, samples.day).values().first()
+  if verdict is :settled(_) { described(verdict) } else { none }
+}
+
+fn check_decisions(sightings: [Sighting], faults: [Fault], orders: [Order], accepted: Plate?) {
+  events = sightings.map(seen => Event {
+    number: 1,
+    at: hour(seen.time.hours),
+    ticket: seen.plate.ticket,
+    action: seen.action,
+    cents: if seen.action == :payment { seen.coins * 150 } else { none },
+  })
+
+  // The stray ticket is logged by one more device, which is read.
+  strays = events.filter(event => event.ticket == "nrth-1" and event.action == :payment)
+  sources = sources_of(events, faults.map(fault => Loss {
+    device: fault.device,
+    event: fault.event,
+  })) + [source_of(Device { ..north_pay, name: "kiosk" }, strays)]
+
+  given_up = faults.filter(fault => fault.is_given_up).map(fault => site[fault.device].name)
+  decided = orders.map(order => order.decision())
+    + Plate.all
+      .filter(plate => plate == accepted)
+      .map(plate => Decision { action: :accept, subject: plate.ticket })
+    + given_up.map(name => Decision { action: :give_up, subject: name })
+  closing = closed(sources, decided)
+
+  // Giving up is like finding that a device had nothing more.
+  undecided = settle(sources, usual_rates, samples.day)
+  cut_short = sources.map(source => {
+    if given_up.has(source.device.name) {
+      source_of(source.device, source.log.events.values())
+    } else {
+      source
+    }
+  })
+
+  expect closing.verdicts.size == undecided.size
+  for ticket, before in settle(cut_short, usual_rates, samples.day) {
+    logged =
+      sources.flat_map(source => source.log.events.values()).filter(event => event.ticket == ticket)
+    is_accepted = accepted?.ticket == ticket
+    ruled: Text? = match before {
+      :settled(_) => none
+      :held(hold) if hold.reason is :waiting(_) => none
+      :held(hold)
+        if hold.reason is :unknown_lot and cut_short.any(source => not source.is_read()) => none
+      :held(hold) =>
+        modeled(hold, logged, orders.filter(order => order.plate.ticket == ticket), is_accepted)
+    }
+
+    is_lot_unread =
+      sources.any(source => not source.is_read() and source.device.serves(lot_of(ticket)))
+    shortfall = if is_lot_unread { "written_off" } else { "underpaid" }
+    after = closing.verdicts[ticket]
+    expect described(after) == (ruled else described(before)).replace("underpaid", shortfall)
+    if before is :held(_) and ruled is none { expect after == before }
+    if undecided[ticket] is :settled(_) { expect after == undecided[ticket] }
+
+    for at, decision in decided {
+      if decision.subject != ticket { continue }
+      is_used = ruled is not none
+        and not decided[..at].has(decision)
+        and is_accepted == (decision.action == :accept)
+      expect (closing.outcomes[at] == :used) == is_used
+    }
+  }
+}
+
+test "any decisions about any day come out as a plain model says" (
+  sightings: Sightings,
+  faults: Faults,
+  orders: Orders,
+  accepted: Plate?,
+) {
+  check_decisions(sightings, faults, orders, accepted)
+}
+
+// Few drawn corrections would settle a ticket, so this tries every one that has up to two rows.
+test "each small correction of a held ticket comes out as the model says" {
+  entry = Sighting { plate: :first, action: :entry, time: :eight, coins: 0 }
+  exit = Sighting { ..entry, action: :exit, time: :ten }
+  passages: List<Sighting> = match each(0..4) {
+    0 => []
+    1 => [entry]
+    2 => [entry, entry, exit]
+    else => [Sighting { ..entry, time: :reset }, exit]
+  }
+
+  others = [
+    Sighting { ..entry, action: :payment, coins: 1 },
+    Sighting { ..entry, action: :validation },
+  ]
+  faults: List<Fault> = if each(false, true) {
+    [Fault { device: 3, event: 7, is_given_up: true }]
+  } else {
+    []
+  }
+
+  var orders = List<Order>()
+  for time in Time.all {
+    for (is_drop, is_exit) in [(false, false), (false, true), (true, false), (true, true)] {
+      orders.push(Order { plate: :first, is_drop, is_exit, time })
+    }
+  }
+
+  for one in orders {
+    for other in orders {
+      check_decisions(passages + others, faults, [one, other], none)
+    }
+  }
+}
