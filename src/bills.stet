@@ -76,11 +76,28 @@ pub fn bill(stays: [Stay], rates: Rates, is_rider: Bool, paid_cents: Int) -> Lis
 pub fn accept(visits: [Visit], rates: Rates, paid_cents: Int) -> List<Line> {
   require not visits.is_empty()
 
+  claim result.map(line => line.visit) == visits
+  claim is_accepted(result, rates, paid_cents)
+
   charged_cents = min(paid_cents, rates.daily_cap_cents)
   first = Line { visit: visits[0], fee_cents: none, charged_cents, paid_cents }
   others =
     visits[1..].map(visit => Line { visit, fee_cents: none, charged_cents: 0, paid_cents: 0 })
   [first] + others
+}
+
+// Whether these have no fee, and the first has all of the payments and is charged them up to the
+// cap.
+pub spec fn is_accepted(lines: [Line], rates: Rates, paid_cents: Int) -> Bool {
+  lines.size > 0
+    and lines[0].paid_cents == lines.sum(line => line.paid_cents) == paid_cents
+    and lines.sum(line => line.charged_cents) == min(paid_cents, rates.daily_cap_cents)
+    and every at, line in lines {
+      line.fee_cents is none
+        and not line.is_written_off
+        and line.charged_cents <= line.paid_cents
+        and (at == 0 or line.charged_cents == line.paid_cents == 0)
+    }
 }
 
 // Whether this is a whole stay at its own fee, with nothing written off.

@@ -98,6 +98,8 @@ pub fn Books.check_logs_belong(self, terms: Terms) {
 // Returns the decisions that this day is closed on, or none if it has never had any. A new set
 // replaces the one that's kept.
 pub fn Books.record_decisions(self, take new_sheet: Sheet?) -> Sheet? {
+  claim if succeeds and old new_sheet is not none { result == old new_sheet }
+
   path: Path = "{@folder}/kept_decisions.csv"
   if new_sheet is some(sheet) {
     io.save(path, sheet.file)

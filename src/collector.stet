@@ -31,7 +31,7 @@ const save_interval = 5s
 // Asks for the pages that the log lacks, until it's read or the task is canceled, and saves what
 // comes. Returns the last thing that went wrong, if anything did.
 pub fn pull(edit source: Source, address: web.Site, day: time.Date, books: Books) -> Text? {
-  claim source.device == old source.device
+  claim source.device == old source.device and source.is_given_up == old source.is_given_up
   claim every number, event in old source.log.events { source.log.events.get(number) == event }
   claim if (old source).log.is_read() { identical(source, old source) }
 

@@ -45,6 +45,10 @@ pub Mistake is Shown {
 
 // The names of the devices that these decisions give up on.
 pub fn given_up(decided: [Decision]) -> Set<Text> {
+  claim every name: Text {
+    result.has(name) == decided.has(Decision { action: :give_up, subject: name })
+  }
+
   Set.of(decided.filter(decision => decision.action == :give_up).map(decision => decision.subject))
 }
 

@@ -70,7 +70,11 @@ pub proof fn settled_is_final(
 // A log that was read or given up is left as it is, and any other only grows. This takes the site
 // file's word that a device won't bring up a lot that it isn't listed for, unless it already has.
 spec fn reads_on(first: Source, later: Source, lot: Str) -> Bool {
-  if not first.is_awaited() { return identical(later, first) }
+  if not first.is_awaited() {
+    return later.device == first.device
+      and identical(later.log, first.log)
+      and not later.is_awaited()
+  }
 
   later.device == first.device
     and (every number, event in first.log.events { later.log.events.get(number) == event })

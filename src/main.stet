@@ -9,13 +9,13 @@ import tasks
 import time
 import ./books { Books }
 import ./collector
-import ./decisions { Sheet }
+import ./decisions { Decision, Sheet }
 import ./repeats
 import ./reports
 import ./settlement
 import ./site { Site }
 import ./sources { Source }
-import ./terms { IncompleteLots }
+import ./terms { IncompleteLots, Terms }
 
 // Collects a day's logs from the devices, and settles the visits that no missing device could
 // change.
@@ -112,10 +112,14 @@ fn close_day(options: Options, site: Site, new_sheet: Sheet?) -> Ending {
 
   // No fee is worked out from a time that can't be this day's.
   claim before Books.save_lists(_, _, _) {
-    last settlement.close(_, _, _, _) returned day and every _, verdict in day.verdicts {
-      if verdict is :settled(lines) and verdict.has_bad_time(options.day) {
-        every line in lines { line.fee_cents is none }
-      }
+    last settlement.close(_, _, _, _) returned day
+      and every _, verdict in day.verdicts { verdict.has_no_fee_from_bad_time(options.day) }
+  }
+
+  // The devices that are given up are just those that the decisions name.
+  claim before settlement.close(given, rows, _, _) {
+    every source in given {
+      source.is_given_up == rows.has(Decision { action: :give_up, subject: source.device.name })
     }
   }
 
@@ -126,30 +130,17 @@ fn close_day(options: Options, site: Site, new_sheet: Sheet?) -> Ending {
     io.print_error("closeout: the rates have changed, and this day keeps those in its terms.json")
   }
 
-  var readings = terms.devices.map(device => Reading { source: books.load_source(device) })
   sheet = books.record_decisions(new_sheet)
   decided = (sheet?.rows else []).map(row => row.decision)
   given_up = decisions.given_up(decided)
-
-  // Every device has a task of its own, so that dead ones can't use up the places in a pool.
-  tasks.limit_waits(options.cutoff, () => tasks.each(edit readings, (_, edit reading) => {
-    invariant readings.size == terms.devices.size
-    invariant every at, other in readings { other.source.device == terms.devices[at] }
-
-    if given_up.has(reading.source.device.name) {
-      reading.source.give_up()
-      return
-    }
-
-    reading.problem = match site.addresses.get(reading.source.device.name) {
-      some(address) => collector.pull(edit reading.source, address, options.day, books)
-      none => "it's no longer in the site file"
-    }
-  }))
-
+  readings = read_devices(terms, given_up, options, site, books)
   collected = readings.map(reading => reading.source)
+  prove every at, source in collected { source.device == terms.devices[at] }
+  prove every at, source in collected { source.is_given_up == given_up.has(terms.devices[at].name) }
   warn_of_repeats(collected)
   counted = repeats.count_once(collected, site.terms.devices)
+  prove every at, source in counted { source.device == terms.devices[at] }
+  prove every at, source in counted { source.is_given_up == given_up.has(terms.devices[at].name) }
   closing = settlement.close(counted, decided, terms.rates, options.day)
   books.save_lists(reports.settled_csv(closing.verdicts), reports.held_csv(closing.verdicts))
   if sheet is some(kept) {
@@ -162,6 +153,45 @@ fn close_day(options: Options, site: Site, new_sheet: Sheet?) -> Ending {
   }
 
   if counted.any(source => source.is_awaited()) { :some_awaited } else { :none_awaited }
+}
+
+// Asks each of the day's devices for what its saved log lacks, unless it's given up.
+fn read_devices(
+  terms: Terms,
+  given_up: Set<Text>,
+  options: Options,
+  site: Site,
+  books: Books,
+) -> List<Reading> {
+  claim before collector.pull(source, _, _, _) { not source.is_given_up }
+  claim if succeeds {
+    result.size == terms.devices.size and every at, reading in result {
+      reading.source.device == terms.devices[at]
+        and reading.source.is_given_up == given_up.has(terms.devices[at].name)
+    }
+  }
+
+  var readings = terms.devices.map(device => {
+    Reading { source: books.load_source(device).with_given_up(given_up.has(device.name)) }
+  })
+
+  // Every device has a task of its own, so that dead ones can't use up the places in a pool.
+  tasks.limit_waits(options.cutoff, () => tasks.each(edit readings, (_, edit reading) => {
+    invariant readings.size == terms.devices.size
+    invariant every at, other in readings { other.source.device == terms.devices[at] }
+    invariant every at, other in readings {
+      other.source.is_given_up == given_up.has(terms.devices[at].name)
+    }
+
+    if not reading.source.is_given_up {
+      reading.problem = match site.addresses.get(reading.source.device.name) {
+        some(address) => collector.pull(edit reading.source, address, options.day, books)
+        none => "it's no longer in the site file"
+      }
+    }
+  }))
+
+  readings
 }
 
 fn warn_of_repeats(collected: [Source]) {

@@ -98,6 +98,7 @@ fn is_renamed(source: Source, other: Source, listed: [Device]) -> Bool {
 // `kept` has just those events of `whole` that no earlier reading of the same log has.
 pub spec fn is_trimmed(kept: Source, whole: Source, earlier: [Source], listed: [Device]) -> Bool {
   kept.device == whole.device
+    and kept.is_given_up == whole.is_given_up
     and (every number: Int {
       is_earlier = any other in earlier { is_repeat(whole, other) and other.log.events.has(number) }
 

@@ -3,7 +3,7 @@ import time
 import ./bills
 import ./decisions { Action, Decision, Outcome }
 import ./rates { Rates }
-import ./tickets { Activity }
+import ./tickets { Activity, entry_times, exit_times }
 import ./verdicts { Hold, Verdict }
 
 // All that has been decided about one ticket. A repeated decision adds nothing to it.
@@ -16,6 +16,10 @@ pub data Ruling {
 pub data Correction { added: Set<Moment> = Set(), dropped: Set<Moment> = Set() }
 
 pub fn gather(decided: [Decision]) -> Map<Text, Ruling> {
+  claim every ticket, _ in result {
+    any decision in decided { decision.subject == ticket and decision.action != :give_up }
+  }
+
   var by_ticket = Map<Text, Ruling>()
   for decision in decided {
     if decision.action == :give_up { continue }
@@ -46,6 +50,31 @@ pub fn Ruling.apply(
   day: time.Date,
   is_any_device_awaited: Bool,
 ) -> Outcome {
+  claim if result == :used {
+    is_release(old verdict, verdict, rates, day)
+  } else {
+    verdict == old verdict
+  }
+
+  claim if old verdict is :held(hold) and hold.reason is :unknown_lot and is_any_device_awaited {
+    result != :used
+  }
+
+  // Accepting works on every ticket that's held for a person, and changes none of its visits.
+  claim if @is_accepted and old verdict is :held(hold) and hold.reason is not :waiting(_) {
+    if hold.reason != :unknown_lot or not is_any_device_awaited {
+      verdict is :settled(lines)
+        and bills.is_accepted(lines, rates, hold.paid_cents)
+        and verdict.visits() == hold.visits
+    }
+  }
+
+  // Otherwise it's all of the adds and drops, and nothing else, that change its passages.
+  claim if result == :used and not @is_accepted {
+    @entries.turns((old verdict).entry_times(), verdict.entry_times())
+      and @exits.turns((old verdict).exit_times(), verdict.exit_times())
+  }
+
   :held(hold) = verdict else return :already_settled
   if hold.reason is :waiting(_) { return :waiting }
   if hold.reason is :unknown_lot {
@@ -63,6 +92,8 @@ pub fn Ruling.apply(
   // A ticket isn't held for a person until its lot has no device left to wait for.
   match verdicts.decide(activity, rates, day, []) {
     :settled(lines) => {
+      proof sorting_keeps_turns(@entries, entry_times(hold.visits), activity.entries)
+      proof sorting_keeps_turns(@exits, exit_times(hold.visits), activity.exits)
       verdict = :settled(lines)
       :used
     }
@@ -70,10 +101,45 @@ pub fn Ruling.apply(
   }
 }
 
+// Whether a ticket that was held for a person is now settled with the same payments, either on just
+// those or by the usual rules.
+pub spec fn is_release(before: Verdict, after: Verdict, rates: Rates, day: time.Date) -> Bool {
+  (:held(hold), :settled(lines)) = (before, after) else return false
+  before.needs_person()
+    and lines.sum(line => line.paid_cents) == hold.paid_cents
+    and lines.sum(line => line.charged_cents) <= rates.daily_cap_cents
+    and (bills.is_accepted(lines, rates, hold.paid_cents)
+      or (hold.reason != :unknown_lot
+        and after.is_priced(rates, hold.is_rider)
+        and after.has_cause(day)))
+}
+
+// Whether `corrected` is `logged` with each drop taken out once, and each add put in.
+spec fn Correction.turns(self, logged: [Moment], corrected: [Moment]) -> Bool {
+  every at: Moment {
+    (logged.has(at) or not @dropped.has(at))
+      and corrected.count(other => other == at) + (if @dropped.has(at) { 1 } else { 0 })
+        == logged.count(other => other == at) + (if @added.has(at) { 1 } else { 0 })
+  }
+}
+
+proof fn sorting_keeps_turns(correction: Correction, logged: [Moment], corrected: [Moment]) {
+  require correction.turns(logged, corrected)
+  claim correction.turns(logged, corrected.sorted())
+}
+
 fn Ruling.corrected(self, hold: Hold) -> Activity? {
+  claim if result is some(activity) {
+    @entries.turns(entry_times(hold.visits), activity.entries)
+      and @exits.turns(exit_times(hold.visits), activity.exits)
+      and activity.paid_cents == hold.paid_cents
+      and activity.is_rider == hold.is_rider
+  }
+
+  (entered, exited) = tickets.passages(hold.visits)
   Activity {
-    entries: try @entries.applied_to(hold.visits.filter_map(visit => visit.entered())),
-    exits: try @exits.applied_to(hold.visits.filter_map(visit => visit.exited())),
+    entries: try @entries.applied_to(entered),
+    exits: try @exits.applied_to(exited),
     paid_cents: hold.paid_cents,
     is_rider: hold.is_rider,
   }
@@ -81,8 +147,20 @@ fn Ruling.corrected(self, hold: Hold) -> Activity? {
 
 // Each drop takes out one logged time. The result is none if a drop matches none.
 fn Correction.applied_to(self, logged: [Moment]) -> List<Moment>? {
+  claim (result is not none) == every at in @dropped { logged.has(at) }
+  claim if result is some(corrected) { @turns(logged, corrected) }
+
   var kept = List<Moment>(), matched = Set<Moment>()
-  for at in logged {
+  for index, at in logged {
+    invariant every moment: Moment {
+      matched.has(moment) == (@dropped.has(moment) and logged[..index].has(moment))
+    }
+
+    invariant every moment: Moment {
+      kept.count(other => other == moment) + (if matched.has(moment) { 1 } else { 0 })
+        == logged[..index].count(other => other == moment)
+    }
+
     if @dropped.has(at) and not matched.has(at) { _ = matched.add(at) } else { kept.push(at) }
   }
 

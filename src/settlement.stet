@@ -37,6 +37,7 @@ pub fn settle(sources: [Source], rates: Rates, day: time.Date) -> Map<Text, Verd
 
   claim every ticket, verdict in result { names_its_devices(ticket, verdict, sources, rates, day) }
   claim every _, verdict in result { verdict.has_cause(day) }
+  claim every ticket, verdict in result { is_ready_for_office(ticket, verdict, sources) }
 
   // This is for `settled_is_final`, which compares two runs.
   claim every ticket, verdict in result { is_decided(ticket, verdict, sources, rates, day) }
@@ -67,6 +68,7 @@ fn judge(
     if is_logged(activity, ticket, sources) and describes(lots, unread, lot_of(ticket), sources) {
       is_safe(ticket, result, sources, rates)
         and names_its_devices(ticket, result, sources, rates, day)
+        and is_ready_for_office(ticket, result, sources)
     }
   }
 
@@ -123,6 +125,15 @@ spec fn names_its_devices(
     }
 }
 
+// A held ticket keeps its discount, and one of a known lot needs a person only once none of that
+// lot's devices is awaited.
+spec fn is_ready_for_office(ticket: Str, verdict: Verdict, sources: [Source]) -> Bool {
+  :held(hold) = verdict else return true
+  hold.is_rider == is_validated(ticket, sources)
+    and (hold.reason is :waiting(_) | :unknown_lot
+      or every source in sources { not may_hold_more(source, lot_of(ticket)) })
+}
+
 spec fn is_known(lot: Str, sources: [Source]) -> Bool {
   any source in sources { source.device.serves(lot) }
 }
@@ -139,7 +150,7 @@ spec fn takes_tickets_of(source: Source, lot: Str) -> Bool {
 spec fn is_safe(ticket: Str, verdict: Verdict, sources: [Source], rates: Rates) -> Bool {
   :settled(lines) = verdict else return true
   lines.sum(line => line.charged_cents) <= rates.daily_cap_cents and every source in sources {
-    if source.device.serves(lot_of(ticket)) and source.is_awaited() {
+    if may_hold_more(source, lot_of(ticket)) {
       source.device.only_validates()
         and every line in lines { line.paid_cents >= line.charged_cents }
     }

@@ -190,16 +190,13 @@ test "an unknown lot is named before a bad time" {
 
 // ## The office's decisions
 
-fn closed(take sources: List<Source>, decided: [Decision]) -> Closing {
+fn closed(sources: [Source], decided: [Decision]) -> Closing {
   names = decisions.given_up(decided)
-  for edit source in sources {
-    if names.has(source.device.name) { source.give_up() }
-  }
-
-  close(sources, decided, usual_rates, samples.day)
+  marked = sources.map(source => source.with_given_up(names.has(source.device.name)))
+  close(marked, decided, usual_rates, samples.day)
 }
 
-fn giving_up(sources: List<Source>, names: [Str]) -> Map<Text, Verdict> {
+fn giving_up(sources: [Source], names: [Str]) -> Map<Text, Verdict> {
   closed(sources, names.map(name => Decision { action: :give_up, subject: name })).verdicts
 }
 

@@ -46,7 +46,7 @@ pub fn Source.new(device: Device, day: time.Date, take saved: Log = Log()) -> So
 // Takes in a page, or refuses all of it.
 pub fn Source.add(edit self, extent: Extent, page: [Event]) {
   claim if fails { identical(self, old self) }
-  claim @device == old @device
+  claim @device == old @device and @is_given_up == old @is_given_up
   claim every number, event in old @log.events { @log.events.get(number) == event }
   claim if succeeds {
     every event in page { @log.events.get(event.number) == event }
@@ -69,7 +69,10 @@ pub fn Source.is_read(self) -> Bool {
 
 pub fn Source.is_awaited(self) -> Bool { not @is_given_up and not @is_read() }
 
-pub fn Source.give_up(edit self) { @is_given_up = true }
+pub fn Source.with_given_up(take self, is_given_up: Bool) -> Source {
+  Source { ..self, is_given_up }
+}
+
 pub fn Source.doubt(edit self) { @is_in_doubt = true }
 pub fn Source.forget(edit self, other: Log) { @log.forget(other) }
 pub fn Source.retire(edit self) { @log.retire() }

@@ -152,6 +152,19 @@ pub spec fn exit_times(visits: [Visit]) -> [Moment] {
   })
 }
 
+// The entries and the exits that these visits were made from.
+pub fn passages(visits: [Visit]) -> (List<Moment>, List<Moment>) {
+  claim result.0 == entry_times(visits) and result.1 == exit_times(visits)
+
+  var entries = List<Moment>(), exits = List<Moment>()
+  for visit in visits {
+    if visit.entered() is some(at) { entries.push(at) }
+    if visit.exited() is some(at) { exits.push(at) }
+  }
+
+  (entries, exits)
+}
+
 pub fn Visit.stay(self) -> Stay? {
   if self is :whole(stay) { stay } else { none }
 }

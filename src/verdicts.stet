@@ -25,7 +25,10 @@ pub fn decide(activity: Activity, rates: Rates, day: time.Date, unread: [Device]
   claim result.is_priced(rates, activity.is_rider)
   claim result.entry_times() == activity.entries.sorted()
   claim result.exit_times() == activity.exits.sorted()
-  claim if result is :held(hold) { hold.paid_cents == activity.paid_cents }
+  claim if result is :held(hold) {
+    hold.paid_cents == activity.paid_cents and hold.is_rider == activity.is_rider
+  }
+
   claim if result is :held(hold) and hold.reason is :waiting(devices) {
     not devices.is_empty() and every device in devices { unread.has(device) }
   }
@@ -38,6 +41,8 @@ pub fn decide(activity: Activity, rates: Rates, day: time.Date, unread: [Device]
   claim if result.has_bad_time(day) {
     every device in unread { result.names(device) }
   }
+
+  claim if result.needs_person() { unread.is_empty() }
 
   // Nothing is held without a cause.
   claim if unread.is_empty() and activity.visits().all(visit => visit is :whole(_)) {
@@ -92,6 +97,34 @@ pub fn held(activity: Activity, take reason: Reason) -> Verdict {
   })
 }
 
+pub fn Verdict.written_off(self) -> Verdict {
+  claim result.visits() == @visits()
+  claim if self is :settled(before) {
+    result is :settled(after) and is_written_off(before, after)
+  } else {
+    result == self
+  }
+
+  match self {
+    :settled(lines) => :settled(lines.map(line => line.written_off()))
+    :held(_) => self
+  }
+}
+
+// The amounts are the same, and just the visits that fall short are written off.
+spec fn is_written_off(before: [Line], after: [Line]) -> Bool {
+  after.size == before.size
+    and after.sum(line => line.paid_cents) == before.sum(line => line.paid_cents)
+    and after.sum(line => line.charged_cents) == before.sum(line => line.charged_cents)
+    and every at, line in before {
+      after[at] == Line { ..line, is_written_off: line.paid_cents < line.charged_cents }
+    }
+}
+
+pub spec fn Verdict.needs_person(self) -> Bool {
+  self is :held(hold) and hold.reason is not :waiting(_)
+}
+
 // Each stay has its own fee, and the day's charges are those fees less any discount, up to the cap.
 pub spec fn Verdict.is_priced(self, rates: Rates, is_rider: Bool) -> Bool {
   :settled(lines) = self else return true
@@ -120,6 +153,11 @@ pub spec fn Verdict.has_cause(self, day: time.Date) -> Bool {
 pub spec fn Verdict.has_bad_time(self, day: time.Date) -> Bool {
   (any at in @entry_times() { days_off(at, day) > 1 })
     or any at in @exit_times() { days_off(at, day) > 1 }
+}
+
+pub spec fn Verdict.has_no_fee_from_bad_time(self, day: time.Date) -> Bool {
+  :settled(lines) = self else return true
+  not @has_bad_time(day) or every line in lines { line.fee_cents is none }
 }
 
 spec fn days_off(at: Moment, day: time.Date) -> Int {
