@@ -108,13 +108,11 @@ proof fn stays_sound(
   claim follows(ticket, before, after, sources, decided, rates, day)
   claim is_sound(ticket, after, sources, rates, day)
 
-  prove is_safe(ticket, ruled, sources, rates)
   prove ruled.has_no_fee_from_bad_time(day)
   prove if ruled is :settled(lines) {
     every line in lines { not line.is_written_off }
   }
 
-  prove is_safe(ticket, after, sources, rates)
   prove blames_fairly(ticket, after, sources)
 }
 

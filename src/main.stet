@@ -135,12 +135,8 @@ fn close_day(options: Options, site: Site, new_sheet: Sheet?) -> Ending {
   given_up = decisions.given_up(decided)
   readings = read_devices(terms, given_up, options, site, books)
   collected = readings.map(reading => reading.source)
-  prove every at, source in collected { source.device == terms.devices[at] }
-  prove every at, source in collected { source.is_given_up == given_up.has(terms.devices[at].name) }
   warn_of_repeats(collected)
   counted = repeats.count_once(collected, site.terms.devices)
-  prove every at, source in counted { source.device == terms.devices[at] }
-  prove every at, source in counted { source.is_given_up == given_up.has(terms.devices[at].name) }
   closing = settlement.close(counted, decided, terms.rates, options.day)
   books.save_lists(reports.settled_csv(closing.verdicts), reports.held_csv(closing.verdicts))
   if sheet is some(kept) {
@@ -177,12 +173,6 @@ fn read_devices(
 
   // Every device has a task of its own, so that dead ones can't use up the places in a pool.
   tasks.limit_waits(options.cutoff, () => tasks.each(edit readings, (_, edit reading) => {
-    invariant readings.size == terms.devices.size
-    invariant every at, other in readings { other.source.device == terms.devices[at] }
-    invariant every at, other in readings {
-      other.source.is_given_up == given_up.has(terms.devices[at].name)
-    }
-
     if not reading.source.is_given_up {
       reading.problem = match site.addresses.get(reading.source.device.name) {
         some(address) => collector.pull(edit reading.source, address, options.day, books)

@@ -92,6 +92,7 @@ pub fn Ruling.apply(
   // A ticket isn't held for a person until its lot has no device left to wait for.
   match verdicts.decide(activity, rates, day, []) {
     :settled(lines) => {
+      // `decide` only puts the corrected entries and exits in order.
       proof sorting_keeps_turns(@entries, entry_times(hold.visits), activity.entries)
       proof sorting_keeps_turns(@exits, exit_times(hold.visits), activity.exits)
       verdict = :settled(lines)
