@@ -1,9 +1,9 @@
 # Notes
 
 ## Open questions
-- Should what an overnight car paid on its first day count on its second? Each day has its own books, so
-  for now it doesn't, and adding the entry can mark such a driver underpaid. README.md says to accept it
-  on both days instead.
+- Should an overnight car's payment or validation on its first day count on its second? Each day has its
+  own books, so for now it doesn't, and adding the entry can mark such a driver underpaid. README.md says
+  to accept it on both days instead.
 - How should the office finish a ticket that a device logged with a blank name? A row with no subject is
   refused, so for now it stays held as `unknown_lot`.
 
@@ -27,6 +27,7 @@
 Rules 1 and 4 take the site file's word for which devices are a lot's.
 
 ## Other rules
+- Where these say that an unread device holds something, one that's given up doesn't.
 - The devices speak JSON pages over HTTP, with no credentials.
 - A ticket belongs to one lot. It may come and go several times, and its visits share one discount, one
   cap and its payments.

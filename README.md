@@ -4,12 +4,13 @@ Closes a day's books for a park-and-ride operator. It pulls the logs of all the 
 and validators at once, asks again for gaps until a cutoff, and settles the visits that no missing
 device could change. The others are held, each with the devices that it's waiting for.
 
-    closeout DAY --site FILE --books FOLDER [--cutoff 10m]
+    closeout DAY --site FILE --books FOLDER [--cutoff 10m] [--decisions FILE]
 
 Run it again for the same day to settle what was held. It asks only for what it lacks, and it's safe
-to stop at any point. It exits with 0 if every device was read, 1 if some weren't, 2 for a mistake in
-the command or the site file, and 3 if the books are damaged, can't be written or are in use. If
-the lists were saved but the summary can't be printed, it exits with 101, or 141 for a closed pipe.
+to stop at any point. It exits with 0 if every device was read or given up, 1 if some weren't, 2 for a
+mistake in the command, the site file or the decisions, and 3 if the books are damaged, can't be written
+or are in use. If the lists were saved but the summary can't be printed, it exits with 101, or 141 for a
+closed pipe.
 
 ## Try it
 
@@ -44,8 +45,8 @@ One driver paid less than the full fee, and is held in case the validator has th
   merely left off one device's list can still go unnoticed, and its drivers may then be marked underpaid
   while that device is unread.
 
-A site file that's refused asks no device and prints no summary. The day's terms, logs and lists stay as
-they were.
+A site file that's refused asks no device and prints no summary. The day's terms, logs, lists and kept
+decisions stay as they were.
 
 ## What a device serves
 
@@ -58,25 +59,100 @@ to answer with some status other than 200. A log with no events still has a page
 
 Events are numbered from 1 each day, and page 1 has the first `page_size` of them. Pages may repeat
 events. `action` is `entry`, `exit`, `payment` or `validation`, to match the device's kind. A ticket
-begins with its lot's name and a `-`. A device is *read* once all of its numbers have come.
+begins with its lot's name and a `-`. A device is *read* once all of its numbers have come, and
+it's *awaited* until it's read or given up.
 
 ## What it writes, in FOLDER/DAY
 
 | File | Holds |
 |-|-|
-| settled.csv | Each settled visit, with its fee, its charge after the discount and the cap, what was paid, and `paid`, `underpaid` or `overpaid` |
+| settled.csv | Each settled visit, with its fee, its charge after the discount and the cap, what was paid, and `paid`, `underpaid`, `overpaid`, `written_off` or `accepted` |
 | held.csv | Each held visit. If its reason is `waiting`, `waiting_for` names the devices. The other reasons need a person: `no_exit`, `no_entry`, `no_passage` (no gate saw the ticket), `other_visit_unpaired`, `bad_time` and `unknown_lot` |
+| decided.csv | Once the day has had decisions, each of their rows with its `outcome` |
+| kept_decisions.csv | The last decisions file, for runs without `--decisions`. Pass a new file to change it |
 | logs/ | The events that have been read from each device. Remove a file to read that device afresh |
 | terms.json | The day's rates and devices. Remove it to close the day on the site file as it is now. A device that has left the site file is then no longer waited for, and if it has a log, the run stops with 3 until it's listed again or the log is removed |
 
 Each run rewrites both lists whole, so replace an earlier run's rows with them, and don't add to those.
 
+## Deciding what's held
+
+The office finishes a day with `--decisions FILE`, which is CSV as a spreadsheet saves it.
+
+    day,action,subject,time,note
+    2027-01-06,give_up,north-pay2,,flooded
+    2027-01-06,add_exit,north-17,2027-01-06T11:00:00Z,"gate was up, seen on camera"
+    2027-01-06,accept,north-40,,
+
+| Action | Subject | Does |
+|-|-|-|
+| `add_entry`, `add_exit` | a ticket | Adds a passage that the gate missed, at `time` |
+| `drop_entry`, `drop_exit` | a ticket | Disregards one logged passage at exactly `time` |
+| `accept` | a ticket | Closes it on what it paid |
+| `give_up` | a device | Stops asking it and waiting for it. What was read from it counts |
+
+Only adds and drops have a time, written as in a log. The note is free text.
+
+- **Giving up.** In the device's lots, a visit that would be `underpaid` is `written_off`, with the same
+  amounts. The summary has `Given up: NAME` in place of its Unread line.
+- **A ticket's decisions** are used only if, after any giving up, it would be held for a person. So they
+  may take effect on a later run. An `unknown_lot` ticket can only be accepted, and only once every device
+  is read or given up.
+- **Adds and drops** are used together or not at all. Every drop has to match, and the ticket then has to
+  go in and out by turns, at least once, with no bad time. It's settled by the usual rules, and may be
+  underpaid.
+- **Accepting** outranks the ticket's other decisions. Its held rows move to settled.csv with no fee, as
+  `accepted`. The first has the payments and is charged them up to the daily cap, above which it's
+  `overpaid`. The others' amounts are 0.
+
+The file replaces the day's whole set, so taking a row out undoes it, and a bare header undoes them all. A
+run without the option uses the last set. While the set has rows, the summary has two more lines, and it
+counts accepted and written-off visits as settled too.
+
+    Written off: 1 visit, by $3.00
+    Decisions: 4 used, 1 unused
+
+In decided.csv, a row's `outcome` is `used`, or one of these.
+
+| Outcome | Why it's unused |
+|-|-|
+| `repeated` | An earlier row has the same action, subject and moment |
+| `already_read`, `unknown_device` | The device is read, or isn't one of the day's |
+| `unknown_ticket` | Nothing that has been read shows the ticket |
+| `already_settled` | The ticket settles without it |
+| `waiting` | A device has still to be read or given up |
+| `outranked` | The ticket also has an `accept` |
+| `unknown_lot` | The ticket can only be accepted |
+| `unmatched_drop` | One of the ticket's drops matches no logged passage |
+| `bad_time`, `unpaired` | The ticket's adds and drops would leave a bad time, or passages that don't pair up |
+
+A file that can't be read is refused with 2. So is one with a wrong header, another day, an unknown
+action, no subject, or a missing, malformed or needless time, and standard error names its first bad
+line. No device is then asked, no summary is printed, and nothing changes.
+
+### A car that stays overnight
+
+north-7 comes at 18:00 on the 6th, and pays and leaves on the 7th. It's held as `no_exit` on the first day
+and `no_entry` on the second. Accept it on the first day, which charges it nothing:
+
+    day,action,subject,time,note
+    2027-01-06,accept,north-7,,stayed overnight
+
+Add its entry on the second, which charges it for the whole stay, up to the cap:
+
+    day,action,subject,time,note
+    2027-01-07,add_entry,north-7,2027-01-06T18:00:00Z,from the 6th's held list
+
+Payments and validations don't carry over from one day to the next, and an entry from before the day
+before is a bad time. So if it paid or was validated on the first day, or stayed longer, accept it on both.
+
 ## Wrong clocks
 
 An entry or exit has a *bad time* unless its date in UTC is the day being closed, the day before or the
-day after. A ticket with one is never settled. It's `waiting` while any device of its lot is unread, and
-then each of its rows is held as `bad_time`. Payments and validations count whatever their times. A clock
-that's wrong by less can't be noticed, so its visits are charged by what it shows.
+day after. A ticket with one is `waiting` while any device of its lot is awaited, and then each of its rows
+is held as `bad_time`, until the office drops that passage or accepts the ticket. Payments and validations
+count whatever their times. A clock that's wrong by less can't be noticed, so its visits are charged by
+what it shows.
 
 ## Renaming a device
 
@@ -92,24 +168,38 @@ and remove its log and terms.json.
 
 These hold whatever the logs and the rates are, for a run that gets as far as its verdicts.
 
-**The day's verdicts**
-- No visit is marked underpaid while any device that's listed for its lot is unread, and none is
-  settled while a gate or a pay station of its lot is.
-- A ticket with a bad time is never settled, and no other is held as `bad_time`. If its lot is known, it's
-  `waiting` while any of that lot's devices is unread, and `bad_time` once they're read.
+**Whatever is decided**
+- No visit is marked underpaid while any device that's listed for its lot is unread, given up or not, and
+  none is written off unless an unread device of its lot is given up. None is settled while a gate or a
+  pay station of its lot is awaited.
 - No ticket's settled visits are charged more than the daily cap in all.
-- Every ticket in the logs is settled or held, and no other is. It has exactly the cents that its
-  payments add up to, and each of its entries and exits is in exactly one visit.
+- Every ticket in the logs is either settled or held, and no other is. It has exactly the cents that its
+  payments add up to.
+- No visit of a ticket that still has a bad time has a fee.
+- A ticket that settles without the decisions is settled in just the same way with them, on the same logs.
+- The verdicts below change in only two ways. A shortfall may be written off, with the same amounts. And a
+  ticket that's held for a person, and that a row names, may be settled. It's then either charged what it
+  paid up to the cap, or priced by the usual rules. One of an unknown lot is only ever the first of those,
+  and only when no device is awaited.
+- For one ticket that's held for a person, accepting always works, apart from that wait, and keeps its
+  visits. Adds and drops that are used change its passages by all of them and by nothing else. Finding a
+  ticket's rows is only tested, and so is that adds and drops are used whenever they can be.
+- The devices that are given up are exactly those that a `give_up` row names, and they aren't asked.
+
+**The day's verdicts, before any ticket is decided or written off**
+- A ticket with a bad time is never settled, and no other is held as `bad_time`. If its lot is known, it's
+  `waiting` while any of that lot's devices is awaited, and `bad_time` once none is.
+- Each of a ticket's entries and exits is in exactly one visit.
 - A settled stay's fee is the fewest periods that cover it after the grace. A settled ticket is charged
   its fees, less the discount exactly if some log has its validation, up to the cap.
-- A held ticket names only unread devices that take its lot's tickets, and it names all of those. It
+- A held ticket names only awaited devices that take its lot's tickets, and it names all of those. It
   may leave out a validator, if it has no bad time, it has paid in full and a discount wouldn't lower its
   charge. A ticket of a lot that no device is listed for names none.
-- A ticket of a known lot is settled if it went in and out by turns, it has no bad time and its lot's
-  devices are read. One that didn't go in and out by turns is never settled.
+- A ticket of a known lot is settled if it went in and out by turns, it has no bad time and none of its
+  lot's devices is awaited. One that didn't go in and out by turns is never settled.
 - A settled ticket is settled in just the same way after more of the logs are read. This stops at the
   terms: it supposes that they stay the same, that no device brings up a lot that it isn't listed for,
-  and that no log turns out to repeat another.
+  that a given-up device stays so, and that no log turns out to repeat another.
 - For one ticket, no visit is underpaid if the payments cover the day's charges, and neither riding nor
   leaving sooner raises a price.
 
@@ -128,7 +218,8 @@ These hold whatever the logs and the rates are, for a run that gets as far as it
 **The site file**
 - Its lots are accepted exactly if each has an entry gate, an exit gate and a pay station, in the file or
   in the day's saved terms.
-- No file is saved and no device is asked until it has been read and its lots have been accepted.
+- No file is saved and no device is asked until it and any decisions file have been read, and its lots
+  have been accepted.
 
 **Reruns**
 - A rerun keeps the rates that it finds in terms.json. Its terms have every device that's there or in the
@@ -151,12 +242,16 @@ These hold whatever the logs and the rates are, for a run that gets as far as it
 - That a saved log whose device isn't in the terms stops the run.
 - That a refused site file exits with 2, prints no summary, and has each incomplete lot named with what
   it lacks. Generated series of site files are compared with a plain model.
+- Reading a decisions file and refusing its mistakes, keeping a day's set through reruns and crashes, and
+  each row's outcome. Generated days and decisions are compared with a plain model.
 - That any device name that's accepted can be saved and read back.
 - test/busy_day.py closes 50,000 tickets from 120 devices over real HTTP. By hand, a day of 500,000
-  took about 3 seconds and 750 MB to settle from its saved logs.
+  took about 3 seconds and 750 MB to settle from its saved logs. test/decided_day.py finishes 50,000
+  tickets by 100,000 decisions. By hand, ten times that took about 4 seconds and 1.1 GB.
 
 ## What's checked as it runs
 
-Pages, the site file and saved files are checked as they're read, including that a page names the device
-and the day that were asked for. Nothing can check that the site file lists all of a device's lots, that
-a clock that shows a good time is right, or that what answers under a device's name is that device.
+Pages, the site file, the decisions and saved files are checked as they're read, including that a page
+names the device and the day that were asked for. Nothing can check that the site file lists all of a
+device's lots, that a clock that shows a good time is right, or that what answers under a device's name is
+that device.
