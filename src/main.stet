@@ -77,6 +77,8 @@ fn main() -> u8 {
 }
 
 fn read_decisions(options: Options) -> Sheet? {
+  claim if succeeds and options.decisions is not none { decisions.parse returned _ }
+
   file = try options.decisions
   decisions.parse(io.read(file.path()), options.day)
 }
