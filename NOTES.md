@@ -1,17 +1,16 @@
 # Notes
 
 ## Open questions
-- Should an overnight car's payment or validation on its first day count on its second? Each day has its
-  own books, so for now it doesn't, and adding the entry can mark such a driver underpaid. README.md says
-  to accept it on both days instead.
-- How should the office finish a ticket that a device logged with a blank name? A row with no subject is
-  refused, so for now it stays held as `unknown_lot`.
+- Should a re-entry fee be charged above the daily cap? The ticket that added it doesn't mention the cap,
+  and SPEC.md allows no charge above it. So for now the fee counts toward the cap, and a ticket that has
+  reached the cap comes back for nothing.
 
 ## Rules that must always hold
 1. Nobody is marked underpaid while a device that could hold their payment or discount is unread,
    given up or not.
 2. Each numbered event counts once, however often it's sent and however often the day is rerun.
-3. No ticket is charged more than the daily cap, however many visits it makes and whatever is decided.
+3. No ticket is charged more than the daily cap, re-entry fees included, however many visits it makes
+   and whatever is decided.
 4. A settled visit doesn't change when a missing device is finally read, so long as the decisions stay
    the same and that device wasn't given up.
 5. No visit and no cent that was read goes missing: whatever is decided, each is in exactly one of the
@@ -23,6 +22,9 @@
 8. A site file or a decisions file that's refused changes nothing in the day's terms, logs, lists or kept
    decisions.
 9. Decisions never alter a logged event, or a visit that settles without them on the same logs.
+10. The rider discount never comes off a re-entry fee.
+11. With no re-entry fee, a ticket is charged just for its stays, less the discount and up to the cap.
+12. The re-entry fee makes no difference to how a ticket with just one visit is settled or held.
 
 Rules 1 and 4 take the site file's word for which devices are a lot's.
 
@@ -32,8 +34,15 @@ Rules 1 and 4 take the site file's word for which devices are a lot's.
 - A ticket belongs to one lot. It may come and go several times, and its visits share one discount, one
   cap and its payments.
 - The discount comes before the cap, so a rider whose stay is far over the cap pays the cap.
+- Each visit after a ticket's first is a re-entry, however short it is, and is charged `reentry_cents` on
+  top of its stay. Visits are counted after the office's adds and drops, and an accepted ticket has no
+  re-entry fee.
+- A shortfall of just a re-entry fee is like any other. It waits for an unread validator, and is written
+  off if a device of its lot is given up.
 - A car that stays overnight has its entry and its exit in different days' logs. It's held for a person
-  on both days, until the office decides it.
+  on both days, until the office decides it. Each day's books stand alone, so its payments, validations
+  and visits don't carry over.
+- A ticket with a blank name can't be decided, and stays held.
 - Only a lot's own devices hold its tickets, so a settled visit may change if the site file was wrong.
 - A ticket's visits are settled together or held together.
 - An unread pay station holds even a visit that's paid in full, since it may show a second payment.
@@ -65,6 +74,8 @@ Rules 1 and 4 take the site file's word for which devices are a lot's.
   refused first run leaves the day's empty folders.
 - A rerun keeps the day's first rates. It gains any device or lot that the site file has gained, which
   may change or hold a visit that was settled, and it goes on waiting for a device that was removed.
+- Terms that were saved before `reentry_cents` was added have a re-entry fee of 0, whatever the site file
+  says now.
 - A device whose kind changes between a day's runs counts as each of those kinds. It's waited for as
   any of them would be, and may log any of their events.
 - The devices have no serial numbers, so a renamed device is known by its events. The owner accepts the
