@@ -2,8 +2,8 @@
 import ./rates { Rates }
 import ./tickets { Stay, Visit }
 
-// `fee_cents` is the price before the discount and the cap, and `charged_cents` is after them.
-// A visit that the office has accepted has no fee, and needn't be whole.
+// `fee_cents` is the price of the stay, and `charged_cents` is after the discount, any re-entry fee
+// and the cap. A visit that the office has accepted has no fee, and needn't be whole.
 pub data Line {
   visit: Visit,
   fee_cents: Int?,
@@ -41,7 +41,9 @@ pub fn bill(stays: [Stay], rates: Rates, is_rider: Bool, paid_cents: Int) -> Lis
 
   claim result.sum(line => line.charged_cents) <= rates.daily_cap_cents
   claim result.sum(line => line.charged_cents) == day_total(result, rates, is_rider)
-  claim every line in result { 0 <= line.charged_cents <= (line.fee_cents else 0) }
+  claim every at, line in result {
+    0 <= line.charged_cents <= (line.fee_cents else 0) + reentry_fee(at, rates)
+  }
 
   // No cent is lost, and a driver who paid enough for the day has no underpaid visit.
   claim result.sum(line => line.paid_cents) == paid_cents
@@ -62,7 +64,7 @@ pub fn bill(stays: [Stay], rates: Rates, is_rider: Bool, paid_cents: Int) -> Lis
 
     fee_cents = rates.fee(stay.exited - stay.entered)
     fees += fee_cents
-    charged_cents = rates.owed(fees, is_rider) - owed
+    charged_cents = rates.owed(fees, reentries: at, is_rider: is_rider) - owed
     owed += charged_cents
     share = if at == stays.size - 1 { unspent } else { min(unspent, charged_cents) }
     unspent -= share
@@ -111,11 +113,18 @@ pub spec fn price(stay: Stay, rates: Rates) -> Int {
   rates.periods_begun(stay.exited - stay.entered) * rates.period_cents
 }
 
-pub spec fn day_total(lines: [Line], rates: Rates, is_rider: Bool) -> Int {
-  due(total_fees(lines), rates, is_rider)
+// What the visit at this position costs on top of its stay.
+spec fn reentry_fee(at: Int, rates: Rates) -> Int {
+  if at == 0 { 0 } else { rates.reentry_cents }
 }
 
-pub spec fn due(fees: Int, rates: Rates, is_rider: Bool) -> Int {
+pub spec fn day_total(lines: [Line], rates: Rates, is_rider: Bool) -> Int {
+  due(total_fees(lines), lines.size, rates, is_rider)
+}
+
+pub spec fn due(fees: Int, visit_count: Int, rates: Rates, is_rider: Bool) -> Int {
   discounted = if is_rider { fees - rates.rider_discount_cents } else { fees }
-  if discounted < 0 { 0 } else { min(discounted, rates.daily_cap_cents) }
+  for_stays = if discounted < 0 { 0 } else { discounted }
+  for_reentries = if visit_count > 1 { (visit_count - 1) * rates.reentry_cents } else { 0 }
+  min(for_stays + for_reentries, rates.daily_cap_cents)
 }

@@ -12,6 +12,7 @@ pub data Rates {
   period_cents: Cents,
   rider_discount_cents: Cents,
   daily_cap_cents: Cents,
+  reentry_cents: Cents = 0,
 }
 
 pub Rates is Json
@@ -40,17 +41,18 @@ spec fn Rates.micros_covered(self, periods: Int) -> Int {
   (@grace_minutes + periods * @period_minutes) * 60_000_000
 }
 
-// What a ticket owes for a day whose fees add up to `fees`.
-pub fn Rates.owed(self, fees: Int, is_rider: Bool) -> Cents {
+// What a ticket owes for a day whose stays' fees add up to `fees`. The discount comes off just
+// those, but the cap covers the re-entries too.
+pub fn Rates.owed(self, fees: Int, reentries: Size, is_rider: Bool) -> Cents {
   require fees >= 0
-  claim result <= @daily_cap_cents and result <= fees
+  claim result <= @daily_cap_cents and result <= fees + reentries * @reentry_cents
 
   discount = if is_rider { @rider_discount_cents } else { 0 }
-  min(max(fees - discount, 0), @daily_cap_cents)
+  min(max(fees - discount, 0) + reentries * @reentry_cents, @daily_cap_cents)
 }
 
-pub proof fn riding_never_costs_more(rates: Rates, fees: Size) {
-  claim rates.owed(fees, true) <= rates.owed(fees, false)
+pub proof fn riding_never_costs_more(rates: Rates, fees: Size, reentries: Size) {
+  claim rates.owed(fees, reentries, true) <= rates.owed(fees, reentries, false)
 }
 
 pub proof fn leaving_sooner_never_costs_more(rates: Rates, shorter: Duration, longer: Duration) {

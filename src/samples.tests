@@ -11,6 +11,8 @@ pub const usual_rates = Rates {
   daily_cap_cents: 800,
 }
 
+pub const reentry_rates = Rates { ..usual_rates, reentry_cents: 100 }
+
 pub const day = time.Date { year: 2027, month: 1, day: 6 }
 
 pub fn hour(hours: Int) -> Moment { day.start_of_day() + 1h * hours }

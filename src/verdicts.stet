@@ -125,7 +125,8 @@ pub spec fn Verdict.needs_person(self) -> Bool {
   self is :held(hold) and hold.reason is not :waiting(_)
 }
 
-// Each stay has its own fee, and the day's charges are those fees less any discount, up to the cap.
+// Each stay has its own fee, and the day's charges are those fees less any discount, plus the
+// re-entry fees, up to the cap.
 pub spec fn Verdict.is_priced(self, rates: Rates, is_rider: Bool) -> Bool {
   :settled(lines) = self else return true
   (every line in lines { line.is_priced(rates) })
@@ -185,7 +186,8 @@ pub spec fn Verdict.is_covered(self, rates: Rates, is_rider: Bool) -> Bool {
     :held(_) => return false
   }
 
-  due(fees, rates, true) == due(fees, rates, is_rider) <= paid_cents
+  visit_count = @visits().size
+  due(fees, visit_count, rates, true) == due(fees, visit_count, rates, is_rider) <= paid_cents
 }
 
 spec fn fees_of(visits: [Visit], rates: Rates) -> Int {
