@@ -1,6 +1,6 @@
 import ./devices { Action }
 import ./logs { Extent }
-import ./samples { bus, hour, north_in, north_out, north_pay, usual_rates }
+import ./samples { bus, hour, north_in, north_out, north_pay, reentry_rates, usual_rates }
 
 const site: List<Device> = [
   north_in,
@@ -78,8 +78,8 @@ fn sources_of(events: [Event], losses: [Loss] = []) -> List<Source> {
   sources
 }
 
-fn day_of(trips: [Trip], losses: [Loss] = []) -> Map<Text, Verdict> {
-  settle(sources_of(events_of(trips), losses), usual_rates, samples.day)
+fn day_of(trips: [Trip], losses: [Loss] = [], rates: Rates = usual_rates) -> Map<Text, Verdict> {
+  settle(sources_of(events_of(trips), losses), rates, samples.day)
 }
 
 // Whether the car's last exit is dated later than the day after.
@@ -87,8 +87,28 @@ fn leaves_too_late(ticket: Str, trips: [Trip]) -> Bool {
   trips.filter(trip => trip.car.ticket == ticket).sum(trip => trip.away + trip.stay) >= 48
 }
 
-test "with every device read, the totals match a plain model" (trips: List<Trip>) {
-  day = day_of(trips)
+type ReentryFee = Int where 0 <= it <= 900
+
+// What each of one car's trips is charged, as it uses up the discount and the room under the cap.
+fn modeled_charges(own: [Trip], reentry_cents: Int) -> List<Int> {
+  var discount = if own.any(trip => trip.rides) { 300 } else { 0 }
+  var charges = List<Int>()
+  for trip in own {
+    taken_off = min(discount, trip.stay * 150)
+    discount -= taken_off
+    for_coming_back = if charges.is_empty() { 0 } else { reentry_cents }
+    charges.push(min(trip.stay * 150 - taken_off + for_coming_back, 800 - charges.sum()))
+  }
+
+  charges
+}
+
+test "with every device read, the charges match a plain model" (
+  trips: List<Trip>,
+  drawn: ReentryFee,
+) {
+  reentry_cents = each(0, drawn)
+  day = day_of(trips, rates: Rates { ..usual_rates, reentry_cents })
   for car in Car.all {
     own = trips.filter(trip => trip.car == car)
     if own.is_empty() {
@@ -106,9 +126,11 @@ test "with every device read, the totals match a plain model" (trips: List<Trip>
 
     var owed = own.sum(trip => trip.stay * 150)
     if own.any(trip => trip.rides) { owed = max(owed - 300, 0) }
+    owed += (own.size - 1) * reentry_cents
     expect day[car.ticket] is :settled(lines)
       and lines.map(line => line.fee_cents) == own.map(trip => some(trip.stay * 150))
       and lines.sum(line => line.charged_cents) == min(owed, 800)
+      and lines.map(line => line.charged_cents) == modeled_charges(own, reentry_cents)
       and lines.sum(line => line.paid_cents) == own.sum(trip => trip.coins * 150)
   }
 }
@@ -117,9 +139,10 @@ test "what's settled from part of the logs is what the whole logs say" (
   trips: List<Trip>,
   losses: List<Loss>,
 ) {
-  truth = day_of(trips)
+  rates = each(usual_rates, reentry_rates)
+  truth = day_of(trips, [], rates)
   some_losses = losses.first_items(2)
-  for ticket, verdict in day_of(trips, some_losses) {
+  for ticket, verdict in day_of(trips, some_losses, rates) {
     if verdict is :held(hold) and hold.reason != :bad_time {
       expect hold.reason is :waiting(awaited)
         and awaited.all(device => some_losses.any(loss => site[loss.device] == device))
@@ -133,15 +156,16 @@ test "a held ticket is settled once the devices that it names are read" (
   trips: Trips,
   losses: List<Loss>,
 ) {
+  rates = each(usual_rates, reentry_rates)
   some_losses = losses.first_items(3)
-  for ticket, verdict in day_of(trips, some_losses) {
+  for ticket, verdict in day_of(trips, some_losses, rates) {
     :held(hold) = verdict else continue
     is_late = leaves_too_late(ticket, trips)
     if is_late and hold.reason == :bad_time { continue }
 
     :waiting(awaited) = hold.reason else panic("every trip is whole, so only a device can hold it")
     others = some_losses.filter(loss => not awaited.has(site[loss.device]))
-    match day_of(trips, others)[ticket] {
+    match day_of(trips, others, rates)[ticket] {
       :settled(_) => expect not is_late
       :held(still) => expect is_late and still.reason == :bad_time
     }
@@ -190,10 +214,10 @@ test "an unknown lot is named before a bad time" {
 
 // ## The office's decisions
 
-fn closed(sources: [Source], decided: [Decision]) -> Closing {
+fn closed(sources: [Source], decided: [Decision], rates: Rates = usual_rates) -> Closing {
   names = decisions.given_up(decided)
   marked = sources.map(source => source.with_given_up(names.has(source.device.name)))
-  close(marked, decided, usual_rates, samples.day)
+  close(marked, decided, rates, samples.day)
 }
 
 fn giving_up(sources: [Source], names: [Str]) -> Map<Text, Verdict> {
@@ -322,7 +346,13 @@ fn edited(logged: [Event], orders: [Order]) -> List<Event>? {
 }
 
 // What the office's decisions should make of a ticket that's held for a person, if they're used.
-fn modeled(hold: verdicts.Hold, logged: [Event], orders: [Order], is_accepted: Bool) -> Text? {
+fn modeled(
+  hold: verdicts.Hold,
+  logged: [Event],
+  orders: [Order],
+  is_accepted: Bool,
+  rates: Rates,
+) -> Text? {
   if is_accepted {
     paid = logged.sum(event => event.cents else 0)
     first = if paid > 800 { "overpaid 800 {paid}" } else { "accepted {paid} {paid}" }
@@ -331,11 +361,17 @@ fn modeled(hold: verdicts.Hold, logged: [Event], orders: [Order], is_accepted: B
 
   if hold.reason == :unknown_lot { return none }
   events = try edited(logged, orders)
-  verdict = try settle(sources_of(events), usual_rates, samples.day).values().first()
+  verdict = try settle(sources_of(events), rates, samples.day).values().first()
   if verdict is :settled(_) { described(verdict) } else { none }
 }
 
-fn check_decisions(sightings: [Sighting], faults: [Fault], orders: [Order], accepted: Plate?) {
+fn check_decisions(
+  sightings: [Sighting],
+  faults: [Fault],
+  orders: [Order],
+  accepted: Plate?,
+  rates: Rates,
+) {
   events = sightings.map(seen => Event {
     number: 1,
     at: hour(seen.time.hours),
@@ -357,10 +393,10 @@ fn check_decisions(sightings: [Sighting], faults: [Fault], orders: [Order], acce
       .filter(plate => plate == accepted)
       .map(plate => Decision { action: :accept, subject: plate.ticket })
     + given_up.map(name => Decision { action: :give_up, subject: name })
-  closing = closed(sources, decided)
+  closing = closed(sources, decided, rates)
 
   // Giving up is like finding that a device had nothing more.
-  undecided = settle(sources, usual_rates, samples.day)
+  undecided = settle(sources, rates, samples.day)
   cut_short = sources.map(source => {
     if given_up.has(source.device.name) {
       source_of(source.device, source.log.events.values())
@@ -369,8 +405,19 @@ fn check_decisions(sightings: [Sighting], faults: [Fault], orders: [Order], acce
     }
   })
 
+  // The re-entry fee makes no difference to a ticket that ends up with one visit.
+  without_fee = closed(sources, decided).verdicts
+  for ticket, verdict in closing.verdicts {
+    visit_count = match verdict {
+      :settled(lines) => lines.size
+      :held(hold) => hold.visits.size
+    }
+
+    if visit_count == 1 { expect verdict == without_fee[ticket] }
+  }
+
   expect closing.verdicts.size == undecided.size
-  for ticket, before in settle(cut_short, usual_rates, samples.day) {
+  for ticket, before in settle(cut_short, rates, samples.day) {
     logged =
       sources.flat_map(source => source.log.events.values()).filter(event => event.ticket == ticket)
     is_accepted = accepted?.ticket == ticket
@@ -379,8 +426,13 @@ fn check_decisions(sightings: [Sighting], faults: [Fault], orders: [Order], acce
       :held(hold) if hold.reason is :waiting(_) => none
       :held(hold)
         if hold.reason is :unknown_lot and cut_short.any(source => not source.is_read()) => none
-      :held(hold) =>
-        modeled(hold, logged, orders.filter(order => order.plate.ticket == ticket), is_accepted)
+      :held(hold) => modeled(
+        hold,
+        logged,
+        orders.filter(order => order.plate.ticket == ticket),
+        is_accepted,
+        rates,
+      )
     }
 
     is_lot_unread =
@@ -407,7 +459,7 @@ test "any decisions about any day come out as a plain model says" (
   orders: Orders,
   accepted: Plate?,
 ) {
-  check_decisions(sightings, faults, orders, accepted)
+  check_decisions(sightings, faults, orders, accepted, each(usual_rates, reentry_rates))
 }
 
 // Few drawn corrections would settle a ticket, so this tries every one that has up to two rows.
@@ -431,6 +483,7 @@ test "each small correction of a held ticket comes out as the model says" {
     []
   }
 
+  rates = each(usual_rates, reentry_rates)
   var orders = List<Order>()
   for time in Time.all {
     for (is_drop, is_exit) in [(false, false), (false, true), (true, false), (true, true)] {
@@ -440,7 +493,7 @@ test "each small correction of a held ticket comes out as the model says" {
 
   for one in orders {
     for other in orders {
-      check_decisions(passages + others, faults, [one, other], none)
+      check_decisions(passages + others, faults, [one, other], none, rates)
     }
   }
 }
