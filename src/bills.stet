@@ -45,6 +45,8 @@ pub fn bill(stays: [Stay], rates: Rates, is_rider: Bool, paid_cents: Int) -> Lis
     0 <= line.charged_cents <= (line.fee_cents else 0) + reentry_fee(at, rates)
   }
 
+  claim is_charged_in_turn(result, rates, is_rider) and keeps_reentry_fees(result, rates)
+
   // No cent is lost, and a driver who paid enough for the day has no underpaid visit.
   claim result.sum(line => line.paid_cents) == paid_cents
   claim if paid_cents >= result.sum(line => line.charged_cents) {
@@ -56,6 +58,7 @@ pub fn bill(stays: [Stay], rates: Rates, is_rider: Bool, paid_cents: Int) -> Lis
     invariant fees == total_fees(lines)
     invariant owed == lines.sum(line => line.charged_cents)
     invariant owed == day_total(lines, rates, is_rider)
+    invariant is_charged_in_turn(lines, rates, is_rider)
     invariant unspent == paid_cents - lines.sum(line => line.paid_cents)
     invariant unspent == if at == stays.size { 0 } else { max(paid_cents - owed, 0) }
     invariant if paid_cents >= owed {
@@ -111,6 +114,21 @@ pub spec fn total_fees(lines: [Line]) -> Int { lines.sum(line => line.fee_cents 
 
 pub spec fn price(stay: Stay, rates: Rates) -> Int {
   rates.periods_begun(stay.exited - stay.entered) * rates.period_cents
+}
+
+// Whether each visit is charged just what it adds to the ticket's day.
+pub spec fn is_charged_in_turn(lines: [Line], rates: Rates, is_rider: Bool) -> Bool {
+  every end in 0..=lines.size {
+    lines[..end].sum(line => line.charged_cents) == day_total(lines[..end], rates, is_rider)
+  }
+}
+
+// Whether nothing but the cap has taken anything off a re-entry fee.
+pub spec fn keeps_reentry_fees(lines: [Line], rates: Rates) -> Bool {
+  every at, line in lines {
+    line.charged_cents >= reentry_fee(at, rates)
+      or lines[..at + 1].sum(earlier => earlier.charged_cents) == rates.daily_cap_cents
+  }
 }
 
 // What the visit at this position costs on top of its stay.

@@ -55,6 +55,16 @@ pub proof fn riding_never_costs_more(rates: Rates, fees: Size, reentries: Size) 
   claim rates.owed(fees, reentries, true) <= rates.owed(fees, reentries, false)
 }
 
+pub proof fn without_a_fee_reentries_are_free(
+  rates: Rates,
+  fees: Size,
+  reentries: Size,
+  is_rider: Bool,
+) {
+  require rates.reentry_cents == 0
+  claim rates.owed(fees, reentries, is_rider) == rates.owed(fees, 0, is_rider)
+}
+
 pub proof fn leaving_sooner_never_costs_more(rates: Rates, shorter: Duration, longer: Duration) {
   require shorter <= longer
   claim rates.fee(shorter) <= rates.fee(longer)

@@ -4,7 +4,7 @@ import time
 import ./bills { Line, bill, day_total, due, price, total_fees }
 import ./devices { Device }
 import ./rates { Rates }
-import ./tickets { Activity, Visit, alternate, entry_times, exit_times }
+import ./tickets { Activity, Stay, Visit, alternate, entry_times, exit_times }
 
 pub type Verdict = settled(List<Line>) | held(Hold)
 
@@ -131,6 +131,8 @@ pub spec fn Verdict.is_priced(self, rates: Rates, is_rider: Bool) -> Bool {
   :settled(lines) = self else return true
   (every line in lines { line.is_priced(rates) })
     and lines.sum(line => line.charged_cents) == day_total(lines, rates, is_rider)
+    and bills.is_charged_in_turn(lines, rates, is_rider)
+    and bills.keeps_reentry_fees(lines, rates)
 }
 
 // Settled stays never overlap or have a bad time, and a ticket is held for a person only for a
@@ -203,6 +205,27 @@ pub spec fn Verdict.visits(self) -> [Visit] {
 
 pub spec fn Verdict.entry_times(self) -> [Moment] { entry_times(@visits()) }
 pub spec fn Verdict.exit_times(self) -> [Moment] { exit_times(@visits()) }
+
+// A ticket with just one visit is settled or held in the same way, whatever the re-entry fee is.
+pub proof fn one_visit_ignores_reentry_fee(
+  activity: Activity,
+  rates: Rates,
+  day: time.Date,
+  unread: [Device],
+) {
+  claim if activity.visits().size == 1 {
+    decide(activity, rates, day, unread)
+      == decide(activity, Rates { ..rates, reentry_cents: 0 }, day, unread)
+  }
+
+  // Its bill is the same, with the discount and without it.
+  prove every stays: List<Stay>, is_rider: Bool {
+    if stays.size == 1 {
+      bill(stays, rates, is_rider, activity.paid_cents)
+        == bill(stays, Rates { ..rates, reentry_cents: 0 }, is_rider, activity.paid_cents)
+    }
+  }
+}
 
 // Only validators can be unread when a ticket is settled. Whether or not one of them turns out to
 // have seen the ticket, its lines stay as they are.
