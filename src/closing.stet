@@ -109,6 +109,8 @@ proof fn stays_sound(
   claim is_sound(ticket, after, sources, rates, day)
 
   prove ruled.has_no_fee_from_bad_time(day)
+
+  // Neither settling nor a ruling writes anything off.
   prove if ruled is :settled(lines) {
     every line in lines { not line.is_written_off }
   }
