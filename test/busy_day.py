@@ -15,7 +15,7 @@ TICKETS = int(os.environ.get("TICKETS", 50_000))
 LOTS = [f"lot{n}" for n in range(10)]
 PAGE_SIZE = 500
 RATES = dict(grace_minutes=10, period_minutes=60, period_cents=150, rider_discount_cents=300,
-             daily_cap_cents=800)
+             daily_cap_cents=800, reentry_cents=100)
 KINDS = dict(entry="entry_gate", exit="exit_gate", payment="pay_station", validation="validator")
 
 rng = random.Random(1)
@@ -36,10 +36,10 @@ def park(ticket):
     rows, minute, room, discount = [], rng.randrange(300, 600), 800, rng.choice([0, 300])
     if discount:
         record(ticket, "validation", minute)
-    for is_last in rng.choice([[True], [True], [False, True]]):
+    for is_last in rng.choice([[True], [True], [False, True], [False, False, True]]):
         stay = rng.randrange(420)
         fee = 150 * len(range(10, stay, 60))
-        charge = min(max(fee - discount, 0), room)
+        charge = min(max(fee - discount, 0) + (100 if rows else 0), room)
         discount, room = max(discount - fee, 0), room - charge
         paid = rng.choice([charge, charge, charge // 2, charge + 50]) if is_last else charge
         record(ticket, "entry", minute)
