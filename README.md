@@ -34,8 +34,9 @@ One driver paid less than the full fee, and is held in case the validator has th
 [demo/site.json](demo/site.json) has every field. Keep the file outside the books' folder.
 
 - **Rates.** `grace_minutes` come off each stay, and each period that's begun after that costs
-  `period_cents`. A validated ticket gets `rider_discount_cents` off its day's fees, and what's left
-  is limited to `daily_cap_cents`.
+  `period_cents`. A validated ticket gets `rider_discount_cents` off its day's fees. Each visit after a
+  ticket's first adds `reentry_cents`, which is 0 if it's left out. The discount never comes off that.
+  The ticket's total, re-entries included, is limited to `daily_cap_cents`.
 - **Devices.** `name` has at most 200 characters. `kind` is `entry_gate`, `exit_gate`, `pay_station` or
   `validator`. `lots` has to list every lot whose tickets the device accepts, since those are the lots
   that wait for it.
@@ -44,6 +45,10 @@ One driver paid less than the full fee, and is held in case the validator has th
   Otherwise the file is refused, and standard error names each such lot and what it lacks. A lot that's
   merely left off one device's list can still go unnoticed, and its drivers may then be marked underpaid
   while that device is unread.
+
+At the demo's rates, a rider who stays an hour and later comes back for five minutes has fees of 150 and
+0, and charges of 0 and 100. A day keeps the rates of its first run, so one that was begun before there
+were re-entry fees has none.
 
 A site file that's refused asks no device and prints no summary. The day's terms, logs, lists and kept
 decisions stay as they were.
@@ -66,7 +71,7 @@ it's *awaited* until it's read or given up.
 
 | File | Holds |
 |-|-|
-| settled.csv | Each settled visit, with its fee, its charge after the discount and the cap, what was paid, and `paid`, `underpaid`, `overpaid`, `written_off` or `accepted` |
+| settled.csv | Each settled visit, with the fee for its stay, its charge after the discount, any re-entry fee and the cap, what was paid, and `paid`, `underpaid`, `overpaid`, `written_off` or `accepted` |
 | held.csv | Each held visit. If its reason is `waiting`, `waiting_for` names the devices. The other reasons need a person: `no_exit`, `no_entry`, `no_passage` (no gate saw the ticket), `other_visit_unpaired`, `bad_time` and `unknown_lot` |
 | decided.csv | Once the day has had decisions, each of their rows with its `outcome` |
 | kept_decisions.csv | The last decisions file, for runs without `--decisions`. Pass a new file to change it |
@@ -99,11 +104,13 @@ Only adds and drops have a time, written as in a log. The note is free text.
   may take effect on a later run. An `unknown_lot` ticket can only be accepted, and only once every device
   is read or given up.
 - **Adds and drops** are used together or not at all. Every drop has to match, and the ticket then has to
-  go in and out by turns, at least once, with no bad time. It's settled by the usual rules, and may be
-  underpaid.
+  go in and out by turns, at least once, with no bad time. It's settled by the usual rules, with the
+  re-entries that it then has, and may be underpaid.
 - **Accepting** outranks the ticket's other decisions. Its held rows move to settled.csv with no fee, as
   `accepted`. The first has the payments and is charged them up to the daily cap, above which it's
-  `overpaid`. The others' amounts are 0.
+  `overpaid`. The others' amounts are 0, and there's no re-entry fee.
+- **A ticket with a blank name** can't be decided, since a row needs a subject. It stays held as
+  `unknown_lot`, with whatever was paid on it.
 
 The file replaces the day's whole set, so taking a row out undoes it, and a bare header undoes them all. A
 run without the option uses the last set. While the set has rows, the summary has two more lines, and it
@@ -172,7 +179,7 @@ These hold whatever the logs and the rates are, for a run that gets as far as it
 - No visit is marked underpaid while any device that's listed for its lot is unread, given up or not, and
   none is written off unless an unread device of its lot is given up. None is settled while a gate or a
   pay station of its lot is awaited.
-- No ticket's settled visits are charged more than the daily cap in all.
+- No ticket's settled visits are charged more than the daily cap in all, re-entry fees included.
 - Every ticket in the logs is either settled or held, and no other is. It has exactly the cents that its
   payments add up to.
 - No visit of a ticket that still has a bad time has a fee.
@@ -191,7 +198,11 @@ These hold whatever the logs and the rates are, for a run that gets as far as it
   `waiting` while any of that lot's devices is awaited, and `bad_time` once none is.
 - Each of a ticket's entries and exits is in exactly one visit.
 - A settled stay's fee is the fewest periods that cover it after the grace. A settled ticket is charged
-  its fees, less the discount exactly if some log has its validation, up to the cap.
+  its fees, less the discount exactly if some log has its validation, plus the re-entry fee for each visit
+  after its first, up to the cap. Each visit is charged what it adds to that total, so a re-entry fee of 0
+  adds nothing.
+- A settled re-entry is charged at least the whole re-entry fee, rider or not, unless the ticket has
+  reached the cap by then.
 - A held ticket names only awaited devices that take its lot's tickets, and it names all of those. It
   may leave out a validator, if it has no bad time, it has paid in full and a discount wouldn't lower its
   charge. A ticket of a lot that no device is listed for names none.
@@ -202,6 +213,8 @@ These hold whatever the logs and the rates are, for a run that gets as far as it
   that a given-up device stays so, and that no log turns out to repeat another.
 - For one ticket, no visit is underpaid if the payments cover the day's charges, and neither riding nor
   leaving sooner raises a price.
+- Given what's known of a ticket with just one visit, and its lot's awaited devices, it's settled or held
+  in the same way whatever the re-entry fee is. That this lasts through the decisions is only tested.
 
 **Counting each event once**
 - A log holds each event once, under its number. Collecting never changes or drops an event that was
@@ -244,6 +257,7 @@ These hold whatever the logs and the rates are, for a run that gets as far as it
   it lacks. Generated series of site files are compared with a plain model.
 - Reading a decisions file and refusing its mistakes, keeping a day's set through reruns and crashes, and
   each row's outcome. Generated days and decisions are compared with a plain model.
+- That a bad re-entry fee is refused, and that one left out of the site file or of saved terms is 0.
 - That any device name that's accepted can be saved and read back.
 - test/busy_day.py closes 50,000 tickets from 120 devices over real HTTP. By hand, a day of 500,000
   took about 3 seconds and 750 MB to settle from its saved logs. test/decided_day.py finishes 50,000

@@ -4,7 +4,8 @@
     "period_minutes": 60,
     "period_cents": 150,
     "rider_discount_cents": 300,
-    "daily_cap_cents": 800
+    "daily_cap_cents": 800,
+    "reentry_cents": 100
   },
   "devices": [
     {"name": "north-in", "kind": "entry_gate", "lots": ["north"], "url": "http://127.0.0.1:8000/north-in"},
