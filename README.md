@@ -173,79 +173,92 @@ and remove its log and terms.json.
 
 ## What's proved
 
-These hold whatever the logs and the rates are, for a run that gets as far as its verdicts.
+These hold whatever the logs and the rates are. They start from the site file, the decisions and the logs as
+the program has read them, and end at each ticket's *verdict*: its settled visits, or why it's held. Reading
+and writing the files is only tested. A lot's devices are those that are listed for it, and any that has
+logged one of its tickets.
 
-**Whatever is decided**
-- No visit is marked underpaid while any device that's listed for its lot is unread, given up or not, and
-  none is written off unless an unread device of its lot is given up. None is settled while a gate or a
-  pay station of its lot is awaited.
-- No ticket's settled visits are charged more than the daily cap in all, re-entry fees included.
-- Every ticket in the logs is either settled or held, and no other is. It has exactly the cents that its
-  payments add up to.
-- No visit of a ticket that still has a bad time has a fee.
-- A ticket that settles without the decisions is settled in just the same way with them, on the same logs.
-- The verdicts below change in only two ways. A shortfall may be written off, with the same amounts. And a
-  ticket that's held for a person, and that a row names, may be settled. It's then either charged what it
-  paid up to the cap, or priced by the usual rules. One of an unknown lot is only ever the first of those,
-  and only when no device is awaited.
-- For one ticket that's held for a person, accepting always works, apart from that wait, and keeps its
-  visits. Adds and drops that are used change its passages by all of them and by nothing else. Finding a
-  ticket's rows is only tested, and so is that adds and drops are used whenever they can be.
-- The devices that are given up are exactly those that a `give_up` row names, and they aren't asked.
+**Whatever the office decides**
+- No visit is marked underpaid while a device of its lot is unread, even one that's given up.
+- No visit is written off unless an unread device of its lot is given up.
+- No visit is settled while a gate or a pay station of its lot is awaited.
+- No ticket is charged more than the daily cap in a day's books, re-entry fees included.
+- Every ticket in the logs is either settled or held, with exactly the cents that were paid on it. No other
+  ticket appears.
+- A ticket that still has a bad time has no fee.
+- A ticket that settles without the decisions settles in just the same way with them, on the same logs.
 
-**The day's verdicts, before any ticket is decided or written off**
-- A ticket with a bad time is never settled, and no other is held as `bad_time`. If its lot is known, it's
-  `waiting` while any of that lot's devices is awaited, and `bad_time` once none is.
+**What decisions can do**
+- A device is given up exactly if a `give_up` row names it, and it's then not asked.
+- Writing off changes no amount.
+- The other rows can only settle a ticket that they name and that's held for a person. It's then charged
+  what it paid, up to the cap, or else by the usual rules.
+- A ticket of an unknown lot can only be accepted, and only once no device is awaited.
+- Accepting settles any other ticket that's held for a person, and keeps its visits. If a ticket's adds and
+  drops are used, all of them are, and nothing else changes its passages. These two are proved once the
+  ticket's rows have been found. Finding them is only tested, and so is that adds and drops are used whenever
+  they can be.
+
+**Charges, before any ticket is decided or written off**
 - Each of a ticket's entries and exits is in exactly one visit.
-- A settled stay's fee is the fewest periods that cover it after the grace. A settled ticket is charged
-  its fees, less the discount exactly if some log has its validation, plus the re-entry fee for each visit
-  after its first, up to the cap. Each visit is charged what it adds to that total, so a re-entry fee of 0
-  adds nothing.
-- A settled re-entry is charged at least the whole re-entry fee, rider or not, unless the ticket has
-  reached the cap by then.
-- A held ticket names only awaited devices that take its lot's tickets, and it names all of those. It
-  may leave out a validator, if it has no bad time, it has paid in full and a discount wouldn't lower its
-  charge. A ticket of a lot that no device is listed for names none.
+- A settled stay's fee is the price of the fewest periods that cover it after the grace. So a shorter stay
+  never has a higher fee.
+- A settled ticket's total is its fees, less the discount if a log has its validation, plus the re-entry fee
+  for each visit after its first, up to the cap. Each visit is charged what it adds to that total.
+- Only the cap takes anything off a re-entry fee.
+- The discount never raises a ticket's total. It can raise a later visit's charge, by leaving room under the
+  cap.
+- The step that shares out a ticket's payments leaves no visit underpaid if they cover its total. That the
+  verdict keeps those shares is only tested, and so is that payments go to the earliest charges.
+
+**Settling and holding, before any ticket is decided or written off**
 - A ticket of a known lot is settled if it went in and out by turns, it has no bad time and none of its
   lot's devices is awaited. One that didn't go in and out by turns is never settled.
-- A settled ticket is settled in just the same way after more of the logs are read. This stops at the
-  terms: it supposes that they stay the same, that no device brings up a lot that it isn't listed for,
-  that a given-up device stays so, and that no log turns out to repeat another.
-- For one ticket, no visit is underpaid if the payments cover the day's charges, and neither riding nor
-  leaving sooner raises a price.
-- Given what's known of a ticket with just one visit, and its lot's awaited devices, it's settled or held
-  in the same way whatever the re-entry fee is. That this lasts through the decisions is only tested.
+- A ticket with a bad time is never settled, and no other is held as `bad_time`. If its lot is known, it's
+  `waiting` while any of that lot's devices is awaited, and `bad_time` once none is.
+- A held ticket of a known lot names all of that lot's awaited devices, and no others. It may leave out a
+  validator if it has no bad time, it has paid in full and a discount wouldn't lower its total. A ticket of
+  an unknown lot names none.
+- A settled ticket stays just as it is when more of the logs are read. It can still change if the day's rates
+  or devices change, a device turns out to take the tickets of a lot that it isn't listed for, a `give_up` is
+  undone, or one log turns out to repeat another.
+- The re-entry fee makes no difference to the step that settles or holds a ticket with just one visit. That it
+  makes none to the finished day, with its decisions, is only tested.
 
 **Counting each event once**
-- A log holds each event once, under its number. Collecting never changes or drops an event that was
-  there. A page is taken exactly if it agrees with itself, with the device's kind, and with the log's
-  events and length, and any other page changes nothing.
+- A log holds each event once, under its number. Collecting never changes or drops an event that was there.
+- A well-formed page is added to a log exactly if it agrees with itself, with the device's kind, and with the
+  log's events, `total_events` and `page_size`. Otherwise it changes nothing. Refusing a page that names
+  another device or day is only tested.
 - A device's log holds only events of its kind, or of a kind that the day's earlier runs listed it as. A
   saved log that names another device or day is never taken.
-- Two logs are *the same* if they share an event, differ on none, and either are as long or may be one
-  renamed device's. Then no event counts in both, and each still counts in one. Any other log counts in
-  full. A device that's still in the site file is never taken as read because another is.
-- If the terms have two names as two devices', and their logs are the same, neither counts as read. A
-  rerun never turns two devices of the terms or of the site file into one renamed device.
+- Two logs are *the same* if they share an event and differ on none. They also have to be equally long,
+  unless one device may be the other renamed. An event that's in both then counts just once.
+- Any other log counts in full. So if a renamed device has changed even one event, all that was read under
+  both names counts twice.
+- If two different devices have the same log, neither counts as read. A rerun never takes names that were
+  listed together for one renamed device.
+- A device that's still in the site file is never taken as read because another is.
 
 **The site file**
 - Its lots are accepted exactly if each has an entry gate, an exit gate and a pay station, in the file or
-  in the day's saved terms.
+  in the day's terms.json.
 - No file is saved and no device is asked until it and any decisions file have been read, and its lots
   have been accepted.
 
 **Reruns**
-- A rerun keeps the rates that it finds in terms.json. Its terms have every device that's there or in the
-  site file, once, with all of its lots and all of its kinds.
-- What a run settles is a log for each device in those terms, at those rates and for the day that was
-  asked for, and both lists are made from those verdicts.
+- A rerun keeps the rates that it finds in terms.json. It has every device that's there or in the site file,
+  once, with all of its lots and all of its kinds.
+- A run settles the day that was asked for, at those rates, with one log for each of those devices. Both
+  lists are made from its verdicts.
 
 ## What's only tested
 
 - That the files hold what was saved: the logs, the terms and the two lists, and that a crash leaves each
   visit in a list. The whole program is run against fake devices, with lost replies, kills, power cuts,
   failing disks, and a site file that changes between runs.
-- Fetching and the cutoff, and that a slow device doesn't hold up the others.
+- That the rates and devices are taken from the site file as they're written there.
+- Fetching, the cutoff and the exit codes, and that a slow device doesn't hold up the others.
 - The text of the lists and the summary, including `waiting_for`. Generated verdicts are written and
   read back.
 - That reading just the devices that a held ticket names is enough to settle it. Generated days are
