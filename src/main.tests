@@ -1652,3 +1652,81 @@ test "a skipped re-entry fee is written off if a device is given up" {
     ]
   })
 }
+
+// ## Removing the terms after a device is given up
+
+const terms_path = "books/2027-01-06/terms.json"
+const gates: List<Device> = [north_in, north_out]
+
+// Saves the gates' logs for north-1 and those after it. Each stays an hour, and so owes 150.
+fn write_stays(drivers: Int) {
+  tickets = List.filled_by(drivers, at => "north-{at + 1}")
+  write_log(north_in, tickets.map(ticket => ("2027-01-06T08:00:00Z", ticket[..], none)))
+  write_log(north_out, tickets.map(ticket => ("2027-01-06T09:00:00Z", ticket[..], none)))
+}
+
+fn statuses() -> List<Text> {
+  rows(settled()).map(row => "{row.cut_last(',').1 else panic("a row has commas")}")
+}
+
+// Of two drivers, north-2 paid at pay2, which is given up. Then the site file loses pay2, and the
+// day loses its terms.
+fn give_up_and_forget_pay2() {
+  write_stays(2)
+  write_log(north_pay, [("2027-01-06T08:55:00Z", "north-1", 150)])
+  write_file("site.json", site_file(gates + [north_pay, pay2]))
+  expect close_with(sheet_of(["give_up,pay2,,"]), "0s").exit_code == 0
+  expect statuses() == ["paid", "written_off"]
+
+  write_file("site.json", site_file(gates + [north_pay]))
+  remove_file(terms_path)
+}
+
+// Runs a command that has to stop with 3 and leave no trace, and returns standard error.
+fn stop_of(arguments: Str) -> Text {
+  (before, since) = (books_files(), checkpoint())
+  result = run_command(arguments)
+  expect result.exit_code == 3 and result.stdout == ""
+  expect since.outgoing_calls("GET").is_empty() and books_files() == before
+  result.stderr
+}
+
+test "a day with no terms stops for a given-up station that isn't listed, until it is" {
+  with_site(() => {
+    give_up_and_forget_pay2()
+    expect stop_of(command()).contains("pay2")
+    expect stop_of("{command()} --decisions decisions.csv").contains("pay2")
+
+    corrected = site_file(gates + [north_pay, pay2])
+    write_file("site.json", corrected.replace(`"period_cents":150`, `"period_cents":125`))
+    result = close("0s")
+    expect result.exit_code == 0
+    expect result.stdout.lines() == [
+      "Settled: 2 visits, charged $2.50",
+      "Underpaid: 0 visits, by $0.00",
+      "Overpaid: 1 visit, by $0.25",
+      "Held for a device: 0 visits",
+      "Held for a person: 0 visits",
+      "Written off: 1 visit, by $1.25",
+      "Decisions: 1 used, 0 unused",
+      "Given up: pay2",
+    ]
+  })
+}
+
+test "a day with no terms goes on without that row, and any other unknown name is just unknown" {
+  with_site(() => {
+    give_up_and_forget_pay2()
+    result = close_with(sheet_of(["give_up,pay9,,"]), "0s")
+    expect result.exit_code == 0 and outcomes() == "unknown_device" and close("0s") == result
+    expect result.stdout.lines() == [
+      "Settled: 2 visits, charged $3.00",
+      "Underpaid: 1 visit, by $1.50",
+      "Overpaid: 0 visits, by $0.00",
+      "Held for a device: 0 visits",
+      "Held for a person: 0 visits",
+      "Written off: 0 visits, by $0.00",
+      "Decisions: 0 used, 1 unused",
+    ]
+  })
+}
