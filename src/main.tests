@@ -1730,3 +1730,42 @@ test "a day with no terms goes on without that row, and any other unknown name i
     ]
   })
 }
+
+type Relisting = List<Slip> where it.size <= 3
+
+test "whatever has become of the site file, removing the terms turns no write-off into a debt" (
+  slips: Relisting,
+  is_validator: Bool,
+  was_partly_read: Bool,
+  passes_decisions_again: Bool,
+) {
+  at: RosterIndex = if is_validator { 3 } else { 2 }
+  lots: List<devices.LotName> = Lot.all.map(lot => lot.name)
+  spares = [spare_in, spare_out, spare_pay].map(device => Device { ..device, lots })
+  relisted = roster_with(slips.map(slip => (at, slip))).filter(device => device != spare_in)
+  with_site(() => {
+    write_file("site.json", site_file(roster + spares))
+    if was_partly_read and not is_validator {
+      break_page("north-pay", 2)
+      _ = close("1s")
+    }
+
+    expect close_with(sheet_of(["give_up,{roster[at].name},,"])).exit_code == 0
+    was_settled = settled()
+    expect statuses()[..2] == ["written_off", "written_off"]
+
+    write_file("site.json", site_file(relisted + spares))
+    expect close("0s").exit_code == 0 and settled() == was_settled
+
+    remove_file(terms_path)
+    options = if passes_decisions_again { " --decisions decisions.csv" } else { "" }
+    for _ in 0..2 {
+      _ = run_command(command("0s") + options)
+      expect settled() == was_settled
+    }
+
+    // If that stopped the day, putting the listing back lets it go on.
+    write_file("site.json", site_file(roster + spares))
+    expect close("0s").exit_code == 0 and settled() == was_settled
+  })
+}
