@@ -1,9 +1,7 @@
 # Notes
 
 ## Open questions
-- Should a re-entry fee be charged above the daily cap? The ticket that added it doesn't mention the cap,
-  and SPEC.md allows no charge above it. So for now the fee counts toward the cap, and a ticket that has
-  reached the cap comes back for nothing.
+None.
 
 ## Rules that must always hold
 1. Nobody is marked underpaid while a device that could hold their payment or discount is unread,
@@ -25,6 +23,7 @@
 10. The rider discount never comes off a re-entry fee.
 11. With no re-entry fee, a ticket is charged just for its stays, less the discount and up to the cap.
 12. The re-entry fee makes no difference to how a ticket with just one visit is settled or held.
+13. Removing terms.json alone never turns a given-up device's write-offs into debts.
 
 Rules 1 and 4 take the site file's word for which devices are a lot's.
 
@@ -36,7 +35,7 @@ Rules 1 and 4 take the site file's word for which devices are a lot's.
 - The discount comes before the cap, so a rider whose stay is far over the cap pays the cap.
 - Each visit after a ticket's first is a re-entry, however short it is, and is charged `reentry_cents` on
   top of its stay. Visits are counted after the office's adds and drops, and an accepted ticket has no
-  re-entry fee.
+  re-entry fee. A ticket that has reached the cap comes back for nothing.
 - A shortfall of just a re-entry fee is like any other. It waits for an unread validator, and is written
   off if a device of its lot is given up.
 - A car that stays overnight has its entry and its exit in different days' logs. It's held for a person
@@ -103,3 +102,6 @@ Rules 1 and 4 take the site file's word for which devices are a lot's.
 - A given-up device's lots include any whose tickets it has logged. A device whose log may be another's
   counts as unread, so it can be given up. If a given-up name's whole log is then read under a new name,
   it's read after all, and its row becomes unused.
+- When terms.json is missing, a kept `give_up` has to name a listed device even if the row was unused. An
+  incomplete lot is reported first, with 2. If the kept decisions are damaged, a new set replaces them
+  unchecked. Books that have no given_up.json yet are checked for the device's name, and not for its lots.

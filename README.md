@@ -75,8 +75,13 @@ it's *awaited* until it's read or given up.
 | held.csv | Each held visit. If its reason is `waiting`, `waiting_for` names the devices. The other reasons need a person: `no_exit`, `no_entry`, `no_passage` (no gate saw the ticket), `other_visit_unpaired`, `bad_time` and `unknown_lot` |
 | decided.csv | Once the day has had decisions, each of their rows with its `outcome` |
 | kept_decisions.csv | The last decisions file, for runs without `--decisions`. Pass a new file to change it |
+| given_up.json | Once a device has been given up, those of its lots that have a write-off |
 | logs/ | The events that have been read from each device. Remove a file to read that device afresh |
 | terms.json | The day's rates and devices. Remove it to close the day on the site file as it is now. A device that has left the site file is then no longer waited for, and if it has a log, the run stops with 3 until it's listed again or the log is removed |
+
+If terms.json is missing, and a `give_up` that's kept from an earlier run names a device that isn't in the
+site file, the run stops with 3, names it and changes nothing. So it does if the device is no longer listed
+for a lot where it has a write-off. List it again, or pass decisions without that row.
 
 Each run rewrites both lists whole, so replace an earlier run's rows with them, and don't add to those.
 
@@ -266,6 +271,8 @@ logged one of its tickets.
 - That a renamed device's old name stops being waited for, and that a settled driver's payments come out
   right over a series of renames. Generated renames are compared with what each real station holds.
 - That a saved log whose device isn't in the terms stops the run.
+- That removing terms.json turns no write-off into a debt. Changes to the given-up device's listing are
+  generated.
 - That a refused site file exits with 2, prints no summary, and has each incomplete lot named with what
   it lacks. Generated series of site files are compared with a plain model.
 - Reading a decisions file and refusing its mistakes, keeping a day's set through reruns and crashes, and

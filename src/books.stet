@@ -5,6 +5,7 @@ import json { Json }
 import time
 import ./decisions { Sheet }
 import ./devices { Device, DeviceName }
+import ./write_offs { GivenUp }
 import ./logs { Log }
 import ./reports
 import ./sources { Source }
@@ -13,13 +14,15 @@ import ./terms { Terms, check_lots, is_complete, names_differ }
 // While this is open, no other run can open the same day.
 pub type Books { folder: Path, day: time.Date, lock: io.Lock }
 
-pub type Trouble = busy | damaged(Text)
+pub type Trouble = busy | damaged(Text) | given_up_unlisted(List<Text>)
 
 pub Trouble is Shown {
   fn text(self) -> Text {
     match self {
       :busy => "another run is closing this day"
       :damaged(reason) => reason
+      :given_up_unlisted(names) => "terms.json is missing, and the site file lacks "
+        + "{names.join(", ")}: list what was given up again, or pass decisions without its give_up"
     }
   }
 }
@@ -37,8 +40,8 @@ pub fn open(root: Path, day: time.Date) -> Books {
 }
 
 // Returns the terms that this day is closed on, given those of today's site file, or refuses that
-// file and saves nothing.
-pub fn Books.record_terms(self, current: Terms) -> Terms {
+// file and saves nothing. `new_sheet` is the decisions that this run was passed.
+pub fn Books.record_terms(self, current: Terms, new_sheet: Sheet?) -> Terms {
   require names_differ(current.devices)
 
   claim if succeeds {
@@ -77,10 +80,35 @@ pub fn Books.record_terms(self, current: Terms) -> Terms {
   }
 
   check_lots(current.devices, saved?.devices else [])
+  if saved is none { @check_given_up(current.devices, new_sheet) }
 
   terms = if saved is some(earlier) { earlier.for_rerun(current.devices) } else { current }
   if saved != terms { io.save("{@folder}/terms.json", json.encode(terms)) }
   terms
+}
+
+// Once terms.json has been removed, only the site file says that a given-up device is one of a
+// lot's. If it no longer does, that lot's write-offs would become debts.
+fn Books.check_given_up(self, listed: [Device], new_sheet: Sheet?) {
+  kept = @load_decisions() catch Trouble(damage) {
+    if new_sheet is none { fail damage }
+    return  // A new set replaces a damaged one.
+  }
+
+  var names = decisions.given_up(decisions.in_sheet(kept))
+  if new_sheet is not none {
+    names = names.intersection(decisions.given_up(decisions.in_sheet(new_sheet)))
+  }
+
+  if names.is_empty() { return }
+
+  earlier = load<GivenUp>("{@folder}/given_up.json", "given_up.json") else GivenUp {}
+  unlisted = earlier.unlisted(names, listed)
+  if not unlisted.is_empty() { fail Trouble.given_up_unlisted(unlisted) }
+}
+
+pub fn Books.save_given_up(self, given_up: GivenUp) {
+  io.save("{@folder}/given_up.json", json.encode(given_up))
 }
 
 // Once terms.json has been removed, a log may be all that's left of a device that has gone from the
@@ -100,13 +128,19 @@ pub fn Books.check_logs_belong(self, terms: Terms) {
 pub fn Books.record_decisions(self, take new_sheet: Sheet?) -> Sheet? {
   claim if succeeds and old new_sheet is not none { result == old new_sheet }
 
-  path: Path = "{@folder}/kept_decisions.csv"
   if new_sheet is some(sheet) {
-    io.save(path, sheet.file)
+    io.save("{@folder}/kept_decisions.csv", sheet.file)
     return new_sheet
   }
 
-  kept = io.read(path) catch io.Error { reason: :missing, .. } { return none }
+  @load_decisions()
+}
+
+fn Books.load_decisions(self) -> Sheet? {
+  kept = io.read("{@folder}/kept_decisions.csv") catch io.Error { reason: :missing, .. } {
+    return none
+  }
+
   decisions.parse(kept, @day) catch e { fail Trouble.damaged("kept_decisions.csv is damaged: {e}") }
 }
 

@@ -43,6 +43,8 @@ pub Mistake is Shown {
   fn text(self) -> Text { "line {@line}: {@problem}" }
 }
 
+pub fn in_sheet(sheet: Sheet?) -> List<Decision> { (sheet?.rows else []).map(row => row.decision) }
+
 // The names of the devices that these decisions give up on.
 pub fn given_up(decided: [Decision]) -> Set<Text> {
   claim every name: Text {

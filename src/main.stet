@@ -10,6 +10,7 @@ import time
 import ./books { Books }
 import ./collector
 import ./decisions { Decision, Sheet }
+import ./write_offs { GivenUp }
 import ./repeats
 import ./reports
 import ./settlement
@@ -95,7 +96,7 @@ fn report_lots(incomplete: IncompleteLots) -> u8 {
 fn close_day(options: Options, site: Site, new_sheet: Sheet?) -> Ending {
   // What's settled is every device in the day's terms, at the day's rates, with repeats left out.
   claim before settlement.close(given, _, rates, day) {
-    last Books.record_terms(_, _) returned recorded
+    last Books.record_terms(_, _, _) returned recorded
       and rates == recorded.rates
       and day == options.day
       and given.size == recorded.devices.size
@@ -126,20 +127,21 @@ fn close_day(options: Options, site: Site, new_sheet: Sheet?) -> Ending {
   }
 
   books = books.open(options.books.path(), options.day)
-  terms = books.record_terms(site.terms)
+  terms = books.record_terms(site.terms, new_sheet)
   books.check_logs_belong(terms)
   if terms.rates != site.terms.rates {
     io.print_error("closeout: the rates have changed, and this day keeps those in its terms.json")
   }
 
   sheet = books.record_decisions(new_sheet)
-  decided = (sheet?.rows else []).map(row => row.decision)
+  decided = decisions.in_sheet(sheet)
   given_up = decisions.given_up(decided)
   readings = read_devices(terms, given_up, options, site, books)
   collected = readings.map(reading => reading.source)
   warn_of_repeats(collected)
   counted = repeats.count_once(collected, site.terms.devices)
   closing = settlement.close(counted, decided, terms.rates, options.day)
+  if not given_up.is_empty() { books.save_given_up(GivenUp(counted, closing.verdicts)) }
   books.save_lists(reports.settled_csv(closing.verdicts), reports.held_csv(closing.verdicts))
   if sheet is some(kept) {
     books.save_decided(reports.decided_csv(kept.rows, closing.outcomes))

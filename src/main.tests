@@ -1769,3 +1769,24 @@ test "whatever has become of the site file, removing the terms turns no write-of
     expect close("0s").exit_code == 0 and settled() == was_settled
   })
 }
+
+test "a day with no terms stops for a given-up station that has moved to another lot" {
+  south = [spare_in, spare_out, pay2].map(device => Device { ..device, lots: ["south"] })
+  with_site(() => {
+    give_up_and_forget_pay2()
+    write_file("site.json", site_file(gates + [north_pay] + south))
+    expect stop_of(command()).contains("pay2 at north")
+
+    serve_log(pay2, [])
+    expect close_with(sheet_of([])).exit_code == 0 and statuses() == ["paid", "underpaid"]
+  })
+}
+
+test "a day with no terms stops for damaged decisions, until they're replaced" {
+  with_site(() => {
+    give_up_and_forget_pay2()
+    write_file(kept_path, "")
+    expect stop_of(command()).contains("kept_decisions.csv is damaged")
+    expect close_with(sheet_of([])).exit_code == 0
+  })
+}

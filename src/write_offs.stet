@@ -1,0 +1,42 @@
+// What a day's write-offs rest on. It's saved apart from the day's terms, which may be removed.
+import json { Json }
+import ./devices { Device, LotName, lot_of }
+import ./sources { Source }
+import ./verdicts { Verdict }
+
+// For the name of each device that's given up and unread, those of its lots that have a write-off.
+pub data GivenUp { lots: Map<Text, List<LotName>> = Map() }
+
+pub GivenUp is Json { is_saved = true }
+
+pub fn GivenUp.new(sources: [Source], day: Map<Text, Verdict>) -> GivenUp {
+  var written_off = Set<Text>()
+  for ticket, verdict in day {
+    :settled(lines) = verdict else continue
+    if lines.any(line => line.status() == :written_off) { written_off.add(lot_of(ticket)) }
+  }
+
+  unread = sources.filter(source => source.is_given_up and not source.is_read())
+  lots: Map<Text, List<LotName>> = Map.of(unread, source => {
+    (source.device.name, source.device.lots.filter(lot => written_off.has(lot)))
+  })
+
+  GivenUp { lots }
+}
+
+// Names each of these devices that isn't listed, or isn't listed for a lot where it has to be.
+pub fn GivenUp.unlisted(self, names: Set<Text>, listed: [Device]) -> List<Text> {
+  var unlisted = List<Text>()
+  for name in names {
+    device = listed.first_where(device => device.name == name) else {
+      unlisted.push(name)
+      continue
+    }
+
+    for lot in @lots.get(name) else [] {
+      if not device.serves(lot) { unlisted.push("{name} at {lot}") }
+    }
+  }
+
+  unlisted
+}
