@@ -80,14 +80,20 @@ fn page_body(device: Device, page: Int) -> Text {
     .finish()
 }
 
-shared type FakeDevices {}
+// `scripted` has the responses that take the place of a true page, by device and page.
+shared type FakeDevices { scripted: Map<(Text, Int), FakeResponse> = Map() }
+
+fn FakeDevices.script(edit self, device: Device, page: Int, take response: FakeResponse) {
+  @scripted[(device.name, page)] = response
+}
 
 FakeDevices is Peers {
   fn respond(edit self, request: PeerRequest) -> FakeResponse {
     known = roster + [pay2, rear_door, spare_in, spare_out, spare_pay]
     device = known.first_where(device => device.name == request.peer) else panic("it's listed")
     ["GET", "2027-01-06", page] = request.route else return FakeResponse { status: 404 }
-    FakeResponse { body: page_body(device, page.to_int() else panic("a page is a number")) }
+    number = page.to_int() else panic("a page is a number")
+    @scripted.get((device.name, number)) else FakeResponse { body: page_body(device, number) }
   }
 }
 
@@ -1788,5 +1794,85 @@ test "a day with no terms stops for damaged decisions, until they're replaced" {
     write_file(kept_path, "")
     expect stop_of(command()).contains("kept_decisions.csv is damaged")
     expect close_with(sheet_of([])).exit_code == 0
+  })
+}
+
+// ## Malformed events
+
+// The payment of 150 that has this number, by the driver who has it too.
+fn payment_json(number: Int) -> Text {
+  json.object()
+    .put("number", number)
+    .put("at", "2027-01-06T08:55:00Z")
+    .put("ticket", "north-{number}")
+    .put("action", "payment")
+    .put("cents", 150)
+    .finish()
+}
+
+// Has a device serve this log, whose events are JSON.
+fn serve_pages(device: Device, events: [Text], page_size: Int) {
+  for at, page in events.chunks(page_size).list() {
+    body = json.object()
+      .put("device", device.name)
+      .put("day", "2027-01-06")
+      .put("total_events", events.size)
+      .put("page_size", page_size)
+      .raw_list("events", page)
+      .finish()
+    Peers.script(device, at + 1, FakeResponse { body })
+  }
+}
+
+// Sets up a day whose drivers each stay an hour and pay at north-pay, and returns that log.
+fn paying_day(drivers: Int, page_size: Int) -> List<Text> {
+  write_file("site.json", site_file(gates + [north_pay]))
+  write_stays(drivers)
+  payments = List.filled_by(drivers, at => payment_json(at + 1))
+  serve_pages(north_pay, payments, page_size)
+  payments
+}
+
+fn give_up_station() -> CommandResult { close_with(sheet_of(["give_up,north-pay,,"])) }
+
+test "a payment of -150 is left out, and giving up its station writes off just that driver" {
+  with_site(() => {
+    var payments = paying_day(3, page_size: 50)
+    payments[1] = payments[1].replace("150", "-150")
+    serve_pages(north_pay, payments, 50)
+    result = close()
+    expect result.exit_code == 1
+    expect result.stdout.lines()[5..]
+      == [`Unread: north-pay: missing events 2 (page 1: event 2: "cents": must be 0 to 100000000)`]
+
+    expect give_up_station().exit_code == 0 and statuses() == ["paid", "written_off", "paid"]
+  })
+}
+
+test "an exit at second 60 is read as second 59, from a page or a decision" {
+  is_decided = each(false, true)
+  with_site(() => {
+    write_file("site.json", site_file(gates + [north_pay]))
+    write_log(north_in, [("2027-01-06T22:49:59Z", "north-1", none)])
+    write_log(north_pay, [("2027-01-06T23:55:00Z", "north-1", 150)])
+    result = if is_decided {
+      write_log(north_out, [])
+      close_with(sheet_of(["add_exit,north-1,2027-01-06T23:59:60Z,"]), "0s")
+    } else {
+      serve_log(north_out, [("2027-01-06T23:59:60Z", "north-1", none)])
+      close()
+    }
+
+    expect result.exit_code == 0
+    expect result.stdout.lines()[..5] == [
+      "Settled: 1 visit, charged $1.50",
+      "Underpaid: 0 visits, by $0.00",
+      "Overpaid: 0 visits, by $0.00",
+      "Held for a device: 0 visits",
+      "Held for a person: 0 visits",
+    ]
+    expect rows(settled())
+      == ["north-1,2027-01-06T22:49:59.000Z,2027-01-06T23:59:59.000Z,150,150,150,paid"]
+    if is_decided { expect outcomes() == "used" }
   })
 }
