@@ -96,3 +96,10 @@ test "a time is read just as a log's is" {
     none => expect parse_time(written, 2) fails Mistake { line: 2, .. }
   }
 }
+
+test "second 60 of any minute is read as second 59, in any zone" (drawn: Moment) {
+  minute = time.format(each(drawn, hour(-120) - 1m))  // The second ends 2026, as a leap second may.
+  (start, _) = minute.cut_last(':')
+  ending = each("Z", ".250Z", "-05:00", "+05:30")
+  expect parse_time("{start}:60{ending}", 2) == parse_time("{start}:59{ending}", 2)
+}

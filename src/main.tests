@@ -1833,6 +1833,7 @@ fn paying_day(drivers: Int, page_size: Int) -> List<Text> {
   payments
 }
 
+fn all_paid(drivers: Int) -> List<Text> { List<Text>.filled(drivers, "paid") }
 fn give_up_station() -> CommandResult { close_with(sheet_of(["give_up,north-pay,,"])) }
 
 test "a payment of -150 is left out, and giving up its station writes off just that driver" {
@@ -1874,5 +1875,49 @@ test "an exit at second 60 is read as second 59, from a page or a decision" {
     expect rows(settled())
       == ["north-1,2027-01-06T22:49:59.000Z,2027-01-06T23:59:59.000Z,150,150,150,paid"]
     if is_decided { expect outcomes() == "used" }
+  })
+}
+
+table Flaw      | before: Str    | after: Str              | complaint: Str {
+  refund        | "150"          | "-150"                  | `"cents"`
+  fortune       | "150"          | "100000001"             | `"cents"`
+  fraction      | "150"          | "1.5"                   | `"cents"`
+  no_amount     | `,"cents":150` | ""                      | "only a payment has cents"
+  two_amounts   | `"cents":150`  | `"cents":150,"cents":1` | `"cents"`
+  no_such_time  | "08:55:00"     | "08:55:61"              | `"at"`
+  no_time       | `"at"`         | `"when"`                | `"at"`
+  other_action  | `"payment"`    | `"refund"`              | `"action"`
+  listed_ticket | `"ticket":`    | `"ticket":[],"was":`    | `"ticket"`
+  no_number     | `"number":`    | `"number":-`            | `"number"`
+}
+
+type Flaws = List<Flaw?> where 1 <= it.size <= 8
+type PageSize = Int where 1 <= it <= 4
+
+test "whichever events are malformed, the rest count, and the device is unread until they're right" (
+  flaws: Flaws,
+  page_size: PageSize,
+) {
+  with_site(() => {
+    payments = paying_day(flaws.size, page_size)
+    var sent = copy payments
+    for at, drawn in flaws {
+      if drawn is some(flaw) { sent[at] = sent[at].replace(flaw.before, flaw.after) }
+    }
+
+    serve_pages(north_pay, sent, page_size)
+    result = close("20s")
+    expect result.exit_code == if sent == payments { 0 } else { 1 }
+    for at, drawn in flaws {
+      flaw = drawn else continue
+      event = if flaw == :no_number { "an event" } else { "event {at + 1}" }
+      expect result.stdout.contains("page {at / page_size + 1}: {event}: {flaw.complaint}")
+    }
+
+    expect give_up_station().exit_code == 0
+    expect statuses() == flaws.map(flaw => copy if flaw is none { "paid" } else { "written_off" })
+
+    serve_pages(north_pay, payments, page_size)
+    expect close_with(sheet_of([])).exit_code == 0 and statuses() == all_paid(flaws.size)
   })
 }
