@@ -24,6 +24,7 @@ None.
 11. With no re-entry fee, a ticket is charged just for its stays, less the discount and up to the cap.
 12. The re-entry fee makes no difference to how a ticket with just one visit is settled or held.
 13. Removing terms.json alone never turns a given-up device's write-offs into debts.
+14. A malformed event never costs its page's others, and its device is unread until it comes right.
 
 Rules 1 and 4 take the site file's word for which devices are a lot's.
 
@@ -54,15 +55,20 @@ Rules 1 and 4 take the site file's word for which devices are a lot's.
   Times are written in UTC.
 - Of the reasons to hold a ticket, `unknown_lot` comes first, then `waiting`, then `bad_time`, and then
   those for passages that don't pair up.
-- A page that's malformed, is another device's or day's, or contradicts what was read is refused whole
-  and asked for again. So is one over 16 MiB, or with an amount over $1,000,000.
+- A page is refused whole and asked for again if it isn't JSON, is malformed outside its events, is another
+  device's, day's or kind's, contradicts what was read, or is over 16 MiB. A number past `total_events` is a
+  contradiction, even on a malformed event.
+- An amount over $1,000,000 is malformed. A malformed event has come right once its number is read, from any
+  page. One with no usable number holds its device only while some number is missing.
+- The summary says why an event is malformed only in a run that has asked for it.
+- Second 60 is read as 59 even at a real leap second, which earlier versions saved as the next second.
 - A saved log names its device and day. One that's in another's place, or has another kind's events,
   stops the run with 3. One that the first version saved names neither, and only its kind is checked.
 - An event counts even if its device isn't listed for the ticket's lot. The device is then one of
   that lot's own, and the lot waits for it too. Nothing foretells the first such event, so it can change
   or hold a visit that was settled.
 - A call gets twice as long as the device's last answer or timeout took, but at least 10 seconds and at
-  most a minute. The pause after a failure grows to 5 seconds.
+  most a minute. The pause after a failure grows to 5 seconds. There's none after a page that brought new events.
 - No other page of a device is asked for until its page 1 has come.
 - The cutoff is counted from when the asking starts. With `--cutoff 0s` no device is asked, and the
   lists are made from what's saved.

@@ -67,6 +67,11 @@ events. `action` is `entry`, `exit`, `payment` or `validation`, to match the dev
 begins with its lot's name and a `-`. A device is *read* once all of its numbers have come, and
 it's *awaited* until it's read or given up.
 
+A time's seconds of 60 are read as 59. An event that's malformed, as by its time, amount or action, is left
+out, and the page's others count. Its number stays missing and is asked for again, and the summary says why.
+
+    Unread: north-pay: missing events 2 (page 1: event 2: "cents": must be 0 to 100000000)
+
 ## What it writes, in FOLDER/DAY
 
 | File | Holds |
@@ -232,9 +237,9 @@ logged one of its tickets.
 
 **Counting each event once**
 - A log holds each event once, under its number. Collecting never changes or drops an event that was there.
-- A well-formed page is added to a log exactly if it agrees with itself, with the device's kind, and with the
-  log's events, `total_events` and `page_size`. Otherwise it changes nothing. Refusing a page that names
-  another device or day is only tested.
+- A page's well-formed events are added to a log exactly if they agree with each other, with the device's
+  kind, and with the log's events, `total_events` and `page_size`. Otherwise nothing changes. Picking them
+  out, and refusing a page that names another device or day, are only tested.
 - A device's log holds only events of its kind, or of a kind that the day's earlier runs listed it as. A
   saved log that names another device or day is never taken.
 - Two logs are *the same* if they share an event and differ on none. They also have to be equally long,
@@ -264,6 +269,8 @@ logged one of its tickets.
   failing disks, and a site file that changes between runs.
 - That the rates and devices are taken from the site file as they're written there.
 - Fetching, the cutoff and the exit codes, and that a slow device doesn't hold up the others.
+- That just a page's malformed events are left out, and that second 60 is read as 59. Flawed logs and times
+  are generated.
 - The text of the lists and the summary, including `waiting_for`. Generated verdicts are written and
   read back.
 - That reading just the devices that a held ticket names is enough to settle it. Generated days are

@@ -2,6 +2,7 @@
 import csv
 import json
 import time
+import ./pages
 
 pub type Action =
   | add_entry(Moment)
@@ -105,9 +106,8 @@ fn parse_action(name: Str, written_time: Str, line: Int) -> Action {
   }
 }
 
-// This reads a time as a page's is read. `time.parse` refuses a few that a log can have.
 fn parse_time(written: Str, line: Int) -> Moment {
-  json.try_decode<Moment>(json.quote(written)) else fail Mistake {
+  pages.parse_time(written) else fail Mistake {
     line,
     problem: "expected a time such as 2027-01-06T08:00:00Z, and found {json.quote(written)}",
   }

@@ -1,4 +1,3 @@
-import ./logs { Event }
 import ./samples { day, hour }
 
 const heading = "day,action,subject,time,note\n"
@@ -91,7 +90,13 @@ test "a time is read just as a log's is" {
     "1799222400",
   )
   logged = json.object().put("number", 1).put("at", written).put("ticket", "").put("action", "exit")
-  match json.try_decode<Event>(logged.finish()) {
+  page = json.object()
+    .put("device", "north-out")
+    .put("day", day)
+    .put("total_events", 1)
+    .put("page_size", 1)
+    .raw_list("events", [logged.finish()])
+  match pages.parse(page.finish()).events.first() {
     some(event) => expect parse_time(written, 2) == event.at
     none => expect parse_time(written, 2) fails Mistake { line: 2, .. }
   }

@@ -41,8 +41,8 @@ table Ending   | exit_code: u8 {
   bad_books    | 3
 }
 
-// A device's log, and the last thing that went wrong in reading it.
-data Reading { source: Source, problem: Text? = none }
+// A device's log, and what went wrong in reading it.
+data Reading { source: Source, problems: List<Text> = [] }
 
 // No file is changed and no device is asked until the site file and any decisions file have been
 // accepted.
@@ -149,7 +149,7 @@ fn close_day(options: Options, site: Site, new_sheet: Sheet?) -> Ending {
 
   Console.print(reports.summary(closing.verdicts, closing.outcomes))
   for at, source in counted {
-    if not source.is_read() { Console.print(unread_line(source, readings[at].problem)) }
+    if not source.is_read() { Console.print(unread_line(source, readings[at].problems)) }
   }
 
   if counted.any(source => source.is_awaited()) { :some_awaited } else { :none_awaited }
@@ -178,9 +178,9 @@ fn read_devices(
   // Every device has a task of its own, so that dead ones can't use up the places in a pool.
   tasks.limit_waits(options.cutoff, () => tasks.each(edit readings, (_, edit reading) => {
     if not reading.source.is_given_up {
-      reading.problem = match site.addresses.get(reading.source.device.name) {
+      reading.problems = match site.addresses.get(reading.source.device.name) {
         some(address) => collector.pull(edit reading.source, address, options.day, books)
-        none => "it's no longer in the site file"
+        none => ["it's no longer in the site file"]
       }
     }
   }))
@@ -197,12 +197,17 @@ fn warn_of_repeats(collected: [Source]) {
   }
 }
 
-fn unread_line(source: Source, problem: Text?) -> Text {
+fn unread_line(source: Source, problems: [Text]) -> Text {
   if source.is_given_up { return "Given up: {source.device.name}" }
   if source.is_in_doubt {
     return "Unread: {source.device.name}: its log may be another device's"
   }
 
-  cause = if problem is some(text) { " ({printf.replace_control_chars(text)})" } else { "" }
+  cause = if problems.is_empty() {
+    ""
+  } else {
+    " ({printf.replace_control_chars(problems.join("; "))})"
+  }
+
   "Unread: {source.device.name}: {reports.shortfall(source.log)}{cause}"
 }

@@ -1911,7 +1911,7 @@ test "whichever events are malformed, the rest count, and the device is unread u
     for at, drawn in flaws {
       flaw = drawn else continue
       event = if flaw == :no_number { "an event" } else { "event {at + 1}" }
-      expect result.stdout.contains("page {at / page_size + 1}: {event}: {flaw.complaint}")
+      expect result.stdout.contains("{event}: {flaw.complaint}")
     }
 
     expect give_up_station().exit_code == 0
@@ -1919,5 +1919,38 @@ test "whichever events are malformed, the rest count, and the device is unread u
 
     serve_pages(north_pay, payments, page_size)
     expect close_with(sheet_of([])).exit_code == 0 and statuses() == all_paid(flaws.size)
+  })
+}
+
+test "a long log with a malformed event on every page is read in one short run" {
+  with_site(() => {
+    var payments = paying_day(60, page_size: 2)
+    for at in 0..60 by 2 { payments[at] = payments[at].replace("payment", "refund") }
+    serve_pages(north_pay, payments, 2)
+    expect close("5s").exit_code == 1 and column_total(held(), 3) == 30 * 150
+  })
+}
+
+test "a malformed event is asked for again in the same run, and its cause goes once it's right" {
+  with_site(() => {
+    payments = paying_day(2, page_size: 1)
+    serve_pages(north_pay, payments.map(payment => payment.replace("150", "-150")), 1)
+    (result, _) = tasks.all(
+      () => close("1m"),
+      () => {
+        _ = tasks.sleep(20s)
+        serve_pages(north_pay, [payments[0], payments[1].replace("150", "-150")], 1)
+      },
+    )
+    expect result.stdout.ends_with(
+      `missing events 2 (page 2: event 2: "cents": must be 0 to 100000000)` + "\n"
+    )
+  })
+}
+
+test "a malformed repeat of an event that has been read costs nothing" {
+  with_site(() => {
+    break_page("north-pay", 2, page_body(north_pay, 2).replace(`"cents":150`, `"cents":-150`))
+    expect close().exit_code == 0 and settled() == all_settled
   })
 }

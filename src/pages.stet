@@ -1,0 +1,92 @@
+// Reads a page as a device sends it. Each event is read by itself, so that one that's malformed
+// doesn't cost the others.
+import json { Json, RawJson }
+import time
+import ./devices { Action }
+import ./logs { Contradiction, Count, Event, Extent, Number }
+import ./rates { Cents }
+
+pub data Page {
+  device: Text,
+  day: time.Date,
+  extent: Extent,
+  events: List<Event>,
+  malformed: Set<Malformed>,
+}
+
+// An event that was left out, and why. Its number may be what's wrong with it.
+pub data Malformed { number: Number?, reason: Text }
+
+pub Malformed is Shown {
+  fn text(self) -> Text {
+    if @number is some(number) { "event {number}: {@reason}" } else { "an event: {@reason}" }
+  }
+}
+
+data SentPage is Json {
+  device: Text,
+  day: time.Date,
+  total_events: Count,
+  page_size: Number,
+  events: List<RawJson>,
+}
+
+data SentEvent is Json {
+  number: Number,
+  at: Text,
+  ticket: Text,
+  action: Action,
+  cents: Cents? = none,
+}
+
+data Numbered is Json { number: Number }
+
+pub fn parse(body: [u8]) -> Page {
+  sent = json.decode<SentPage>(body)
+  var events = List<Event>(), malformed = Set<Malformed>()
+  for written in sent.events {
+    event = parse_event(written) catch flaw {
+      // The log would look whole without this event, though it may be a payment.
+      if flaw.number is some(number) and number > sent.total_events {
+        fail Contradiction.past_the_end(number)
+      }
+
+      malformed.add(flaw)
+      continue
+    }
+
+    events.push(event)
+  }
+
+  extent = Extent { total_events: sent.total_events, page_size: sent.page_size }
+  Page { device: sent.device, day: sent.day, extent, events, malformed }
+}
+
+fn parse_event(written: RawJson) -> Event {
+  SentEvent { number, at, ticket, action, cents } = written.decode<SentEvent>() catch e {
+    numbered = written.decode<Numbered>() catch _ { fail Malformed { number: none, reason: "{e}" } }
+    fail Malformed { number: numbered.number, reason: "{e}" }
+  }
+
+  moment = parse_time(at)
+    else fail Malformed { number, reason: `"at": must be a time such as 2027-01-06T08:00:00Z` }
+  if (action == :payment) != (cents is not none) {
+    fail Malformed { number, reason: "only a payment has cents, and it must" }
+  }
+
+  Event { number, at: moment, ticket, action, cents }
+}
+
+// A clock may show a leap second in any minute, and it's read as that minute's second 59.
+pub fn parse_time(written: Str) -> Moment? {
+  (to_hour, some(rest)) = written.cut(':') else return none
+  usual = if rest.cut(':') is (minute, some(seconds))
+      and seconds.strip_prefix("60") is some(ending) {
+    "{to_hour}:{minute}:59{ending}"
+  } else {
+    written
+  }
+
+  // `time.parse` refuses a few times that a saved log can have.
+  json.try_decode<Moment>(json.quote(usual))
+}
