@@ -1954,3 +1954,34 @@ test "a malformed repeat of an event that has been read costs nothing" {
     expect close().exit_code == 0 and settled() == all_settled
   })
 }
+
+// ## Long runs of bad pages
+
+const hang = FakeResponse { delay_ms: 3_600_000 }
+const server_error = FakeResponse { status: 500 }
+
+test "the good pages behind a long run of bad ones are read by the end of the second run" {
+  set_time_limit(120s)
+  (drivers, last_bad, response) = each((20, 16, hang), (300, 250, server_error))
+  with_site(() => {
+    _ = paying_day(drivers, page_size: 1)
+    for page in 2..=last_bad { Peers.script(north_pay, page, response) }
+    expect close("10m").exit_code == 1
+    expect close("10m").stdout.contains("north-pay: missing events 2-{last_bad} (")
+
+    expect give_up_station().exit_code == 0
+    expect statuses().count(status => status == "paid") == drivers - (last_bad - 1)
+  })
+}
+
+test "a device that never answers is asked only now and then, and gets no log" {
+  (response, most_calls) = each((scenarios.PeerResponse.stall, 12), (:status(500), 180))
+  with_site(() => {
+    set_peer("bus", response)
+    for _ in 0..2 {
+      since = checkpoint()
+      expect close("10m").exit_code == 1 and read_file(log_path("bus")) is none
+      expect since.outgoing_calls("GET").count(call => call.peer == "bus") <= most_calls
+    }
+  })
+}
