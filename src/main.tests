@@ -1985,3 +1985,36 @@ test "a device that never answers is asked only now and then, and gets no log" {
     }
   })
 }
+
+// A slow page takes most of the shortest cutoff, so it may be the one that a run is cut off in.
+table Answer | response: FakeResponse? | delay_ms: Int {
+  prompt     | none                    | 0
+  slow       | none                    | 1500
+  hangs      | hang                    | 0
+  errs       | server_error            | 0
+}
+
+type Answers = List<Answer> where it.size <= 6
+type CutoffSeconds = Int where 2 <= it <= 12
+
+test "whichever pages are bad, and however short the cutoff, reruns read all the good ones" (
+  later_pages: Answers,
+  seconds: CutoffSeconds,
+) {
+  set_time_limit(120s)
+  answers = [Answer.prompt] + later_pages
+  with_site(() => {
+    _ = paying_day(answers.size, page_size: 1)
+    for at, answer in answers {
+      good = Peers.scripted[(north_pay.name, at + 1)]
+      slowed = FakeResponse { ..good, delay_ms: answer.delay_ms }
+      Peers.script(north_pay, at + 1, answer.response else slowed)
+    }
+
+    for _ in answers { expect close("{seconds}s").exit_code <= 1 }
+
+    expect give_up_station().exit_code == 0
+    expect statuses()
+      == answers.map(answer => copy if answer.response is none { "paid" } else { "written_off" })
+  })
+}
