@@ -70,6 +70,8 @@ Rules 1 and 4 take the site file's word for which devices are a lot's.
 - A call gets twice as long as the device's last answer or timeout took, but at least 10 seconds and at
   most a minute. The pause after a failure grows to 5 seconds. There's none after a page that brought new events.
 - No other page of a device is asked for until its page 1 has come.
+- A device's missing pages take turns, and a rerun goes on from where the last run stopped. A page that the
+  cutoff ended keeps its turn, unless it was that run's first.
 - The cutoff is counted from when the asking starts. With `--cutoff 0s` no device is asked, and the
   lists are made from what's saved.
 - Only the lots that the site file names have to be complete, so one that's only in the day's terms doesn't

@@ -6,8 +6,9 @@ device could change. The others are held, each with the devices that it's waitin
 
     closeout DAY --site FILE --books FOLDER [--cutoff 10m] [--decisions FILE]
 
-Run it again for the same day to settle what was held. It asks only for what it lacks, and it's safe
-to stop at any point. It exits with 0 if every device was read or given up, 1 if some weren't, 2 for a
+Run it again for the same day to settle what was held. It asks only for what it lacks, going on from
+the page where it left off, and it's safe to stop at any point.
+It exits with 0 if every device was read or given up, 1 if some weren't, 2 for a
 mistake in the command, the site file or the decisions, and 3 if the books are damaged, can't be written
 or are in use. If the lists were saved but the summary can't be printed, it exits with 101, or 141 for a
 closed pipe.
@@ -81,7 +82,7 @@ out, and the page's others count. Its number stays missing and is asked for agai
 | decided.csv | Once the day has had decisions, each of their rows with its `outcome` |
 | kept_decisions.csv | The last decisions file, for runs without `--decisions`. Pass a new file to change it |
 | given_up.json | Once a device has been given up, those of its lots that have a write-off |
-| logs/ | The events that have been read from each device. Remove a file to read that device afresh |
+| logs/ | The events that have been read from each device, and which missing page is next. Remove a file to read that device afresh |
 | terms.json | The day's rates and devices. Remove it to close the day on the site file as it is now. A device that has left the site file is then no longer waited for, and if it has a log, the run stops with 3 until it's listed again or the log is removed |
 
 If terms.json is missing, and a `give_up` that's kept from an earlier run names a device that isn't in the
@@ -269,6 +270,7 @@ logged one of its tickets.
   failing disks, and a site file that changes between runs.
 - That the rates and devices are taken from the site file as they're written there.
 - Fetching, the cutoff and the exit codes, and that a slow device doesn't hold up the others.
+- That reruns come to every missing page. Bad pages and short cutoffs are generated.
 - That just a page's malformed events are left out, and that second 60 is read as 59. Flawed logs and times
   are generated.
 - The text of the lists and the summary, including `waiting_for`. Generated verdicts are written and

@@ -1,6 +1,7 @@
 // Pulls a device's log, page by page.
 import backoff
 import json
+import semaphore { Semaphore }
 import tasks
 import time
 import web
@@ -19,6 +20,10 @@ const longest_pause = 5s
 // Each save rewrites the whole log, so saving after every page would make a long one slow.
 const save_interval = 5s
 
+// Every unread device may save at the cutoff, and all of them at once could run out of open files.
+pub shared port Saves = Semaphore
+pub const saves_at_once = 8
+
 // Asks for the pages that the log lacks, until it's read or the task is canceled, and saves what
 // comes. Returns why malformed events are missing, and the last thing that went wrong.
 pub fn pull(edit source: Source, address: web.Site, day: time.Date, books: Books) -> List<Text> {
@@ -27,7 +32,7 @@ pub fn pull(edit source: Source, address: web.Site, day: time.Date, books: Books
   claim if (old source).log.is_read() { identical(source, old source) }
 
   var pauses = backoff.Backoff.new(max_delay: longest_pause)
-  var page = 0, timeout = first_timeout, problem: Text? = none
+  var is_first_call = true, timeout = first_timeout, problem: Text? = none
   var malformed = Map<Int, Text>()  // What's wrong with a page's events, by its number.
   var saved = progress(source.log), saved_at = Clock.monotonic()
   while not tasks.is_canceled() {
@@ -36,34 +41,44 @@ pub fn pull(edit source: Source, address: web.Site, day: time.Date, books: Books
       (saved, saved_at) = (progress(source.log), Clock.monotonic())
     }
 
-    page = source.log.next_page(after: page) else break
+    page = source.log.due_page() else break
     (asked_at, had) = (Clock.monotonic(), source.log.events.size)
-    pull_page(edit source, web.Client { site: address, timeout }, day, page) catch setback {
+    var setback: Setback? = none
+    pull_page(edit source, web.Client { site: address, timeout }, day, page) catch e { setback = e }
+    if setback is not none and tasks.is_canceled() {
       // A call that the cutoff ended says less than the last one that the device failed.
-      if tasks.is_canceled() {
-        problem = problem else "page {page}: no answer yet"
-        break
-      }
+      problem = problem else "page {page}: no answer yet"
 
-      problem = match setback {
-        :timed_out => "page {page}: no answer in {timeout}"
-        :failed(reason) | :malformed(reason) => "page {page}: {reason}"
-      }
-
-      if setback is :malformed(_) and problem is some(text) { malformed[page] = text }
-
-      // A device on a slow line would never be read if it always got the same time.
-      if setback is :timed_out { timeout = min(timeout * 2, longest_timeout) }
-
-      // A pause after each page with a bad event would leave no time for a long log's good ones.
-      if source.log.events.size == had { _ = tasks.sleep(pauses.next_delay()) }
-      continue
+      // The page keeps its turn, unless it has had the whole run and so could take every rerun.
+      if is_first_call { source.move_past(page) }
+      break
     }
 
-    pauses.reset()
+    source.move_past(page)
+    is_first_call = false
+    match setback {
+      none => {
+        pauses.reset()
 
-    // A slow device's next page will be slow too, and a quick one's hang should be cut short.
-    timeout = min(max((Clock.monotonic() - asked_at) * 2, first_timeout), longest_timeout)
+        // A slow device's next page will be slow too, and a quick one's hang should be cut short.
+        timeout = min(max((Clock.monotonic() - asked_at) * 2, first_timeout), longest_timeout)
+        continue
+      }
+      some(:timed_out) => {
+        problem = "page {page}: no answer in {timeout}"
+
+        // A device on a slow line would never be read if it always got the same time.
+        timeout = min(timeout * 2, longest_timeout)
+      }
+      some(:failed(reason)) => problem = "page {page}: {reason}"
+      some(:malformed(reason)) => {
+        malformed[page] = "page {page}: {reason}"
+        problem = malformed[page]
+      }
+    }
+
+    // A pause after each page with a bad event would leave no time for a long log's good ones.
+    if source.log.events.size == had { _ = tasks.sleep(pauses.next_delay()) }
   }
 
   if progress(source.log) != saved { save(books, source) }
@@ -73,11 +88,15 @@ pub fn pull(edit source: Source, address: web.Site, day: time.Date, books: Books
   problems
 }
 
-// A log only grows, so it has changed exactly when this has.
-fn progress(log: Log) -> (Bool, Int) { (log.extent is not none, log.events.size) }
+// A log's events only grow, so it has changed exactly when this has.
+fn progress(log: Log) -> (Bool, Int, Int?) {
+  (log.extent is not none, log.events.size, log.resume_at)
+}
 
 // The cutoff ends the asking, and mustn't end a save.
-fn save(books: Books, source: Source) { tasks.uncanceled(forever, () => books.save_log(source)) }
+fn save(books: Books, source: Source) {
+  tasks.uncanceled(forever, () => semaphore.with_permit(Saves, () => books.save_log(source)))
+}
 
 fn pull_page(edit source: Source, api: web.Client, day: time.Date, number: Int) {
   page = fetch(api, day, number)

@@ -30,6 +30,10 @@ pub type Log {
   pub readonly origin: Origin? = none,  // The first version saved none.
   pub readonly extent: Extent? = none,  // This is none until a page has come.
   pub readonly events: Map<Int, Event> = Map(),
+
+  // The missing page whose turn is next. It's saved, or a run of bad pages that lasts until the
+  // cutoff would hide the ones behind it from every rerun.
+  pub readonly resume_at: Number? = none,
 }
   // An event is kept under its own number, so no number is here twice.
   claim every number, event in @events {
@@ -137,7 +141,7 @@ pub fn Log.forget(edit self, other: Log) {
 
 // Leaves a log that's read, and has no events.
 pub fn Log.retire(edit self) {
-  self = Log { origin: @origin, extent: Extent { total_events: 0, page_size: 1 } }
+  self = Log { origin: @origin, extent: Extent { total_events: 0, page_size: 1 }, resume_at: none }
 }
 
 // Whether the device has said how many events it has, and every one of them is here.
@@ -157,16 +161,24 @@ fn Log.has_all(self, first: Int, last: Int) -> Bool {
   every number in first..=last { @events.has(number) }
 }
 
+// The page to ask for, or none if the log is read.
+pub fn Log.due_page(self) -> Number? { @next_page(after: (@resume_at else 1) - 1) }
+
+// Ends this page's turn, whether or not it came.
+pub fn Log.move_past(edit self, page: Number) {
+  if @extent is not none { @resume_at = @next_page(after: page) }
+}
+
 // The page to ask for after this one, or none if the log is read. It goes round the gaps in turn,
 // so that a page that never comes doesn't hide the ones behind it.
-pub fn Log.next_page(self, after: Int) -> Int? {
+fn Log.next_page(self, after: Int) -> Number? {
   require after >= 0
   claim if @is_read() { result is none }
 
   extent = @extent else return 1
   pages = extent.total_events.ceil_div(extent.page_size)
   for step in 0..pages {
-    page = (after + step) % pages + 1
+    page = Number((after + step) % pages + 1)
     if not @has_page(page) { return page }
   }
 

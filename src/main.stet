@@ -4,11 +4,12 @@ import client
 import io
 import json
 import printf
+import semaphore { Semaphore }
 import settings
 import tasks
 import time
 import ./books { Books }
-import ./collector
+import ./collector { Saves }
 import ./decisions { Decision, Sheet }
 import ./write_offs { GivenUp }
 import ./repeats
@@ -67,7 +68,7 @@ fn main() -> u8 {
   }
 
   // The summary says what's wrong with each device, so the client needn't log every failed call.
-  with Http = client.new_pool(quiet: true) {
+  with Http = client.new_pool(quiet: true), Saves = Semaphore.new(collector.saves_at_once) {
     close_day(options, site, new_sheet).exit_code catch e {
       match e {
         IncompleteLots(incomplete) => report_lots(incomplete)

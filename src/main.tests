@@ -2018,3 +2018,15 @@ test "whichever pages are bad, and however short the cutoff, reruns read all the
       == answers.map(answer => copy if answer.response is none { "paid" } else { "written_off" })
   })
 }
+
+test "a run that's killed among bad pages doesn't send the next one back to the first" {
+  with_site(() => {
+    _ = paying_day(4, page_size: 1)
+    for page in [2, 3] { Peers.script(north_pay, page, hang) }
+    process = start_command(command("1h"))
+    wait(15s)
+    process.signal(:kill)
+    _ = process.wait_for_exit(1s)
+    expect close("11s").stdout.contains("north-pay: missing events 2-3 (")
+  })
+}

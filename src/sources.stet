@@ -2,7 +2,7 @@
 // so a log has to be the device's own, whether it comes from a page or from a file.
 import time
 import ./devices { Device }
-import ./logs { Event, Extent, Log, Origin }
+import ./logs { Event, Extent, Log, Number, Origin }
 
 pub type Source {
   pub readonly device: Device,
@@ -73,6 +73,7 @@ pub fn Source.with_given_up(take self, is_given_up: Bool) -> Source {
   Source { ..self, is_given_up }
 }
 
+pub fn Source.move_past(edit self, page: Number) { @log.move_past(page) }
 pub fn Source.doubt(edit self) { @is_in_doubt = true }
 pub fn Source.forget(edit self, other: Log) { @log.forget(other) }
 pub fn Source.retire(edit self) { @log.retire() }
