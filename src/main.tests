@@ -2030,3 +2030,68 @@ test "a run that's killed among bad pages doesn't send the next one back to the 
     expect close("11s").stdout.contains("north-pay: missing events 2-3 (")
   })
 }
+
+// ## A renamed station whose log has changed
+
+// Saves the terms and the log of north-pay, and a log for pay2, which the site file now has in its
+// place.
+fn rename_station(old_log: [(Str, Str, Int?)], new_log: [(Str, Str, Int?)]) {
+  write_stays(2)
+  write_file(terms_path, json.encode(Terms { rates: usual_rates, devices: gates + [north_pay] }))
+  write_log(north_pay, old_log)
+  write_file("site.json", site_file(gates + [pay2]))
+  write_log(pay2, new_log)
+}
+
+test "a renamed station that changed an event is unread, and counts once if it's given up" {
+  with_site(() => {
+    rename_station(
+      [("2027-01-06T08:55:00Z", "north-1", 150), ("2027-01-06T08:55:00Z", "north-2", 150)],
+      [("2027-01-06T08:55:00Z", "north-1", 150), ("2027-01-06T08:56:00Z", "north-2", 200)],
+    )
+    first = close("0s")
+    expect first.exit_code == 1 and first.stderr == ""
+    expect first.stdout.lines() == [
+      "Settled: 0 visits, charged $0.00",
+      "Underpaid: 0 visits, by $0.00",
+      "Overpaid: 0 visits, by $0.00",
+      "Held for a device: 2 visits",
+      "Held for a person: 0 visits",
+      "Unread: pay2: its log may be another device's",
+      "Unread: north-pay: its log may be another device's",
+    ]
+    expect column_total(held(), 3) == 350
+
+    second = close_with(sheet_of(["give_up,north-pay,,", "give_up,pay2,,"]), "0s")
+    expect second.exit_code == 0
+    expect second.stdout.lines() == [
+      "Settled: 2 visits, charged $3.00",
+      "Underpaid: 0 visits, by $0.00",
+      "Overpaid: 1 visit, by $0.50",
+      "Held for a device: 0 visits",
+      "Held for a person: 0 visits",
+      "Written off: 0 visits, by $0.00",
+      "Decisions: 2 used, 0 unused",
+      "Given up: pay2",
+      "Given up: north-pay",
+    ]
+  })
+}
+
+test "an old name and a new one with no identical event both count in full" {
+  with_site(() => {
+    rename_station(
+      [("2027-01-06T08:55:00Z", "north-1", 150)],
+      [("2027-01-06T08:55:00Z", "north-2", 150)],
+    )
+    result = close("0s")
+    expect result.exit_code == 0
+    expect result.stdout.lines() == [
+      "Settled: 2 visits, charged $3.00",
+      "Underpaid: 0 visits, by $0.00",
+      "Overpaid: 0 visits, by $0.00",
+      "Held for a device: 0 visits",
+      "Held for a person: 0 visits",
+    ]
+  })
+}
