@@ -186,3 +186,34 @@ pub proof fn listed_is_still_awaited(sources: List<Source>, listed: [Device], at
       and any other in sources { other.log.is_read() and is_repeat(sources[at], other) }
   }
 }
+
+// Once an identical event has been read under a device's old and new names, no number counts under
+// both, and the old name's version never stands in for the new one's. If they differ on any number,
+// neither is read.
+pub proof fn renamed_counts_once(
+  sources: List<Source>,
+  listed: [Device],
+  newer: Int,
+  older: Int,
+  event: Event,
+) {
+  require 0 <= newer < older < sources.size
+  require sources[newer].device.name != sources[older].device.name
+  require sources[newer].device.possible_old_names.has(sources[older].device.name)
+    or sources[older].device.possible_old_names.has(sources[newer].device.name)
+  require sources[newer].log.events.get(event.number) == event
+  require sources[older].log.events.get(event.number) == event
+
+  spec counted = count_once(sources, listed)
+  claim every n: Int {
+    if counted[newer].log.events.has(n) or sources[newer].log.events.has(n) {
+      not counted[older].log.events.has(n)
+    }
+  }
+
+  claim every n, version in sources[newer].log.events {
+    if sources[older].log.events.get(n) is some(other) and other != version {
+      not counted[newer].is_read() and not counted[older].is_read()
+    }
+  }
+}

@@ -116,3 +116,36 @@ test "however stations are renamed, a settled driver has paid just what they did
     }
   }
 }
+
+// ## One station whose events change as it's renamed
+
+// What a name's log has after its first event, which is the same under every name.
+type Version = Int where 1 <= it <= 2
+type LaterEvents = List<Version?> where it.size <= 2
+type Renames = List<(Name, LaterEvents)> where it.size <= 4
+
+test "however a station is renamed, each number counts once, as its newest name has it" (
+  renames: Renames,
+) {
+  var terms = Terms { rates: usual_rates, devices: [] }
+  var amounts = Map<Text, List<Int?>>(), newest = Map<Int, Int>(), versions = Set<(Int, Int)>()
+  for (name, later_events) in renames {
+    listed = [Device { ..north_pay, name: name.name }]
+    terms = terms.for_rerun(listed)
+
+    // A name that comes back into use keeps the log that it had.
+    log = amounts.get_or_insert(name.name, [some(1)] + later_events.map(v => v.map(n => Int(n))))
+    for at, amount in log {
+      cents = amount else continue
+      newest[at + 1] = cents
+      versions.add((at + 1, cents))
+    }
+
+    counted =
+      count_once(terms.devices.map(device => payments(device, amounts[device.name])), listed)
+    events = counted.flat_map(source => source.log.events.values())
+    expect events.size == newest.size
+    expect events.all(event => event.cents == newest[event.number])
+    if versions.size > newest.size { expect counted.count(source => source.is_in_doubt) >= 2 }
+  }
+}
