@@ -1,7 +1,9 @@
 # Notes
 
 ## Open questions
-None.
+- After terms.json is removed, listing a renamed device's old name beside its new one makes them two devices,
+  as for any names that are listed together. If their logs differ, both then count in full, though rule 15
+  held until then. README.md warns of it. Should such logs be held even when the names are listed together?
 
 ## Rules that must always hold
 1. Nobody is marked underpaid while a device that could hold their payment or discount is unread,
@@ -12,7 +14,8 @@ None.
 4. A settled visit doesn't change when a missing device is finally read, so long as the decisions stay
    the same and that device wasn't given up.
 5. No visit and no cent that was read goes missing: whatever is decided, each is in exactly one of the
-   two lists. Only a passage that the office drops is left out.
+   two lists. Only a passage that the office drops is left out, or an event that a renamed device has
+   another version of under its newer name.
 6. A dead or slow device never holds up the reading of the others, or keeps the asking past the cutoff.
    That takes a connection for each device, so the hard limit on open files has to be above their number.
 7. No fee is worked out from an entry or exit with a bad time. Its ticket's payments stay in the held list
@@ -25,6 +28,7 @@ None.
 12. The re-entry fee makes no difference to how a ticket with just one visit is settled or held.
 13. Removing terms.json alone never turns a given-up device's write-offs into debts.
 14. A malformed event never costs its page's others, and its device is unread until it comes right.
+15. Once an identical event is read under a device's old and new names, no number counts twice.
 
 Rules 1 and 4 take the site file's word for which devices are a lot's.
 
@@ -90,7 +94,9 @@ Rules 1 and 4 take the site file's word for which devices are a lot's.
   given up. If nothing was read under an old name, the day waits for it until it's given up or terms.json
   is removed. And a device that answers under a dead one's name is noticed only if one of its events is
   read under both names.
-- A renamed device's old name is no longer waited for once its whole log is read under the new one.
+- A renamed device's old name is no longer waited for once its whole log is read, unchanged, under the new one.
+- Of two names, the newer is the one that was in the site file last, even if the day had used it before.
+  With three or more names, each pair's logs are compared by themselves.
 - Terms that were saved before `possible_old_names` was added know of no renames. So a day that had a
   rename then is held on its next run, until the old name's log and terms.json are removed.
 - The limit of 200 characters is only on the site file, so saved books with a longer name still open. If
@@ -108,7 +114,7 @@ Rules 1 and 4 take the site file's word for which devices are a lot's.
 - Kept decisions that are damaged or are another day's stop the run with 3, unless it's given a new set.
 - A drop has to match a logged passage, and not one that's added.
 - A given-up device's lots include any whose tickets it has logged. A device whose log may be another's
-  counts as unread, so it can be given up. If a given-up name's whole log is then read under a new name,
+  counts as unread, so it can be given up. If a given-up name's whole log is then read unchanged under a new name,
   it's read after all, and its row becomes unused.
 - When terms.json is missing, a kept `give_up` has to name a listed device even if the row was unused. An
   incomplete lot is reported first, with 2. If the kept decisions are damaged, a new set replaces them

@@ -177,6 +177,11 @@ what it shows.
 Replace its name in the site file with one that the day hasn't used, and run again. Once its log has
 been read under the new name, the run says that the two have the same log, and counts it once.
 
+If the two logs have an identical event but differ on another number, both names count as unread, with `its
+log may be another device's`. Each number counts once, as the newer name has it, even once both are given up.
+To go by the new log alone, remove the old one and terms.json. Don't list both names, which makes them two
+devices. **Logs with no identical event can't be told from two devices', and both count in full.**
+
 Names that were ever in the site file together are two devices'. If they have the same log, both count
 as unread, since one of those devices may never have answered. If the names were mixed up, put them
 right and remove both logs. If there's really just one device, take the wrong name out of the site file,
@@ -243,10 +248,12 @@ logged one of its tickets.
   out, and refusing a page that names another device or day, are only tested.
 - A device's log holds only events of its kind, or of a kind that the day's earlier runs listed it as. A
   saved log that names another device or day is never taken.
-- Two logs are *the same* if they share an event and differ on none. They also have to be equally long,
-  unless one device may be the other renamed. An event that's in both then counts just once.
-- Any other log counts in full. So if a renamed device has changed even one event, all that was read under
-  both names counts twice.
+- Two logs are *the same* if they have an identical event, and one device may be the other renamed. Otherwise
+  they also have to be equally long, and differ on no number. A number that's in both then counts just once,
+  and not as the one that's later in the day's terms has it. That this is the older name is only tested.
+- If an old name's and a new name's logs are the same but differ on some number, neither counts as read.
+- Any other log counts in full. No event is left out unless it, or a renamed device's other version of it, is
+  in another log.
 - If two different devices have the same log, neither counts as read. A rerun never takes names that were
   listed together for one renamed device.
 - A device that's still in the site file is never taken as read because another is.

@@ -192,7 +192,10 @@ fn read_devices(
 fn warn_of_repeats(collected: [Source]) {
   for at, source in collected {
     earlier = collected[..at]
-    first = earlier.first_where(other => repeats.is_repeat(source, other)) else continue
+    first = earlier.first_where(other => {
+      repeats.is_repeat(source, other) and repeats.agree(source.log, other.log)
+    }) else continue
+
     names = "{first.device.name} and {source.device.name}"
     io.print_error("closeout: {names} have the same log, and its events are counted once")
   }

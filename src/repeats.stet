@@ -4,30 +4,38 @@ import ./devices { Device }
 import ./logs { Event, Log }
 import ./sources { Source }
 
-// Whether these could be two readings of one log. A closed log never changes, so two that differ
-// on any number are two devices', even if they happen to agree on another. So are two of different
-// lengths, unless there may have been a rename, where a wrong guess would count events twice.
+// Whether these could be two readings of one log. Names that were listed together are two devices',
+// so their logs have to be alike in every way. Where there may have been a rename, a wrong guess
+// would count events twice, so one identical event is enough.
 pub fn is_repeat(source: Source, other: Source) -> Bool {
   claim result
-    == (agree(source.log, other.log)
-      and (source.log.extent?.total_events == other.log.extent?.total_events
-        or source.device.may_be_renamed(other.device)))
+    == (share_an_event(source.log, other.log)
+      and (source.device.may_be_renamed(other.device) or not differ(source.log, other.log)))
 
-  is_as_long = source.log.extent?.total_events == other.log.extent?.total_events
-  if not is_as_long and not source.device.may_be_renamed(other.device) { return false }
+  is_alike = source.device.may_be_renamed(other.device)
+    or (source.log.extent?.total_events == other.log.extent?.total_events
+      and agree(source.log, other.log))
 
-  (every number, event in source.log.events { (other.log.events.get(number) else event) == event })
-    and any number, _ in source.log.events { other.log.events.has(number) }
+  is_alike and any number, event in source.log.events { other.log.events.get(number) == event }
 }
 
-spec fn agree(log: Log, other: Log) -> Bool {
-  (any n: Int { log.events.has(n) and other.events.has(n) }) and every n: Int {
-    if log.events.has(n) and other.events.has(n) { log.events[n] == other.events[n] }
+spec fn share_an_event(log: Log, other: Log) -> Bool {
+  any n: Int {
+    log.events.has(n) and other.events.has(n) and log.events[n] == other.events[n]
   }
 }
 
-// Leaves each repeated event in only the first log that has it. `listed` is today's site file, and
-// its devices have to come first for a renamed device to be recognized.
+// Whether each number that's in both logs has the same event.
+pub fn agree(log: Log, other: Log) -> Bool {
+  claim result == every n: Int {
+    if log.events.has(n) and other.events.has(n) { log.events[n] == other.events[n] }
+  }
+
+  every number, event in log.events { (other.events.get(number) else event) == event }
+}
+
+// Leaves each repeated number in only the first log that has it. The sources have to be in the
+// order of the day's terms, which has a device's newer name first. `listed` is today's site file.
 pub fn count_once(take sources: List<Source>, listed: [Device]) -> List<Source> {
   claim result.size == old sources.size
   claim every at in 0..result.size {
@@ -54,13 +62,13 @@ pub fn count_once(take sources: List<Source>, listed: [Device]) -> List<Source> 
   sources
 }
 
-// Whether this log was also read under the name of what's known to be another device. One of the
-// two is then still unread, and there's no telling which.
+// Whether this log was also read under the name of what's known to be another device, or in another
+// version. One of the two is then still unread or wrong, and there's no telling which.
 fn is_mixed_up(source: Source, sources: [Source]) -> Bool {
   sources.any(other => {
     other.device.name != source.device.name
-      and not source.device.may_be_renamed(other.device)
       and is_repeat(source, other)
+      and not (source.device.may_be_renamed(other.device) and agree(source.log, other.log))
   })
 }
 
@@ -95,7 +103,7 @@ fn is_renamed(source: Source, other: Source, listed: [Device]) -> Bool {
     and other.log.extent?.total_events == source.log.extent?.total_events
 }
 
-// `kept` has just those events of `whole` that no earlier reading of the same log has.
+// `kept` has just those numbers of `whole` that no earlier reading of the same log has.
 pub spec fn is_trimmed(kept: Source, whole: Source, earlier: [Source], listed: [Device]) -> Bool {
   kept.device == whole.device
     and kept.is_given_up == whole.is_given_up
@@ -112,7 +120,8 @@ pub spec fn is_trimmed(kept: Source, whole: Source, earlier: [Source], listed: [
       }
 }
 
-// No event is lost, and none of a log that was read under two names is counted under both.
+// No event is lost, unless a newer name has another version of it. And none of a log that was read
+// under two names is counted under both.
 pub proof fn each_event_counts_once(
   sources: List<Source>,
   listed: [Device],
@@ -122,7 +131,11 @@ pub proof fn each_event_counts_once(
   require 0 <= at < sources.size and sources[at].log.events.get(event.number) == event
 
   spec counted = count_once(sources, listed)
-  claim any kept in counted { kept.log.events.get(event.number) == event }
+  claim (any kept in counted { kept.log.events.get(event.number) == event })
+    or any older in 0..sources.size {
+      any newer in sources[..older] { is_replaced(event, sources[older], newer) }
+    }
+
   claim every earlier in 0..at {
     if is_repeat(sources[at], sources[earlier]) {
       not (counted[earlier].log.events.has(event.number)
@@ -134,12 +147,23 @@ pub proof fn each_event_counts_once(
   if sources.find_where(source => source.log.events.get(event.number) == event) is some(first) {
     prove every other in sources[..first] { other.log.events.get(event.number) != event }
     prove every other in sources[..first] {
-      not (is_repeat(sources[first], other) and other.log.events.has(event.number))
+      if is_repeat(sources[first], other) and other.log.events.has(event.number) {
+        is_replaced(event, sources[first], other)
+      }
     }
 
     prove is_trimmed(counted[first], sources[first], sources[..first], listed)
     prove counted[first].log.events.get(event.number) == event
+      or any newer in sources[..first] { is_replaced(event, sources[first], newer) }
   }
+}
+
+spec fn is_replaced(event: Event, older: Source, newer: Source) -> Bool {
+  older.device.may_be_renamed(newer.device)
+    and share_an_event(older.log, newer.log)
+    and older.log.events.get(event.number) == event
+    and newer.log.events.get(event.number) is some(version)
+    and version != event
 }
 
 // A device whose log can be told from every other device's keeps all of it, and isn't waited for
@@ -148,6 +172,7 @@ pub proof fn own_log_counts_in_full(sources: List<Source>, listed: [Device], at:
   require 0 <= at < sources.size
   require every other_at, other in sources {
     other_at == at
+      or not share_an_event(sources[at].log, other.log)
       or (not sources[at].device.may_be_renamed(other.device)
         and differ(sources[at].log, other.log))
   }

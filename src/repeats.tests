@@ -41,8 +41,14 @@ test "of two listed devices with the same log, neither is read, even after one h
   expect counted([1, 2], [1, 2], [pay2]) == [([1, 2], false), ([], false)]
 }
 
-test "two logs that differ both count in full, even where they agree" {
-  expect counted([1, 2], [1, 3], [renamed]) == [([1, 2], true), ([1, 2], true)]
+test "an old name and a new one that agree only in part are unread, and the new one's counts" {
+  expect counted([1, 2], [1, 3], [renamed]) == [([1, 2], false), ([], false)]
+  expect counted([1, 2], [1, 3, 4], [renamed]) == [([1, 2], false), ([3], false)]
+}
+
+test "any other two logs that differ both count in full, even where they agree" {
+  expect counted([1, 2], [2, 1], [renamed]) == [([1, 2], true), ([1, 2], true)]
+  expect counted([1, 2], [1, 3], [pay2, north_pay]) == [([1, 2], true), ([1, 2], true)]
   expect counted([], [], [pay2, north_pay]) == [([], true), ([], true)]
   expect counted([1], [1, 2], [pay2, north_pay]) == [([1], true), ([1, 2], true)]
 }
