@@ -1,6 +1,9 @@
 # Notes
 
 ## Open questions
+- Connecting should get up to a minute, but Stet ends any TLS handshake after 25 seconds, and has no setting
+  to lift that. So an https device that needs longer for its handshake alone is still never read. Is any that
+  slow?
 - After terms.json is removed, listing a renamed device's old name beside its new one makes them two devices,
   as for any names that are listed together. If their logs differ, both then count in full, though rule 15
   held until then. README.md warns of it. Should such logs be held even when the names are listed together?
@@ -72,7 +75,8 @@ Rules 1 and 4 take the site file's word for which devices are a lot's.
   that lot's own, and the lot waits for it too. Nothing foretells the first such event, so it can change
   or hold a visit that was settled.
 - A call gets twice as long as the device's last answer or timeout took, but at least 10 seconds and at
-  most a minute. The pause after a failure grows to 5 seconds. There's none after a page that brought new events.
+  most a minute. Connecting may take all of that. The pause after a failure grows to 5 seconds, and there's
+  none after a page that brought new events.
 - No other page of a device is asked for until its page 1 has come.
 - A device's missing pages take turns, and a rerun goes on from where the last run stopped. A page that the
   cutoff ended keeps its turn, unless it was that run's first.

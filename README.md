@@ -277,6 +277,8 @@ logged one of its tickets.
   failing disks, and a site file that changes between runs.
 - That the rates and devices are taken from the site file as they're written there.
 - Fetching, the cutoff and the exit codes, and that a slow device doesn't hold up the others.
+- That connecting gets the same growing time as an answer, up to a minute. Stet limits the TLS handshake
+  within that to 25 seconds. test/slow_connections.py reads a station whose handshake takes 12.
 - That reruns come to every missing page. Bad pages and short cutoffs are generated.
 - That just a page's malformed events are left out, and that second 60 is read as 59. Flawed logs and times
   are generated.

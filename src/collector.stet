@@ -11,7 +11,7 @@ import ./pages { Page }
 import ./sources { Source }
 
 // A page didn't come whole, and has to be asked for again.
-type Setback = timed_out | failed(Text) | malformed(Text)
+type Setback = timed_out(is_connected: Bool) | failed(Text) | malformed(Text)
 
 const first_timeout = 10s
 const longest_timeout = 1m  // Or one call that hangs could last past the device's recovery.
@@ -43,8 +43,9 @@ pub fn pull(edit source: Source, address: web.Site, day: time.Date, books: Books
 
     page = source.log.due_page() else break
     (asked_at, had) = (Clock.monotonic(), source.log.events.size)
+    api = web.Client { site: address, timeout, network: web.Network { connect_timeout: timeout } }
     var setback: Setback? = none
-    pull_page(edit source, web.Client { site: address, timeout }, day, page) catch e { setback = e }
+    pull_page(edit source, api, day, page) catch e { setback = e }
     if setback is not none and tasks.is_canceled() {
       // A call that the cutoff ended says less than the last one that the device failed.
       problem = problem else "page {page}: no answer yet"
@@ -64,8 +65,10 @@ pub fn pull(edit source: Source, address: web.Site, day: time.Date, books: Books
         timeout = min(max((Clock.monotonic() - asked_at) * 2, first_timeout), longest_timeout)
         continue
       }
-      some(:timed_out) => {
-        problem = "page {page}: no answer in {timeout}"
+      some(:timed_out(is_connected)) => {
+        // Stet ends a TLS handshake after 25 seconds, so connecting may not have had all this time.
+        reason = if is_connected { "no answer in {timeout}" } else { "connecting took too long" }
+        problem = "page {page}: {reason}"
 
         // A device on a slow line would never be read if it always got the same time.
         timeout = min(timeout * 2, longest_timeout)
@@ -119,7 +122,10 @@ fn fetch(api: web.Client, day: time.Date, number: Int) -> Page {
       fail Setback.failed("{e}")
     }
     :response(response) => fail Setback.failed("status {response.status}")
-    :timed_out | :truncated(_, :timed_out | :stalled | :out_of_time) => fail Setback.timed_out
+    :not_sent(:timed_out) => fail Setback.timed_out(is_connected: false)
+    :timed_out | :truncated(_, :timed_out | :stalled | :out_of_time) => {
+      fail Setback.timed_out(is_connected: true)
+    }
     other => fail Setback.failed(other.describe())
   }
 }
