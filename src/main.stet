@@ -193,7 +193,7 @@ fn warn_of_repeats(collected: [Source]) {
   for at, source in collected {
     earlier = collected[..at]
     first = earlier.first_where(other => {
-      repeats.is_repeat(source, other) and repeats.agree(source.log, other.log)
+      repeats.agree(source.log, other.log) and repeats.is_repeat(source, other)
     }) else continue
 
     names = "{first.device.name} and {source.device.name}"

@@ -1,6 +1,6 @@
 // Finds a log that has been read under two names, as a renamed device's is. A page says nothing
 // else of who sent it, so such a log is known by its events.
-import ./devices { Device }
+import ./devices { Device, Kind }
 import ./logs { Event, Log }
 import ./sources { Source }
 
@@ -11,6 +11,11 @@ pub fn is_repeat(source: Source, other: Source) -> Bool {
   claim result
     == (share_an_event(source.log, other.log)
       and (source.device.may_be_renamed(other.device) or not differ(source.log, other.log)))
+
+  // This spares most of the searching once many devices have been renamed.
+  if not Kind.all.any(kind => source.device.may_be(kind) and other.device.may_be(kind)) {
+    return false
+  }
 
   is_alike = source.device.may_be_renamed(other.device)
     or (source.log.extent?.total_events == other.log.extent?.total_events

@@ -1,4 +1,4 @@
-import ./devices { Action, Kind }
+import ./devices { Action }
 import ./logs { Event, Extent, Number }
 import ./samples { day, hour, north_pay, usual_rates }
 import ./settlement
