@@ -94,10 +94,10 @@ Rules 1 and 4 take the site file's word for which devices are a lot's.
 - A device whose kind changes between a day's runs counts as each of those kinds. It's waited for as
   any of them would be, and may log any of their events.
 - The devices have no serial numbers, so a renamed device is known by its events. The owner accepts the
-  three gaps that this leaves. Two real devices with wholly identical logs hold their lots until both are
-  given up. If nothing was read under an old name, the day waits for it until it's given up or terms.json
-  is removed. And a device that answers under a dead one's name is noticed only if one of its events is
-  read under both names.
+  gaps that this leaves. Logs with no identical event both count in full. Two real devices with
+  wholly identical logs hold their lots until both are given up. If nothing was read under an old name, the
+  day waits for it until it's given up or terms.json is removed. And a device that answers under a dead one's
+  name is noticed only if one of its events is read under both names.
 - A renamed device's old name is no longer waited for once its whole log is read, unchanged, under the new one.
 - Of two names, the newer is the one that was in the site file last, even if the day had used it before.
   With three or more names, each pair's logs are compared by themselves.

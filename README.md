@@ -6,12 +6,11 @@ device could change. The others are held, each with the devices that it's waitin
 
     closeout DAY --site FILE --books FOLDER [--cutoff 10m] [--decisions FILE]
 
-Run it again for the same day to settle what was held. It asks only for what it lacks, going on from
-the page where it left off, and it's safe to stop at any point.
-It exits with 0 if every device was read or given up, 1 if some weren't, 2 for a
-mistake in the command, the site file or the decisions, and 3 if the books are damaged, can't be written
-or are in use. If the lists were saved but the summary can't be printed, it exits with 101, or 141 for a
-closed pipe.
+Run it again for the same day to settle what was held. It asks only for what it lacks, going on from the
+page where it left off, and it's safe to stop at any point. It exits with 0 if every device was read or
+given up, 1 if some weren't, 2 for a mistake in the command, the site file or the decisions, and 3 if the
+books are damaged, can't be written, are in use or need a device that's no longer listed. If the lists were
+saved but the summary can't be printed, it exits with 101, or 141 for a closed pipe.
 
 ## Try it
 
@@ -300,6 +299,7 @@ logged one of its tickets.
 - test/busy_day.py closes 50,000 tickets from 120 devices over real HTTP. By hand, a day of 500,000
   took about 3 seconds and 750 MB to settle from its saved logs. test/decided_day.py finishes 50,000
   tickets by 100,000 decisions. By hand, ten times that took about 4 seconds and 1.1 GB.
+  test/many_stations.py reruns 600 unread devices under a limit of 1,024 open files.
 
 ## What's checked as it runs
 

@@ -5,11 +5,11 @@ import json { Json }
 import time
 import ./decisions { Sheet }
 import ./devices { Device, DeviceName }
-import ./write_offs { GivenUp }
 import ./logs { Log }
 import ./reports
 import ./sources { Source }
 import ./terms { Terms, check_lots, is_complete, names_differ }
+import ./write_offs { GivenUp }
 
 // While this is open, no other run can open the same day.
 pub type Books { folder: Path, day: time.Date, lock: io.Lock }

@@ -11,13 +11,13 @@ import time
 import ./books { Books }
 import ./collector { Saves }
 import ./decisions { Decision, Sheet }
-import ./write_offs { GivenUp }
 import ./repeats
 import ./reports
 import ./settlement
 import ./site { Site }
 import ./sources { Source }
 import ./terms { IncompleteLots, Terms }
+import ./write_offs { GivenUp }
 
 // Collects a day's logs from the devices, and settles the visits that no missing device could
 // change.

@@ -1986,7 +1986,8 @@ test "a device that never answers is asked only now and then, and gets no log" {
   })
 }
 
-// A slow page takes most of the shortest cutoff, so it may be the one that a run is cut off in.
+// A page with no `response` is good. A slow one takes most of the shortest cutoff, so it may be the
+// one that a run is cut off in.
 table Answer | response: FakeResponse? | delay_ms: Int {
   prompt     | none                    | 0
   slow       | none                    | 1500
