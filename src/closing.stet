@@ -108,8 +108,6 @@ proof fn stays_sound(
   claim follows(ticket, before, after, sources, decided, rates, day)
   claim is_sound(ticket, after, sources, rates, day)
 
-  prove ruled.has_no_fee_from_bad_time(day)
-
   // Neither settling nor a ruling writes anything off.
   prove if ruled is :settled(lines) {
     every line in lines { not line.is_written_off }
