@@ -63,8 +63,8 @@ Rules 1 and 4 take the site file's word for which devices are a lot's.
 - Of the reasons to hold a ticket, `unknown_lot` comes first, then `waiting`, then `bad_time`, and then
   those for passages that don't pair up.
 - A page is refused whole and asked for again if it isn't JSON, is malformed outside its events, is another
-  device's, day's or kind's, contradicts what was read, or is over 16 MiB. A number past `total_events` is a
-  contradiction, even on a malformed event.
+  device's, day's or kind's, contradicts what was read, or is over 16 MiB. A malformed event that's numbered past
+  `total_events` is a contradiction only if the page has all of its own events too.
 - An amount over $1,000,000 is malformed. A malformed event has come right once its number is read, from any
   page. One with no usable number holds its device only while some number is missing.
 - The summary says why an event is malformed only in a run that has asked for it.

@@ -6,7 +6,7 @@ import tasks
 import time
 import web
 import ./books { Books }
-import ./logs { Log }
+import ./logs { Contradiction, Log, Number }
 import ./pages { Page }
 import ./sources { Source }
 
@@ -101,10 +101,14 @@ fn save(books: Books, source: Source) {
   tasks.uncanceled(forever, () => semaphore.with_permit(Saves, () => books.save_log(source)))
 }
 
-fn pull_page(edit source: Source, api: web.Client, day: time.Date, number: Int) {
+fn pull_page(edit source: Source, api: web.Client, day: time.Date, number: Number) {
   page = fetch(api, day, number)
   if page.device != source.device.name or page.day != day {
     fail Setback.failed("it's the log of {json.quote(page.device)} for {page.day}")
+  }
+
+  if page.surplus(number) is some(surplus) {
+    fail Setback.failed("{Contradiction.past_the_end(surplus)}")
   }
 
   source.add(page.extent, page.events) catch e { fail Setback.failed("{e}") }

@@ -1948,6 +1948,19 @@ test "a malformed event is asked for again in the same run, and its cause goes o
   })
 }
 
+test "a malformed event that's past the end is a contradiction only if it leaves no gap" {
+  with_site(() => {
+    payments = paying_day(2, page_size: 50)
+    whole = Peers.scripted[(north_pay.name, 1)].body
+    Peers.script(north_pay, 1, FakeResponse { body: whole.replace("]", `,{"number":3}]`) })
+    expect close().stdout.contains("nothing was read (page 1: event 3 is past total_events)")
+
+    serve_pages(north_pay, [payments[0], `{"number":3}`], 50)
+    expect close().stdout.contains("missing events 2 (page 1: event 3: ")
+    expect give_up_station().exit_code == 0 and statuses() == ["paid", "written_off"]
+  })
+}
+
 test "a malformed repeat of an event that has been read costs nothing" {
   with_site(() => {
     break_page("north-pay", 2, page_body(north_pay, 2).replace(`"cents":150`, `"cents":-150`))

@@ -3,7 +3,7 @@
 import json { Json, RawJson }
 import time
 import ./devices { Action }
-import ./logs { Contradiction, Count, Event, Extent, Number }
+import ./logs { Count, Event, Extent, Number }
 import ./rates { Cents }
 
 pub data Page {
@@ -46,11 +46,6 @@ pub fn parse(body: [u8]) -> Page {
   var events = List<Event>(), malformed = Set<Malformed>()
   for written in sent.events {
     event = parse_event(written) catch flaw {
-      // The log would look whole without this event, though it may be a payment.
-      if flaw.number is some(number) and number > sent.total_events {
-        fail Contradiction.past_the_end(number)
-      }
-
       malformed.add(flaw)
       continue
     }
@@ -60,6 +55,17 @@ pub fn parse(body: [u8]) -> Page {
 
   extent = Extent { total_events: sent.total_events, page_size: sent.page_size }
   Page { device: sent.device, day: sent.day, extent, events, malformed }
+}
+
+// The number of a malformed event that's past the end of the log, if this page has all of its own
+// events too. That leaves no gap, so the log would look whole, though the event may be a payment.
+pub fn Page.surplus(self, page: Number) -> Number? {
+  Extent { total_events, page_size } = @extent
+  past_the_end = @malformed.filter_map(flaw => flaw.number).filter(number => number > total_events)
+  surplus = try past_the_end.first()
+  numbers = Set.of(@events.map(event => Int(event.number)))
+  (first, last) = ((page - 1) * page_size + 1, min(page * page_size, total_events))
+  if every number in first..=last { numbers.has(number) } { surplus } else { none }
 }
 
 fn parse_event(written: RawJson) -> Event {

@@ -14,10 +14,6 @@ test "whatever JSON stands in an event's place, the page's other events are read
   expect page.events == parse(page_of([first_entry])).events and page.malformed.size == 1
 }
 
-test "a malformed event that's past the end is still a contradiction" {
-  expect parse(page_of([first_entry, `{"number":3}`])) fails Contradiction.past_the_end(3)
-}
-
 test "only a time's seconds may be 60" {
   written = each(
     "2027-01-06T08:60:00Z",
