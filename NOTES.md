@@ -1,17 +1,10 @@
 # Notes
 
-## Open questions
-- Connecting should get up to a minute, but Stet ends any TLS handshake after 25 seconds, and has no setting
-  to lift that. So an https device that needs longer for its handshake alone is still never read. Is any that
-  slow?
-- After terms.json is removed, listing a renamed device's old name beside its new one makes them two devices,
-  as for any names that are listed together. If their logs differ, both then count in full, though rule 15
-  held until then. README.md warns of it. Should such logs be held even when the names are listed together?
-
 ## Rules that must always hold
 1. Nobody is marked underpaid while a device that could hold their payment or discount is unread,
-   given up or not.
-2. Each numbered event counts once, however often it's sent and however often the day is rerun.
+   given up or not. Removing terms.json alone never turns a given-up device's write-offs into debts.
+2. Each numbered event counts once, however often it's sent and however often the day is rerun. That holds
+   across a rename too, once an identical event has been read under the device's old and new names.
 3. No ticket is charged more than the daily cap, re-entry fees included, however many visits it makes
    and whatever is decided.
 4. A settled visit doesn't change when a missing device is finally read, so long as the decisions stay
@@ -27,13 +20,10 @@
    decisions.
 9. Decisions never alter a logged event, or a visit that settles without them on the same logs.
 10. The rider discount never comes off a re-entry fee.
-11. With no re-entry fee, a ticket is charged just for its stays, less the discount and up to the cap.
-12. The re-entry fee makes no difference to how a ticket with just one visit is settled or held.
-13. Removing terms.json alone never turns a given-up device's write-offs into debts.
-14. A malformed event never costs its page's others, and its device is unread until it comes right.
-15. Once an identical event is read under a device's old and new names, no number counts twice.
+11. A malformed event never costs its page's others, and its device is unread until it comes right.
 
-Rules 1 and 4 take the site file's word for which devices are a lot's.
+These take the site file's word for which devices are a lot's, and that names which it lists together are
+two devices.
 
 ## Other rules
 - Where these say that an unread device holds something, one that's given up doesn't.

@@ -186,6 +186,22 @@ as unread, since one of those devices may never have answered. If the names were
 right and remove both logs. If there's really just one device, take the wrong name out of the site file,
 and remove its log and terms.json.
 
+## Limits
+
+- A TLS handshake has 25 seconds at most, so an https device that needs longer is never read.
+- Names that are listed together are two devices. If you list a renamed device's old name beside its new
+  one, and their logs differ, both count in full.
+- A driver who paid can be `underpaid` if a station served an empty log before closing its day or logged a
+  blank ticket, or if a gate's clock is a day slow.
+- Adding a device and rerunning a closed day holds its lots until it's read or given up.
+- Accepting an overnight car forgives its earlier stays that day. Dropping its evening entry charges them,
+  and works on a second night too.
+- If a ticket has two entries, or two exits, at one moment, only one can be dropped.
+- A spreadsheet may rewrite the day as `1/6/2027`, which is refused. Keep that column as text.
+- `"events": null` is malformed, and so is `"cents": 0` on an entry.
+- Memory grows with held tickets times unread devices. A day with 50,000 and 100 took 1.1 GB.
+- Renaming 1,000 devices took a run from under a second to 8 seconds.
+
 ## What's proved
 
 These hold whatever the logs and the rates are. They start from the site file, the decisions and the logs as
