@@ -11,93 +11,14 @@ import ./devices { Action, Device, Kind }
 import ./logs { Event, Extent }
 import ./samples { bus, hour, north_in, north_out, north_pay, usual_rates }
 import ./rates
+import ./scenes/fake_devices {
+  FakeDevices, all_settled, event_json, gates, hang, none_held, pay2, rear_door, roster,
+  server_error, spare_in, spare_out, spare_pay,
+}
 import ./terms { Terms }
 
 with scenarios
-
-// ## The fake devices
-
-const roster: List<Device> = [north_in, north_out, north_pay, bus]
-
-// This is north-pay under another name.
-const pay2 = Device { ..north_pay, name: "pay2" }
-
-const rear_door = Device { ..bus, name: "rear-door" }
-
-// Nobody uses these. They keep a lot complete while a test moves or drops its other devices.
-const spare_in = Device { ..north_in, name: "spare-in" }
-const spare_out = Device { ..north_out, name: "spare-out" }
-const spare_pay = Device { ..north_pay, name: "spare-pay" }
-
-// north-1 is a rider who stays for three hours and pays in two parts. north-2 stays for two and
-// pays for one. north-3 is a rider who stays all day and pays the cap.
-table true_log(device: Str) -> List<(Int, Text, Int?)> {
-  "north-in"                               => [(6, "north-3", none), (8, "north-1", none), (9, "north-2", none)]
-  "north-out"                              => [(11, "north-1", none), (11, "north-2", none), (18, "north-3", none)]
-  "north-pay" or "pay2"                    => [
-    (10, "north-1", 100),
-    (10, "north-2", 150),
-    (11, "north-1", 50),
-    (17, "north-3", 500),
-    (18, "north-3", 300),
-  ]
-  "spare-in" or "spare-out" or "spare-pay" => []
-  else                                     => [(7, "north-3", none), (8, "north-1", none)]
-}
-
-const all_settled = """
-  ticket,entered,exited,fee_cents,charged_cents,paid_cents,status
-  north-1,2027-01-06T08:00:00.000Z,2027-01-06T11:00:00.000Z,450,150,150,paid
-  north-2,2027-01-06T09:00:00.000Z,2027-01-06T11:00:00.000Z,300,300,150,underpaid
-  north-3,2027-01-06T06:00:00.000Z,2027-01-06T18:00:00.000Z,1800,800,800,paid
-
-  """
-const none_held = "ticket,entered,exited,paid_cents,reason,waiting_for\n"
-
-// A page has two events, and repeats the last one of the page before.
-fn page_body(device: Device, page: Int) -> Text {
-  log = true_log(device.name)
-  var events = List<Text>()
-  for at in max(page * 2 - 3, 0)..min(page * 2, log.size) {
-    (hours, ticket, cents) = log[at]
-    event = Event {
-      number: at + 1,
-      at: hour(hours),
-      ticket,
-      action: device.kind.records,
-      cents: cents.map(n => rates.Cents(n)),
-    }
-
-    events.push(json.encode(event))
-  }
-
-  json.object()
-    .put("device", device.name)
-    .put("day", "2027-01-06")
-    .put("total_events", log.size)
-    .put("page_size", 2)
-    .raw_list("events", events)
-    .finish()
-}
-
-// `scripted` has the responses that take the place of a true page, by device and page.
-shared type FakeDevices { scripted: Map<(Text, Int), FakeResponse> = Map() }
-
-fn FakeDevices.script(edit self, device: Device, page: Int, take response: FakeResponse) {
-  @scripted[(device.name, page)] = response
-}
-
-FakeDevices is Peers {
-  fn respond(edit self, request: PeerRequest) -> FakeResponse {
-    known = roster + [pay2, rear_door, spare_in, spare_out, spare_pay]
-    device = known.first_where(device => device.name == request.peer) else panic("it's listed")
-    ["GET", "2027-01-06", page] = request.route else return FakeResponse { status: 404 }
-    number = page.to_int() else panic("a page is a number")
-    @scripted.get((device.name, number)) else FakeResponse { body: page_body(device, number) }
-  }
-}
-
-with Peers = FakeDevices {}
+with Peers = FakeDevices()
 
 // ## Running the tool
 
@@ -116,6 +37,7 @@ fn site_file(listed: [Device] = roster) -> Text {
 
 fn with_site(scene: fn()) {
   scenarios.run(main, autostart: false, files: [("site.json", site_file().bytes)], scene)
+  Peers.expect_all_asked()
 }
 
 fn command(cutoff: Str = "30s") -> Text {
@@ -137,11 +59,6 @@ fn awaited() -> List<Text> {
   rows(held()).map(row => {
     "{row.cut(',').0}: {row.cut_last(',').1 else panic("a row has commas")}"
   })
-}
-
-fn break_page(device: Str, page: Int, body: Text? = none) {
-  response: scenarios.PeerResponse = if body is none { :status(500) } else { :ok }
-  set_peer_behavior(device, Behavior { path: "/2027-01-06/{page}", response, body })
 }
 
 // ## Collecting
@@ -219,7 +136,7 @@ test "a device that hangs for most of the run is read when it recovers" {
 
 test "a page that never comes doesn't hide the ones behind it" {
   with_site(() => {
-    break_page("north-pay", 2)
+    Peers.replace_page(north_pay, 2, server_error)
     expect close().stdout.ends_with("Unread: north-pay: missing events 3 (page 2: status 500)\n")
     expect awaited() == ["north-1: north-pay", "north-2: north-pay", "north-3: north-pay"]
   })
@@ -227,12 +144,12 @@ test "a page that never comes doesn't hide the ones behind it" {
 
 test "a gap is asked for again until it's filled" {
   with_site(() => {
-    break_page("north-pay", 2)
+    Peers.replace_page(north_pay, 2, server_error)
     (result, _) = tasks.all(
       () => close(),
       () => {
         _ = tasks.sleep(20s)
-        set_peer_behavior("north-pay", Behavior {})
+        Peers.restore_pages()
       },
     )
     expect result.exit_code == 0 and settled() == all_settled
@@ -253,7 +170,7 @@ table Damage   | before: Str             | after: Str         | complaint: Str {
 test "a page that can't be trusted leaves its device unread" {
   damage = each(Damage.all)
   with_site(() => {
-    break_page("north-pay", 2, page_body(north_pay, 2).replace(damage.before, damage.after))
+    Peers.alter_page(north_pay, 2, damage.before, damage.after)
     result = close()
     expect result.exit_code == 1 and result.stdout.contains(damage.complaint)
     expect awaited().size == 3
@@ -262,7 +179,7 @@ test "a page that can't be trusted leaves its device unread" {
 
 test "a device that answers with the wrong page isn't taken as read" {
   with_site(() => {
-    break_page("north-pay", 2, page_body(north_pay, 1))
+    Peers.replace_page(north_pay, 2, FakeResponse { body: Peers.page_body(north_pay, 1) })
     expect close().stdout.contains("missing events 3 (page 2: some of its events were left out)")
   })
 }
@@ -286,10 +203,10 @@ test "a mistake in the site file is refused before any device is asked" {
 
 test "a rerun asks only for the gaps, and settles what was held" {
   with_site(() => {
-    break_page("north-pay", 2)
+    Peers.replace_page(north_pay, 2, server_error)
     expect close().exit_code == 1
 
-    set_peer_behavior("north-pay", Behavior {})
+    Peers.restore_pages()
     since = checkpoint()
     expect close().exit_code == 0
     expect since.outgoing_calls("GET").size == 1
@@ -309,17 +226,17 @@ test "a closed day comes out the same when the devices have gone" {
 
 test "a device can't change an event that an earlier run saved" {
   with_site(() => {
-    break_page("north-pay", 2)
+    Peers.replace_page(north_pay, 2, server_error)
     expect close().exit_code == 1
 
-    break_page("north-pay", 2, page_body(north_pay, 2).replace(`"cents":150`, `"cents":300`))
+    Peers.alter_page(north_pay, 2, `"cents":150`, `"cents":300`)
     expect close().stdout.contains("event 2 has two versions")
   })
 }
 
 test "a run that's killed keeps the pages that it had for a while" {
   with_site(() => {
-    break_page("north-pay", 2)
+    Peers.replace_page(north_pay, 2, server_error)
     process = start_command(command("1h"))
     wait(20s)
     process.signal(:kill)
@@ -544,20 +461,20 @@ fn with_kind(name: Str, kind: Kind) -> List<Device> {
 }
 
 test "listing a dead device as a validator settles nothing that was waiting for it" {
-  name = each("north-pay", "north-out")
+  device = each(north_pay, north_out)
   with_site(() => {
-    break_page(name, each(1, 2))
+    Peers.replace_page(device, each(1, 2), server_error)
     _ = close()
     (was_settled, was_held) = (settled(), held())
     expect awaited().size == 3
 
-    write_file("site.json", site_file(with_kind(name, :validator)))
+    write_file("site.json", site_file(with_kind(device.name, :validator)))
     for _ in 0..2 {
       expect close().exit_code == 1
       expect settled() == was_settled and held() == was_held
     }
 
-    set_peer_behavior(name, Behavior {})
+    Peers.restore_pages()
     expect close().exit_code == 0 and settled() == all_settled
   })
 }
@@ -586,7 +503,7 @@ const same_log = "closeout: pay2 and north-pay have the same log, and its events
 
 test "a renamed pay station's payments count once" {
   with_site(() => {
-    if each(false, true) { break_page("north-pay", 2) }
+    if each(false, true) { Peers.replace_page(north_pay, 2, server_error) }
     _ = close()
     write_file("site.json", site_file([north_in, north_out, pay2, bus]))
     for _ in 0..2 {
@@ -642,27 +559,17 @@ test "a dead pay station is still waited for when another is given its name" {
   })
 }
 
-// The whole log of a device that has just one event.
-fn only_page(name: Str, event: Event) -> Text {
-  json.object()
-    .put("device", name)
-    .put("day", "2027-01-06")
-    .put("total_events", 1)
-    .put("page_size", 2)
-    .put("events", [event])
-    .finish()
-}
-
 test "a dead pay station is still waited for when another lot's answers under its name" {
-  payment = Event { number: 1, at: hour(9), ticket: "south-1", action: :payment, cents: 150 }
+  south_log: [(Str, Str, Int?)] = [("2027-01-06T09:00:00Z", "south-1", 150)]
   with_site(() => {
     south = [spare_in, spare_out, pay2].map(device => Device { ..device, lots: ["south"] })
     write_file("site.json", site_file(roster + south))
-    break_page("north-pay", 1)
-    break_page("pay2", 1, only_page("pay2", payment))
+    Peers.replace_page(north_pay, 1, server_error)
+    Peers.serve_log(pay2, south_log)
     expect close().exit_code == 1
 
-    break_page("north-pay", 1, only_page("north-pay", payment))
+    Peers.restore_pages()
+    Peers.serve_log(north_pay, south_log)
     expect close().exit_code == 1
     expect awaited().first_items(3)
       == ["north-1: north-pay", "north-2: north-pay", "north-3: north-pay"]
@@ -670,10 +577,9 @@ test "a dead pay station is still waited for when another lot's answers under it
 }
 
 test "a validator whose only event is also another's first is a device of its own" {
-  tap = Event { number: 1, at: hour(7), ticket: "north-3", action: :validation }
   with_site(() => {
     write_file("site.json", site_file(roster + [rear_door]))
-    break_page("rear-door", 1, only_page("rear-door", tap))
+    Peers.serve_log(rear_door, [("2027-01-06T07:00:00Z", "north-3", none)])
     result = close()
     expect result.exit_code == 0 and result.stderr == ""
     expect settled() == all_settled and held() == none_held
@@ -682,47 +588,21 @@ test "a validator whose only event is also another's first is a device of its ow
 
 // ## Wrong clocks
 
-// Gives a device a log of one page. Each event is a time as the device writes it, a ticket and any
-// cents.
-fn serve_log(device: Device, log: [(Str, Str, Int?)]) {
-  var events = List<Text>()
-  for index, (at, ticket, cents) in log {
-    events.push(
-      json.object()
-        .put("number", index + 1)
-        .put("at", at)
-        .put("ticket", ticket)
-        .put("action", device.kind.records.name)
-        .put("cents", cents)
-        .finish()
-    )
-  }
-
-  page = json.object()
-    .put("device", device.name)
-    .put("day", "2027-01-06")
-    .put("total_events", log.size)
-    .put("page_size", 50)
-    .raw_list("events", events)
-    .finish()
-  break_page(device.name, 1, page)
-}
-
 test "an entry stamped 1970 is held for a person, but a payment or a validation counts" {
   with_site(() => {
-    serve_log(north_in, [
+    Peers.serve_log(north_in, [
       ("1970-01-01T00:05:00Z", "north-1", none),
       ("2027-01-06T08:00:00Z", "north-2", none),
     ])
-    serve_log(north_out, [
+    Peers.serve_log(north_out, [
       ("2027-01-06T09:00:00Z", "north-1", none),
       ("2027-01-06T11:00:00Z", "north-2", none),
     ])
-    serve_log(north_pay, [
+    Peers.serve_log(north_pay, [
       ("2027-01-06T08:58:00Z", "north-1", 150),
       ("1970-01-01T02:00:00Z", "north-2", 150),
     ])
-    serve_log(bus, [("1970-01-01T00:10:00Z", "north-2", none)])
+    Peers.serve_log(bus, [("1970-01-01T00:10:00Z", "north-2", none)])
     result = close()
     expect result.exit_code == 0
       and result.stdout.lines() == [
@@ -748,27 +628,27 @@ test "an entry stamped 1970 is held for a person, but a payment or a validation 
 
 test "a time is good from the start of the day before to the end of the day after, in UTC" {
   with_site(() => {
-    serve_log(north_in, [
+    Peers.serve_log(north_in, [
       ("2027-01-05T00:00:00Z", "north-1", none),
       ("2027-01-04T23:59:59.999Z", "north-2", none),
       ("2027-01-07T22:00:00Z", "north-3", none),
       ("2027-01-06T08:00:00Z", "north-4", none),
       ("2027-01-07T23:00:00Z", "north-4", none),
     ])
-    serve_log(north_out, [
+    Peers.serve_log(north_out, [
       ("2027-01-05T01:00:00Z", "north-1", none),
       ("2027-01-05T01:00:00Z", "north-2", none),
       ("2027-01-07T23:59:59.999Z", "north-3", none),
       ("2027-01-06T09:00:00Z", "north-4", none),
       ("2027-01-07T19:00:00-05:00", "north-4", none),
     ])
-    serve_log(north_pay, [
+    Peers.serve_log(north_pay, [
       ("2027-01-06T09:00:00Z", "north-1", 150),
       ("2027-01-06T09:01:00Z", "north-2", 150),
       ("2027-01-06T09:02:00Z", "north-3", 200),
       ("2027-01-06T09:03:00Z", "north-4", 300),
     ])
-    serve_log(bus, [])
+    Peers.serve_log(bus, [])
     result = close()
     expect result.exit_code == 0
       and result.stdout.lines() == [
@@ -788,9 +668,9 @@ test "a time is good from the start of the day before to the end of the day afte
 
 test "an exit stamped 2099 waits for the validator, though the ticket has paid the cap" {
   with_site(() => {
-    serve_log(north_in, [("2027-01-06T08:00:00Z", "north-1", none)])
-    serve_log(north_out, [("2099-01-01T00:00:00Z", "north-1", none)])
-    serve_log(north_pay, [("2027-01-06T08:58:00Z", "north-1", 800)])
+    Peers.serve_log(north_in, [("2027-01-06T08:00:00Z", "north-1", none)])
+    Peers.serve_log(north_out, [("2099-01-01T00:00:00Z", "north-1", none)])
+    Peers.serve_log(north_pay, [("2027-01-06T08:58:00Z", "north-1", 800)])
     set_peer("bus", :down)
     expect close().exit_code == 1 and awaited() == ["north-1: bus"]
     expect close("0s").stdout.lines() == [
@@ -826,10 +706,10 @@ test "whatever the clocks show, a ticket is held for its times exactly if a gate
   good_dates = ["2027-01-05", "2027-01-06", "2027-01-07"]
   is_off = (entered + exited).any(at => not good_dates.any(date => at.starts_with(date)))
   with_site(() => {
-    serve_log(north_in, entered.map(at => (at[..], "north-1", none)))
-    serve_log(north_out, exited.map(at => (at[..], "north-1", none)))
-    serve_log(north_pay, [(paid_at.written(), "north-1", 800)])
-    if is_bus_dead { set_peer("bus", :down) } else { serve_log(bus, []) }
+    Peers.serve_log(north_in, entered.map(at => (at[..], "north-1", none)))
+    Peers.serve_log(north_out, exited.map(at => (at[..], "north-1", none)))
+    Peers.serve_log(north_pay, [(paid_at.written(), "north-1", 800)])
+    if is_bus_dead { set_peer("bus", :down) } else { Peers.serve_log(bus, []) }
 
     expect close("1s").exit_code == if is_bus_dead { 1 } else { 0 }
     expect column_total(settled(), 5) + column_total(held(), 3) == 800
@@ -873,15 +753,15 @@ fn lacks(lot: Str, kinds: Str) -> Text {
 
 test "a misspelled lot is refused, and none of that site file reaches the next run" {
   with_site(() => {
-    serve_log(north_in, [
+    Peers.serve_log(north_in, [
       ("2027-01-06T06:00:00Z", "north-2", none),
       ("2027-01-06T08:00:00Z", "north-1", none),
     ])
-    serve_log(north_out, [
+    Peers.serve_log(north_out, [
       ("2027-01-06T09:00:00Z", "north-1", none),
       ("2027-01-06T18:00:00Z", "north-2", none),
     ])
-    serve_log(north_pay, [("2027-01-06T17:58:00Z", "north-2", 800)])
+    Peers.serve_log(north_pay, [("2027-01-06T17:58:00Z", "north-2", 800)])
     set_peer("bus", :down)
     wrong = site_file([north_in, north_out, north_pay, Device { ..bus, lots: ["nrth"] }])
     expect refusal_of(wrong.replace(`"daily_cap_cents":800`, `"daily_cap_cents":900`))
@@ -912,9 +792,9 @@ test "a lot whose only pay station is left out or misspelled is refused" {
 
 test "a pay station that's only in the day's terms completes its lot" {
   with_site(() => {
-    serve_log(north_in, [("2027-01-06T08:00:00Z", "north-1", none)])
-    serve_log(north_out, [("2027-01-06T09:00:00Z", "north-1", none)])
-    serve_log(bus, [])
+    Peers.serve_log(north_in, [("2027-01-06T08:00:00Z", "north-1", none)])
+    Peers.serve_log(north_out, [("2027-01-06T09:00:00Z", "north-1", none)])
+    Peers.serve_log(bus, [])
     set_peer("north-pay", :down)
     _ = close()
     write_file("site.json", site_file([north_in, north_out, bus]))
@@ -1032,7 +912,7 @@ test "a name of any length is either refused or kept in books that open again" (
     }
 
     write_file("site.json", with_long_name(letters))
-    break_page("bus", 1, page_body(Device { ..bus, name: "b".repeat(letters) }, 1))
+    Peers.alter_page(bus, 1, "bus", "b".repeat(letters))
     for cutoff in ["30s", "0s"] {
       expect close(cutoff).exit_code == 0 and settled() == all_settled
     }
@@ -1064,11 +944,11 @@ fn close_with(sheet: Str, cutoff: Str = "30s") -> CommandResult {
 
 test "a given-up device isn't asked or waited for, and what was read from it counts" {
   with_site(() => {
-    break_page("north-pay", 2)
+    Peers.replace_page(north_pay, 2, server_error)
     expect close().exit_code == 1
     log = saved_log("north-pay")
 
-    set_peer_behavior("north-pay", Behavior {})
+    Peers.restore_pages()
     since = checkpoint()
     result = close_with(sheet_of(["give_up,north-pay,,"]))
     expect since.outgoing_calls("GET").is_empty() and saved_log("north-pay") == log
@@ -1104,7 +984,7 @@ test "a station that has left the site file can be given up" {
 
 test "giving up on an old name is unused once its log is read under the new one" {
   with_site(() => {
-    break_page("north-pay", 2)
+    Peers.replace_page(north_pay, 2, server_error)
     _ = close()
     write_file("site.json", site_file([north_in, north_out, pay2, bus]))
     result = close_with(sheet_of(["give_up,north-pay,,"]))
@@ -1174,7 +1054,7 @@ test "a set of decisions is kept until another replaces it, and taking a row out
 
 test "a decision that was waiting takes effect on the run that reads the last device" {
   with_site(() => {
-    serve_log(north_out, [("2027-01-06T11:00:00Z", "north-2", none)])
+    Peers.serve_log(north_out, [("2027-01-06T11:00:00Z", "north-2", none)])
     set_peer("bus", :down)
     _ = close_with(sheet_of(["add_exit,north-1,2027-01-06T11:00:00Z,", "accept,north-3,,"]))
     expect rows(decided()).all(row => row.ends_with(",waiting")) and awaited().size == 3
@@ -1230,7 +1110,7 @@ test "however a run with new decisions ends, each visit is in a list, and one wh
   set_time_limit(120s)
   with_site(() => {
     // Going from the first set to the second settles north-1, and holds north-3 again.
-    serve_log(north_out, [("2027-01-06T11:00:00Z", "north-2", none)])
+    Peers.serve_log(north_out, [("2027-01-06T11:00:00Z", "north-2", none)])
     sheets = [sheet_of(["accept,north-3,,"]), sheet_of(["accept,north-1,,"])]
     expect close_with(sheets[0]).exit_code == 0
 
@@ -1662,7 +1542,6 @@ test "a skipped re-entry fee is written off if a device is given up" {
 // ## Removing the terms after a device is given up
 
 const terms_path = "books/2027-01-06/terms.json"
-const gates: List<Device> = [north_in, north_out]
 
 // Saves the gates' logs for north-1 and those after it. Each stays an hour, and so owes 150.
 fn write_stays(drivers: Int) {
@@ -1752,7 +1631,7 @@ test "whatever has become of the site file, removing the terms turns no write-of
   with_site(() => {
     write_file("site.json", site_file(roster + spares))
     if was_partly_read and not is_validator {
-      break_page("north-pay", 2)
+      Peers.replace_page(north_pay, 2, server_error)
       _ = close("1s")
     }
 
@@ -1783,7 +1662,7 @@ test "a day with no terms stops for a given-up station that has moved to another
     write_file("site.json", site_file(gates + [north_pay] + south))
     expect stop_of(command()).contains("pay2 at north")
 
-    serve_log(pay2, [])
+    Peers.serve_log(pay2, [])
     expect close_with(sheet_of([])).exit_code == 0 and statuses() == ["paid", "underpaid"]
   })
 }
@@ -1799,37 +1678,15 @@ test "a day with no terms stops for damaged decisions, until they're replaced" {
 
 // ## Malformed events
 
-// The payment of 150 that has this number, by the driver who has it too.
-fn payment_json(number: Int) -> Text {
-  json.object()
-    .put("number", number)
-    .put("at", "2027-01-06T08:55:00Z")
-    .put("ticket", "north-{number}")
-    .put("action", "payment")
-    .put("cents", 150)
-    .finish()
-}
-
-// Has a device serve this log, whose events are JSON.
-fn serve_pages(device: Device, events: [Text], page_size: Int) {
-  for at, page in events.chunks(page_size).list() {
-    body = json.object()
-      .put("device", device.name)
-      .put("day", "2027-01-06")
-      .put("total_events", events.size)
-      .put("page_size", page_size)
-      .raw_list("events", page)
-      .finish()
-    Peers.script(device, at + 1, FakeResponse { body })
-  }
-}
-
 // Sets up a day whose drivers each stay an hour and pay at north-pay, and returns that log.
 fn paying_day(drivers: Int, page_size: Int) -> List<Text> {
   write_file("site.json", site_file(gates + [north_pay]))
   write_stays(drivers)
-  payments = List.filled_by(drivers, at => payment_json(at + 1))
-  serve_pages(north_pay, payments, page_size)
+  payments = List.filled_by(drivers, at => {
+    event_json(north_pay, at + 1, ("2027-01-06T08:55:00Z", "north-{at + 1}", 150))
+  })
+
+  Peers.serve_json(north_pay, payments, page_size)
   payments
 }
 
@@ -1840,7 +1697,7 @@ test "a payment of -150 is left out, and giving up its station writes off just t
   with_site(() => {
     var payments = paying_day(3, page_size: 50)
     payments[1] = payments[1].replace("150", "-150")
-    serve_pages(north_pay, payments, 50)
+    Peers.serve_json(north_pay, payments, 50)
     result = close()
     expect result.exit_code == 1
     expect result.stdout.lines()[5..]
@@ -1860,7 +1717,7 @@ test "an exit at second 60 is read as second 59, from a page or a decision" {
       write_log(north_out, [])
       close_with(sheet_of(["add_exit,north-1,2027-01-06T23:59:60Z,"]), "0s")
     } else {
-      serve_log(north_out, [("2027-01-06T23:59:60Z", "north-1", none)])
+      Peers.serve_log(north_out, [("2027-01-06T23:59:60Z", "north-1", none)])
       close()
     }
 
@@ -1905,7 +1762,7 @@ test "whichever events are malformed, the rest count, and the device is unread u
       if drawn is some(flaw) { sent[at] = sent[at].replace(flaw.before, flaw.after) }
     }
 
-    serve_pages(north_pay, sent, page_size)
+    Peers.serve_json(north_pay, sent, page_size)
     result = close("20s")
     expect result.exit_code == if sent == payments { 0 } else { 1 }
     for at, drawn in flaws {
@@ -1917,7 +1774,7 @@ test "whichever events are malformed, the rest count, and the device is unread u
     expect give_up_station().exit_code == 0
     expect statuses() == flaws.map(flaw => copy if flaw is none { "paid" } else { "written_off" })
 
-    serve_pages(north_pay, payments, page_size)
+    Peers.serve_json(north_pay, payments, page_size)
     expect close_with(sheet_of([])).exit_code == 0 and statuses() == all_paid(flaws.size)
   })
 }
@@ -1926,7 +1783,7 @@ test "a long log with a malformed event on every page is read in one short run" 
   with_site(() => {
     var payments = paying_day(60, page_size: 2)
     for at in 0..60 by 2 { payments[at] = payments[at].replace("payment", "refund") }
-    serve_pages(north_pay, payments, 2)
+    Peers.serve_json(north_pay, payments, 2)
     expect close("5s").exit_code == 1 and column_total(held(), 3) == 30 * 150
   })
 }
@@ -1934,12 +1791,12 @@ test "a long log with a malformed event on every page is read in one short run" 
 test "a malformed event is asked for again in the same run, and its cause goes once it's right" {
   with_site(() => {
     payments = paying_day(2, page_size: 1)
-    serve_pages(north_pay, payments.map(payment => payment.replace("150", "-150")), 1)
+    Peers.serve_json(north_pay, payments.map(payment => payment.replace("150", "-150")), 1)
     (result, _) = tasks.all(
       () => close("1m"),
       () => {
         _ = tasks.sleep(20s)
-        serve_pages(north_pay, [payments[0], payments[1].replace("150", "-150")], 1)
+        Peers.serve_json(north_pay, [payments[0], payments[1].replace("150", "-150")], 1)
       },
     )
     expect result.stdout.ends_with(
@@ -1951,11 +1808,11 @@ test "a malformed event is asked for again in the same run, and its cause goes o
 test "a malformed event that's past the end is a contradiction only if it leaves no gap" {
   with_site(() => {
     payments = paying_day(2, page_size: 50)
-    whole = Peers.scripted[(north_pay.name, 1)].body
-    Peers.script(north_pay, 1, FakeResponse { body: whole.replace("]", `,{"number":3}]`) })
+    Peers.alter_page(north_pay, 1, "]", `,{"number":3}]`)
     expect close().stdout.contains("nothing was read (page 1: event 3 is past total_events)")
 
-    serve_pages(north_pay, [payments[0], `{"number":3}`], 50)
+    Peers.restore_pages()
+    Peers.serve_json(north_pay, [payments[0], `{"number":3}`], 50)
     expect close().stdout.contains("missing events 2 (page 1: event 3: ")
     expect give_up_station().exit_code == 0 and statuses() == ["paid", "written_off"]
   })
@@ -1963,22 +1820,19 @@ test "a malformed event that's past the end is a contradiction only if it leaves
 
 test "a malformed repeat of an event that has been read costs nothing" {
   with_site(() => {
-    break_page("north-pay", 2, page_body(north_pay, 2).replace(`"cents":150`, `"cents":-150`))
+    Peers.alter_page(north_pay, 2, `"cents":150`, `"cents":-150`)
     expect close().exit_code == 0 and settled() == all_settled
   })
 }
 
 // ## Long runs of bad pages
 
-const hang = FakeResponse { delay_ms: 3_600_000 }
-const server_error = FakeResponse { status: 500 }
-
 test "the good pages behind a long run of bad ones are read by the end of the second run" {
   set_time_limit(120s)
   (drivers, last_bad, response) = each((20, 16, hang), (300, 250, server_error))
   with_site(() => {
     _ = paying_day(drivers, page_size: 1)
-    for page in 2..=last_bad { Peers.script(north_pay, page, response) }
+    for page in 2..=last_bad { Peers.replace_page(north_pay, page, response) }
     expect close("10m").exit_code == 1
     expect close("10m").stdout.contains("north-pay: missing events 2-{last_bad} (")
 
@@ -2020,9 +1874,8 @@ test "whichever pages are bad, and however short the cutoff, reruns read all the
   with_site(() => {
     _ = paying_day(answers.size, page_size: 1)
     for at, answer in answers {
-      good = Peers.scripted[(north_pay.name, at + 1)]
-      slowed = FakeResponse { ..good, delay_ms: answer.delay_ms }
-      Peers.script(north_pay, at + 1, answer.response else slowed)
+      slowed = FakeResponse { body: Peers.page_body(north_pay, at + 1), delay_ms: answer.delay_ms }
+      Peers.replace_page(north_pay, at + 1, answer.response else slowed)
     }
 
     for _ in answers { expect close("{seconds}s").exit_code <= 1 }
@@ -2036,7 +1889,7 @@ test "whichever pages are bad, and however short the cutoff, reruns read all the
 test "a run that's killed among bad pages doesn't send the next one back to the first" {
   with_site(() => {
     _ = paying_day(4, page_size: 1)
-    for page in [2, 3] { Peers.script(north_pay, page, hang) }
+    for page in [2, 3] { Peers.replace_page(north_pay, page, hang) }
     process = start_command(command("1h"))
     wait(15s)
     process.signal(:kill)
