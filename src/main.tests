@@ -8,57 +8,24 @@ import server/scenarios {
   wait, write_file,
 }
 import ./devices { Action, Device, Kind }
-import ./logs { Event, Extent }
 import ./samples { bus, hour, north_in, north_out, north_pay, usual_rates }
-import ./rates
 import ./scenes/fake_devices {
   FakeDevices, all_settled, event_json, gates, hang, none_held, pay2, rear_door, roster,
   server_error, spare_in, spare_out, spare_pay,
+}
+import ./scenes/office {
+  awaited, cents_held, cents_in_both_lists, close, close_with, command, decided, held, kept_path,
+  last_column, log_path, rows, saved_log, saved_terms, settled, sheet_of, site_file, stop_of,
+  terms_path, write_log, write_stays,
 }
 import ./terms { Terms }
 
 with scenarios
 with Peers = FakeDevices()
 
-// ## Running the tool
-
-fn site_file(listed: [Device] = roster) -> Text {
-  listings = listed.map(device => {
-    json.object()
-      .put("name", device.name)
-      .put("kind", device.kind.name)
-      .put("lots", device.lots)
-      .put("url", peer_address(device.name))
-      .finish()
-  })
-
-  json.object().put("rates", usual_rates).raw_list("devices", listings).finish()
-}
-
 fn with_site(scene: fn()) {
   scenarios.run(main, autostart: false, files: [("site.json", site_file().bytes)], scene)
   Peers.expect_all_asked()
-}
-
-fn command(cutoff: Str = "30s") -> Text {
-  "2027-01-06 --site site.json --books books --cutoff {cutoff}"
-}
-
-fn close(cutoff: Str = "30s") -> CommandResult { run_command(command(cutoff)) }
-
-fn settled() -> Text? { read_file("books/2027-01-06/settled.csv") }
-fn held() -> Text? { read_file("books/2027-01-06/held.csv") }
-
-// A list's rows, without its heading.
-fn rows(sheet: Text?) -> List<Text> {
-  (sheet else panic("there's a list")).lines()[1..].map(row => "{row}")
-}
-
-// Each held ticket, and what it waits for.
-fn awaited() -> List<Text> {
-  rows(held()).map(row => {
-    "{row.cut(',').0}: {row.cut_last(',').1 else panic("a row has commas")}"
-  })
 }
 
 // ## Collecting
@@ -248,8 +215,7 @@ test "a run that's killed keeps the pages that it had for a while" {
 test "a damaged log stops the run, until it's removed" {
   with_site(() => {
     _ = close()
-    path = "books/2027-01-06/logs/north-pay.json"
-    saved = read_file(path) else panic("it was saved")
+    (path, saved) = (log_path("north-pay"), saved_log("north-pay"))
     write_file(path, each("", saved.replace(`"number":2`, `"number":1`)))
     result = close()
     expect result.exit_code == 3 and result.stderr.contains("logs/north-pay.json is damaged")
@@ -258,9 +224,6 @@ test "a damaged log stops the run, until it's removed" {
     expect close().exit_code == 0 and settled() == all_settled
   })
 }
-
-fn log_path(device: Str) -> Text { "books/2027-01-06/logs/{device}.json" }
-fn saved_log(device: Str) -> Text { read_file(log_path(device)) else panic("it was saved") }
 
 // A log as the first version saved it.
 fn without_origin(log: Str) -> Text {
@@ -387,7 +350,7 @@ test "new rates don't reprice a day, unless its terms are removed" {
     expect close().stderr.contains("the rates have changed")
     expect settled() == all_settled
 
-    remove_file("books/2027-01-06/terms.json")
+    remove_file(terms_path)
     expect close().stdout.starts_with("Settled: 3 visits, charged $15.00\n")
   })
 }
@@ -407,7 +370,7 @@ test "removing the terms doesn't lose the payments of a station that has left th
     write_file("site.json", site_file(roster + [spare_pay]))
     _ = close()
     write_file("site.json", site_file([north_in, north_out, spare_pay, bus]))
-    remove_file("books/2027-01-06/terms.json")
+    remove_file(terms_path)
     for _ in 0..2 {
       result = close()
       expect settled() == all_settled
@@ -425,10 +388,6 @@ data Change { dropped: List<Kind>, is_renamed: Bool, removes_terms: Bool }
 
 type Changes = List<Change> where it.size <= 3
 
-fn column_total(sheet: Text?, column: Int) -> Int {
-  rows(sheet).sum(row => row.split(',').list()[column].to_int() else panic("it's a number"))
-}
-
 test "whatever becomes of the site file and the terms, each cent that was read is in a list" (
   changes: Changes,
 ) {
@@ -439,10 +398,10 @@ test "whatever becomes of the site file and the terms, each cent that was read i
       others = [north_out, if change.is_renamed { pay2 } else { north_pay }, bus]
       kept = others.filter(device => not change.dropped.has(device.kind))
       write_file("site.json", site_file([north_in, spare_out, spare_pay] + kept))
-      if change.removes_terms { remove_file("books/2027-01-06/terms.json") }
+      if change.removes_terms { remove_file(terms_path) }
 
       expect close().exit_code != 2
-      expect column_total(settled(), 5) + column_total(held(), 3) == 1100
+      expect cents_in_both_lists() == 1100
     }
   })
 }
@@ -492,8 +451,7 @@ test "a device that was listed as the wrong kind is read once that's put right" 
 test "saved terms that list a device twice stop the run" {
   with_site(() => {
     _ = close()
-    path = "books/2027-01-06/terms.json"
-    write_file(path, (read_file(path) else panic("it was saved")).replace("north-in", "north-pay"))
+    write_file(terms_path, saved_terms().replace("north-in", "north-pay"))
     result = close()
     expect result.exit_code == 3 and result.stderr.contains("two devices have the same name")
   })
@@ -536,7 +494,7 @@ test "a log that's listed under two names counts once, and holds its lot until i
     expect close().exit_code == 1 and awaited().size == 3
 
     remove_file(log_path("pay2"))
-    remove_file("books/2027-01-06/terms.json")
+    remove_file(terms_path)
     expect close().exit_code == 0 and settled() == all_settled
   })
 }
@@ -712,7 +670,7 @@ test "whatever the clocks show, a ticket is held for its times exactly if a gate
     if is_bus_dead { set_peer("bus", :down) } else { Peers.serve_log(bus, []) }
 
     expect close("1s").exit_code == if is_bus_dead { 1 } else { 0 }
-    expect column_total(settled(), 5) + column_total(held(), 3) == 800
+    expect cents_in_both_lists() == 800
     if is_off {
       reason = if is_bus_dead { ",waiting,bus" } else { ",bad_time," }
       expect rows(settled()).is_empty() and rows(held()).all(row => row.ends_with(reason))
@@ -724,27 +682,9 @@ test "whatever the clocks show, a ticket is held for its times exactly if a gate
 
 // ## Slips in the site file
 
-fn books_files() -> List<(Text, List<u8>)> {
-  main_host().edit_disk(disk => {
-    disk.files.keys()
-      .sorted()
-      .filter(path => path.contains("books/"))
-      .map(path => (path, disk.files[path]))
-  })
-}
-
-// Runs a command that has to be refused without a trace, and returns standard error.
-fn refusal_to(arguments: Str) -> Text {
-  (before, since) = (books_files(), checkpoint())
-  result = run_command(arguments)
-  expect result.exit_code == 2 and result.stdout == ""
-  expect since.outgoing_calls("GET").is_empty() and books_files() == before
-  result.stderr
-}
-
 fn refusal_of(site: Str) -> Text {
   write_file("site.json", site)
-  refusal_to(command())
+  stop_of(2)
 }
 
 fn lacks(lot: Str, kinds: Str) -> Text {
@@ -826,7 +766,7 @@ test "a device's new lot doesn't get the kind that it had at another" {
 test "a misspelled lot that an earlier version saved doesn't stop the corrected site file" {
   with_site(() => {
     devices = [north_in, north_out, north_pay, Device { ..bus, lots: ["nrth"] }]
-    write_file("books/2027-01-06/terms.json", json.encode(Terms { rates: usual_rates, devices }))
+    write_file(terms_path, json.encode(Terms { rates: usual_rates, devices }))
     expect close().exit_code == 0 and settled() == all_settled
   })
 }
@@ -922,8 +862,8 @@ test "a name of any length is either refused or kept in books that open again" (
 test "books that an earlier version saved with a longer name still open" {
   with_site(() => {
     _ = close()
-    (path, name) = ("books/2027-01-06/terms.json", "b".repeat(240))
-    write_file(path, (read_file(path) else panic("it was saved")).replace("bus", name))
+    name = "b".repeat(240)
+    write_file(terms_path, saved_terms().replace("bus", name))
     write_file(log_path(name), saved_log("bus").replace("bus", name))
     remove_file(log_path("bus"))
     expect close().exit_code == 0 and settled() == all_settled
@@ -931,16 +871,6 @@ test "books that an earlier version saved with a longer name still open" {
 }
 
 // ## The office's decisions
-
-// A decisions file for the day. Each row is an action, a subject, a time and a note.
-fn sheet_of(rows: [Str]) -> Text {
-  "day,action,subject,time,note\n" + rows.map(row => "2027-01-06,{row}\n").join("")
-}
-
-fn close_with(sheet: Str, cutoff: Str = "30s") -> CommandResult {
-  write_file("decisions.csv", sheet)
-  run_command("{command(cutoff)} --decisions decisions.csv")
-}
 
 test "a given-up device isn't asked or waited for, and what was read from it counts" {
   with_site(() => {
@@ -1012,15 +942,11 @@ test "a decisions file that's missing or has a mistake is refused, and changes n
     if each(false, true) { _ = close_with(sheet_of(["accept,north-1,,"])) }
 
     write_file("wrong.csv", sheet_of(["give_up,bus,,", "waive,north-1,,", "accept,,,"]))
-    expect refusal_to("{command()} --decisions wrong.csv")
+    expect stop_of(2, "{command()} --decisions wrong.csv")
       == "closeout: --decisions: line 3: \"waive\" isn't an action\n"
-    expect refusal_to("{command()} --decisions missing.csv").contains("missing.csv")
+    expect stop_of(2, "{command()} --decisions missing.csv").contains("missing.csv")
   })
 }
-
-fn decided() -> Text? { read_file("books/2027-01-06/decided.csv") }
-
-const kept_path = "books/2027-01-06/kept_decisions.csv"
 
 test "a set of decisions is kept until another replaces it, and taking a row out undoes it" {
   with_site(() => {
@@ -1072,7 +998,7 @@ test "a refused site file leaves the kept decisions as they were" {
     _ = close_with(sheet_of(["accept,north-1,,"]))
     write_file("decisions.csv", sheet_of([]))
     write_file("site.json", each("", site_file(roster + [Device { ..rear_door, lots: ["nrth"] }])))
-    _ = refusal_to("{command()} --decisions decisions.csv")
+    _ = stop_of(2, "{command()} --decisions decisions.csv")
   })
 }
 
@@ -1124,32 +1050,11 @@ test "however a run with new decisions ends, each visit is in a list, and one wh
     expect is_replaced or (result.exit_code != 0 and read_file(kept_path) == sheets[0])
     expect close("0s").exit_code == 0
     expect awaited() == [if is_replaced { "north-3: " } else { "north-1: " }]
-    expect column_total(settled(), 5) + column_total(held(), 3) == 1100
+    expect cents_in_both_lists() == 1100
   })
 }
 
 // ## The cases in the ticket for decisions
-
-// Saves a device's whole log. Each event is a time as the device writes it, a ticket and any cents.
-fn write_log(device: Device, log: [(Str, Str, Int?)]) {
-  var source = Source(device, samples.day), events = List<Event>()
-  for (written, ticket, cents) in log {
-    events.push(Event {
-      number: events.size + 1,
-      at: time.parse(written) else panic("it's a time"),
-      ticket,
-      action: device.kind.records,
-      cents: cents.map(n => rates.Cents(n)),
-    })
-  }
-
-  source.add(Extent { total_events: log.size, page_size: 50 }, events)
-  write_file(log_path(device.name), json.encode(source.log))
-}
-
-fn outcomes() -> Text {
-  rows(decided()).map(row => "{row.cut_last(',').1 else panic("a row has commas")}").join(" ")
-}
 
 test "missed, doubled and misdated passages are put right, until another set replaces that" {
   with_site(() => {
@@ -1192,10 +1097,11 @@ test "missed, doubled and misdated passages are put right, until another set rep
       "Written off: 0 visits, by $0.00",
       "Decisions: 6 used, 1 unused",
     ]
-    expect outcomes() == "used used used used used used already_settled"
+    expect last_column(decided())
+      == ["used", "used", "used", "used", "used", "used", "already_settled"]
 
     write_file("yesterday.csv", sheet_of(["accept,north-2,,"]) + "2027-01-05,accept,north-4,,\n")
-    expect refusal_to("{command("0s")} --decisions yesterday.csv").contains("line 3")
+    expect stop_of(2, "{command("0s")} --decisions yesterday.csv").contains("line 3")
     expect close("0s") == first
 
     second = close_with(
@@ -1217,9 +1123,10 @@ test "missed, doubled and misdated passages are put right, until another set rep
       "Written off: 0 visits, by $0.00",
       "Decisions: 1 used, 8 unused",
     ]
-    expect outcomes()
-      == "used repeated unmatched_drop unmatched_drop unpaired bad_time "
-        + "unknown_ticket already_read unknown_device"
+    expect last_column(decided()) == [
+      "used", "repeated", "unmatched_drop", "unmatched_drop", "unpaired", "bad_time",
+      "unknown_ticket", "already_read", "unknown_device",
+    ]
   })
 }
 
@@ -1261,7 +1168,7 @@ test "accepted tickets are closed on what they paid" {
       "Written off: 0 visits, by $0.00",
       "Decisions: 4 used, 2 unused",
     ]
-    expect outcomes() == "outranked used repeated used used used"
+    expect last_column(decided()) == ["outranked", "used", "repeated", "used", "used", "used"]
     expect rows(settled()) == [
       "north-1,2027-01-06T08:00:00.000Z,2027-01-06T09:00:00.000Z,,800,1050,overpaid",
       "north-1,2027-01-06T12:00:00.000Z,,,0,0,accepted",
@@ -1424,7 +1331,7 @@ test "a day that was begun before there were re-entry fees has none" {
     terms = json.encode(Terms { rates: usual_rates, devices: roster })
     old_terms = terms.replace(`,"reentry_cents":0`, "")
     expect not old_terms.contains("reentry_cents")
-    write_file("books/2027-01-06/terms.json", old_terms)
+    write_file(terms_path, old_terms)
     write_file("site.json", site_with_fee("100"))
     result = close("0s")
     expect result.exit_code == 0 and result.stdout == summary_without_fee
@@ -1541,19 +1448,6 @@ test "a skipped re-entry fee is written off if a device is given up" {
 
 // ## Removing the terms after a device is given up
 
-const terms_path = "books/2027-01-06/terms.json"
-
-// Saves the gates' logs for north-1 and those after it. Each stays an hour, and so owes 150.
-fn write_stays(drivers: Int) {
-  tickets = List.filled_by(drivers, at => "north-{at + 1}")
-  write_log(north_in, tickets.map(ticket => ("2027-01-06T08:00:00Z", ticket[..], none)))
-  write_log(north_out, tickets.map(ticket => ("2027-01-06T09:00:00Z", ticket[..], none)))
-}
-
-fn statuses() -> List<Text> {
-  rows(settled()).map(row => "{row.cut_last(',').1 else panic("a row has commas")}")
-}
-
 // Of two drivers, north-2 paid at pay2, which is given up. Then the site file loses pay2, and the
 // day loses its terms.
 fn give_up_and_forget_pay2() {
@@ -1561,26 +1455,17 @@ fn give_up_and_forget_pay2() {
   write_log(north_pay, [("2027-01-06T08:55:00Z", "north-1", 150)])
   write_file("site.json", site_file(gates + [north_pay, pay2]))
   expect close_with(sheet_of(["give_up,pay2,,"]), "0s").exit_code == 0
-  expect statuses() == ["paid", "written_off"]
+  expect last_column(settled()) == ["paid", "written_off"]
 
   write_file("site.json", site_file(gates + [north_pay]))
   remove_file(terms_path)
 }
 
-// Runs a command that has to stop with 3 and leave no trace, and returns standard error.
-fn stop_of(arguments: Str) -> Text {
-  (before, since) = (books_files(), checkpoint())
-  result = run_command(arguments)
-  expect result.exit_code == 3 and result.stdout == ""
-  expect since.outgoing_calls("GET").is_empty() and books_files() == before
-  result.stderr
-}
-
 test "a day with no terms stops for a given-up station that isn't listed, until it is" {
   with_site(() => {
     give_up_and_forget_pay2()
-    expect stop_of(command()).contains("pay2")
-    expect stop_of("{command()} --decisions decisions.csv").contains("pay2")
+    expect stop_of(3).contains("pay2")
+    expect stop_of(3, "{command()} --decisions decisions.csv").contains("pay2")
 
     corrected = site_file(gates + [north_pay, pay2])
     write_file("site.json", corrected.replace(`"period_cents":150`, `"period_cents":125`))
@@ -1603,7 +1488,9 @@ test "a day with no terms goes on without that row, and any other unknown name i
   with_site(() => {
     give_up_and_forget_pay2()
     result = close_with(sheet_of(["give_up,pay9,,"]), "0s")
-    expect result.exit_code == 0 and outcomes() == "unknown_device" and close("0s") == result
+    expect result.exit_code == 0
+      and last_column(decided()) == ["unknown_device"]
+      and close("0s") == result
     expect result.stdout.lines() == [
       "Settled: 2 visits, charged $3.00",
       "Underpaid: 1 visit, by $1.50",
@@ -1637,7 +1524,7 @@ test "whatever has become of the site file, removing the terms turns no write-of
 
     expect close_with(sheet_of(["give_up,{roster[at].name},,"])).exit_code == 0
     was_settled = settled()
-    expect statuses()[..2] == ["written_off", "written_off"]
+    expect last_column(settled())[..2] == ["written_off", "written_off"]
 
     write_file("site.json", site_file(relisted + spares))
     expect close("0s").exit_code == 0 and settled() == was_settled
@@ -1660,10 +1547,11 @@ test "a day with no terms stops for a given-up station that has moved to another
   with_site(() => {
     give_up_and_forget_pay2()
     write_file("site.json", site_file(gates + [north_pay] + south))
-    expect stop_of(command()).contains("pay2 at north")
+    expect stop_of(3).contains("pay2 at north")
 
     Peers.serve_log(pay2, [])
-    expect close_with(sheet_of([])).exit_code == 0 and statuses() == ["paid", "underpaid"]
+    expect close_with(sheet_of([])).exit_code == 0
+      and last_column(settled()) == ["paid", "underpaid"]
   })
 }
 
@@ -1671,7 +1559,7 @@ test "a day with no terms stops for damaged decisions, until they're replaced" {
   with_site(() => {
     give_up_and_forget_pay2()
     write_file(kept_path, "")
-    expect stop_of(command()).contains("kept_decisions.csv is damaged")
+    expect stop_of(3).contains("kept_decisions.csv is damaged")
     expect close_with(sheet_of([])).exit_code == 0
   })
 }
@@ -1703,7 +1591,8 @@ test "a payment of -150 is left out, and giving up its station writes off just t
     expect result.stdout.lines()[5..]
       == [`Unread: north-pay: missing events 2 (page 1: event 2: "cents": must be 0 to 100000000)`]
 
-    expect give_up_station().exit_code == 0 and statuses() == ["paid", "written_off", "paid"]
+    expect give_up_station().exit_code == 0
+      and last_column(settled()) == ["paid", "written_off", "paid"]
   })
 }
 
@@ -1731,7 +1620,7 @@ test "an exit at second 60 is read as second 59, from a page or a decision" {
     ]
     expect rows(settled())
       == ["north-1,2027-01-06T22:49:59.000Z,2027-01-06T23:59:59.000Z,150,150,150,paid"]
-    if is_decided { expect outcomes() == "used" }
+    if is_decided { expect last_column(decided()) == ["used"] }
   })
 }
 
@@ -1772,10 +1661,12 @@ test "whichever events are malformed, the rest count, and the device is unread u
     }
 
     expect give_up_station().exit_code == 0
-    expect statuses() == flaws.map(flaw => copy if flaw is none { "paid" } else { "written_off" })
+    expect last_column(settled())
+      == flaws.map(flaw => copy if flaw is none { "paid" } else { "written_off" })
 
     Peers.serve_json(north_pay, payments, page_size)
-    expect close_with(sheet_of([])).exit_code == 0 and statuses() == all_paid(flaws.size)
+    expect close_with(sheet_of([])).exit_code == 0
+      and last_column(settled()) == all_paid(flaws.size)
   })
 }
 
@@ -1784,7 +1675,7 @@ test "a long log with a malformed event on every page is read in one short run" 
     var payments = paying_day(60, page_size: 2)
     for at in 0..60 by 2 { payments[at] = payments[at].replace("payment", "refund") }
     Peers.serve_json(north_pay, payments, 2)
-    expect close("5s").exit_code == 1 and column_total(held(), 3) == 30 * 150
+    expect close("5s").exit_code == 1 and cents_held() == 30 * 150
   })
 }
 
@@ -1814,7 +1705,7 @@ test "a malformed event that's past the end is a contradiction only if it leaves
     Peers.restore_pages()
     Peers.serve_json(north_pay, [payments[0], `{"number":3}`], 50)
     expect close().stdout.contains("missing events 2 (page 1: event 3: ")
-    expect give_up_station().exit_code == 0 and statuses() == ["paid", "written_off"]
+    expect give_up_station().exit_code == 0 and last_column(settled()) == ["paid", "written_off"]
   })
 }
 
@@ -1837,7 +1728,7 @@ test "the good pages behind a long run of bad ones are read by the end of the se
     expect close("10m").stdout.contains("north-pay: missing events 2-{last_bad} (")
 
     expect give_up_station().exit_code == 0
-    expect statuses().count(status => status == "paid") == drivers - (last_bad - 1)
+    expect last_column(settled()).count(status => status == "paid") == drivers - (last_bad - 1)
   })
 }
 
@@ -1881,7 +1772,7 @@ test "whichever pages are bad, and however short the cutoff, reruns read all the
     for _ in answers { expect close("{seconds}s").exit_code <= 1 }
 
     expect give_up_station().exit_code == 0
-    expect statuses()
+    expect last_column(settled())
       == answers.map(answer => copy if answer.response is none { "paid" } else { "written_off" })
   })
 }
@@ -1927,7 +1818,7 @@ test "a renamed station that changed an event is unread, and counts once if it's
       "Unread: pay2: its log may be another device's",
       "Unread: north-pay: its log may be another device's",
     ]
-    expect column_total(held(), 3) == 350
+    expect cents_held() == 350
 
     second = close_with(sheet_of(["give_up,north-pay,,", "give_up,pay2,,"]), "0s")
     expect second.exit_code == 0
