@@ -16,7 +16,7 @@ import ./scenes/fake_devices {
 import ./scenes/office {
   awaited, cents_held, cents_in_both_lists, close, close_with, command, decided, held, kept_path,
   last_column, log_path, rows, saved_log, saved_terms, settled, sheet_of, site_file, stop_of,
-  terms_path, write_log, write_stays,
+  summary, terms_path, write_log, write_stays,
 }
 import ./terms { Terms }
 
@@ -563,13 +563,7 @@ test "an entry stamped 1970 is held for a person, but a payment or a validation 
     Peers.serve_log(bus, [("1970-01-01T00:10:00Z", "north-2", none)])
     result = close()
     expect result.exit_code == 0
-      and result.stdout.lines() == [
-        "Settled: 1 visit, charged $1.50",
-        "Underpaid: 0 visits, by $0.00",
-        "Overpaid: 0 visits, by $0.00",
-        "Held for a device: 0 visits",
-        "Held for a person: 1 visit",
-      ]
+    expect result.stdout == summary(settled: "1 visit, charged $1.50", for_a_person: "1 visit")
     was_held = held()
     expect rows(was_held)
       == ["north-1,1970-01-01T00:05:00.000Z,2027-01-06T09:00:00.000Z,150,bad_time,"]
@@ -609,13 +603,11 @@ test "a time is good from the start of the day before to the end of the day afte
     Peers.serve_log(bus, [])
     result = close()
     expect result.exit_code == 0
-      and result.stdout.lines() == [
-        "Settled: 2 visits, charged $4.50",
-        "Underpaid: 1 visit, by $1.00",
-        "Overpaid: 0 visits, by $0.00",
-        "Held for a device: 0 visits",
-        "Held for a person: 3 visits",
-      ]
+    expect result.stdout == summary(
+      settled: "2 visits, charged $4.50",
+      underpaid: "1 visit, by $1.00",
+      for_a_person: "3 visits",
+    )
     expect rows(held()) == [
       "north-2,2027-01-04T23:59:59.999Z,2027-01-05T01:00:00.000Z,150,bad_time,",
       "north-4,2027-01-06T08:00:00.000Z,2027-01-06T09:00:00.000Z,300,bad_time,",
@@ -631,14 +623,8 @@ test "an exit stamped 2099 waits for the validator, though the ticket has paid t
     Peers.serve_log(north_pay, [("2027-01-06T08:58:00Z", "north-1", 800)])
     set_peer("bus", :down)
     expect close().exit_code == 1 and awaited() == ["north-1: bus"]
-    expect close("0s").stdout.lines() == [
-      "Settled: 0 visits, charged $0.00",
-      "Underpaid: 0 visits, by $0.00",
-      "Overpaid: 0 visits, by $0.00",
-      "Held for a device: 1 visit",
-      "Held for a person: 0 visits",
-      "Unread: bus: nothing was read",
-    ]
+    expect close("0s").stdout
+      == summary(for_a_device: "1 visit", devices: ["Unread: bus: nothing was read"])
   })
 }
 
@@ -711,14 +697,10 @@ test "a misspelled lot is refused, and none of that site file reaches the next r
     expect close().exit_code == 1
     result = close("0s")
     expect result.stderr == ""
-      and result.stdout.lines() == [
-        "Settled: 1 visit, charged $8.00",
-        "Underpaid: 0 visits, by $0.00",
-        "Overpaid: 0 visits, by $0.00",
-        "Held for a device: 1 visit",
-        "Held for a person: 0 visits",
+    expect result.stdout
+      == summary(settled: "1 visit, charged $8.00", for_a_device: "1 visit", devices: [
         "Unread: bus: nothing was read",
-      ]
+      ])
   })
 }
 
@@ -740,14 +722,9 @@ test "a pay station that's only in the day's terms completes its lot" {
     write_file("site.json", site_file([north_in, north_out, bus]))
     result = close("0s")
     expect result.exit_code == 1
-      and result.stdout.lines() == [
-        "Settled: 0 visits, charged $0.00",
-        "Underpaid: 0 visits, by $0.00",
-        "Overpaid: 0 visits, by $0.00",
-        "Held for a device: 1 visit",
-        "Held for a person: 0 visits",
-        "Unread: north-pay: nothing was read (it's no longer in the site file)",
-      ]
+    expect result.stdout == summary(for_a_device: "1 visit", devices: [
+      "Unread: north-pay: nothing was read (it's no longer in the site file)",
+    ])
   })
 }
 
@@ -883,16 +860,13 @@ test "a given-up device isn't asked or waited for, and what was read from it cou
     result = close_with(sheet_of(["give_up,north-pay,,"]))
     expect since.outgoing_calls("GET").is_empty() and saved_log("north-pay") == log
     expect result.exit_code == 0
-      and result.stdout.lines() == [
-        "Settled: 3 visits, charged $12.50",
-        "Underpaid: 0 visits, by $0.00",
-        "Overpaid: 0 visits, by $0.00",
-        "Held for a device: 0 visits",
-        "Held for a person: 0 visits",
-        "Written off: 2 visits, by $2.00",
-        "Decisions: 1 used, 0 unused",
-        "Given up: north-pay",
-      ]
+    expect result.stdout
+      == summary(
+        settled: "3 visits, charged $12.50",
+        written_off: "2 visits, by $2.00",
+        decisions: "1 used, 0 unused",
+        devices: ["Given up: north-pay"],
+      )
     expect rows(settled()) == [
       "north-1,2027-01-06T08:00:00.000Z,2027-01-06T11:00:00.000Z,450,150,100,written_off",
       "north-2,2027-01-06T09:00:00.000Z,2027-01-06T11:00:00.000Z,300,300,150,written_off",
@@ -1088,15 +1062,11 @@ test "missed, doubled and misdated passages are put right, until another set rep
       "0s",
     )
     expect first.exit_code == 0
-    expect first.stdout.lines() == [
-      "Settled: 6 visits, charged $15.50",
-      "Underpaid: 2 visits, by $3.50",
-      "Overpaid: 0 visits, by $0.00",
-      "Held for a device: 0 visits",
-      "Held for a person: 0 visits",
-      "Written off: 0 visits, by $0.00",
-      "Decisions: 6 used, 1 unused",
-    ]
+    expect first.stdout == summary(
+      settled: "6 visits, charged $15.50",
+      underpaid: "2 visits, by $3.50",
+      decisions: "6 used, 1 unused",
+    )
     expect last_column(decided())
       == ["used", "used", "used", "used", "used", "used", "already_settled"]
 
@@ -1114,15 +1084,12 @@ test "missed, doubled and misdated passages are put right, until another set rep
       "0s",
     )
     expect second.exit_code == 0
-    expect second.stdout.lines() == [
-      "Settled: 2 visits, charged $3.00",
-      "Underpaid: 1 visit, by $1.50",
-      "Overpaid: 0 visits, by $0.00",
-      "Held for a device: 0 visits",
-      "Held for a person: 5 visits",
-      "Written off: 0 visits, by $0.00",
-      "Decisions: 1 used, 8 unused",
-    ]
+    expect second.stdout == summary(
+      settled: "2 visits, charged $3.00",
+      underpaid: "1 visit, by $1.50",
+      for_a_person: "5 visits",
+      decisions: "1 used, 8 unused",
+    )
     expect last_column(decided()) == [
       "used", "repeated", "unmatched_drop", "unmatched_drop", "unpaired", "bad_time",
       "unknown_ticket", "already_read", "unknown_device",
@@ -1159,15 +1126,11 @@ test "accepted tickets are closed on what they paid" {
     ])
     result = close_with("\u{feff}" + sheet.replace("\n", "\r\n"), "0s")
     expect result.exit_code == 0
-    expect result.stdout.lines() == [
-      "Settled: 5 visits, charged $17.00",
-      "Underpaid: 0 visits, by $0.00",
-      "Overpaid: 1 visit, by $2.50",
-      "Held for a device: 0 visits",
-      "Held for a person: 0 visits",
-      "Written off: 0 visits, by $0.00",
-      "Decisions: 4 used, 2 unused",
-    ]
+    expect result.stdout == summary(
+      settled: "5 visits, charged $17.00",
+      overpaid: "1 visit, by $2.50",
+      decisions: "4 used, 2 unused",
+    )
     expect last_column(decided()) == ["outranked", "used", "repeated", "used", "used", "used"]
     expect rows(settled()) == [
       "north-1,2027-01-06T08:00:00.000Z,2027-01-06T09:00:00.000Z,,800,1050,overpaid",
@@ -1210,42 +1173,37 @@ test "a dead pay station is given up, and the rest follows once the validator is
       "0s",
     )
     expect first.exit_code == 1
-    expect first.stdout.lines() == [
-      "Settled: 1 visit, charged $8.00",
-      "Underpaid: 0 visits, by $0.00",
-      "Overpaid: 0 visits, by $0.00",
-      "Held for a device: 3 visits",
-      "Held for a person: 1 visit",
-      "Written off: 0 visits, by $0.00",
-      "Decisions: 1 used, 2 unused",
-      "Given up: north-pay2",
-      "Unread: bus: nothing was read",
-    ]
+    expect first.stdout
+      == summary(
+        settled: "1 visit, charged $8.00",
+        for_a_device: "3 visits",
+        for_a_person: "1 visit",
+        decisions: "1 used, 2 unused",
+        devices: ["Given up: north-pay2", "Unread: bus: nothing was read"],
+      )
 
     write_log(bus, [("2027-01-06T08:10:00Z", "north-2", none)])
     second = close("0s")
     expect second.exit_code == 0
-    expect second.stdout.lines() == [
-      "Settled: 5 visits, charged $18.50",
-      "Underpaid: 1 visit, by $1.50",
-      "Overpaid: 0 visits, by $0.00",
-      "Held for a device: 0 visits",
-      "Held for a person: 0 visits",
-      "Written off: 2 visits, by $4.50",
-      "Decisions: 3 used, 0 unused",
-      "Given up: north-pay2",
-    ]
+    expect second.stdout
+      == summary(
+        settled: "5 visits, charged $18.50",
+        underpaid: "1 visit, by $1.50",
+        written_off: "2 visits, by $4.50",
+        decisions: "3 used, 0 unused",
+        devices: ["Given up: north-pay2"],
+      )
 
     undone = close_with(sheet_of([]), "0s")
     expect undone.exit_code == 1
-    expect undone.stdout.lines() == [
-      "Settled: 1 visit, charged $1.50",
-      "Underpaid: 1 visit, by $1.50",
-      "Overpaid: 0 visits, by $0.00",
-      "Held for a device: 3 visits",
-      "Held for a person: 1 visit",
-      "Unread: north-pay2: nothing was read",
-    ]
+    expect undone.stdout
+      == summary(
+        settled: "1 visit, charged $1.50",
+        underpaid: "1 visit, by $1.50",
+        for_a_device: "3 visits",
+        for_a_person: "1 visit",
+        devices: ["Unread: north-pay2: nothing was read"],
+      )
   })
 }
 
@@ -1284,14 +1242,8 @@ fn write_returning_day() {
   write_log(bus, [])
 }
 
-const summary_without_fee = """
-  Settled: 5 visits, charged $7.50
-  Underpaid: 0 visits, by $0.00
-  Overpaid: 1 visit, by $1.00
-  Held for a device: 0 visits
-  Held for a person: 0 visits
-
-  """
+const summary_without_fee =
+  summary(settled: "5 visits, charged $7.50", overpaid: "1 visit, by $1.00")
 
 test "a driver who skips the re-entry fee falls short by it, and the day keeps its first fee" {
   with_site(() => {
@@ -1299,13 +1251,8 @@ test "a driver who skips the re-entry fee falls short by it, and the day keeps i
     write_file("site.json", site_with_fee("100"))
     first = close("0s")
     expect first.exit_code == 0 and first.stderr == ""
-    expect first.stdout.lines() == [
-      "Settled: 5 visits, charged $9.50",
-      "Underpaid: 1 visit, by $1.00",
-      "Overpaid: 0 visits, by $0.00",
-      "Held for a device: 0 visits",
-      "Held for a person: 0 visits",
-    ]
+    expect first.stdout
+      == summary(settled: "5 visits, charged $9.50", underpaid: "1 visit, by $1.00")
 
     write_file("site.json", each(site_with_fee("200"), site_with_fee(none)))
     second = close("0s")
@@ -1367,13 +1314,8 @@ test "a loop through the gates is charged, and so is a rider with some discount 
     write_log(bus, [("2027-01-06T08:10:00Z", "north-2", none)])
     result = close("0s")
     expect result.exit_code == 0
-    expect result.stdout.lines() == [
-      "Settled: 5 visits, charged $3.00",
-      "Underpaid: 2 visits, by $2.00",
-      "Overpaid: 0 visits, by $0.00",
-      "Held for a device: 0 visits",
-      "Held for a person: 0 visits",
-    ]
+    expect result.stdout
+      == summary(settled: "5 visits, charged $3.00", underpaid: "2 visits, by $2.00")
     expect rows(settled()) == [
       "north-1,2027-01-06T07:00:00.000Z,2027-01-06T07:10:00.000Z,0,0,0,paid",
       "north-1,2027-01-06T07:11:00.000Z,2027-01-06T07:21:00.000Z,0,100,0,underpaid",
@@ -1414,15 +1356,8 @@ test "re-entries are counted after adds and drops, and an accepted ticket has no
       "0s",
     )
     expect result.exit_code == 0
-    expect result.stdout.lines() == [
-      "Settled: 5 visits, charged $7.00",
-      "Underpaid: 0 visits, by $0.00",
-      "Overpaid: 0 visits, by $0.00",
-      "Held for a device: 0 visits",
-      "Held for a person: 0 visits",
-      "Written off: 0 visits, by $0.00",
-      "Decisions: 3 used, 0 unused",
-    ]
+    expect result.stdout
+      == summary(settled: "5 visits, charged $7.00", decisions: "3 used, 0 unused")
   })
 }
 
@@ -1433,16 +1368,13 @@ test "a skipped re-entry fee is written off if a device is given up" {
     write_file("site.json", site_with_fee("100"))
     result = close_with(sheet_of(["give_up,bus,,"]), "0s")
     expect result.exit_code == 0
-    expect result.stdout.lines() == [
-      "Settled: 5 visits, charged $9.50",
-      "Underpaid: 0 visits, by $0.00",
-      "Overpaid: 0 visits, by $0.00",
-      "Held for a device: 0 visits",
-      "Held for a person: 0 visits",
-      "Written off: 1 visit, by $1.00",
-      "Decisions: 1 used, 0 unused",
-      "Given up: bus",
-    ]
+    expect result.stdout
+      == summary(
+        settled: "5 visits, charged $9.50",
+        written_off: "1 visit, by $1.00",
+        decisions: "1 used, 0 unused",
+        devices: ["Given up: bus"],
+      )
   })
 }
 
@@ -1471,16 +1403,14 @@ test "a day with no terms stops for a given-up station that isn't listed, until 
     write_file("site.json", corrected.replace(`"period_cents":150`, `"period_cents":125`))
     result = close("0s")
     expect result.exit_code == 0
-    expect result.stdout.lines() == [
-      "Settled: 2 visits, charged $2.50",
-      "Underpaid: 0 visits, by $0.00",
-      "Overpaid: 1 visit, by $0.25",
-      "Held for a device: 0 visits",
-      "Held for a person: 0 visits",
-      "Written off: 1 visit, by $1.25",
-      "Decisions: 1 used, 0 unused",
-      "Given up: pay2",
-    ]
+    expect result.stdout
+      == summary(
+        settled: "2 visits, charged $2.50",
+        overpaid: "1 visit, by $0.25",
+        written_off: "1 visit, by $1.25",
+        decisions: "1 used, 0 unused",
+        devices: ["Given up: pay2"],
+      )
   })
 }
 
@@ -1491,15 +1421,11 @@ test "a day with no terms goes on without that row, and any other unknown name i
     expect result.exit_code == 0
       and last_column(decided()) == ["unknown_device"]
       and close("0s") == result
-    expect result.stdout.lines() == [
-      "Settled: 2 visits, charged $3.00",
-      "Underpaid: 1 visit, by $1.50",
-      "Overpaid: 0 visits, by $0.00",
-      "Held for a device: 0 visits",
-      "Held for a person: 0 visits",
-      "Written off: 0 visits, by $0.00",
-      "Decisions: 0 used, 1 unused",
-    ]
+    expect result.stdout == summary(
+      settled: "2 visits, charged $3.00",
+      underpaid: "1 visit, by $1.50",
+      decisions: "0 used, 1 unused",
+    )
   })
 }
 
@@ -1611,13 +1537,10 @@ test "an exit at second 60 is read as second 59, from a page or a decision" {
     }
 
     expect result.exit_code == 0
-    expect result.stdout.lines()[..5] == [
-      "Settled: 1 visit, charged $1.50",
-      "Underpaid: 0 visits, by $0.00",
-      "Overpaid: 0 visits, by $0.00",
-      "Held for a device: 0 visits",
-      "Held for a person: 0 visits",
-    ]
+    expect result.stdout == summary(
+      settled: "1 visit, charged $1.50",
+      decisions: if is_decided { "1 used, 0 unused" } else { none },
+    )
     expect rows(settled())
       == ["north-1,2027-01-06T22:49:59.000Z,2027-01-06T23:59:59.000Z,150,150,150,paid"]
     if is_decided { expect last_column(decided()) == ["used"] }
@@ -1809,30 +1732,21 @@ test "a renamed station that changed an event is unread, and counts once if it's
     )
     first = close("0s")
     expect first.exit_code == 1 and first.stderr == ""
-    expect first.stdout.lines() == [
-      "Settled: 0 visits, charged $0.00",
-      "Underpaid: 0 visits, by $0.00",
-      "Overpaid: 0 visits, by $0.00",
-      "Held for a device: 2 visits",
-      "Held for a person: 0 visits",
+    expect first.stdout == summary(for_a_device: "2 visits", devices: [
       "Unread: pay2: its log may be another device's",
       "Unread: north-pay: its log may be another device's",
-    ]
+    ])
     expect cents_held() == 350
 
     second = close_with(sheet_of(["give_up,north-pay,,", "give_up,pay2,,"]), "0s")
     expect second.exit_code == 0
-    expect second.stdout.lines() == [
-      "Settled: 2 visits, charged $3.00",
-      "Underpaid: 0 visits, by $0.00",
-      "Overpaid: 1 visit, by $0.50",
-      "Held for a device: 0 visits",
-      "Held for a person: 0 visits",
-      "Written off: 0 visits, by $0.00",
-      "Decisions: 2 used, 0 unused",
-      "Given up: pay2",
-      "Given up: north-pay",
-    ]
+    expect second.stdout
+      == summary(
+        settled: "2 visits, charged $3.00",
+        overpaid: "1 visit, by $0.50",
+        decisions: "2 used, 0 unused",
+        devices: ["Given up: pay2", "Given up: north-pay"],
+      )
   })
 }
 
@@ -1844,12 +1758,6 @@ test "an old name and a new one with no identical event both count in full" {
     )
     result = close("0s")
     expect result.exit_code == 0
-    expect result.stdout.lines() == [
-      "Settled: 2 visits, charged $3.00",
-      "Underpaid: 0 visits, by $0.00",
-      "Overpaid: 0 visits, by $0.00",
-      "Held for a device: 0 visits",
-      "Held for a person: 0 visits",
-    ]
+    expect result.stdout == summary(settled: "2 visits, charged $3.00")
   })
 }

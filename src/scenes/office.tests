@@ -65,6 +65,35 @@ fn books_files() -> List<(Text, List<u8>)> {
   })
 }
 
+// ## The summary
+
+// What a run prints. A test gives just the figures that aren't zero. The two lines on decisions are
+// there only if it gives `decisions`, and `devices` are the lines for those that are unread.
+pub fn summary(
+  settled: Str = "0 visits, charged $0.00",
+  underpaid: Str = "0 visits, by $0.00",
+  overpaid: Str = "0 visits, by $0.00",
+  for_a_device: Str = "0 visits",
+  for_a_person: Str = "0 visits",
+  written_off: Str = "0 visits, by $0.00",
+  decisions: Str? = none,
+  devices: [Str] = [],
+) -> Text {
+  var lines: List<Text> = [
+    "Settled: {settled}",
+    "Underpaid: {underpaid}",
+    "Overpaid: {overpaid}",
+    "Held for a device: {for_a_device}",
+    "Held for a person: {for_a_person}",
+  ]
+  if decisions is some(counts) {
+    lines.append(["Written off: {written_off}", "Decisions: {counts}"])
+  }
+
+  for line in devices { lines.push(line) }
+  lines.join("\n") + "\n"
+}
+
 // ## The lists
 
 pub fn settled() -> Text? { read_file("books/2027-01-06/settled.csv") }
