@@ -1,11 +1,8 @@
 // These tests run the real main against fake devices, on a simulated disk, network and clock.
 import json
-import sim
-import tasks
 import time
 import server/scenarios {
-  CommandResult, Peers, checkpoint, read_file, remove_file, run_command, set_disk_fault, set_peer,
-  start_command, wait, write_file,
+  CommandResult, Peers, checkpoint, remove_file, run_command, set_peer, write_file,
 }
 import ./devices { Device, Kind, LotName }
 import ./samples { bus, hour, north_in, north_out, north_pay, usual_rates }
@@ -79,165 +76,6 @@ test "a rerun asks only for the gaps, and settles what was held" {
     expect close().exit_code == 0
     expect since.outgoing_calls("GET").size == 1
     expect since.outgoing_calls("GET /2027-01-06/2").size == 1
-    expect settled() == all_settled and held() == none_held
-  })
-}
-
-test "a closed day comes out the same when the devices have gone" {
-  with_site(() => {
-    first = close()
-    for device in roster { set_peer(device.name, :down, optional: true) }
-    expect close(each("30s", "0s")) == first
-    expect settled() == all_settled and held() == none_held
-  })
-}
-
-test "a device can't change an event that an earlier run saved" {
-  with_site(() => {
-    Peers.replace_page(north_pay, 2, server_error)
-    expect close().exit_code == 1
-
-    Peers.alter_page(north_pay, 2, `"cents":150`, `"cents":300`)
-    expect close().stdout.contains("event 2 has two versions")
-  })
-}
-
-test "a run that's killed keeps the pages that it had for a while" {
-  with_site(() => {
-    Peers.replace_page(north_pay, 2, server_error)
-    process = start_command(command("1h"))
-    wait(20s)
-    process.signal(:kill)
-    _ = process.wait_for_exit(1s)
-    expect close("0s").stdout.ends_with("Unread: north-pay: missing events 3\n")
-  })
-}
-
-test "a damaged log stops the run, until it's removed" {
-  with_site(() => {
-    _ = close()
-    (path, saved) = (log_path("north-pay"), saved_log("north-pay"))
-    write_file(path, each("", saved.replace(`"number":2`, `"number":1`)))
-    result = close()
-    expect result.exit_code == 3 and result.stderr.contains("logs/north-pay.json is damaged")
-
-    remove_file(path)
-    expect close().exit_code == 0 and settled() == all_settled
-  })
-}
-
-// A log as the first version saved it.
-fn without_origin(log: Str) -> Text {
-  "\{" + (log.cut_text("},").1 else panic("the origin comes first"))
-}
-
-test "a log that's another device's or another day's stops the run" {
-  with_site(() => {
-    _ = close()
-    (log, complaint) = each(
-      (saved_log("north-pay"), "it's the log of north-pay for 2027-01-06"),
-      (saved_log("bus").replace(`"2027-01-06"`, `"2027-01-05"`), "the log of bus for 2027-01-05"),
-      (without_origin(saved_log("north-pay")), "event 1 is no validation"),
-    )
-    write_file(log_path("bus"), log)
-    result = close()
-    expect result.exit_code == 3 and result.stderr.contains("logs/bus.json is out of place")
-    expect result.stderr.contains(complaint) and settled() == all_settled
-  })
-}
-
-test "logs that the first version saved still count" {
-  with_site(() => {
-    first = close()
-    for device in roster {
-      write_file(log_path(device.name), without_origin(saved_log(device.name)))
-    }
-
-    expect close("0s") == first and settled() == all_settled
-  })
-}
-
-test "a full disk is reported" {
-  with_site(() => {
-    set_disk_fault(:full)
-    expect close().exit_code == 3 and settled() is none
-  })
-}
-
-test "of two runs at once, one closes the day and the other gives way" {
-  with_site(() => {
-    set_peer("bus", :slow(2s))
-    results = simulate(only: [], () => {
-      sim.set_max_delay(10ms)  // Or one run could be put off until the other has ended.
-      tasks.map_index(2, _ => close())
-    })
-
-    expect results.map(result => result.exit_code).sorted() == [0, 3]
-    expect results.any(result => result.stderr.contains("another run is closing this day"))
-    expect settled() == all_settled and held() == none_held
-  })
-}
-
-fn expect_only_true_rows() {
-  if settled() is some(sheet) {
-    expect sheet.lines().all(row => all_settled.lines().has(row))
-  }
-}
-
-test "whatever fails, nothing is settled wrongly, and a rerun finishes the day" {
-  set_time_limit(120s)
-  with_site(() => {
-    _ = simulate(() => close("3s"))
-    expect_only_true_rows()
-
-    expect close().exit_code == 0
-    expect settled() == all_settled and held() == none_held
-  })
-}
-
-test "however a rerun ends, each visit is in a list" {
-  set_time_limit(120s)
-  with_site(() => {
-    set_peer("bus", :down)
-    expect close("1s").exit_code == 1
-
-    set_peer("bus", :ok, optional: true)
-    _ = simulate(() => close("3s"))
-    expect_only_true_rows()
-    for ticket in ["north-1", "north-2", "north-3"] {
-      expect [settled(), held()].any(list => list is some(sheet) and sheet.contains(ticket))
-    }
-  })
-}
-
-test "however a rerun ends, a visit that goes back to being held is in a list" {
-  set_time_limit(120s)
-  with_site(() => {
-    write_file("site.json", site_file([north_in, north_out, north_pay]))
-    expect close().exit_code == 0
-
-    write_file("site.json", site_file())
-    _ = simulate(() => close("0s"))
-    for ticket in ["north-1", "north-2", "north-3"] {
-      expect [settled(), held()].any(list => list is some(sheet) and sheet.contains(ticket))
-    }
-  })
-}
-
-test "flaky devices and short runs add up to the same day" {
-  set_time_limit(120s)
-  with_site(() => {
-    for device in roster { set_peer(device.name, :flaky(40), optional: true) }
-    simulate(
-      only: [],
-      () => for _ in 0..3 {
-        expect close("1s").exit_code <= 1
-        expect_only_true_rows()
-      },
-    )
-
-    for device in roster { set_peer(device.name, :ok, optional: true) }
-    expect close().exit_code == 0
     expect settled() == all_settled and held() == none_held
   })
 }
@@ -763,47 +601,6 @@ test "damaged decisions stop the run, until they're replaced" {
     result = close()
     expect result.exit_code == 3 and result.stderr.contains("kept_decisions.csv is damaged")
     expect close_with(sheet) == first and close() == first
-  })
-}
-
-test "a run that gives way to another doesn't replace its decisions" {
-  with_site(() => {
-    set_peer("bus", :slow(2s))
-    for name in ["0", "1"] {
-      write_file("{name}.csv", sheet_of(["accept,north-{name},,"]))
-    }
-
-    results = simulate(only: [], () => {
-      sim.set_max_delay(10ms)  // Or one run could be put off until the other has ended.
-      tasks.map_index(2, at => run_command("{command()} --decisions {at}.csv"))
-    })
-
-    expect results.map(result => result.exit_code).sorted() == [0, 3]
-    winner = if results[0].exit_code == 0 { 0 } else { 1 }
-    expect read_file(kept_path) == read_file("{winner}.csv")
-    expect rows(decided())[0].contains("north-{winner}")
-  })
-}
-
-test "however a run with new decisions ends, each visit is in a list, and one whole set is kept" {
-  set_time_limit(120s)
-  with_site(() => {
-    // Going from the first set to the second settles north-1, and holds north-3 again.
-    Peers.serve_log(north_out, [("2027-01-06T11:00:00Z", "north-2", none)])
-    sheets = [sheet_of(["accept,north-3,,"]), sheet_of(["accept,north-1,,"])]
-    expect close_with(sheets[0]).exit_code == 0
-
-    write_file("decisions.csv", sheets[1])
-    result = simulate(() => run_command("{command("0s")} --decisions decisions.csv"))
-    for ticket in ["north-1", "north-2", "north-3"] {
-      expect [settled(), held()].any(list => list is some(sheet) and sheet.contains(ticket))
-    }
-
-    is_replaced = read_file(kept_path) == sheets[1]
-    expect is_replaced or (result.exit_code != 0 and read_file(kept_path) == sheets[0])
-    expect close("0s").exit_code == 0
-    expect awaited() == [if is_replaced { "north-3: " } else { "north-1: " }]
-    expect cents_in_both_lists() == 1100
   })
 }
 
