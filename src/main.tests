@@ -13,9 +13,10 @@ import ./scenes/fake_devices {
 }
 import ./scenes/office {
   awaited, cents_in_both_lists, close, close_with, command, decided, held, kept_path, last_column,
-  log_path, rows, saved_log, saved_terms, settled, sheet_of, site_file, stop_of, summary,
-  terms_path, write_log, write_stays,
+  log_path, refusal_of, rows, saved_log, saved_terms, settled, sheet_of, site_file, stop_of,
+  summary, terms_path, write_log, write_stays,
 }
+import ./scenes/site_mistakes { Lot, RosterIndex, Slip, roster_with }
 
 with scenarios
 with Peers = FakeDevices()
@@ -46,21 +47,6 @@ test "a dead validator holds the visits that it could change, until the cutoff" 
       and result.stdout.contains("Unread: bus: nothing was read (page 1: ")
     expect awaited() == ["north-1: bus", "north-2: bus"]
     expect settled()?.lines() == [all_settled.lines()[0], all_settled.lines()[3]]
-  })
-}
-
-test "a mistake in the site file is refused before any device is asked" {
-  (before, after, complaint) = each(
-    (`"north-out"`, `"north-in"`, "two devices are named north-in"),
-    (`"north-out"`, `"../out"`, "must be lower-case letters"),
-    (`["north"]`, "[]", "can't be empty"),
-    (`["north"]`, `["north-side"]`, "have a -"),
-    ("http:", "ftp:", "north-in has a bad url"),
-    (`"period_minutes":60`, `"period_minutes":0`, "period_minutes"),
-    ("daily_cap_cents", "daily_cap", "daily_cap"),
-  )
-  with_site(() => {
-    expect refusal_of(site_file().replace(before, after)).contains(complaint) and settled() is none
   })
 }
 
@@ -315,187 +301,6 @@ test "whatever the clocks show, a ticket is held for its times exactly if a gate
     } else {
       expect not rows(held()).any(row => row.contains("bad_time"))
     }
-  })
-}
-
-// ## Slips in the site file
-
-fn refusal_of(site: Str) -> Text {
-  write_file("site.json", site)
-  stop_of(2)
-}
-
-fn lacks(lot: Str, kinds: Str) -> Text {
-  "closeout: lot \"{lot}\" in the site file has no {kinds}\n"
-}
-
-test "a misspelled lot is refused, and none of that site file reaches the next run" {
-  with_site(() => {
-    Peers.serve_log(north_in, [
-      ("2027-01-06T06:00:00Z", "north-2", none),
-      ("2027-01-06T08:00:00Z", "north-1", none),
-    ])
-    Peers.serve_log(north_out, [
-      ("2027-01-06T09:00:00Z", "north-1", none),
-      ("2027-01-06T18:00:00Z", "north-2", none),
-    ])
-    Peers.serve_log(north_pay, [("2027-01-06T17:58:00Z", "north-2", 800)])
-    set_peer("bus", :down)
-    wrong = site_file([north_in, north_out, north_pay, Device { ..bus, lots: ["nrth"] }])
-    expect refusal_of(wrong.replace(`"daily_cap_cents":800`, `"daily_cap_cents":900`))
-      == lacks("nrth", "entry_gate or exit_gate or pay_station")
-
-    write_file("site.json", site_file())
-    expect close().exit_code == 1
-    result = close("0s")
-    expect result.stderr == ""
-    expect result.stdout
-      == summary(settled: "1 visit, charged $8.00", for_a_device: "1 visit", devices: [
-        "Unread: bus: nothing was read",
-      ])
-  })
-}
-
-test "a lot whose only pay station is left out or misspelled is refused" {
-  with_site(() => {
-    expect refusal_of(site_file([north_in, north_out, bus])) == lacks("north", "pay_station")
-    expect refusal_of(site_file([north_in, north_out, Device { ..north_pay, lots: ["nrth"] }]))
-      == lacks("north", "pay_station") + lacks("nrth", "entry_gate or exit_gate")
-  })
-}
-
-test "a pay station that's only in the day's terms completes its lot" {
-  with_site(() => {
-    Peers.serve_log(north_in, [("2027-01-06T08:00:00Z", "north-1", none)])
-    Peers.serve_log(north_out, [("2027-01-06T09:00:00Z", "north-1", none)])
-    Peers.serve_log(bus, [])
-    set_peer("north-pay", :down)
-    _ = close()
-    write_file("site.json", site_file([north_in, north_out, bus]))
-    result = close("0s")
-    expect result.exit_code == 1
-    expect result.stdout == summary(for_a_device: "1 visit", devices: [
-      "Unread: north-pay: nothing was read (it's no longer in the site file)",
-    ])
-  })
-}
-
-test "a device's new lot doesn't get the kind that it had at another" {
-  with_site(() => {
-    _ = close()
-    south = [spare_in, spare_out, Device { ..north_pay, kind: :validator }].map(device => Device {
-      ..device,
-      lots: ["south"],
-    })
-
-    expect refusal_of(site_file(south)) == lacks("south", "pay_station")
-  })
-}
-
-test "a misspelled lot that an earlier version saved doesn't stop the corrected site file" {
-  with_site(() => {
-    devices = [north_in, north_out, north_pay, Device { ..bus, lots: ["nrth"] }]
-    write_file(terms_path, json.encode(Terms { rates: usual_rates, devices }))
-    expect close().exit_code == 0 and settled() == all_settled
-  })
-}
-
-type Lot = north | south | nrth
-type RosterIndex = Int where 0 <= it <= 3
-
-// A way in which one of the roster's devices may be listed differently.
-type Slip = left_out | moved(Lot) | also_at(Lot) | listed_as(Kind)
-type Slips = List<(RosterIndex, Slip)> where it.size <= 4
-type SiteFiles = List<Slips> where it.size <= 4
-
-fn roster_with(slips: Slips) -> List<Device> {
-  var listed = Map.of(roster, device => (device.name, device))
-  for (at, slip) in slips {
-    edit device = listed.get(roster[at].name) else continue
-    match slip {
-      :left_out => { listed.retain((name, _) => name != roster[at].name) }
-      :moved(lot) => device.lots = [lot.name]
-      :also_at(lot) => device.lots.push(lot.name)
-      :listed_as(kind) => device.kind = kind
-    }
-  }
-
-  listed.values() + [spare_in]
-}
-
-test "a site file is refused exactly if a lot that it names is incomplete" (sites: SiteFiles) {
-  with_site(() => {
-    // Each lot and each kind that a name has had, in the site files that were taken.
-    var past_lots = Set<(Text, Text)>(), past_kinds = Set<(Text, Kind)>()
-    for slips in sites {
-      listed = roster_with(slips)
-      var complaints = List<Text>()
-      for lot in Lot.all.filter(lot => listed.any(device => device.lots.has(lot.name))) {
-        missing = [Kind.entry_gate, Kind.exit_gate, Kind.pay_station].filter(kind => {
-          not listed.any(device => device.kind == kind and device.lots.has(lot.name))
-            and not past_lots.any(((name, had)) => had == lot.name and past_kinds.has((name, kind)))
-        })
-
-        if not missing.is_empty() {
-          complaints.push(lacks(lot.name, missing.map(kind => kind.name).join(" or ")))
-        }
-      }
-
-      if not complaints.is_empty() {
-        expect refusal_of(site_file(listed)).lines().map(line => "{line}\n").sorted()
-          == complaints.sorted()
-        continue
-      }
-
-      write_file("site.json", site_file(listed))
-      expect close("1s").exit_code <= 1
-      for device in listed {
-        past_kinds.add((device.name, device.kind))
-        for lot in device.lots { past_lots.add((device.name, lot)) }
-      }
-    }
-  })
-}
-
-// The roster's site file, with the bus under a name of this many letters.
-fn with_long_name(letters: Int) -> Text {
-  site_file().replace(`"name":"bus"`, "\"name\":\"{"b".repeat(letters)}\"")
-}
-
-test "a very long device name is refused, and the corrected site file closes the day" {
-  with_site(() => {
-    expect refusal_of(with_long_name(each(255, 201))).contains("200 characters")
-    write_file("site.json", site_file())
-    expect close().exit_code == 0 and settled() == all_settled
-  })
-}
-
-type NameLength = Int where 1 <= it <= 400
-
-test "a name of any length is either refused or kept in books that open again" (drawn: NameLength) {
-  letters = each(drawn, 200)
-  with_site(() => {
-    if letters > 200 {
-      expect refusal_of(with_long_name(letters)).contains("200 characters")
-      return
-    }
-
-    write_file("site.json", with_long_name(letters))
-    Peers.alter_page(bus, 1, "bus", "b".repeat(letters))
-    for cutoff in ["30s", "0s"] {
-      expect close(cutoff).exit_code == 0 and settled() == all_settled
-    }
-  })
-}
-
-test "books that an earlier version saved with a longer name still open" {
-  with_site(() => {
-    _ = close()
-    name = "b".repeat(240)
-    write_file(terms_path, saved_terms().replace("bus", name))
-    write_file(log_path(name), saved_log("bus").replace("bus", name))
-    remove_file(log_path("bus"))
-    expect close().exit_code == 0 and settled() == all_settled
   })
 }
 

@@ -56,6 +56,12 @@ pub fn stop_of(exit_code: Int, arguments: Str = command()) -> Text {
   result.stderr
 }
 
+// Writes a site file that has to be refused, and returns standard error.
+pub fn refusal_of(site: Str) -> Text {
+  write_file("site.json", site)
+  stop_of(2)
+}
+
 fn books_files() -> List<(Text, List<u8>)> {
   main_host().edit_disk(disk => {
     disk.files.keys()
