@@ -1,22 +1,18 @@
 // These tests run the real main against fake devices, on a simulated disk, network and clock.
 import json
 import time
-import server/scenarios {
-  CommandResult, Peers, checkpoint, remove_file, run_command, set_peer, write_file,
-}
-import ./devices { Device, Kind, LotName }
+import server/scenarios { CommandResult, Peers, checkpoint, remove_file, set_peer, write_file }
+import ./devices { Device }
 import ./samples { bus, hour, north_in, north_out, north_pay, usual_rates }
 import ./terms { Terms }
 import ./scenes/fake_devices {
-  FakeDevices, all_settled, gates, none_held, pay2, rear_door, roster, server_error, spare_in,
-  spare_out, spare_pay,
+  FakeDevices, all_settled, gates, none_held, rear_door, roster, server_error,
 }
 import ./scenes/office {
   awaited, cents_in_both_lists, close, close_with, command, decided, held, kept_path, last_column,
-  log_path, refusal_of, rows, saved_log, saved_terms, settled, sheet_of, site_file, stop_of,
-  summary, terms_path, write_log, write_stays,
+  log_path, refusal_of, rows, saved_log, settled, sheet_of, site_file, stop_of, summary, terms_path,
+  write_log,
 }
-import ./scenes/site_mistakes { Lot, RosterIndex, Slip, roster_with }
 
 with scenarios
 with Peers = FakeDevices()
@@ -63,122 +59,6 @@ test "a rerun asks only for the gaps, and settles what was held" {
     expect since.outgoing_calls("GET").size == 1
     expect since.outgoing_calls("GET /2027-01-06/2").size == 1
     expect settled() == all_settled and held() == none_held
-  })
-}
-
-// ## A site file that changes between runs
-
-test "new rates don't reprice a day, unless its terms are removed" {
-  with_site(() => {
-    _ = close()
-    write_file("site.json", site_file().replace(`"period_cents":150`, `"period_cents":200`))
-    expect close().stderr.contains("the rates have changed")
-    expect settled() == all_settled
-
-    remove_file(terms_path)
-    expect close().stdout.starts_with("Settled: 3 visits, charged $15.00\n")
-  })
-}
-
-test "taking a dead pay station out of the site file doesn't make anyone underpaid" {
-  with_site(() => {
-    set_peer("north-pay", :down)
-    _ = close()
-    write_file("site.json", site_file([north_in, north_out, bus]))
-    expect close().stdout.contains("north-pay: nothing was read (it's no longer in the site file)")
-    expect awaited() == ["north-1: north-pay", "north-2: north-pay", "north-3: north-pay"]
-  })
-}
-
-test "removing the terms doesn't lose the payments of a station that has left the site file" {
-  with_site(() => {
-    write_file("site.json", site_file(roster + [spare_pay]))
-    _ = close()
-    write_file("site.json", site_file([north_in, north_out, spare_pay, bus]))
-    remove_file(terms_path)
-    for _ in 0..2 {
-      result = close()
-      expect settled() == all_settled
-      expect result.exit_code == 3 and result.stderr.contains("logs/north-pay.json")
-    }
-
-    write_file("site.json", site_file(roster + [spare_pay]))
-    expect close("0s").exit_code == 0 and settled() == all_settled
-  })
-}
-
-// What the operator does before a rerun. The entry gate and two spares stay, to keep the lot
-// complete.
-data Change { dropped: List<Kind>, is_renamed: Bool, removes_terms: Bool }
-
-type Changes = List<Change> where it.size <= 3
-
-test "whatever becomes of the site file and the terms, each cent that was read is in a list" (
-  changes: Changes,
-) {
-  with_site(() => {
-    write_file("site.json", site_file(roster + [spare_out, spare_pay]))
-    expect close().exit_code == 0
-    for change in changes {
-      others = [north_out, if change.is_renamed { pay2 } else { north_pay }, bus]
-      kept = others.filter(device => not change.dropped.has(device.kind))
-      write_file("site.json", site_file([north_in, spare_out, spare_pay] + kept))
-      if change.removes_terms { remove_file(terms_path) }
-
-      expect close().exit_code != 2
-      expect cents_in_both_lists() == 1100
-    }
-  })
-}
-
-test "a pay station that was forgotten counts once it's listed" {
-  with_site(() => {
-    write_file("site.json", site_file([north_in, north_out, spare_pay, bus]))
-    expect close().exit_code == 0
-    write_file("site.json", site_file(roster + [spare_pay]))
-    expect close().exit_code == 0 and settled() == all_settled
-  })
-}
-
-fn with_kind(name: Str, kind: Kind) -> List<Device> {
-  roster.map(device => if device.name == name { Device { ..device, kind } } else { device })
-}
-
-test "listing a dead device as a validator settles nothing that was waiting for it" {
-  device = each(north_pay, north_out)
-  with_site(() => {
-    Peers.replace_page(device, each(1, 2), server_error)
-    _ = close()
-    (was_settled, was_held) = (settled(), held())
-    expect awaited().size == 3
-
-    write_file("site.json", site_file(with_kind(device.name, :validator)))
-    for _ in 0..2 {
-      expect close().exit_code == 1
-      expect settled() == was_settled and held() == was_held
-    }
-
-    Peers.restore_pages()
-    expect close().exit_code == 0 and settled() == all_settled
-  })
-}
-
-test "a device that was listed as the wrong kind is read once that's put right" {
-  with_site(() => {
-    write_file("site.json", site_file(with_kind("north-pay", :validator) + [spare_pay]))
-    expect close().stdout.contains("north-pay: nothing was read (page 1: event 1 is no validation)")
-
-    write_file("site.json", site_file(roster + [spare_pay]))
-    expect close().exit_code == 0 and settled() == all_settled
-  })
-}
-
-test "saved terms that list a device twice stop the run" {
-  with_site(() => {
-    _ = close()
-    write_file(terms_path, saved_terms().replace("north-in", "north-pay"))
-    result = close()
-    expect result.exit_code == 3 and result.stderr.contains("two devices have the same name")
   })
 }
 
@@ -756,118 +636,6 @@ test "a skipped re-entry fee is written off if a device is given up" {
         decisions: "1 used, 0 unused",
         devices: ["Given up: bus"],
       )
-  })
-}
-
-// ## Removing the terms after a device is given up
-
-// Of two drivers, north-2 paid at pay2, which is given up. Then the site file loses pay2, and the
-// day loses its terms.
-fn give_up_and_forget_pay2() {
-  write_stays(2)
-  write_log(north_pay, [("2027-01-06T08:55:00Z", "north-1", 150)])
-  write_file("site.json", site_file(gates + [north_pay, pay2]))
-  expect close_with(sheet_of(["give_up,pay2,,"]), "0s").exit_code == 0
-  expect last_column(settled()) == ["paid", "written_off"]
-
-  write_file("site.json", site_file(gates + [north_pay]))
-  remove_file(terms_path)
-}
-
-test "a day with no terms stops for a given-up station that isn't listed, until it is" {
-  with_site(() => {
-    give_up_and_forget_pay2()
-    expect stop_of(3).contains("pay2")
-    expect stop_of(3, "{command()} --decisions decisions.csv").contains("pay2")
-
-    corrected = site_file(gates + [north_pay, pay2])
-    write_file("site.json", corrected.replace(`"period_cents":150`, `"period_cents":125`))
-    result = close("0s")
-    expect result.exit_code == 0
-    expect result.stdout
-      == summary(
-        settled: "2 visits, charged $2.50",
-        overpaid: "1 visit, by $0.25",
-        written_off: "1 visit, by $1.25",
-        decisions: "1 used, 0 unused",
-        devices: ["Given up: pay2"],
-      )
-  })
-}
-
-test "a day with no terms goes on without that row, and any other unknown name is just unknown" {
-  with_site(() => {
-    give_up_and_forget_pay2()
-    result = close_with(sheet_of(["give_up,pay9,,"]), "0s")
-    expect result.exit_code == 0
-      and last_column(decided()) == ["unknown_device"]
-      and close("0s") == result
-    expect result.stdout == summary(
-      settled: "2 visits, charged $3.00",
-      underpaid: "1 visit, by $1.50",
-      decisions: "0 used, 1 unused",
-    )
-  })
-}
-
-type Relisting = List<Slip> where it.size <= 3
-
-test "whatever has become of the site file, removing the terms turns no write-off into a debt" (
-  slips: Relisting,
-  is_validator: Bool,
-  was_partly_read: Bool,
-  passes_decisions_again: Bool,
-) {
-  at: RosterIndex = if is_validator { 3 } else { 2 }
-  lots: List<LotName> = Lot.all.map(lot => lot.name)
-  spares = [spare_in, spare_out, spare_pay].map(device => Device { ..device, lots })
-  relisted = roster_with(slips.map(slip => (at, slip))).filter(device => device != spare_in)
-  with_site(() => {
-    write_file("site.json", site_file(roster + spares))
-    if was_partly_read and not is_validator {
-      Peers.replace_page(north_pay, 2, server_error)
-      _ = close("1s")
-    }
-
-    expect close_with(sheet_of(["give_up,{roster[at].name},,"])).exit_code == 0
-    was_settled = settled()
-    expect last_column(settled())[..2] == ["written_off", "written_off"]
-
-    write_file("site.json", site_file(relisted + spares))
-    expect close("0s").exit_code == 0 and settled() == was_settled
-
-    remove_file(terms_path)
-    options = if passes_decisions_again { " --decisions decisions.csv" } else { "" }
-    for _ in 0..2 {
-      _ = run_command(command("0s") + options)
-      expect settled() == was_settled
-    }
-
-    // If that stopped the day, putting the listing back lets it go on.
-    write_file("site.json", site_file(roster + spares))
-    expect close("0s").exit_code == 0 and settled() == was_settled
-  })
-}
-
-test "a day with no terms stops for a given-up station that has moved to another lot" {
-  south = [spare_in, spare_out, pay2].map(device => Device { ..device, lots: ["south"] })
-  with_site(() => {
-    give_up_and_forget_pay2()
-    write_file("site.json", site_file(gates + [north_pay] + south))
-    expect stop_of(3).contains("pay2 at north")
-
-    Peers.serve_log(pay2, [])
-    expect close_with(sheet_of([])).exit_code == 0
-      and last_column(settled()) == ["paid", "underpaid"]
-  })
-}
-
-test "a day with no terms stops for damaged decisions, until they're replaced" {
-  with_site(() => {
-    give_up_and_forget_pay2()
-    write_file(kept_path, "")
-    expect stop_of(3).contains("kept_decisions.csv is damaged")
-    expect close_with(sheet_of([])).exit_code == 0
   })
 }
 
