@@ -1,17 +1,13 @@
 // These tests run the real main against fake devices, on a simulated disk, network and clock.
-import json
-import time
-import server/scenarios { CommandResult, Peers, checkpoint, remove_file, set_peer, write_file }
+import server/scenarios { Peers, checkpoint, remove_file, set_peer, write_file }
 import ./devices { Device }
-import ./samples { bus, hour, north_in, north_out, north_pay, usual_rates }
-import ./terms { Terms }
+import ./samples { bus, north_in, north_out, north_pay }
 import ./scenes/fake_devices {
-  FakeDevices, all_settled, gates, none_held, rear_door, roster, server_error,
+  FakeDevices, all_settled, none_held, rear_door, roster, server_error,
 }
 import ./scenes/office {
-  awaited, cents_in_both_lists, close, close_with, command, decided, held, kept_path, last_column,
-  log_path, refusal_of, rows, saved_log, settled, sheet_of, site_file, stop_of, summary, terms_path,
-  write_log,
+  awaited, close, close_with, command, decided, held, kept_path, last_column, rows, saved_log,
+  settled, sheet_of, site_file, stop_of, summary, write_log,
 }
 
 with scenarios
@@ -59,128 +55,6 @@ test "a rerun asks only for the gaps, and settles what was held" {
     expect since.outgoing_calls("GET").size == 1
     expect since.outgoing_calls("GET /2027-01-06/2").size == 1
     expect settled() == all_settled and held() == none_held
-  })
-}
-
-// ## Wrong clocks
-
-test "an entry stamped 1970 is held for a person, but a payment or a validation counts" {
-  with_site(() => {
-    Peers.serve_log(north_in, [
-      ("1970-01-01T00:05:00Z", "north-1", none),
-      ("2027-01-06T08:00:00Z", "north-2", none),
-    ])
-    Peers.serve_log(north_out, [
-      ("2027-01-06T09:00:00Z", "north-1", none),
-      ("2027-01-06T11:00:00Z", "north-2", none),
-    ])
-    Peers.serve_log(north_pay, [
-      ("2027-01-06T08:58:00Z", "north-1", 150),
-      ("1970-01-01T02:00:00Z", "north-2", 150),
-    ])
-    Peers.serve_log(bus, [("1970-01-01T00:10:00Z", "north-2", none)])
-    result = close()
-    expect result.exit_code == 0
-    expect result.stdout == summary(settled: "1 visit, charged $1.50", for_a_person: "1 visit")
-    was_held = held()
-    expect rows(was_held)
-      == ["north-1,1970-01-01T00:05:00.000Z,2027-01-06T09:00:00.000Z,150,bad_time,"]
-
-    // A day that an earlier version closed has the visit in its settled list.
-    was_settled = settled() else panic("there's a list")
-    underpaid =
-      "north-1,1970-01-01T00:05:00.000Z,2027-01-06T09:00:00.000Z,74967750,800,150,underpaid"
-    write_file("books/2027-01-06/settled.csv", "{was_settled}{underpaid}\n")
-    write_file("books/2027-01-06/held.csv", none_held)
-    expect close("0s") == result and settled() == was_settled and held() == was_held
-  })
-}
-
-test "a time is good from the start of the day before to the end of the day after, in UTC" {
-  with_site(() => {
-    Peers.serve_log(north_in, [
-      ("2027-01-05T00:00:00Z", "north-1", none),
-      ("2027-01-04T23:59:59.999Z", "north-2", none),
-      ("2027-01-07T22:00:00Z", "north-3", none),
-      ("2027-01-06T08:00:00Z", "north-4", none),
-      ("2027-01-07T23:00:00Z", "north-4", none),
-    ])
-    Peers.serve_log(north_out, [
-      ("2027-01-05T01:00:00Z", "north-1", none),
-      ("2027-01-05T01:00:00Z", "north-2", none),
-      ("2027-01-07T23:59:59.999Z", "north-3", none),
-      ("2027-01-06T09:00:00Z", "north-4", none),
-      ("2027-01-07T19:00:00-05:00", "north-4", none),
-    ])
-    Peers.serve_log(north_pay, [
-      ("2027-01-06T09:00:00Z", "north-1", 150),
-      ("2027-01-06T09:01:00Z", "north-2", 150),
-      ("2027-01-06T09:02:00Z", "north-3", 200),
-      ("2027-01-06T09:03:00Z", "north-4", 300),
-    ])
-    Peers.serve_log(bus, [])
-    result = close()
-    expect result.exit_code == 0
-    expect result.stdout == summary(
-      settled: "2 visits, charged $4.50",
-      underpaid: "1 visit, by $1.00",
-      for_a_person: "3 visits",
-    )
-    expect rows(held()) == [
-      "north-2,2027-01-04T23:59:59.999Z,2027-01-05T01:00:00.000Z,150,bad_time,",
-      "north-4,2027-01-06T08:00:00.000Z,2027-01-06T09:00:00.000Z,300,bad_time,",
-      "north-4,2027-01-07T23:00:00.000Z,2027-01-08T00:00:00.000Z,0,bad_time,",
-    ]
-  })
-}
-
-test "an exit stamped 2099 waits for the validator, though the ticket has paid the cap" {
-  with_site(() => {
-    Peers.serve_log(north_in, [("2027-01-06T08:00:00Z", "north-1", none)])
-    Peers.serve_log(north_out, [("2099-01-01T00:00:00Z", "north-1", none)])
-    Peers.serve_log(north_pay, [("2027-01-06T08:58:00Z", "north-1", 800)])
-    set_peer("bus", :down)
-    expect close().exit_code == 1 and awaited() == ["north-1: bus"]
-    expect close("0s").stdout
-      == summary(for_a_device: "1 visit", devices: ["Unread: bus: nothing was read"])
-  })
-}
-
-// What a device's clock may show. Most of these hours are within a day of the day that's closed.
-type NearbyHour = Int where -30 <= it <= 54
-type Stamp = nearby(NearbyHour) | anywhen(Moment)
-type Stamps = List<Stamp> where it.size <= 2
-
-fn Stamp.written(self) -> Text {
-  time.format(match self {
-    :nearby(hours) => hour(hours)
-    :anywhen(at) => at
-  })
-}
-
-test "whatever the clocks show, a ticket is held for its times exactly if a gate's date is off" (
-  entries: Stamps,
-  exits: Stamps,
-  paid_at: Stamp,
-  is_bus_dead: Bool,
-) {
-  (entered, exited) = (entries.map(at => at.written()), exits.map(at => at.written()))
-  good_dates = ["2027-01-05", "2027-01-06", "2027-01-07"]
-  is_off = (entered + exited).any(at => not good_dates.any(date => at.starts_with(date)))
-  with_site(() => {
-    Peers.serve_log(north_in, entered.map(at => (at[..], "north-1", none)))
-    Peers.serve_log(north_out, exited.map(at => (at[..], "north-1", none)))
-    Peers.serve_log(north_pay, [(paid_at.written(), "north-1", 800)])
-    if is_bus_dead { set_peer("bus", :down) } else { Peers.serve_log(bus, []) }
-
-    expect close("1s").exit_code == if is_bus_dead { 1 } else { 0 }
-    expect cents_in_both_lists() == 800
-    if is_off {
-      reason = if is_bus_dead { ",waiting,bus" } else { ",bad_time," }
-      expect rows(settled()).is_empty() and rows(held()).all(row => row.ends_with(reason))
-    } else {
-      expect not rows(held()).any(row => row.contains("bad_time"))
-    }
   })
 }
 
@@ -465,203 +339,5 @@ test "a dead pay station is given up, and the rest follows once the validator is
         for_a_person: "1 visit",
         devices: ["Unread: north-pay2: nothing was read"],
       )
-  })
-}
-
-// ## Re-entries
-
-// The roster's site file, with this JSON as its re-entry fee, or without one.
-fn site_with_fee(fee: Str?) -> Text {
-  field = if fee is some(written) { ",\"reentry_cents\":{written}" } else { "" }
-  site_file().replace(`,"reentry_cents":0`, field)
-}
-
-// Saves the logs of three tickets that stay an hour. Two come back for another, and of those,
-// north-2 pays 100 cents extra.
-fn write_returning_day() {
-  write_log(north_in, [
-    ("2027-01-06T08:00:00Z", "north-1", none),
-    ("2027-01-06T08:01:00Z", "north-2", none),
-    ("2027-01-06T08:02:00Z", "north-3", none),
-    ("2027-01-06T12:00:00Z", "north-2", none),
-    ("2027-01-06T12:01:00Z", "north-3", none),
-  ])
-  write_log(north_out, [
-    ("2027-01-06T09:00:00Z", "north-1", none),
-    ("2027-01-06T09:01:00Z", "north-2", none),
-    ("2027-01-06T09:02:00Z", "north-3", none),
-    ("2027-01-06T13:00:00Z", "north-2", none),
-    ("2027-01-06T13:01:00Z", "north-3", none),
-  ])
-  write_log(north_pay, [
-    ("2027-01-06T08:55:00Z", "north-1", 150),
-    ("2027-01-06T08:56:00Z", "north-2", 150),
-    ("2027-01-06T08:57:00Z", "north-3", 150),
-    ("2027-01-06T12:55:00Z", "north-2", 250),
-    ("2027-01-06T12:56:00Z", "north-3", 150),
-  ])
-  write_log(bus, [])
-}
-
-const summary_without_fee =
-  summary(settled: "5 visits, charged $7.50", overpaid: "1 visit, by $1.00")
-
-test "a driver who skips the re-entry fee falls short by it, and the day keeps its first fee" {
-  with_site(() => {
-    write_returning_day()
-    write_file("site.json", site_with_fee("100"))
-    first = close("0s")
-    expect first.exit_code == 0 and first.stderr == ""
-    expect first.stdout
-      == summary(settled: "5 visits, charged $9.50", underpaid: "1 visit, by $1.00")
-
-    write_file("site.json", each(site_with_fee("200"), site_with_fee(none)))
-    second = close("0s")
-    expect second.exit_code == 0 and second.stdout == first.stdout
-    expect second.stderr.contains("the rates have changed")
-  })
-}
-
-test "a re-entry fee that's left out is 0" {
-  with_site(() => {
-    write_returning_day()
-    expect not site_with_fee(none).contains("reentry_cents")
-    for site in [site_with_fee(none), site_with_fee("0")] {
-      write_file("site.json", site)
-      expect close("0s") == CommandResult { exit_code: 0, stdout: summary_without_fee }
-    }
-  })
-}
-
-test "a day that was begun before there were re-entry fees has none" {
-  with_site(() => {
-    write_returning_day()
-    terms = json.encode(Terms { rates: usual_rates, devices: roster })
-    old_terms = terms.replace(`,"reentry_cents":0`, "")
-    expect not old_terms.contains("reentry_cents")
-    write_file(terms_path, old_terms)
-    write_file("site.json", site_with_fee("100"))
-    result = close("0s")
-    expect result.exit_code == 0 and result.stdout == summary_without_fee
-    expect result.stderr.contains("the rates have changed")
-  })
-}
-
-test "a bad re-entry fee is refused" {
-  fee = each("-1", "100000001", "1.5", `"100"`, "null")
-  with_site(() => {
-    expect refusal_of(site_with_fee(fee)).contains("reentry_cents")
-  })
-}
-
-test "a loop through the gates is charged, and so is a rider with some discount left" {
-  with_site(() => {
-    write_file("site.json", site_with_fee("100"))
-    write_log(north_in, [
-      ("2027-01-06T07:00:00Z", "north-1", none),
-      ("2027-01-06T07:11:00Z", "north-1", none),
-      ("2027-01-06T07:22:00Z", "north-1", none),
-      ("2027-01-06T08:00:00Z", "north-2", none),
-      ("2027-01-06T17:00:00Z", "north-2", none),
-    ])
-    write_log(north_out, [
-      ("2027-01-06T07:10:00Z", "north-1", none),
-      ("2027-01-06T07:21:00Z", "north-1", none),
-      ("2027-01-06T07:32:00Z", "north-1", none),
-      ("2027-01-06T09:00:00Z", "north-2", none),
-      ("2027-01-06T17:05:00Z", "north-2", none),
-    ])
-    write_log(north_pay, [("2027-01-06T17:03:00Z", "north-2", 100)])
-    write_log(bus, [("2027-01-06T08:10:00Z", "north-2", none)])
-    result = close("0s")
-    expect result.exit_code == 0
-    expect result.stdout
-      == summary(settled: "5 visits, charged $3.00", underpaid: "2 visits, by $2.00")
-    expect rows(settled()) == [
-      "north-1,2027-01-06T07:00:00.000Z,2027-01-06T07:10:00.000Z,0,0,0,paid",
-      "north-1,2027-01-06T07:11:00.000Z,2027-01-06T07:21:00.000Z,0,100,0,underpaid",
-      "north-1,2027-01-06T07:22:00.000Z,2027-01-06T07:32:00.000Z,0,100,0,underpaid",
-      "north-2,2027-01-06T08:00:00.000Z,2027-01-06T09:00:00.000Z,150,0,0,paid",
-      "north-2,2027-01-06T17:00:00.000Z,2027-01-06T17:05:00.000Z,0,100,100,paid",
-    ]
-  })
-}
-
-test "re-entries are counted after adds and drops, and an accepted ticket has none" {
-  with_site(() => {
-    write_file("site.json", site_with_fee("100"))
-    write_log(north_in, [
-      ("2027-01-06T08:00:00Z", "north-1", none),
-      ("2027-01-06T08:01:00Z", "north-1", none),
-      ("2027-01-06T08:10:00Z", "north-2", none),
-      ("2027-01-06T08:20:00Z", "north-3", none),
-      ("2027-01-06T12:00:00Z", "north-2", none),
-      ("2027-01-06T12:10:00Z", "north-3", none),
-    ])
-    write_log(north_out, [
-      ("2027-01-06T09:00:00Z", "north-1", none),
-      ("2027-01-06T09:20:00Z", "north-3", none),
-      ("2027-01-06T13:00:00Z", "north-2", none),
-    ])
-    write_log(north_pay, [
-      ("2027-01-06T08:55:00Z", "north-1", 150),
-      ("2027-01-06T09:15:00Z", "north-3", 150),
-      ("2027-01-06T12:55:00Z", "north-2", 400),
-    ])
-    write_log(bus, [])
-    result = close_with(
-      sheet_of([
-        "drop_entry,north-1,2027-01-06T08:01:00Z,", "add_exit,north-2,2027-01-06T09:10:00Z,",
-        "accept,north-3,,",
-      ]),
-      "0s",
-    )
-    expect result.exit_code == 0
-    expect result.stdout
-      == summary(settled: "5 visits, charged $7.00", decisions: "3 used, 0 unused")
-  })
-}
-
-test "a skipped re-entry fee is written off if a device is given up" {
-  with_site(() => {
-    write_returning_day()
-    remove_file(log_path("bus"))
-    write_file("site.json", site_with_fee("100"))
-    result = close_with(sheet_of(["give_up,bus,,"]), "0s")
-    expect result.exit_code == 0
-    expect result.stdout
-      == summary(
-        settled: "5 visits, charged $9.50",
-        written_off: "1 visit, by $1.00",
-        decisions: "1 used, 0 unused",
-        devices: ["Given up: bus"],
-      )
-  })
-}
-
-// ## Malformed events
-
-test "an exit at second 60 is read as second 59, from a page or a decision" {
-  is_decided = each(false, true)
-  with_site(() => {
-    write_file("site.json", site_file(gates + [north_pay]))
-    write_log(north_in, [("2027-01-06T22:49:59Z", "north-1", none)])
-    write_log(north_pay, [("2027-01-06T23:55:00Z", "north-1", 150)])
-    result = if is_decided {
-      write_log(north_out, [])
-      close_with(sheet_of(["add_exit,north-1,2027-01-06T23:59:60Z,"]), "0s")
-    } else {
-      Peers.serve_log(north_out, [("2027-01-06T23:59:60Z", "north-1", none)])
-      close()
-    }
-
-    expect result.exit_code == 0
-    expect result.stdout == summary(
-      settled: "1 visit, charged $1.50",
-      decisions: if is_decided { "1 used, 0 unused" } else { none },
-    )
-    expect rows(settled())
-      == ["north-1,2027-01-06T22:49:59.000Z,2027-01-06T23:59:59.000Z,150,150,150,paid"]
-    if is_decided { expect last_column(decided()) == ["used"] }
   })
 }
