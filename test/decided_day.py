@@ -3,15 +3,11 @@
 import csv
 import json
 import os
-import subprocess
-import time
 from datetime import datetime, timedelta
 
-DAY = "2027-01-06"
+from harness import DAY, KINDS, close, listing, rows, write_site
+
 TICKETS = int(os.environ.get("TICKETS", 50_000))
-RATES = dict(grace_minutes=10, period_minutes=60, period_cents=150, rider_discount_cents=300,
-             daily_cap_cents=800)
-KINDS = dict(entry="entry_gate", exit="exit_gate", payment="pay_station", validation="validator")
 
 logs = dict(entry=[], exit=[], payment=[])  # The validator is dead.
 decisions, expected = [], []
@@ -52,25 +48,12 @@ for name, log in logs.items():
     with open(f"books/{DAY}/logs/{name}.json", "w") as file:
         json.dump(dict(extent=dict(total_events=len(log), page_size=500),
                        events=[[event["number"], event] for event in log]), file)
-with open("site.json", "w") as file:
-    json.dump(dict(rates=RATES, devices=[
-        dict(name=name, kind=kind, lots=["north"], url="http://127.0.0.1:9/")
-        for name, kind in KINDS.items()]), file)
+write_site([listing(name, kind, "http://127.0.0.1:9") for name, kind in KINDS.items()])
 with open("decisions.csv", "w", newline="", encoding="utf-8-sig") as file:
     csv.writer(file).writerows([["day", "action", "subject", "time", "note"]] + decisions)
 
-
-def rows(name):
-    with open(f"books/{DAY}/{name}.csv", newline="") as file:
-        return list(csv.reader(file))[1:]
-
-
 # The cutoff is the usual ten minutes, so a run that asked the dead validator wouldn't end in time.
 for option in [["--decisions", "decisions.csv"], []]:
-    started = time.monotonic()
-    run = subprocess.run([os.environ["PROGRAM"], DAY, "--site", "site.json", "--books", "books",
-                          *option], capture_output=True, text=True, timeout=120)
-    print(f"{time.monotonic() - started:.1f}s\n{run.stdout}")
-    assert (run.returncode, run.stderr) == (0, ""), run
+    close(*option, exit_code=0)
     assert rows("settled") == sorted(expected) and rows("held") == []
     assert rows("decided") == [row + ["used"] for row in decisions]
