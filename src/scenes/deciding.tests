@@ -3,7 +3,9 @@ import server/scenarios { Peers, checkpoint, remove_file, set_peer, write_file }
 import ../devices { Device }
 import ../main { with_site }
 import ../samples { bus, north_in, north_out, north_pay }
-import ./fake_devices { FakeDevices, all_settled, none_held, rear_door, roster, server_error }
+import ./fake_devices {
+  FakeDevices, all_settled, counterpart, none_held, rear_door, roster, server_error,
+}
 import ./office {
   awaited, close, close_with, command, decided, held, kept_path, last_column, rows, saved_log,
   settled, sheet_of, site_file, stop_of, summary, write_log,
@@ -41,9 +43,9 @@ test "a given-up device isn't asked or waited for, and what was read from it cou
 }
 
 test "a dead pay station is given up, and the rest follows once the validator is read" {
-  south_in = Device { ..north_in, name: "south-in", lots: ["south"] }
-  south_out = Device { ..north_out, name: "south-out", lots: ["south"] }
-  south_pay = Device { ..north_pay, name: "south-pay", lots: ["south"] }
+  south_in = counterpart(north_in, "south")
+  south_out = counterpart(north_out, "south")
+  south_pay = counterpart(north_pay, "south")
   north: List<Device> = [north_in, north_out, north_pay, Device { ..north_pay, name: "north-pay2" }]
   with_site(() => {
     others = [south_in, south_out, south_pay, Device { ..bus, lots: ["north", "south"] }]

@@ -20,6 +20,11 @@ pub const spare_in = Device { ..north_in, name: "spare-in" }
 pub const spare_out = Device { ..north_out, name: "spare-out" }
 pub const spare_pay = Device { ..north_pay, name: "spare-pay" }
 
+// Another lot's counterpart of one of north's devices, such as south-in for north-in.
+pub fn counterpart(device: Device, lot: Str) -> Device {
+  Device { ..device, name: device.name.replace("north", lot), lots: [lot] }
+}
+
 // ## The usual day
 
 // north-1 is a rider who stays for three hours and pays in two parts. north-2 stays for two and

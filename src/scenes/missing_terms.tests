@@ -1,10 +1,11 @@
 // Removing a day's terms.json, and the two stops that keep that from wronging a driver.
-import server/scenarios { Peers, remove_file, run_command, write_file }
+import server/scenarios { Peers, read_file, remove_file, run_command, write_file }
 import ../devices { Device, Kind, LotName }
 import ../main { with_site }
 import ../samples { bus, north_in, north_out, north_pay }
 import ./fake_devices {
-  FakeDevices, all_settled, gates, pay2, roster, server_error, spare_in, spare_out, spare_pay,
+  FakeDevices, all_settled, counterpart, event_json, gates, pay2, roster, server_error, spare_in,
+  spare_out, spare_pay,
 }
 import ./office {
   cents_in_both_lists, close, close_with, command, decided, kept_path, last_column, settled,
@@ -31,6 +32,21 @@ test "removing the terms doesn't lose the payments of a station that has left th
 
     write_file("site.json", site_file(roster + [spare_pay]))
     expect close("0s").exit_code == 0 and settled() == all_settled
+  })
+}
+
+test "a log that's left over stops each run, though the first has saved new terms" {
+  with_site(() => {
+    write_file("site.json", site_file(gates + [north_pay]))
+    write_stays(1)
+    write_log(north_pay, [])
+    write_log(pay2, [("2027-01-06T08:55:00Z", "north-1", 150)])
+    first = close("0s")
+    expect first.exit_code == 3 and first.stdout == "" and settled() is none
+    expect first.stderr.contains(
+      "logs/pay2.json is left over: list pay2 in the site file, or remove it"
+    )
+    expect read_file(terms_path) is not none and stop_of(3) == first.stderr
   })
 }
 
@@ -158,6 +174,47 @@ test "a day with no terms stops for a given-up station that has moved to another
     Peers.serve_log(pay2, [])
     expect close_with(sheet_of([])).exit_code == 0
       and last_column(settled()) == ["paid", "underpaid"]
+  })
+}
+
+test "a given-up station needn't be listed for a lot that only its log shows it to take" {
+  north = gates + [north_pay]
+  others = ["south", "east"].flat_map(lot => north.map(device => counterpart(device, lot)))
+  payers = ["north-1", "north-2", "south-1", "north-3", "north-4", "north-5"]
+  payments = List.filled_by(payers.size, at => {
+    event_json(north_pay, at + 1, ("2027-01-06T08:55:00Z", payers[at], 150))
+  })
+
+  with_site(() => {
+    write_file("site.json", site_file(north + others))
+    for (lot, drivers) in [("north", 1), ("south", 2), ("east", 1)] { write_stays(drivers, lot) }
+    for lot in ["south", "east"] { write_log(counterpart(north_pay, lot), []) }
+
+    // Only the payments of north-1 and south-1 come.
+    Peers.serve_json(north_pay, payments, page_size: 1)
+    for page in [2, 4, 5, 6] { Peers.replace_page(north_pay, page, server_error) }
+    expect close().exit_code == 1
+    expect close("0s").stdout
+      == summary(
+        settled: "1 visit, charged $1.50",
+        underpaid: "1 visit, by $1.50",
+        for_a_device: "3 visits",
+        devices: ["Unread: north-pay: missing events 2, 4-6"],
+      )
+
+    given_up = close_with(sheet_of(["give_up,north-pay,,"]), "0s")
+    expect given_up.exit_code == 0
+    expect given_up.stdout
+      == summary(
+        settled: "4 visits, charged $6.00",
+        underpaid: "1 visit, by $1.50",
+        written_off: "1 visit, by $1.50",
+        decisions: "1 used, 0 unused",
+        devices: ["Given up: north-pay"],
+      )
+
+    remove_file(terms_path)
+    expect close("0s") == given_up
   })
 }
 

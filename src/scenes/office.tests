@@ -11,7 +11,7 @@ import ../logs { Event, Extent }
 import ../rates { Cents }
 import ../samples { day, north_in, north_out, usual_rates }
 import ../sources { Source }
-import ./fake_devices { roster }
+import ./fake_devices { counterpart, roster }
 
 // ## The site file
 
@@ -154,9 +154,11 @@ pub fn write_log(device: Device, log: [(Str, Str, Int?)]) {
   write_file(log_path(device.name), json.encode(source.log))
 }
 
-// Saves the gates' logs for north-1 and those after it. Each stays an hour, and so owes 150.
-pub fn write_stays(drivers: Int) {
-  tickets = List.filled_by(drivers, at => "north-{at + 1}")
-  write_log(north_in, tickets.map(ticket => ("2027-01-06T08:00:00Z", ticket[..], none)))
-  write_log(north_out, tickets.map(ticket => ("2027-01-06T09:00:00Z", ticket[..], none)))
+// Saves the gates' logs for the lot's ticket 1 and those after it. Each stays an hour, and so
+// owes 150.
+pub fn write_stays(drivers: Int, lot: Str = "north") {
+  tickets = List.filled_by(drivers, at => "{lot}-{at + 1}")
+  for (gate, at) in [(north_in, "2027-01-06T08:00:00Z"), (north_out, "2027-01-06T09:00:00Z")] {
+    write_log(counterpart(gate, lot), tickets.map(ticket => (at, ticket[..], none)))
+  }
 }

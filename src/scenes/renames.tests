@@ -104,6 +104,27 @@ test "giving up on an old name is unused once its log is read under the new one"
   })
 }
 
+test "a renamed station counts once, and is in doubt once both of its names are listed" {
+  log: [(Str, Str, Int?)] = [
+    ("2027-01-06T08:55:00Z", "north-1", 150),
+    ("2027-01-06T08:56:00Z", "north-2", 150),
+  ]
+  with_site(() => {
+    rename_station(log, log)
+    renamed = close("0s")
+    expect renamed.exit_code == 0 and renamed.stderr == same_log
+    expect renamed.stdout == summary(settled: "2 visits, charged $3.00")
+
+    write_file("site.json", site_file(gates + [north_pay, pay2]))
+    together = close("0s")
+    expect together.exit_code == 1 and together.stderr.contains("north-pay and pay2 have the same")
+    expect together.stdout == summary(for_a_device: "2 visits", devices: [
+      "Unread: north-pay: its log may be another device's",
+      "Unread: pay2: its log may be another device's",
+    ])
+  })
+}
+
 // ## Two devices with the same log
 
 test "a log that's listed under two names counts once, and holds its lot until it's put right" {
@@ -173,6 +194,20 @@ test "a validator whose only event is also another's first is a device of its ow
     result = close()
     expect result.exit_code == 0 and result.stderr == ""
     expect settled() == all_settled and held() == none_held
+  })
+}
+
+test "names that are listed together both count in full, if their logs agree only in part" {
+  with_site(() => {
+    write_file("site.json", site_file(gates + [north_pay, pay2]))
+    write_stays(3)
+    first: (Str, Str, Int?) = ("2027-01-06T08:55:00Z", "north-1", 150)
+    write_log(north_pay, [first, ("2027-01-06T08:56:00Z", "north-2", 150)])
+    write_log(pay2, [first, ("2027-01-06T08:57:00Z", "north-3", 150)])
+    result = close("0s")
+    expect result.exit_code == 0 and result.stderr == ""
+    expect result.stdout
+      == summary(settled: "3 visits, charged $4.50", overpaid: "1 visit, by $1.50")
   })
 }
 

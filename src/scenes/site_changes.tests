@@ -1,10 +1,14 @@
 // A site file that changes between a day's runs.
+import json
 import server/scenarios { Peers, remove_file, set_peer, write_file }
 import ../devices { Device, Kind }
 import ../main { with_site }
-import ../samples { bus, north_in, north_out, north_pay }
-import ./fake_devices { FakeDevices, all_settled, roster, server_error, spare_pay }
-import ./office { awaited, close, held, saved_terms, settled, site_file, terms_path }
+import ../samples { bus, north_in, north_out, north_pay, usual_rates }
+import ../terms { Terms }
+import ./fake_devices { FakeDevices, all_settled, gates, pay2, roster, server_error, spare_pay }
+import ./office {
+  awaited, close, held, saved_terms, settled, site_file, summary, terms_path, write_log,
+}
 
 with scenarios
 with Peers = FakeDevices()
@@ -60,6 +64,24 @@ test "listing a dead device as a validator settles nothing that was waiting for 
 
     Peers.restore_pages()
     expect close().exit_code == 0 and settled() == all_settled
+  })
+}
+
+test "a dead pay station that's now listed as a validator holds a ticket that has paid the cap" {
+  with_site(() => {
+    write_file(terms_path, json.encode(Terms {
+      rates: usual_rates,
+      devices: gates + [north_pay, pay2],
+    }))
+
+    write_file("site.json", site_file(gates + [north_pay, Device { ..pay2, kind: :validator }]))
+    write_log(north_in, [("2027-01-06T06:00:00Z", "north-1", none)])
+    write_log(north_out, [("2027-01-06T18:00:00Z", "north-1", none)])
+    write_log(north_pay, [("2027-01-06T17:55:00Z", "north-1", 800)])
+    result = close("0s")
+    expect result.exit_code == 1
+    expect result.stdout
+      == summary(for_a_device: "1 visit", devices: ["Unread: pay2: nothing was read"])
   })
 }
 
