@@ -139,8 +139,12 @@ pub fn Log.forget(edit self, other: Log) {
   @events.retain((number, _) => not other.events.has(number))
 }
 
-// Leaves a log that's read, and has no events.
+// Stands in for the log of a device's old name, once all of it has been read under the new one. Its
+// events count there, but just dropping them here would leave gaps that held its lots for good. So
+// it becomes a log that never had any. This is only for settling, and the saved log stays whole.
 pub fn Log.retire(edit self) {
+  claim @is_read() and @events.is_empty()
+
   self = Log { origin: @origin, extent: Extent { total_events: 0, page_size: 1 }, resume_at: none }
 }
 

@@ -138,9 +138,8 @@ fn close_day(options: Options, site: Site, new_sheet: Sheet?) -> Ending {
   decided = decisions.in_sheet(sheet)
   given_up = decisions.given_up(decided)
   readings = read_devices(terms, given_up, options, site, books)
-  collected = readings.map(reading => reading.source)
-  warn_of_repeats(collected)
-  counted = repeats.count_once(collected, site.terms.devices)
+  counted = repeats.count_once(readings.map(reading => reading.source), site.terms.devices)
+  warn_of_same_logs(counted)
   closing = settlement.close(counted, decided, terms.rates, options.day)
   if not given_up.is_empty() { books.save_given_up(GivenUp(counted, closing.verdicts)) }
   books.save_lists(reports.settled_csv(closing.verdicts), reports.held_csv(closing.verdicts))
@@ -189,14 +188,10 @@ fn read_devices(
   readings
 }
 
-fn warn_of_repeats(collected: [Source]) {
-  for at, source in collected {
-    earlier = collected[..at]
-    first = earlier.first_where(other => {
-      repeats.agree(source.log, other.log) and repeats.is_repeat(source, other)
-    }) else continue
-
-    names = "{first.device.name} and {source.device.name}"
+fn warn_of_same_logs(counted: [Source]) {
+  for source in counted {
+    first = source.same_log_as else continue
+    names = "{first} and {source.device.name}"
     io.print_error("closeout: {names} have the same log, and its events are counted once")
   }
 }

@@ -4,24 +4,60 @@ import ./devices { Device, Kind }
 import ./logs { Event, Log }
 import ./sources { Source }
 
-// Whether these could be two readings of one log. Names that were listed together are two devices',
-// so their logs have to be alike in every way. Where there may have been a rename, a wrong guess
-// would count events twice, so one identical event is enough.
-pub fn is_repeat(source: Source, other: Source) -> Bool {
+// How two names' logs are related. Unless they're separate, a number that's in both counts once.
+//
+// - separate: nothing shows that they're one log.
+// - renamed: a device's old name and its new one have an identical event, and no conflict.
+// - conflicting: they have an identical event, but also two versions of some number.
+// - duplicated: names that were listed together, and so are two devices', have the same log.
+//
+// In the last two, one of the logs is wrong or a device is still unread, and there's no telling
+// which.
+table Relation | is_same_log: Bool | casts_doubt: Bool {
+  separate     | false             | false
+  renamed      | true              | false
+  conflicting  | false             | true
+  duplicated   | true              | true
+}
+
+// Two devices' logs have to be alike in every way to be taken for one. Where there may have been a
+// rename, a wrong guess would count events twice, so one identical event is enough.
+fn relation(source: Source, other: Source) -> Relation {
   claim result
-    == (share_an_event(source.log, other.log)
-      and (source.device.may_be_renamed(other.device) or not differ(source.log, other.log)))
+    == if not share_an_event(source.log, other.log) {
+      Relation.separate
+    } else if source.device.may_be_renamed(other.device) {
+      if conflict(source.log, other.log) { Relation.conflicting } else { Relation.renamed }
+    } else {
+      if are_alike(source.log, other.log) { Relation.duplicated } else { Relation.separate }
+    }
 
   // This spares most of the searching once many devices have been renamed.
   if not Kind.all.any(kind => source.device.may_be(kind) and other.device.may_be(kind)) {
-    return false
+    return :separate
   }
 
-  is_alike = source.device.may_be_renamed(other.device)
-    or (source.log.extent?.total_events == other.log.extent?.total_events
-      and agree(source.log, other.log))
+  if source.device.may_be_renamed(other.device) {
+    if not has_identical_event(source.log, other.log) { return :separate }
+    return if has_conflict(source.log, other.log) { :conflicting } else { :renamed }
+  }
 
-  is_alike and any number, event in source.log.events { other.log.events.get(number) == event }
+  is_duplicated = source.log.extent?.total_events == other.log.extent?.total_events
+    and not has_conflict(source.log, other.log)
+    and has_identical_event(source.log, other.log)
+  if is_duplicated { :duplicated } else { :separate }
+}
+
+fn has_identical_event(log: Log, other: Log) -> Bool {
+  claim result == share_an_event(log, other)
+
+  any number, event in log.events { other.events.get(number) == event }
+}
+
+fn has_conflict(log: Log, other: Log) -> Bool {
+  claim result == conflict(log, other)
+
+  any number, event in log.events { (other.events.get(number) else event) != event }
 }
 
 spec fn share_an_event(log: Log, other: Log) -> Bool {
@@ -30,17 +66,21 @@ spec fn share_an_event(log: Log, other: Log) -> Bool {
   }
 }
 
-// Whether each number that's in both logs has the same event.
-pub fn agree(log: Log, other: Log) -> Bool {
-  claim result == every n: Int {
-    if log.events.has(n) and other.events.has(n) { log.events[n] == other.events[n] }
+// Whether some number has a different event in each log.
+spec fn conflict(log: Log, other: Log) -> Bool {
+  any n: Int {
+    log.events.has(n) and other.events.has(n) and log.events[n] != other.events[n]
   }
-
-  every number, event in log.events { (other.events.get(number) else event) == event }
 }
 
+spec fn are_alike(log: Log, other: Log) -> Bool {
+  log.extent?.total_events == other.extent?.total_events and not conflict(log, other)
+}
+
+spec fn are_related(source: Source, other: Source) -> Bool { relation(source, other) != :separate }
+
 // Leaves each repeated number in only the first log that has it. The sources have to be in the
-// order of the day's terms, which has a device's newer name first. `listed` is today's site file.
+// order of `Terms.for_rerun`, which has a device's newer name first. `listed` is today's site file.
 pub fn count_once(take sources: List<Source>, listed: [Device]) -> List<Source> {
   claim result.size == old sources.size
   claim every at in 0..result.size {
@@ -49,41 +89,42 @@ pub fn count_once(take sources: List<Source>, listed: [Device]) -> List<Source> 
 
   claim every at in 0..result.size {
     result[at].is_in_doubt
-      == ((old sources)[at].is_in_doubt or is_mixed_up((old sources)[at], old sources))
+      == ((old sources)[at].is_in_doubt or is_doubtful((old sources)[at], old sources))
   }
 
-  mixed_up = sources.map(source => is_mixed_up(source, sources))
+  in_doubt = sources.map(source => is_doubtful(source, sources))
   for at in reverse 0..sources.size {
     // It goes from the last, so that each is compared with logs that are still whole.
     invariant every before in 0..at { identical(sources[before], (old sources)[before]) }
 
     invariant every done in at..sources.size {
-      sources[done].is_in_doubt == ((old sources)[done].is_in_doubt or mixed_up[done])
+      sources[done].is_in_doubt == ((old sources)[done].is_in_doubt or in_doubt[done])
     }
 
-    trim(edit sources[at], sources[..at], listed, mixed_up[at])
+    trim(edit sources[at], sources[..at], listed, in_doubt[at])
   }
 
   sources
 }
 
-// Whether this log was also read under the name of what's known to be another device, or in another
-// version. One of the two is then still unread or wrong, and there's no telling which.
-fn is_mixed_up(source: Source, sources: [Source]) -> Bool {
+// Whether this log may be another device's.
+fn is_doubtful(source: Source, sources: [Source]) -> Bool {
   sources.any(other => {
-    other.device.name != source.device.name
-      and is_repeat(source, other)
-      and not (source.device.may_be_renamed(other.device) and agree(source.log, other.log))
+    other.device.name != source.device.name and relation(source, other).casts_doubt
   })
 }
 
-fn trim(edit source: Source, earlier: [Source], listed: [Device], is_mixed: Bool) {
+fn trim(edit source: Source, earlier: [Source], listed: [Device], is_in_doubt: Bool) {
   claim is_trimmed(source, old source, earlier, listed)
-  claim source.is_in_doubt == (old source.is_in_doubt or is_mixed)
+  claim source.is_in_doubt == (old source.is_in_doubt or is_in_doubt)
 
-  if is_mixed { source.doubt() }
-  originals = earlier.filter(other => is_repeat(source, other))
-  if originals.any(other => is_renamed(source, other, listed)) {
+  originals = earlier.filter(other => relation(source, other) != :separate)
+  if originals.first_where(other => relation(source, other).is_same_log) is some(first) {
+    source.note_same_log(first.device.name)
+  }
+
+  if is_in_doubt { source.doubt() }
+  if originals.any(other => is_superseded(source, other, listed)) {
     source.retire()
     return
   }
@@ -102,24 +143,28 @@ fn trim(edit source: Source, earlier: [Source], listed: [Device], is_mixed: Bool
 }
 
 // Whether `source` is a name that's no longer used, for a device that has been read as `other`.
-fn is_renamed(source: Source, other: Source, listed: [Device]) -> Bool {
+fn is_superseded(source: Source, other: Source, listed: [Device]) -> Bool {
   not listed.any(device => device.name == source.device.name)
     and other.log.is_read()
     and other.log.extent?.total_events == source.log.extent?.total_events
 }
 
-// `kept` has just those numbers of `whole` that no earlier reading of the same log has.
-pub spec fn is_trimmed(kept: Source, whole: Source, earlier: [Source], listed: [Device]) -> Bool {
+// `kept` has just those numbers of `whole` that no earlier, related log has.
+spec fn is_trimmed(kept: Source, whole: Source, earlier: [Source], listed: [Device]) -> Bool {
   kept.device == whole.device
     and kept.is_given_up == whole.is_given_up
     and (every number: Int {
-      is_earlier = any other in earlier { is_repeat(whole, other) and other.log.events.has(number) }
+      is_earlier = any other in earlier {
+        are_related(whole, other) and other.log.events.has(number)
+      }
 
       kept.log.events.get(number) == if is_earlier { none } else { whole.log.events.get(number) }
     })
     and kept.log.is_read()
-      == if any other in earlier { is_repeat(whole, other) } {
-        any other in earlier { is_repeat(whole, other) and is_renamed(whole, other, listed) }
+      == if any other in earlier { are_related(whole, other) } {
+        any other in earlier {
+          are_related(whole, other) and is_superseded(whole, other, listed)
+        }
       } else {
         whole.log.is_read()
       }
@@ -142,7 +187,7 @@ pub proof fn each_event_counts_once(
     }
 
   claim every earlier in 0..at {
-    if is_repeat(sources[at], sources[earlier]) {
+    if are_related(sources[at], sources[earlier]) {
       not (counted[earlier].log.events.has(event.number)
         and counted[at].log.events.has(event.number))
     }
@@ -152,7 +197,7 @@ pub proof fn each_event_counts_once(
   if sources.find_where(source => source.log.events.get(event.number) == event) is some(first) {
     prove every other in sources[..first] { other.log.events.get(event.number) != event }
     prove every other in sources[..first] {
-      if is_repeat(sources[first], other) and other.log.events.has(event.number) {
+      if are_related(sources[first], other) and other.log.events.has(event.number) {
         is_replaced(event, sources[first], other)
       }
     }
@@ -179,7 +224,7 @@ pub proof fn own_log_counts_in_full(sources: List<Source>, listed: [Device], at:
     other_at == at
       or not share_an_event(sources[at].log, other.log)
       or (not sources[at].device.may_be_renamed(other.device)
-        and differ(sources[at].log, other.log))
+        and not are_alike(sources[at].log, other.log))
   }
 
   spec counted = count_once(sources, listed)
@@ -190,15 +235,9 @@ pub proof fn own_log_counts_in_full(sources: List<Source>, listed: [Device], at:
   claim counted[at].is_read() == sources[at].is_read()
 }
 
-spec fn differ(log: Log, other: Log) -> Bool {
-  log.extent?.total_events != other.extent?.total_events or any n: Int {
-    log.events.has(n) and other.events.has(n) and log.events[n] != other.events[n]
-  }
-}
-
 // One log never stands for two devices.
-pub proof fn mixed_up_is_unread(sources: List<Source>, listed: [Device], one: Int, other: Int) {
-  require 0 <= one < other < sources.size and is_repeat(sources[one], sources[other])
+pub proof fn duplicated_is_unread(sources: List<Source>, listed: [Device], one: Int, other: Int) {
+  require 0 <= one < other < sources.size and are_related(sources[one], sources[other])
   require sources[one].device.name != sources[other].device.name
   require not sources[one].device.possible_old_names.has(sources[other].device.name)
   require not sources[other].device.possible_old_names.has(sources[one].device.name)
@@ -213,7 +252,7 @@ pub proof fn listed_is_still_awaited(sources: List<Source>, listed: [Device], at
 
   claim if count_once(sources, listed)[at].log.is_read() {
     (every device in listed { device.name != sources[at].device.name })
-      and any other in sources { other.log.is_read() and is_repeat(sources[at], other) }
+      and any other in sources { other.log.is_read() and are_related(sources[at], other) }
   }
 }
 

@@ -19,6 +19,25 @@ fn payments(device: Device, amounts: [Int?]) -> Source {
   source
 }
 
+test "two logs are related by their events, and by whether their names were listed together" {
+  (device, amounts, expected): (Device, List<Int?>, Relation) = each(
+    (renamed, [1, none], :renamed),
+    (renamed, [1, 2, 3], :renamed),
+    (renamed, [1, 3], :conflicting),
+    (renamed, [2, 1], :separate),
+    (pay2, [1, none], :duplicated),
+    (pay2, [1, 2, 3], :separate),
+    (pay2, [1, 3], :separate),
+    (pay2, [none, none], :separate),
+  )
+  (one, other) = (payments(device, amounts), payments(north_pay, [1, 2]))
+  expect relation(one, other) == expected and relation(other, one) == expected
+
+  later = count_once([one, other], [device])[1]
+  expect (later.same_log_as == "pay2") == (expected is :renamed | :duplicated)
+  expect later.is_in_doubt == (expected is :conflicting | :duplicated)
+}
+
 // The numbers that count in pay2's log and in north-pay's, and whether each is read.
 fn counted(first: [Int?], second: [Int?], listed: [Device]) -> List<(List<Int>, Bool)> {
   count_once([payments(listed[0], first), payments(north_pay, second)], listed)

@@ -1,7 +1,7 @@
 // A device together with its log. What a missing device could change is judged by how it's listed,
 // so a log has to be the device's own, whether it comes from a page or from a file.
 import time
-import ./devices { Device }
+import ./devices { Device, DeviceName }
 import ./logs { Event, Extent, Log, Number, Origin }
 
 pub type Source {
@@ -9,6 +9,8 @@ pub type Source {
   pub readonly log: Log,
   pub readonly is_in_doubt: Bool = false,  // The log may be another device's.
   pub readonly is_given_up: Bool = false,  // The office no longer waits for it.
+  // An earlier name in the day's terms has this log too.
+  pub readonly same_log_as: DeviceName? = none,
 }
   claim @log.origin is some(origin) and origin.device == @device.name
   claim every _, event in @log.events { @device.may_record(event.action) }
@@ -75,6 +77,7 @@ pub fn Source.with_given_up(take self, is_given_up: Bool) -> Source {
 
 pub fn Source.move_past(edit self, page: Number) { @log.move_past(page) }
 pub fn Source.doubt(edit self) { @is_in_doubt = true }
+pub fn Source.note_same_log(edit self, take name: DeviceName) { @same_log_as = name }
 pub fn Source.forget(edit self, other: Log) { @log.forget(other) }
 pub fn Source.retire(edit self) { @log.retire() }
 

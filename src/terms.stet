@@ -18,6 +18,9 @@ pub fn names_differ(devices: [Device]) -> Bool {
 // The terms for a rerun. A later price doesn't apply to this day, and a device that has since been
 // removed, moved or listed as another kind may still hold its payments. But so may one that was
 // listed wrongly, or left out by mistake.
+//
+// The listed devices come first, and the others follow in the order that they had. So a device's
+// newer name is always ahead of its older ones, which `repeats.count_once` relies on.
 pub fn Terms.for_rerun(self, listed: [Device]) -> Terms {
   require names_differ(@devices), names_differ(listed)
 
@@ -25,6 +28,9 @@ pub fn Terms.for_rerun(self, listed: [Device]) -> Terms {
   claim result.awaits_all(@devices) and result.awaits_all(listed)
   claim result.devices.size >= listed.size
     and every at, device in listed { result.devices[at].name == device.name }
+
+  claim result.devices[listed.size..]
+    == @devices.filter(known => not listed.any(device => device.name == known.name))
 
   claim every device in result.devices {
     @devices.has(device) or any other in listed { other.name == device.name }
