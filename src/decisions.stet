@@ -2,7 +2,7 @@
 import csv
 import json
 import time
-import ./pages
+import ./times
 
 pub type Action =
   | add_entry(Moment)
@@ -107,7 +107,7 @@ fn parse_action(name: Str, written_time: Str, line: Int) -> Action {
 }
 
 fn parse_time(written: Str, line: Int) -> Moment {
-  pages.parse_time(written) else fail Mistake {
+  times.parse(written) else fail Mistake {
     line,
     problem: "expected a time such as 2027-01-06T08:00:00Z, and found {json.quote(written)}",
   }

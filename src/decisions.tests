@@ -1,3 +1,4 @@
+import ./pages
 import ./samples { day, hour }
 
 const heading = "day,action,subject,time,note\n"

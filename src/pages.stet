@@ -5,6 +5,7 @@ import time
 import ./devices { Action }
 import ./logs { Count, Event, Extent, Number }
 import ./rates { Cents }
+import ./times
 
 pub data Page {
   device: Text,
@@ -74,25 +75,11 @@ fn parse_event(written: RawJson) -> Event {
     fail Malformed { number: numbered.number, reason: "{e}" }
   }
 
-  moment = parse_time(at)
+  moment = times.parse(at)
     else fail Malformed { number, reason: `"at": must be a time such as 2027-01-06T08:00:00Z` }
   if (action == :payment) != (cents is not none) {
     fail Malformed { number, reason: "only a payment has cents, and it must" }
   }
 
   Event { number, at: moment, ticket, action, cents }
-}
-
-// A clock may show a leap second in any minute, and it's read as that minute's second 59.
-pub fn parse_time(written: Str) -> Moment? {
-  (to_hour, some(rest)) = written.cut(':') else return none
-  usual = if rest.cut(':') is (minute, some(seconds))
-      and seconds.strip_prefix("60") is some(ending) {
-    "{to_hour}:{minute}:59{ending}"
-  } else {
-    written
-  }
-
-  // `time.parse` refuses a few times that a saved log can have.
-  json.try_decode<Moment>(json.quote(usual))
 }

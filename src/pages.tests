@@ -13,14 +13,3 @@ test "whatever JSON stands in an event's place, the page's other events are read
   page = parse(page_of([odd, first_entry]))
   expect page.events == parse(page_of([first_entry])).events and page.malformed.size == 1
 }
-
-test "only a time's seconds may be 60" {
-  written = each(
-    "2027-01-06T08:60:00Z",
-    "2027-01-06T08:00:61Z",
-    "2027-01-06T08:00:600Z",
-    "2027-01-06T08:00:00+01:60",
-    "2027-01-06T08:00+01:60",
-  )
-  expect parse_time(written) is none
-}
