@@ -1,13 +1,12 @@
 // Pulls a device's log, page by page.
 import backoff
-import json
 import semaphore { Semaphore }
 import tasks
 import time
 import web
 import ./books { Books }
-import ./logs { Contradiction, Log, Number }
-import ./pages { Page }
+import ./logs { Log, Number, Origin }
+import ./pages
 import ./sources { Source }
 
 // A page didn't come whole, and has to be asked for again.
@@ -102,15 +101,9 @@ fn save(books: Books, source: Source) {
 }
 
 fn pull_page(edit source: Source, api: web.Client, day: time.Date, number: Number) {
-  page = fetch(api, day, number)
-  if page.device != source.device.name or page.day != day {
-    fail Setback.failed("it's the log of {json.quote(page.device)} for {page.day}")
-  }
-
-  if page.surplus(number) is some(surplus) {
-    fail Setback.failed("{Contradiction.past_the_end(surplus)}")
-  }
-
+  asked = Origin { device: source.device.name, day }
+  body = fetch(api, day, number)
+  page = pages.parse(body, asked, number) catch e { fail Setback.failed("{e}") }
   source.add(page.extent, page.events) catch e { fail Setback.failed("{e}") }
   if source.log.has_page(number) { return }
 
@@ -120,11 +113,9 @@ fn pull_page(edit source: Source, api: web.Client, day: time.Date, number: Numbe
   fail Setback.malformed(flaws.map(flaw => "{flaw}").join("; "))
 }
 
-fn fetch(api: web.Client, day: time.Date, number: Int) -> Page {
-  match api.send("/{day}/{number}", web.Request {}) {
-    :response(response) if response.status == 200 => pages.parse(response.body) catch e {
-      fail Setback.failed("{e}")
-    }
+fn fetch(api: web.Client, day: time.Date, number: Int) -> List<u8> {
+  match take api.send("/{day}/{number}", web.Request {}) {
+    :response(response) if response.status == 200 => response.body
     :response(response) => fail Setback.failed("status {response.status}")
     :not_sent(:timed_out) => fail Setback.timed_out(is_connected: false)
     :timed_out | :truncated(_, :timed_out | :stalled | :out_of_time) => {

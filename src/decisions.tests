@@ -1,3 +1,4 @@
+import ./logs { Origin }
 import ./pages
 import ./samples { day, hour }
 
@@ -97,7 +98,7 @@ test "a time is read just as a log's is" {
     .put("total_events", 1)
     .put("page_size", 1)
     .raw_list("events", [logged.finish()])
-  match pages.parse(page.finish()).events.first() {
+  match pages.parse(page.finish(), Origin { device: "north-out", day }, 1).events.first() {
     some(event) => expect parse_time(written, 2) == event.at
     none => expect parse_time(written, 2) fails Mistake { line: 2, .. }
   }

@@ -15,12 +15,16 @@ pub data Event { number: Number, at: Moment, ticket: Text, action: Action, cents
 
 pub Event is Json
 
-// The shape of a closed log, which each of its pages repeats. Page 1 has the events from 1 to
-// `page_size`, and so on.
+// The shape of a closed log, which each of its pages repeats.
 pub data Extent { total_events: Count, page_size: Number }
 
 // Numbers from `first` to `last`, inclusive.
-pub data Gap { first: Int, last: Int }
+pub data Span { first: Int, last: Int }
+
+// Page 1 has the events from 1 to `page_size`, and so on. It may repeat others too.
+pub fn Extent.numbers_on(self, page: Int) -> Span {
+  Span { first: (page - 1) * @page_size + 1, last: min(page * @page_size, @total_events) }
+}
 
 // Whose log it is. This is saved with it, so that a file that's copied or moved can't pass for
 // another's.
@@ -153,16 +157,16 @@ pub fn Log.is_read(self) -> Bool {
   claim result == (@extent is some(known) and every n in 1..=known.total_events { @events.has(n) })
 
   extent = @extent else return false
-  @has_all(1, extent.total_events)
+  @has_all(Span { first: 1, last: extent.total_events })
 }
 
 pub fn Log.has_page(self, page: Int) -> Bool {
   extent = @extent else return false
-  @has_all((page - 1) * extent.page_size + 1, min(page * extent.page_size, extent.total_events))
+  @has_all(extent.numbers_on(page))
 }
 
-fn Log.has_all(self, first: Int, last: Int) -> Bool {
-  every number in first..=last { @events.has(number) }
+fn Log.has_all(self, span: Span) -> Bool {
+  every number in span.first..=span.last { @events.has(number) }
 }
 
 // The page to ask for, or none if the log is read.
@@ -190,11 +194,11 @@ fn Log.next_page(self, after: Int) -> Number? {
 }
 
 // The event numbers that are known to be missing.
-pub fn Log.gaps(self) -> List<Gap> {
+pub fn Log.gaps(self) -> List<Span> {
   extent = @extent else return []
-  var gaps = List<Gap>(), first = 1
+  var gaps = List<Span>(), first = 1
   for number in @events.keys().sorted() + [extent.total_events + 1] {
-    if first < number { gaps.push(Gap { first, last: number - 1 }) }
+    if first < number { gaps.push(Span { first, last: number - 1 }) }
     first = number + 1
   }
 

@@ -20,7 +20,7 @@ test "a silent device is unread, and one that says it has no events is read" {
 
 test "the pages with gaps are asked for in turn" {
   log = log_of([4, 5, 6, 1])
-  expect log.gaps() == [Gap { first: 2, last: 3 }, Gap { first: 7, last: 7 }]
+  expect log.gaps() == [Span { first: 2, last: 3 }, Span { first: 7, last: 7 }]
   expect log.next_page(0) == 1
   expect log.next_page(1) == 3
   expect log.next_page(3) == 1
@@ -39,7 +39,7 @@ test "a device that claims billions of events costs no more than what it sent" {
   var log = Log()
   log.add(Extent { total_events: 4_294_967_295, page_size: 4_294_967_295 }, [payment(1)])
   expect not log.is_read() and log.next_page(1) == 1
-  expect log.gaps() == [Gap { first: 2, last: 4_294_967_295 }]
+  expect log.gaps() == [Span { first: 2, last: 4_294_967_295 }]
 }
 
 type UpToSeven = Int where 1 <= it <= 7

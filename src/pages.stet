@@ -3,16 +3,17 @@
 import json { Json, RawJson }
 import time
 import ./devices { Action }
-import ./logs { Count, Event, Extent, Number }
+import ./logs { Contradiction, Count, Event, Extent, Number, Origin }
 import ./rates { Cents }
 import ./times
 
-pub data Page {
-  device: Text,
-  day: time.Date,
-  extent: Extent,
-  events: List<Event>,
-  malformed: Set<Malformed>,
+pub data Page { extent: Extent, events: List<Event>, malformed: Set<Malformed> }
+
+// The page says that it's this device's for this day, which isn't the log that was asked for.
+pub data OtherLog { device: Text, day: time.Date }
+
+pub OtherLog is Shown {
+  fn text(self) -> Text { "it's the log of {json.quote(@device)} for {@day}" }
 }
 
 // An event that was left out, and why. Its number may be what's wrong with it.
@@ -42,8 +43,13 @@ data SentEvent is Json {
 
 data Numbered is Json { number: Number }
 
-pub fn parse(body: [u8]) -> Page {
+// Reads the answer to a call for page `number` of this log, or refuses all of it.
+pub fn parse(body: [u8], asked: Origin, number: Number) -> Page {
   sent = json.decode<SentPage>(body)
+  if sent.device != asked.device or sent.day != asked.day {
+    fail OtherLog { device: sent.device, day: sent.day }
+  }
+
   var events = List<Event>(), malformed = Set<Malformed>()
   for written in sent.events {
     event = parse_event(written) catch flaw {
@@ -55,18 +61,21 @@ pub fn parse(body: [u8]) -> Page {
   }
 
   extent = Extent { total_events: sent.total_events, page_size: sent.page_size }
-  Page { device: sent.device, day: sent.day, extent, events, malformed }
+  page = Page { extent, events, malformed }
+  page.check_end(number)
+  page
 }
 
-// The number of a malformed event that's past the end of the log, if this page has all of its own
-// events too. That leaves no gap, so the log would look whole, though the event may be a payment.
-pub fn Page.surplus(self, page: Number) -> Number? {
-  Extent { total_events, page_size } = @extent
-  past_the_end = @malformed.filter_map(flaw => flaw.number).filter(number => number > total_events)
-  surplus = try past_the_end.first()
-  numbers = Set.of(@events.map(event => Int(event.number)))
-  (first, last) = ((page - 1) * page_size + 1, min(page * page_size, total_events))
-  if every number in first..=last { numbers.has(number) } { surplus } else { none }
+// A malformed event usually leaves a gap, which keeps its device unread. But one that's numbered
+// past the end leaves none, if the page has all of its own events too. The log would then look
+// whole, though that event may be a payment.
+fn Page.check_end(self, page: Number) {
+  numbers = @malformed.filter_map(flaw => flaw.number)
+  past_the_end = numbers.first_where(number => number > @extent.total_events) else return
+  (own, arrived) = (@extent.numbers_on(page), Set.of(@events.map(event => Int(event.number))))
+  if every number in own.first..=own.last { arrived.has(number) } {
+    fail Contradiction.past_the_end(past_the_end)
+  }
 }
 
 fn parse_event(written: RawJson) -> Event {
