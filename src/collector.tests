@@ -1,6 +1,7 @@
 import system { FakeDisk }
 import web { Http }
-import ./samples { bus, day }
+import ./logs { Event, Extent }
+import ./samples { bus, day, hour }
 
 with Fs, Disk, FileInfo, FileControl = FakeDisk.new()
 
@@ -42,4 +43,21 @@ test "wherever calls run out of time, the next gets twice as long for every stag
   expect source.is_read()
   expect limits.given
     == [10s, 20s, 40s, 1m, 1m, 1m][..replies.size].map(limit => (some(limit), some(limit)))
+}
+
+test "a malformed event is reported while its page is missing, and the last problem just once" {
+  var problems = Problems {}
+  problems.note_cutoff(1)
+  expect problems.remaining(Log()) == ["page 1: no answer yet"]
+
+  problems.note(2, :malformed("event 2"))
+  problems.note(1, :malformed("event 1"))
+  expect problems.remaining(Log()) == ["page 1: event 1", "page 2: event 2"]
+
+  problems.note(3, :no_answer(10s))
+  problems.note_cutoff(1)
+  var log = Log()
+  tap = Event { number: 1, at: hour(8), ticket: "north-1", action: :validation }
+  log.add(Extent { total_events: 3, page_size: 1 }, [tap])
+  expect problems.remaining(log) == ["page 2: event 2", "page 3: no answer in 10s"]
 }
