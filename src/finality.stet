@@ -23,7 +23,7 @@ pub proof fn settled_is_final(
       and before.get(ticket) is some(:settled(lines)) {
     lot = lot_of(ticket)
 
-    // Only validators were unread, so all that the ticket can have gained is a validation.
+    // Only validators were awaited, so all that the ticket can have gained is a validation.
     prove every source in first {
       if may_hold_more(source, lot) { source.device.only_validates() }
     }
@@ -46,21 +46,21 @@ pub proof fn settled_is_final(
     }
 
     // So `decide` gives both runs the same lines.
-    prove every activity: Activity, unread: List<Device>, later_activity: Activity, still_unread: List<Device> {
-      if decides(activity, unread, ticket, before[ticket], first, rates, day)
-          and decides(later_activity, still_unread, ticket, after[ticket], later, rates, day) {
+    prove every activity: Activity, awaited: List<Device>, later_activity: Activity, still_awaited: List<Device> {
+      if decides(activity, awaited, ticket, before[ticket], first, rates, day)
+          and decides(later_activity, still_awaited, ticket, after[ticket], later, rates, day) {
         after[ticket] == :settled(lines)
       }
     } by {
       // The two differ in nothing else.
       prove identical(later_activity, Activity { ..activity, is_rider: later_activity.is_rider })
-      verdicts.stays_settled(activity, later_activity.is_rider, rates, day, unread, still_unread)
+      verdicts.stays_settled(activity, later_activity.is_rider, rates, day, awaited, still_awaited)
     }
 
     prove is_decided(ticket, before[ticket], first, rates, day)
     prove is_decided(ticket, after[ticket], later, rates, day)
-    prove every activity: Activity, unread: List<Device> {
-      if decides(activity, unread, ticket, before[ticket], first, rates, day) {
+    prove every activity: Activity, awaited: List<Device> {
+      if decides(activity, awaited, ticket, before[ticket], first, rates, day) {
         after[ticket] == :settled(lines)
       }
     }
@@ -81,7 +81,7 @@ spec fn reads_on(first: Source, later: Source, lot: Str) -> Bool {
     and (takes_tickets_of(first, lot) or not takes_tickets_of(later, lot))
 }
 
-// Whether the verdict is what `decide` makes of the ticket's events and its lot's unread devices.
+// Whether the verdict is what `decide` makes of the ticket's events and its lot's awaited devices.
 spec fn is_decided(
   ticket: Str,
   verdict: Verdict,
@@ -89,14 +89,14 @@ spec fn is_decided(
   rates: Rates,
   day: time.Date,
 ) -> Bool {
-  not is_known(lot_of(ticket), sources) or any activity: Activity, unread: List<Device> {
-    decides(activity, unread, ticket, verdict, sources, rates, day)
+  not is_known(lot_of(ticket), sources) or any activity: Activity, awaited: List<Device> {
+    decides(activity, awaited, ticket, verdict, sources, rates, day)
   }
 }
 
 spec fn decides(
   activity: Activity,
-  unread: [Device],
+  awaited: [Device],
   ticket: Str,
   verdict: Verdict,
   sources: [Source],
@@ -104,10 +104,10 @@ spec fn decides(
   day: time.Date,
 ) -> Bool {
   is_logged(activity, ticket, sources)
-    and lists_unread(unread, lot_of(ticket), sources)
-    and (every device in unread { device.serves(lot_of(ticket)) })
-    and verdicts.decide(activity, rates, day, unread) returns _
-    and verdicts.decide(activity, rates, day, unread) == verdict
+    and lists_awaited(awaited, lot_of(ticket), sources)
+    and (every device in awaited { device.serves(lot_of(ticket)) })
+    and verdicts.decide(activity, rates, day, awaited) returns _
+    and verdicts.decide(activity, rates, day, awaited) == verdict
 }
 
 spec fn adds_only_validations(ticket: Str, first: Source, later: Source) -> Bool {

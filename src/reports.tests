@@ -78,10 +78,10 @@ fn within_day(drawn: Activity) -> Activity {
 test "the lists read back as the verdicts, whatever is in a ticket" (
   ticket: Text,
   drawn: Activity,
-  unread: List<Device>,
+  awaited: List<Device>,
 ) {
   activity = each(drawn, within_day(drawn))
-  verdict = verdicts.decide(activity, usual_rates, samples.day, unread)
+  verdict = verdicts.decide(activity, usual_rates, samples.day, awaited)
   day: Map<Text, Verdict> = Map.of_pairs([(ticket, verdict)])
   settled = csv.rows(settled_csv(day), ',')[1..]
   held = csv.rows(held_csv(day), ',')[1..]

@@ -43,10 +43,10 @@ pub fn settle(sources: [Source], rates: Rates, day: time.Date) -> Map<Text, Verd
   claim every ticket, verdict in result { is_decided(ticket, verdict, sources, rates, day) }
 
   lots = known_lots(sources)
-  unread = unread_devices(sources, lots)
+  awaited = awaited_devices(sources, lots)
   var by_ticket = Map<Text, Verdict>()
   for ticket, activity in activities(sources) {
-    by_ticket[ticket] = judge(ticket, activity, rates, day, lots, unread)
+    by_ticket[ticket] = judge(ticket, activity, rates, day, lots, awaited)
   }
 
   by_ticket
@@ -58,14 +58,14 @@ fn judge(
   rates: Rates,
   day: time.Date,
   lots: Set<LotName>,
-  unread: [Device],
+  awaited: [Device],
 ) -> Verdict {
   claim accounted_for(result) == activity.paid_cents and result.is_priced(rates, activity.is_rider)
   claim result.has_cause(day)
   claim is_permutation(result.entry_times(), activity.entries)
   claim is_permutation(result.exit_times(), activity.exits)
   claim every sources: List<Source> {
-    if is_logged(activity, ticket, sources) and describes(lots, unread, lot_of(ticket), sources) {
+    if is_logged(activity, ticket, sources) and describes(lots, awaited, lot_of(ticket), sources) {
       is_safe(ticket, result, sources, rates)
         and names_its_devices(ticket, result, sources, rates, day)
         and is_ready_for_office(ticket, result, sources)
@@ -73,17 +73,17 @@ fn judge(
   }
 
   claim every sources: List<Source> {
-    if is_logged(activity, ticket, sources) and describes(lots, unread, lot_of(ticket), sources) {
+    if is_logged(activity, ticket, sources) and describes(lots, awaited, lot_of(ticket), sources) {
       is_decided(ticket, result, sources, rates, day)
     }
   }
 
   lot = lot_of(ticket)
   if not lots.has(lot) { return verdicts.held(activity, :unknown_lot) }
-  at_lot = unread.filter(device => device.serves(lot))
+  at_lot = awaited.filter(device => device.serves(lot))
   verdict = verdicts.decide(activity, rates, day, at_lot)
   prove every sources: List<Source> {
-    if is_logged(activity, ticket, sources) and describes(lots, unread, lot, sources) {
+    if is_logged(activity, ticket, sources) and describes(lots, awaited, lot, sources) {
       decides(activity, at_lot, ticket, verdict, sources, rates, day)
     }
   }
@@ -91,13 +91,13 @@ fn judge(
   verdict
 }
 
-// Whether `lots` and `unread` say of this lot what the sources do.
-spec fn describes(lots: Set<LotName>, unread: [Device], lot: Str, sources: [Source]) -> Bool {
+// Whether `lots` and `awaited` say of this lot what the sources do.
+spec fn describes(lots: Set<LotName>, awaited: [Device], lot: Str, sources: [Source]) -> Bool {
   lots.has(lot) == is_known(lot, sources)
-    and (not lots.has(lot) or lists_unread(unread, lot, sources))
+    and (not lots.has(lot) or lists_awaited(awaited, lot, sources))
 }
 
-// A ticket waits only for unread devices that may hold more of it, and it names all of those. The
+// A ticket waits only for awaited devices that may hold more of it, and it names all of those. The
 // exception is a validator, for a ticket with no bad time that has paid in full and would gain
 // nothing by it.
 spec fn names_its_devices(
@@ -111,7 +111,7 @@ spec fn names_its_devices(
   if verdict is :held(hold) and hold.reason is :unknown_lot { return not is_known(lot, sources) }
 
   is_known(lot, sources)
-    and (every named in verdict.awaited() {
+    and (every named in verdict.waiting_for() {
       any source in sources {
         source.device.name == named.name and may_hold_more(source, lot)
       }
@@ -228,14 +228,14 @@ fn known_lots(sources: [Source]) -> Set<LotName> {
   Set.of(sources.flat_map(source => source.device.lots))
 }
 
-// Whether those of `unread` that serve this lot are just the devices that may hold more of it.
-spec fn lists_unread(unread: [Device], lot: Str, sources: [Source]) -> Bool {
+// Whether those of `awaited` that serve this lot are just the devices that may hold more of it.
+spec fn lists_awaited(awaited: [Device], lot: Str, sources: [Source]) -> Bool {
   (every source in sources {
     if may_hold_more(source, lot) {
-      any device in unread { device.serves(lot) and stands_for(device, source) }
+      any device in awaited { device.serves(lot) and stands_for(device, source) }
     }
   })
-    and every device in unread {
+    and every device in awaited {
       if device.serves(lot) {
         any source in sources { may_hold_more(source, lot) and stands_for(device, source) }
       }
@@ -246,8 +246,8 @@ spec fn stands_for(device: Device, source: Source) -> Bool {
   device.name == source.device.name and device.only_validates() == source.device.only_validates()
 }
 
-fn unread_devices(sources: [Source], lots: Set<LotName>) -> List<Device> {
-  claim every lot in lots { lists_unread(result, lot, sources) }
+fn awaited_devices(sources: [Source], lots: Set<LotName>) -> List<Device> {
+  claim every lot in lots { lists_awaited(result, lot, sources) }
 
   sources.filter(source => source.is_awaited()).map(source => with_lots_seen(source, lots))
 }

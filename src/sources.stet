@@ -1,5 +1,9 @@
 // A device together with its log. What a missing device could change is judged by how it's listed,
 // so a log has to be the device's own, whether it comes from a page or from a file.
+//
+// A device is *unread* until all of its log has come. An unread device is either *awaited*, and
+// holds its lots' tickets, or *given up*. Giving it up ends the waiting, but it stays unread, which
+// is why a shortfall in its lots is then written off and isn't a debt.
 import time
 import ./devices { Device, DeviceName }
 import ./logs { Event, Extent, Log, Number, Origin }

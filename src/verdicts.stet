@@ -13,13 +13,13 @@ pub data Hold { visits: List<Visit>, paid_cents: Int, is_rider: Bool, reason: Re
 // A rerun can end only the first of these. The others need a person.
 pub type Reason = waiting(List<Device>) | bad_time | unpaired | unknown_lot
 
-// `unread` are the unread devices that could have seen this ticket, and haven't been given up.
-pub fn decide(activity: Activity, rates: Rates, day: time.Date, unread: [Device]) -> Verdict {
+// `awaited` are the devices that could have seen this ticket, and are neither read nor given up.
+pub fn decide(activity: Activity, rates: Rates, day: time.Date, awaited: [Device]) -> Verdict {
   claim if result is :settled(lines) {
     lines.sum(line => line.charged_cents) <= rates.daily_cap_cents
       and lines.sum(line => line.paid_cents) == activity.paid_cents
-      and (every device in unread { device.only_validates() })
-      and (unread.is_empty() or every line in lines { line.status() != :underpaid })
+      and (every device in awaited { device.only_validates() })
+      and (awaited.is_empty() or every line in lines { line.status() != :underpaid })
   }
 
   claim result.is_priced(rates, activity.is_rider)
@@ -30,22 +30,22 @@ pub fn decide(activity: Activity, rates: Rates, day: time.Date, unread: [Device]
   }
 
   claim if result is :held(hold) and hold.reason is :waiting(devices) {
-    not devices.is_empty() and every device in devices { unread.has(device) }
+    not devices.is_empty() and every device in devices { awaited.has(device) }
   }
 
-  claim every device in unread {
+  claim every device in awaited {
     result.names(device)
       or (device.only_validates() and result.is_covered(rates, activity.is_rider))
   }
 
   claim if result.has_bad_time(day) {
-    every device in unread { result.names(device) }
+    every device in awaited { result.names(device) }
   }
 
-  claim if result.needs_person() { unread.is_empty() }
+  claim if result.needs_person() { awaited.is_empty() }
 
   // Nothing is held without a cause.
-  claim if unread.is_empty() and activity.visits().all(visit => visit is :whole(_)) {
+  claim if awaited.is_empty() and activity.visits().all(visit => visit is :whole(_)) {
     result is :settled(_) or result.has_bad_time(day)
   }
 
@@ -54,17 +54,17 @@ pub fn decide(activity: Activity, rates: Rates, day: time.Date, unread: [Device]
 
   if activity.entries.any(at => is_bad_time(at, day))
       or activity.exits.any(at => is_bad_time(at, day)) {
-    return held(activity, if unread.is_empty() { :bad_time } else { :waiting(copy unread) })
+    return held(activity, if awaited.is_empty() { :bad_time } else { :waiting(copy awaited) })
   }
 
   visits = activity.visits()
   if not visits.all(visit => visit is :whole(_)) {
-    return held(activity, if unread.is_empty() { :unpaired } else { :waiting(copy unread) })
+    return held(activity, if awaited.is_empty() { :unpaired } else { :waiting(copy awaited) })
   }
 
   // A gate could add a visit, and there's no telling what that visit would need.
-  if unread.any(device => device.may_be(:entry_gate) or device.may_be(:exit_gate)) {
-    return held(activity, :waiting(copy unread))
+  if awaited.any(device => device.may_be(:entry_gate) or device.may_be(:exit_gate)) {
+    return held(activity, :waiting(copy awaited))
   }
 
   stays = visits.map(visit => visit.stay() else panic("every visit is whole"))
@@ -76,8 +76,8 @@ pub fn decide(activity: Activity, rates: Rates, day: time.Date, unread: [Device]
   prove needs_validators or lines.sum(line => line.charged_cents) <= activity.paid_cents
 
   // A pay station always matters, since even a driver who has paid in full may have paid twice.
-  awaited = unread.filter(device => device.may_be(:pay_station) or needs_validators)
-  if awaited.is_empty() { :settled(lines) } else { held(activity, :waiting(awaited)) }
+  needed = awaited.filter(device => device.may_be(:pay_station) or needs_validators)
+  if needed.is_empty() { :settled(lines) } else { held(activity, :waiting(needed)) }
 }
 
 // Whether only a wrong clock could show this time.
@@ -171,12 +171,12 @@ spec fn is_in_order(times: [Moment]) -> Bool {
   every at in 1..times.size { times[at - 1] <= times[at] }
 }
 
-pub spec fn Verdict.awaited(self) -> [Device] {
+pub spec fn Verdict.waiting_for(self) -> [Device] {
   if self is :held(hold) and hold.reason is :waiting(devices) { devices } else { [] }
 }
 
 pub spec fn Verdict.names(self, device: Device) -> Bool {
-  any named in @awaited() { named.name == device.name }
+  any named in @waiting_for() { named.name == device.name }
 }
 
 // Whether the ticket has paid all that it owes, and would owe no less with a validation.
@@ -211,11 +211,11 @@ pub proof fn one_visit_ignores_reentry_fee(
   activity: Activity,
   rates: Rates,
   day: time.Date,
-  unread: [Device],
+  awaited: [Device],
 ) {
   claim if activity.visits().size == 1 {
-    decide(activity, rates, day, unread)
-      == decide(activity, Rates { ..rates, reentry_cents: 0 }, day, unread)
+    decide(activity, rates, day, awaited)
+      == decide(activity, Rates { ..rates, reentry_cents: 0 }, day, awaited)
   }
 
   // Its bill is the same, with the discount and without it.
@@ -227,12 +227,12 @@ pub proof fn one_visit_ignores_reentry_fee(
   }
 }
 
-// Only validators can be unread when a ticket is settled. Whether or not one of them turns out to
+// Only validators can be awaited when a ticket is settled. Whether or not one of them turns out to
 // have seen the ticket, its lines stay as they are.
-pub proof fn settled_is_final(activity: Activity, rates: Rates, day: time.Date, unread: [Device]) {
-  require not unread.is_empty()
+pub proof fn settled_is_final(activity: Activity, rates: Rates, day: time.Date, awaited: [Device]) {
+  require not awaited.is_empty()
 
-  claim if decide(activity, rates, day, unread) is :settled(lines) {
+  claim if decide(activity, rates, day, awaited) is :settled(lines) {
     decide(activity, rates, day, []) == :settled(lines)
       and decide(Activity { ..activity, is_rider: true }, rates, day, []) == :settled(lines)
   }
@@ -244,21 +244,21 @@ pub proof fn stays_settled(
   is_rider: Bool,
   rates: Rates,
   day: time.Date,
-  unread: [Device],
-  still_unread: [Device],
+  awaited: [Device],
+  still_awaited: [Device],
 ) {
-  require is_rider == activity.is_rider or (is_rider and not unread.is_empty())
-  require every device in still_unread { device.only_validates() and not unread.is_empty() }
+  require is_rider == activity.is_rider or (is_rider and not awaited.is_empty())
+  require every device in still_awaited { device.only_validates() and not awaited.is_empty() }
 
-  claim if decide(activity, rates, day, unread) returns :settled(lines)
-      and decide(Activity { ..activity, is_rider }, rates, day, still_unread) returns verdict {
+  claim if decide(activity, rates, day, awaited) returns :settled(lines)
+      and decide(Activity { ..activity, is_rider }, rates, day, still_awaited) returns verdict {
     verdict == :settled(lines)
   } by {
     cases is_rider == activity.is_rider
   }
 
   // With no gate or pay station among them, they're either all waited for or none is.
-  prove every device in still_unread {
+  prove every device in still_awaited {
     not (device.may_be(:entry_gate) or device.may_be(:exit_gate) or device.may_be(:pay_station))
   }
 }

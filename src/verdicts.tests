@@ -4,8 +4,8 @@ fn parked(hours: Int, paid_cents: Int, is_rider: Bool = false) -> Activity {
   Activity { entries: [hour(8)], exits: [hour(8 + hours)], paid_cents, is_rider }
 }
 
-fn verdict_on(activity: Activity, unread: [Device], rates: Rates = usual_rates) -> Text {
-  match decide(activity, rates, day, unread) {
+fn verdict_on(activity: Activity, awaited: [Device], rates: Rates = usual_rates) -> Text {
+  match decide(activity, rates, day, awaited) {
     :settled(lines) => lines.map(line => "{line.status().name} {line.charged_cents}").join(", ")
     :held(hold) => match hold.reason {
       :waiting(devices) => "waits for {devices.map(device => "{device.name}").join(" ")}"
