@@ -211,18 +211,9 @@ fn unread_lots(sources: [Source]) -> Set<Text> {
   for at, source in sources {
     invariant every lot: Text { lots.has(lot) == has_unread(lot, sources[..at]) }
 
-    if not source.is_read() { lots.add_all(lots_taken(source)) }
+    if not source.is_read() { lots.add_all(source.lots_taken()) }
   }
 
-  lots
-}
-
-fn lots_taken(source: Source) -> Set<Text> {
-  claim every lot: Text { result.has(lot) == takes_tickets_of(source, lot) }
-
-  var lots = Set<Text>()
-  lots.extend(source.device.lots)
-  for _, event in source.log.events { lots.add(lot_of(event.ticket)) }
   lots
 }
 

@@ -8,7 +8,7 @@ import ./devices { Action, Device, LotName, lot_of }
 import ./logs { Event }
 import ./rates { Rates }
 import ./rulings { Ruling }
-import ./sources { Source }
+import ./sources { Source, takes_tickets_of }
 import ./tickets { Activity }
 import ./verdicts { Verdict }
 
@@ -142,10 +142,6 @@ spec fn may_hold_more(source: Source, lot: Str) -> Bool {
   source.is_awaited() and takes_tickets_of(source, lot)
 }
 
-spec fn takes_tickets_of(source: Source, lot: Str) -> Bool {
-  source.device.serves(lot) or any _, event in source.log.events { lot_of(event.ticket) == lot }
-}
-
 // The three ways in which a settled ticket could wrong its driver.
 spec fn is_safe(ticket: Str, verdict: Verdict, sources: [Source], rates: Rates) -> Bool {
   :settled(lines) = verdict else return true
@@ -249,18 +245,14 @@ spec fn stands_for(device: Device, source: Source) -> Bool {
 fn awaited_devices(sources: [Source], lots: Set<LotName>) -> List<Device> {
   claim every lot in lots { lists_awaited(result, lot, sources) }
 
-  sources.filter(source => source.is_awaited()).map(source => with_lots_seen(source, lots))
+  sources.filter(source => source.is_awaited()).map(source => stand_in(source, lots))
 }
 
-// A device that has logged another lot's ticket may hold more of them, whatever the site file says.
-fn with_lots_seen(source: Source, lots: Set<LotName>) -> Device {
+// The source's device, as if it were listed for each of these lots whose tickets it takes.
+fn stand_in(source: Source, lots: Set<LotName>) -> Device {
   claim stands_for(result, source)
   claim every lot in lots { result.serves(lot) == takes_tickets_of(source, lot) }
 
-  others = lots.keys().filter(lot => {
-    not source.device.serves(lot)
-      and source.log.events.any((_, event) => lot_of(event.ticket) == lot)
-  })
-
-  Device { ..source.device, lots: source.device.lots + others }
+  taken = source.lots_taken()
+  Device { ..source.device, lots: lots.keys().filter(lot => taken.has(lot)) }
 }

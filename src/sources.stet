@@ -5,7 +5,7 @@
 // holds its lots' tickets, or *given up*. Giving it up ends the waiting, but it stays unread, which
 // is why a shortfall in its lots is then written off and isn't a debt.
 import time
-import ./devices { Device, DeviceName }
+import ./devices { Device, DeviceName, lot_of }
 import ./logs { Event, Extent, Log, Number, Origin }
 
 pub type Source {
@@ -74,6 +74,21 @@ pub fn Source.is_read(self) -> Bool {
 }
 
 pub fn Source.is_awaited(self) -> Bool { not @is_given_up and not @is_read() }
+
+// The lots that it's listed for, and any other whose ticket it has logged. It may hold more of
+// those, whatever the site file says.
+pub fn Source.lots_taken(self) -> Set<Text> {
+  claim every lot: Text { result.has(lot) == takes_tickets_of(self, lot) }
+
+  var lots = Set<Text>()
+  lots.extend(@device.lots)
+  for _, event in @log.events { lots.add(lot_of(event.ticket)) }
+  lots
+}
+
+pub spec fn takes_tickets_of(source: Source, lot: Str) -> Bool {
+  source.device.serves(lot) or any _, event in source.log.events { lot_of(event.ticket) == lot }
+}
 
 pub fn Source.with_given_up(take self, is_given_up: Bool) -> Source {
   Source { ..self, is_given_up }

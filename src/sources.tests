@@ -23,3 +23,9 @@ test "a log that names no device is taken by one of the right kind" {
   expect Source(north_pay, day, log).log.is_read()
   expect Source(bus, day, log) fails :other_kind(1, _)
 }
+
+test "a device takes the tickets of the lots that it's listed for, and of any that it has logged" {
+  var source = Source(north_pay, day)
+  source.add(one_event, [Event { ..payment, ticket: "south-1" }])
+  expect source.lots_taken().keys() == ["north", "south"]
+}

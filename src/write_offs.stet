@@ -9,6 +9,8 @@ pub data GivenUp { lots: Map<Text, List<LotName>> = Map() }
 
 pub GivenUp is Json { is_saved = true }
 
+// This takes just the lots that a device is listed for, and not all of `Source.lots_taken`. The
+// others are known from its log, which outlasts terms.json, so they needn't be listed again.
 pub fn GivenUp.new(sources: [Source], day: Map<Text, Verdict>) -> GivenUp {
   var written_off = Set<Text>()
   for ticket, verdict in day {
