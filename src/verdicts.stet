@@ -227,18 +227,8 @@ pub proof fn one_visit_ignores_reentry_fee(
   }
 }
 
-// Only validators can be awaited when a ticket is settled. Whether or not one of them turns out to
-// have seen the ticket, its lines stay as they are.
-pub proof fn settled_is_final(activity: Activity, rates: Rates, day: time.Date, awaited: [Device]) {
-  require not awaited.is_empty()
-
-  claim if decide(activity, rates, day, awaited) is :settled(lines) {
-    decide(activity, rates, day, []) == :settled(lines)
-      and decide(Activity { ..activity, is_rider: true }, rates, day, []) == :settled(lines)
-  }
-}
-
-// The same goes for a rerun that reads only some of those validators.
+// Only validators can be awaited when a ticket is settled. Its lines stay as they are, whichever of
+// them a rerun reads, and whether or not one turns out to have seen the ticket.
 pub proof fn stays_settled(
   activity: Activity,
   is_rider: Bool,
