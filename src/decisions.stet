@@ -4,7 +4,8 @@ import json
 import time
 import ./times
 
-pub type Action =
+// What a row's `action` and `time` tell the program to do.
+pub type Instruction =
   | add_entry(Moment)
   | add_exit(Moment)
   | drop_entry(Moment)
@@ -13,7 +14,7 @@ pub type Action =
   | give_up
 
 // The subject is a device's name for `give_up`, and otherwise a ticket.
-pub data Decision { action: Action, subject: Text }
+pub data Decision { action: Instruction, subject: Text }
 
 // `cells` are as the office wrote them, so that it can find the row again.
 pub data Row { decision: Decision, cells: List<Text> }
@@ -90,7 +91,7 @@ fn parse_row(cells: [Text], line: Int, day: time.Date) -> Row {
   Row { decision: Decision { action, subject }, cells: [date, name, subject, written_time, note] }
 }
 
-fn parse_action(name: Str, written_time: Str, line: Int) -> Action {
+fn parse_action(name: Str, written_time: Str, line: Int) -> Instruction {
   match name {
     "add_entry" => :add_entry(parse_time(written_time, line))
     "add_exit" => :add_exit(parse_time(written_time, line))

@@ -1,7 +1,7 @@
 // Applies the office's decisions about one ticket to its verdict.
 import time
 import ./bills
-import ./decisions { Action, Decision, Outcome }
+import ./decisions { Decision, Instruction, Outcome }
 import ./rates { Rates }
 import ./tickets { Activity, entry_times, exit_times }
 import ./verdicts { Hold, Verdict }
@@ -29,7 +29,7 @@ pub fn gather(decided: [Decision]) -> Map<Text, Ruling> {
   by_ticket
 }
 
-fn Ruling.record(edit self, action: Action) {
+fn Ruling.record(edit self, action: Instruction) {
   require action != :give_up
 
   match action {

@@ -3,7 +3,7 @@ import ./samples { bus, day, hour, usual_rates }
 fn verdict_on(activity: Activity) -> Verdict { verdicts.decide(activity, usual_rates, day, []) }
 
 // The verdict after these decisions. One that they aren't used on has to stay as it was.
-fn ruled(before: Verdict, actions: [Action], is_any_device_awaited: Bool = false) -> Text {
+fn ruled(before: Verdict, actions: [Instruction], is_any_device_awaited: Bool = false) -> Text {
   var ruling = Ruling {}, verdict = before
   for action in actions { ruling.record(action) }
   outcome = ruling.apply(edit verdict, usual_rates, day, is_any_device_awaited)
@@ -43,7 +43,7 @@ test "adds and drops are used together or not at all" {
 }
 
 test "a drop can't match a passage that's added" {
-  actions: List<Action> = [:add_exit(hour(9)), :add_exit(hour(10)), :drop_exit(hour(10))]
+  actions: List<Instruction> = [:add_exit(hour(9)), :add_exit(hour(10)), :drop_exit(hour(10))]
   expect ruled(verdict_on(Activity { entries: [hour(8)] }), actions) == "unmatched_drop"
 }
 
@@ -56,12 +56,12 @@ test "a bad time is released by dropping it, or by accepting the ticket" {
 
 test "accepting outranks a correction, whether or not that would work" {
   still_there = verdict_on(Activity { entries: [hour(8)], paid_cents: 100 })
-  expect ruled(still_there, [each(Action.add_exit(hour(9)), :drop_exit(hour(9))), :accept])
+  expect ruled(still_there, [each(Instruction.add_exit(hour(9)), :drop_exit(hour(9))), :accept])
     == "accepted 100"
 }
 
 test "a ticket that's settled or waiting is left alone" {
-  action = each(Action.accept, :add_exit(hour(9)))
+  action = each(Instruction.accept, :add_exit(hour(9)))
   expect ruled(verdict_on(Activity { entries: [hour(8)], exits: [hour(9)] }), [action])
     == "already_settled"
   expect ruled(verdicts.decide(Activity { entries: [hour(8)] }, usual_rates, day, [bus]), [action])

@@ -270,7 +270,7 @@ test "a given-up device's lots include one whose ticket it has logged" {
 test "each decision is used, or has a reason why not" {
   events = events_of([two_hours(:red, 1), two_hours(:blue, 1), two_hours(:green, 2)])
   missed = events.filter(event => event.action != :exit or event.ticket == "south-1")
-  cases: List<(decisions.Action, Text, Outcome)> = [
+  cases: List<(decisions.Instruction, Text, Outcome)> = [
     (:give_up, "north-out", :used),
     (:give_up, "north-out", :repeated),
     (:give_up, "bus", :already_read),
@@ -318,7 +318,7 @@ type Orders = List<Order> where it.size <= 3
 
 fn Order.decision(self) -> Decision {
   at = hour(@time.hours)
-  action: decisions.Action = match (@is_drop, @is_exit) {
+  action: decisions.Instruction = match (@is_drop, @is_exit) {
     (false, false) => :add_entry(at)
     (false, true) => :add_exit(at)
     (true, false) => :drop_entry(at)
