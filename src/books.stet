@@ -9,7 +9,7 @@ import ./logs { Log }
 import ./reports
 import ./sources { Source }
 import ./terms { Terms, check_lots, is_complete, names_differ }
-import ./write_offs { GivenUp }
+import ./given_up as write_offs { GivenUp }
 
 // While this is open, no other run can open the same day.
 pub type Books { folder: Path, day: time.Date, lock: io.Lock }

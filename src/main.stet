@@ -17,7 +17,7 @@ import ./settlement
 import ./site { Site }
 import ./sources { Source }
 import ./terms { IncompleteLots, Terms }
-import ./write_offs { GivenUp }
+import ./given_up as write_offs { GivenUp }
 
 // Collects a day's logs from the devices, and settles the visits that no missing device could
 // change.

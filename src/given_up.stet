@@ -1,4 +1,5 @@
-// What a day's write-offs rest on. It's saved apart from the day's terms, which may be removed.
+// The contents of given_up.json, which says what a day's write-offs rest on. It's saved apart from
+// the day's terms, since those may be removed.
 import json { Json }
 import ./devices { Device, LotName, lot_of }
 import ./sources { Source }
