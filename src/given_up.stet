@@ -1,7 +1,7 @@
 // The contents of given_up.json, which says what a day's write-offs rest on. It's saved apart from
 // the day's terms, since those may be removed.
 import json { Json }
-import ./devices { Device, LotName, lot_of }
+import ./devices { LotName, lot_of }
 import ./sources { Source }
 import ./verdicts { Verdict }
 
@@ -25,21 +25,4 @@ pub fn GivenUp.new(sources: [Source], day: Map<Text, Verdict>) -> GivenUp {
   })
 
   GivenUp { lots }
-}
-
-// Names each of these devices that isn't listed, or isn't listed for a lot where it has to be.
-pub fn GivenUp.unlisted(self, names: Set<Text>, listed: [Device]) -> List<Text> {
-  var unlisted = List<Text>()
-  for name in names {
-    device = listed.first_where(device => device.name == name) else {
-      unlisted.push(name)
-      continue
-    }
-
-    for lot in @lots.get(name) else [] {
-      if not device.serves(lot) { unlisted.push("{name} at {lot}") }
-    }
-  }
-
-  unlisted
 }

@@ -11,13 +11,14 @@ import time
 import ./books { Books }
 import ./collector { Saves }
 import ./decisions { Decision, Sheet }
+import ./given_up { GivenUp }
+import ./missing_terms
 import ./repeats
 import ./reports
 import ./settlement
 import ./site { Site }
 import ./sources { Source }
 import ./terms { IncompleteLots, Terms }
-import ./given_up as write_offs { GivenUp }
 
 // Collects a day's logs from the devices, and settles the visits that no missing device could
 // change.
@@ -97,7 +98,7 @@ fn report_lots(incomplete: IncompleteLots) -> u8 {
 fn close_day(options: Options, site: Site, new_sheet: Sheet?) -> Ending {
   // What's settled is every device in the day's terms, at the day's rates, with repeats left out.
   claim before settlement.close(given, _, rates, day) {
-    last Books.record_terms(_, _, _) returned recorded
+    last record_terms(_, _, _) returned recorded
       and rates == recorded.rates
       and day == options.day
       and given.size == recorded.devices.size
@@ -128,8 +129,7 @@ fn close_day(options: Options, site: Site, new_sheet: Sheet?) -> Ending {
   }
 
   books = books.open(options.books.path(), options.day)
-  terms = books.record_terms(site.terms, new_sheet)
-  books.check_logs_belong(terms)
+  terms = record_terms(books, site.terms, new_sheet)
   if terms.rates != site.terms.rates {
     io.print_error("closeout: the rates have changed, and this day keeps those in its terms.json")
   }
@@ -153,6 +153,28 @@ fn close_day(options: Options, site: Site, new_sheet: Sheet?) -> Ending {
   }
 
   if counted.any(source => source.is_awaited()) { :some_awaited } else { :none_awaited }
+}
+
+// Works out and saves the terms that this day is closed on, given those of today's site file. If
+// that file is refused, nothing is saved.
+fn record_terms(books: Books, current: Terms, new_sheet: Sheet?) -> Terms {
+  claim before terms.for_run(given, earlier) {
+    given == current and last Books.load_terms(_) returned saved and earlier == saved
+  }
+
+  claim if succeeds {
+    last terms.for_run(_, _) returned chosen and result == chosen
+  }
+
+  saved = books.load_terms()
+  day_terms = terms.for_run(current, saved)
+  if saved is none {
+    missing_terms.check_given_up(books, current.devices, new_sheet)
+  }
+
+  if saved != day_terms { books.save_terms(day_terms) }
+  missing_terms.check_logs(books, day_terms.devices)
+  day_terms
 }
 
 // Asks each of the day's devices for what its saved log lacks, unless it's given up.

@@ -15,6 +15,41 @@ pub fn names_differ(devices: [Device]) -> Bool {
   }
 }
 
+// The terms that a run closes its day on, given those of today's site file and any that the day has
+// saved. Fails if the site file has an incomplete lot.
+pub fn for_run(current: Terms, saved: Terms?) -> Terms {
+  require names_differ(current.devices), names_differ(saved?.devices else [])
+
+  claim if succeeds {
+    names_differ(result.devices) and result.awaits_all(current.devices)
+  }
+
+  // A lot with no gate or no pay station would have nothing to wait for.
+  claim if succeeds {
+    every device in current.devices {
+      every lot in device.lots { is_complete(lot, result.devices) }
+    }
+  }
+
+  claim if succeeds { check_lots returned _ }
+  claim before check_lots(listed, known) {
+    listed == current.devices and known == (saved?.devices else [])
+  }
+
+  claim if succeeds {
+    if saved is some(earlier) {
+      result.rates == earlier.rates
+        and result.awaits_all(earlier.devices)
+        and result == earlier.for_rerun(current.devices)
+    } else {
+      result == current
+    }
+  }
+
+  check_lots(current.devices, saved?.devices else [])
+  if saved is some(earlier) { earlier.for_rerun(current.devices) } else { current }
+}
+
 // The terms for a rerun. A later price doesn't apply to this day, and a device that has since been
 // removed, moved or listed as another kind may still hold its payments. But so may one that was
 // listed wrongly, or left out by mistake.
