@@ -3,7 +3,6 @@ import cli
 import client
 import io
 import json
-import printf
 import semaphore { Semaphore }
 import settings
 import tasks
@@ -149,7 +148,9 @@ fn close_day(options: Options, site: Site, new_sheet: Sheet?) -> Ending {
 
   Console.print(reports.summary(closing.verdicts, closing.outcomes))
   for at, source in counted {
-    if not source.is_read() { Console.print(unread_line(source, readings[at].problems)) }
+    if not source.is_read() {
+      Console.print(reports.unread_line(source, readings[at].problems))
+    }
   }
 
   if counted.any(source => source.is_awaited()) { :some_awaited } else { :none_awaited }
@@ -216,19 +217,4 @@ fn warn_of_same_logs(counted: [Source]) {
     names = "{first} and {source.device.name}"
     io.print_error("closeout: {names} have the same log, and its events are counted once")
   }
-}
-
-fn unread_line(source: Source, problems: [Text]) -> Text {
-  if source.is_given_up { return "Given up: {source.device.name}" }
-  if source.is_in_doubt {
-    return "Unread: {source.device.name}: its log may be another device's"
-  }
-
-  cause = if problems.is_empty() {
-    ""
-  } else {
-    " ({printf.replace_control_chars(problems.join("; "))})"
-  }
-
-  "Unread: {source.device.name}: {reports.shortfall(source.log)}{cause}"
 }

@@ -1,9 +1,11 @@
 // The settled list, the held list, the decided list and the summary of a day.
 import csv
+import printf
 import time
 import ./bills { Line, Status }
 import ./decisions { Outcome, Row }
 import ./logs { Log }
+import ./sources { Source }
 import ./tickets { Visit }
 import ./verdicts { Reason, Verdict }
 
@@ -99,6 +101,7 @@ table reason_cell(reason: Reason, visit: Visit) -> Str {
   :unpaired    | :whole(_)    => "other_visit_unpaired"
 }
 
+// The totals that begin the summary.
 pub fn summary(day: Map<Text, Verdict>, outcomes: [Outcome]) -> Text {
   var settled = List<Line>(), waiting = 0, for_a_person = 0
   for _, verdict in day {
@@ -138,8 +141,25 @@ type Dollars = Decimal(2)
 
 fn dollars(cents: Int) -> Text { "${Dollars.units(cents)}" }
 
+// The summary ends with one of these for each unread device. `problems` are what went wrong in
+// asking it.
+pub fn unread_line(source: Source, problems: [Text]) -> Text {
+  if source.is_given_up { return "Given up: {source.device.name}" }
+  if source.is_in_doubt {
+    return "Unread: {source.device.name}: its log may be another device's"
+  }
+
+  cause = if problems.is_empty() {
+    ""
+  } else {
+    " ({printf.replace_control_chars(problems.join("; "))})"
+  }
+
+  "Unread: {source.device.name}: {shortfall(source.log)}{cause}"
+}
+
 // Says what an unread log lacks.
-pub fn shortfall(log: Log) -> Text {
+fn shortfall(log: Log) -> Text {
   if log.extent is none { return "nothing was read" }
 
   ranges = log.gaps().map(gap => {

@@ -59,6 +59,16 @@ test "an unread log's gaps are listed" {
   expect shortfall(log) == "missing events 1, 3-9"
 }
 
+test "an unread device's line says that it's given up, that it's in doubt, or what it lacks" {
+  var source = Source(bus, samples.day)
+  expect unread_line(source, []) == "Unread: bus: nothing was read"
+  expect unread_line(source, ["one", "two"]) == "Unread: bus: nothing was read (one; two)"
+
+  source.doubt()
+  expect unread_line(source, ["one"]) == "Unread: bus: its log may be another device's"
+  expect unread_line(source.with_given_up(true), ["one"]) == "Given up: bus"
+}
+
 test "the rows that leave the held list are those of the tickets that aren't held now" {
   held = held_csv(mixed_day())
   gone = "\"north,\n9\",,,0,no_passage,\n'=1,,,0,unknown_lot,\n"
