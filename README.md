@@ -1,212 +1,279 @@
 # closeout
 
-Closes a day's books for a park-and-ride operator. It pulls the logs of all the gates, pay stations
-and validators at once, asks again for gaps until a cutoff, and settles the visits that no missing
-device could change. The others are held, each with the devices that it's waiting for.
+closeout closes a day's books for a park-and-ride operator. After the last bus, it reads the day's log from
+every entry gate, exit gate, pay station and transit validator, all at once. It pairs each ticket's entries
+and exits into visits, prices them, and compares the charges with what the driver paid.
 
-    closeout DAY --site FILE --books FOLDER [--cutoff 10m] [--decisions FILE]
-
-Run it again for the same day to settle what was held. It asks only for what it lacks, going on from the
-page where it left off, and it's safe to stop at any point. It exits with 0 if every device was read or
-given up, 1 if some weren't, 2 for a mistake in the command, the site file or the decisions, and 3 if the
-books are damaged, can't be written, are in use or need a device that's no longer listed. If the lists were
-saved but the summary can't be printed, it exits with 101, or 141 for a closed pipe.
+Some devices won't answer, and a driver shouldn't be blamed for a payment that nobody has read. So closeout
+*settles* only the visits that no missing device could change. It *holds* the others, and says what each is
+waiting for. The office then finishes the day by running it again, or by deciding what the logs leave open.
 
 ## Try it
 
-demo/ has a site file and the pages of three devices. The fourth, a validator, never answers.
+The folder demo/ has one lot with four drivers. Its gates and its pay station answer, but its validator, which
+is called `bus`, never does. Run these from the top of the project, where there should be no books/ folder yet.
 
     stet build
-    timeout 10 python3 -m http.server --bind 127.0.0.1 --directory demo 8000 2>/dev/null &
+    timeout 10 python3 -m http.server --bind 127.0.0.1 --directory demo 8000 >/dev/null 2>&1 &
     tmp/main 2027-01-06 --site demo/site.json --books books --cutoff 3s
 
-One driver paid less than the full fee, and is held in case the validator has their discount.
+After three seconds, it prints a summary and exits with 1, since a device is missing.
 
     Settled: 2 visits, charged $8.00
     Underpaid: 0 visits, by $0.00
     Overpaid: 0 visits, by $0.00
-    Held for a device: 1 visit
+    Held for a device: 2 visits
     Held for a person: 0 visits
     Unread: bus: nothing was read (page 1: status 404)
 
-## The site file
+The held visits are in books/2027-01-06/held.csv. north-1 paid less than the full fee, but the validator may
+have their rider's discount. No gate saw north-4 leave.
 
-[demo/site.json](demo/site.json) has every field. Keep the file outside the books' folder.
+    ticket,entered,exited,paid_cents,reason,waiting_for
+    north-1,2027-01-06T08:00:00.000Z,2027-01-06T11:00:00.000Z,150,waiting,bus
+    north-4,2027-01-06T12:00:00.000Z,,300,waiting,bus
 
-- **Rates.** `grace_minutes` come off each stay, and each period that's begun after that costs
-  `period_cents`. A validated ticket gets `rider_discount_cents` off its day's fees. Each visit after a
-  ticket's first adds `reentry_cents`, which is 0 if it's left out. The discount never comes off that.
-  The ticket's total, re-entries included, is limited to `daily_cap_cents`.
-- **Devices.** `name` has at most 200 characters. `kind` is `entry_gate`, `exit_gate`, `pay_station` or
-  `validator`. `lots` has to list every lot whose tickets the device accepts, since those are the lots
-  that wait for it.
-- **Lots.** Each lot that the file names needs an entry gate, an exit gate and a pay station. A validator
-  is optional. A device in the day's terms.json counts too, for all the lots and kinds that it has there.
-  Otherwise the file is refused, and standard error names each such lot and what it lacks. A lot that's
-  merely left off one device's list can still go unnoticed, and its drivers may then be marked underpaid
-  while that device is unread.
+The office learns that the validator was stolen, and finds north-4's exit on camera. It writes both decisions
+in demo/decisions.csv.
 
-At the demo's rates, a rider who stays an hour and later comes back for five minutes has fees of 150 and
-0, and charges of 0 and 100. A day keeps the rates of its first run, so one that was begun before there
-were re-entry fees has none.
+    day,action,subject,time,note
+    2027-01-06,give_up,bus,,stolen
+    2027-01-06,add_exit,north-4,2027-01-06T14:00:00Z,"gate was up, seen on camera"
 
-A site file that's refused asks no device and prints no summary. The day's terms, logs, lists and kept
-decisions stay as they were.
+Run the day again with that file.
+
+    tmp/main 2027-01-06 --site demo/site.json --books books --decisions demo/decisions.csv
+
+Nothing is held now, and it exits with 0. north-4 has paid in full. north-1's shortfall is written off, since
+nobody can tell whether they rode the bus.
+
+    Settled: 4 visits, charged $15.50
+    Underpaid: 0 visits, by $0.00
+    Overpaid: 0 visits, by $0.00
+    Held for a device: 0 visits
+    Held for a person: 0 visits
+    Written off: 1 visit, by $3.00
+    Decisions: 2 used, 0 unused
+    Given up: bus
+
+## Closing a day
+
+    closeout DAY --site FILE --books FOLDER [--cutoff 10m] [--decisions FILE]
+
+A run asks each device for its log, and keeps asking for any gaps until the cutoff. A device is *read* once all
+of its events have come, and *unread* until then. An unread device is *awaited*, unless the office has *given
+it up*.
+
+If some devices are still awaited, run the same day again later. A rerun asks only for what it lacks, and goes
+on from the page where it left off. It's safe to stop a run at any point.
+
+| Exit code | Meaning |
+|-|-|
+| 0 | Every device was read or given up. Some visits may still be held for a person. |
+| 1 | Some devices are still awaited. |
+| 2 | The command, the site file or the decisions file has a mistake, which standard error names. No device was asked, and no summary is printed. |
+| 3 | The books are damaged, can't be written or are in use, or they need a device that's no longer listed. |
+| 101 or 141 | The lists were saved, but the summary couldn't be printed. The code is 141 if a pipe was closed. |
+
+### The site file
+
+The site file has the operator's rates and devices, and [demo/site.json](demo/site.json) shows every field. Keep
+it outside the books' folder.
+
+- **Rates.** `grace_minutes` come off each stay, and each period that's begun after that costs `period_cents`.
+  A validated ticket gets `rider_discount_cents` off its day's fees. Each visit after a ticket's first adds
+  `reentry_cents`, which is 0 if it's left out, and the discount never comes off that. Last, the ticket's
+  total is limited to `daily_cap_cents`.
+- **Devices.** A device's `name` has at most 200 characters. Its `kind` is `entry_gate`, `exit_gate`,
+  `pay_station` or `validator`. Its `lots` have to include every lot whose tickets it accepts, since those are
+  the lots that wait for it.
+- **Lots.** Each lot that the file names needs an entry gate, an exit gate and a pay station, or the file is
+  refused. A device that an earlier run of the day listed counts too, for all the lots and kinds that it has
+  had. A validator is optional.
+
+For example, at the demo's rates a rider stays for an hour, and later comes back for five minutes. The fees
+for those stays are 150 and 0 cents. The discount and the re-entry fee make the charges 0 and 100.
+
+### The books
+
+Each day has a folder, FOLDER/DAY. Every run rewrites its two lists whole, so if you copy their rows elsewhere,
+replace the rows that you copied before.
+
+| File | What it holds |
+|-|-|
+| settled.csv | This lists each settled visit, with the fee for its stay, what it's charged and what was paid. Its status is `paid`, `underpaid`, `overpaid`, `written_off` or `accepted`. |
+| held.csv | This lists each held visit, with one of the reasons below. |
+| decided.csv | Once the day has had decisions, this lists each of them with its outcome. |
+| kept_decisions.csv | This is the last decisions file that a run was given. |
+| terms.json | These are the day's *terms*: the rates of its first run, and every device that any of its runs listed. |
+| given_up.json | This has the lots where each given-up device has a write-off. |
+| logs/ | These are the events that have been read from each device. Remove a file to read that device afresh. |
+
+| Reason | Why the visit is held |
+|-|-|
+| `waiting` | It's waiting for the devices in `waiting_for`. Every other reason needs a person. |
+| `no_exit`, `no_entry` | No gate saw the car leave, or none saw it arrive. |
+| `no_passage` | The ticket was paid or validated, but no gate saw it. |
+| `other_visit_unpaired` | Another of the ticket's visits lacks its entry or its exit. |
+| `bad_time` | A gate gave the ticket a date that can't be right (see [Wrong clocks](#wrong-clocks)). |
+| `unknown_lot` | The ticket belongs to none of the day's lots. |
+
+## Finishing a day by decisions
+
+The office passes its decisions with `--decisions FILE`, which is CSV as a spreadsheet saves it. Each row has
+the day, an action, a subject, a time and a note. Only adds and drops have a time, which is written as in a
+log. The note is free text. An entry or an exit is called a *passage*.
+
+| Action | Subject | What it does |
+|-|-|-|
+| `give_up` | a device | It stops asking the device and waiting for it. What was read from it still counts. |
+| `add_entry`, `add_exit` | a ticket | It adds a passage that the gate missed, at `time`. |
+| `drop_entry`, `drop_exit` | a ticket | It disregards one logged passage at exactly `time`. |
+| `accept` | a ticket | It closes the ticket on what was paid. |
+
+- **Giving up** turns each visit that would be `underpaid` in the device's lots into `written_off`, with the
+  same amounts. The summary counts written-off and accepted visits as settled too.
+- **A ticket's decisions** are used only if the ticket would be held for a person, after any giving up. So
+  they may take effect on a later run. An `unknown_lot` ticket can only be accepted, and only once no device
+  is awaited.
+- **A ticket's adds and drops** are used together or not at all. Every drop has to match, and the ticket then
+  has to go in and out by turns, at least once, with no bad time. It's settled by the usual rules, with the
+  re-entries that it then has, so it may be underpaid.
+- **Accepting** outranks the ticket's other decisions. Its held rows move to settled.csv as `accepted`, with no
+  fee for a stay or a re-entry. The first row has all of the payments, and is charged them up to the daily cap,
+  above which it's `overpaid`. The other rows' amounts are 0.
+
+Each file replaces the day's whole set of decisions, so taking a row out undoes it, and a bare header undoes
+them all. A run without the option uses the last set. The summary has its lines on write-offs and decisions
+only while the set has rows.
+
+A file is refused if it can't be read, or if it has a wrong header, another day, an unknown action, no subject,
+or a missing, malformed or needless time. Standard error names its first bad line, and nothing changes.
+
+In decided.csv, a row's `outcome` is `used`, or else it says why the row wasn't.
+
+| Outcome | Why it's unused |
+|-|-|
+| `repeated` | An earlier row has the same action, subject and moment. |
+| `already_read`, `unknown_device` | The device is read, or isn't one of the day's. |
+| `unknown_ticket` | Nothing that has been read shows the ticket. |
+| `already_settled` | The ticket settles without it. |
+| `waiting` | A device has still to be read or given up. |
+| `outranked` | The ticket also has an `accept`. |
+| `unknown_lot` | The ticket can only be accepted. |
+| `unmatched_drop` | One of the ticket's drops matches no logged passage. |
+| `bad_time`, `unpaired` | The ticket's adds and drops would leave a bad time, or passages that don't pair up. |
 
 ## What a device serves
 
-`GET URL/DAY/PAGE` returns a page, counted from 1. Until the device has closed that day's log, it has
-to answer with some status other than 200. A log with no events still has a page 1.
+`GET URL/DAY/PAGE` returns a page of the device's log, counted from 1. Until the device has closed that day's
+log, it has to answer with some status other than 200. A log with no events still has a page 1.
 
     {"device": "north-pay", "day": "2027-01-06", "total_events": 1, "page_size": 50, "events": [
       {"number": 1, "at": "2027-01-06T10:55:00Z", "ticket": "north-1", "action": "payment", "cents": 150}
     ]}
 
-Events are numbered from 1 each day, and page 1 has the first `page_size` of them. Pages may repeat
-events. `action` is `entry`, `exit`, `payment` or `validation`, to match the device's kind. A ticket
-begins with its lot's name and a `-`. A device is *read* once all of its numbers have come, and
-it's *awaited* until it's read or given up.
+Events are numbered from 1 each day, and page 1 has the first `page_size` of them. Pages may repeat events. An
+event's `action` is `entry`, `exit`, `payment` or `validation`, to match the device's kind. A ticket begins
+with its lot's name and a `-`. A time's second 60 is read as second 59.
 
-A time's seconds of 60 are read as 59. An event that's malformed, as by its time, amount or action, is left
-out, and the page's others count. Its number stays missing and is asked for again, and the summary says why.
-
-    Unread: north-pay: missing events 2 (page 1: event 2: "cents": must be 0 to 100000000)
-
-## What it writes, in FOLDER/DAY
-
-| File | Holds |
-|-|-|
-| settled.csv | Each settled visit, with the fee for its stay, its charge after the discount, any re-entry fee and the cap, what was paid, and `paid`, `underpaid`, `overpaid`, `written_off` or `accepted` |
-| held.csv | Each held visit. If its reason is `waiting`, `waiting_for` names the devices. The other reasons need a person: `no_exit`, `no_entry`, `no_passage` (no gate saw the ticket), `other_visit_unpaired`, `bad_time` and `unknown_lot` |
-| decided.csv | Once the day has had decisions, each of their rows with its `outcome` |
-| kept_decisions.csv | The last decisions file, for runs without `--decisions`. Pass a new file to change it |
-| given_up.json | Once a device has been given up, those of its lots that have a write-off |
-| logs/ | The events that have been read from each device, and which missing page is next. Remove a file to read that device afresh |
-| terms.json | The day's rates and devices. Remove it to close the day on the site file as it is now. A device that has left the site file is then no longer waited for, and if it has a log, the run stops with 3 until it's listed again or the log is removed |
-
-If terms.json is missing, and a `give_up` that's kept from an earlier run names a device that isn't in the
-site file, the run stops with 3, names it and changes nothing. So it does if the device is no longer listed
-for a lot where it has a write-off. List it again, or pass decisions without that row.
-
-Each run rewrites both lists whole, so replace an earlier run's rows with them, and don't add to those.
-
-## Deciding what's held
-
-The office finishes a day with `--decisions FILE`, which is CSV as a spreadsheet saves it.
-
-    day,action,subject,time,note
-    2027-01-06,give_up,north-pay2,,flooded
-    2027-01-06,add_exit,north-17,2027-01-06T11:00:00Z,"gate was up, seen on camera"
-    2027-01-06,accept,north-40,,
-
-| Action | Subject | Does |
-|-|-|-|
-| `add_entry`, `add_exit` | a ticket | Adds a passage that the gate missed, at `time` |
-| `drop_entry`, `drop_exit` | a ticket | Disregards one logged passage at exactly `time` |
-| `accept` | a ticket | Closes it on what it paid |
-| `give_up` | a device | Stops asking it and waiting for it. What was read from it counts |
-
-Only adds and drops have a time, written as in a log. The note is free text.
-
-- **Giving up.** In the device's lots, a visit that would be `underpaid` is `written_off`, with the same
-  amounts. The summary has `Given up: NAME` in place of its Unread line.
-- **A ticket's decisions** are used only if, after any giving up, it would be held for a person. So they
-  may take effect on a later run. An `unknown_lot` ticket can only be accepted, and only once every device
-  is read or given up.
-- **Adds and drops** are used together or not at all. Every drop has to match, and the ticket then has to
-  go in and out by turns, at least once, with no bad time. It's settled by the usual rules, with the
-  re-entries that it then has, and may be underpaid.
-- **Accepting** outranks the ticket's other decisions. Its held rows move to settled.csv with no fee, as
-  `accepted`. The first has the payments and is charged them up to the daily cap, above which it's
-  `overpaid`. The others' amounts are 0, and there's no re-entry fee.
-- **A ticket with a blank name** can't be decided, since a row needs a subject. It stays held as
-  `unknown_lot`, with whatever was paid on it.
-
-The file replaces the day's whole set, so taking a row out undoes it, and a bare header undoes them all. A
-run without the option uses the last set. While the set has rows, the summary has two more lines, and it
-counts accepted and written-off visits as settled too.
-
-    Written off: 1 visit, by $3.00
-    Decisions: 4 used, 1 unused
-
-In decided.csv, a row's `outcome` is `used`, or one of these.
-
-| Outcome | Why it's unused |
-|-|-|
-| `repeated` | An earlier row has the same action, subject and moment |
-| `already_read`, `unknown_device` | The device is read, or isn't one of the day's |
-| `unknown_ticket` | Nothing that has been read shows the ticket |
-| `already_settled` | The ticket settles without it |
-| `waiting` | A device has still to be read or given up |
-| `outranked` | The ticket also has an `accept` |
-| `unknown_lot` | The ticket can only be accepted |
-| `unmatched_drop` | One of the ticket's drops matches no logged passage |
-| `bad_time`, `unpaired` | The ticket's adds and drops would leave a bad time, or passages that don't pair up |
-
-A file that can't be read is refused with 2. So is one with a wrong header, another day, an unknown
-action, no subject, or a missing, malformed or needless time, and standard error names its first bad
-line. No device is then asked, no summary is printed, and nothing changes.
+## Rarer cases
 
 ### A car that stays overnight
 
-north-7 comes at 18:00 on the 6th, and pays and leaves on the 7th. It's held as `no_exit` on the first day
-and `no_entry` on the second. Accept it on the first day, which charges it nothing:
+Suppose that north-7 comes at 18:00 on the 6th, and pays and leaves on the 7th. It's held as `no_exit` on the
+first day, and as `no_entry` on the second. Accept it on the first day, which charges it nothing.
 
     day,action,subject,time,note
     2027-01-06,accept,north-7,,stayed overnight
 
-Add its entry on the second, which charges it for the whole stay, up to the cap:
+Add its entry on the second day, which charges it for the whole stay, up to the cap.
 
     day,action,subject,time,note
     2027-01-07,add_entry,north-7,2027-01-06T18:00:00Z,from the 6th's held list
 
-Payments and validations don't carry over from one day to the next, and an entry from before the day
-before is a bad time. So if it paid or was validated on the first day, or stayed longer, accept it on both.
+Each day's books stand alone, so payments, validations and visits don't carry over, and an entry from before
+the day before is a bad time. If the car paid or was validated on the first day, or stayed longer, accept it on
+both days. If it had other stays on those days, see [Limits](#limits).
 
-## Wrong clocks
+### Wrong clocks
 
-An entry or exit has a *bad time* unless its date in UTC is the day being closed, the day before or the
-day after. A ticket with one is `waiting` while any device of its lot is awaited, and then each of its rows
-is held as `bad_time`, until the office drops that passage or accepts the ticket. Payments and validations
-count whatever their times. A clock that's wrong by less can't be noticed, so its visits are charged by
-what it shows.
+An entry or an exit has a *bad time* unless its date in UTC is the day being closed, the day before or the day
+after. A ticket with one is `waiting` while any device of its lot is awaited. Then each of its rows is held as
+`bad_time`, until the office drops that passage or accepts the ticket. Payments and validations count whatever
+their times are.
 
-## Renaming a device
+### Malformed events
 
-Replace its name in the site file with one that the day hasn't used, and run again. Once its log has
-been read under the new name, the run says that the two have the same log, and counts it once.
+An event that's malformed, as by its time, its amount or its action, is left out, and the page's other events
+count. Its number stays missing and is asked for again, and the summary says why.
 
-If the two logs have an identical event but differ on another number, both names count as unread, with `its
-log may be another device's`. Each number counts once, as the newer name has it, even once both are given up.
-To go by the new log alone, remove the old one and terms.json. Don't list both names, which makes them two
-devices. **Logs with no identical event can't be told from two devices', and both count in full.**
+    Unread: north-pay: missing events 2 (page 1: event 2: "cents": must be 0 to 100000000)
 
-Names that were ever in the site file together are two devices'. If they have the same log, both count
-as unread, since one of those devices may never have answered. If the names were mixed up, put them
-right and remove both logs. If there's really just one device, take the wrong name out of the site file,
-and remove its log and terms.json.
+### Correcting a day's rates or devices
+
+A day keeps its first rates, and goes on waiting for a device that has left the site file. To close it on the
+site file as it is now, remove its terms.json. Where that could put a driver in debt, the run stops with 3 and
+names the device.
+
+- A device that's no longer listed may have a log. List the device again, or remove the log.
+- A kept `give_up` may name a device that's no longer listed, or no longer listed for a lot where it has a
+  write-off. That run changes nothing. List the device again, or pass decisions without that row.
+
+### Renaming a device
+
+Replace the device's name in the site file with one that the day hasn't used, and run again. Once its log has
+been read under the new name, the run says that the two names have the same log, and counts it once.
+
+The two logs may *conflict*, which means that they have an identical event but differ on another number. Both
+names then count as unread, and the summary says of each that `its log may be another device's`. Each number
+counts once, as the newer name has it, even after both are given up. To go by the new log alone, remove the old
+log and terms.json.
+
+Names that were ever in the site file together are two devices'. If they have the same log, both count as
+unread, since one of those devices may never have answered. If the names were mixed up, put them
+right and remove both logs. If there's really just one device, take the wrong name out of the site file, and
+remove its log and terms.json.
 
 ## Limits
 
-- A TLS handshake has 25 seconds at most, so an https device that needs longer is never read.
-- Names that are listed together are two devices. If you list a renamed device's old name beside its new
-  one, and their logs differ, both count in full.
+**A driver can be charged wrongly.**
 - A driver who paid can be `underpaid` if a station served an empty log before closing its day or logged a
-  blank ticket, or if a gate's clock is a day slow.
+  blank ticket, or if a gate's clock is a day slow. A clock that shows a good time is always believed.
+- If a lot is left off one device's list, nothing may notice. That lot's drivers can then be `underpaid` while
+  the device is unread.
+- Accepting an overnight car forgives its earlier stays that day. Dropping its evening entry charges them, and
+  works on a second night too.
+
+**Devices are known only by their names and their events.**
+- Names that are listed together are two devices. So don't list a renamed device's old name beside its new one,
+  since logs that differ then both count in full.
+- Logs with no identical event can't be told from two devices' logs, so both count in full.
+- Two real devices with wholly identical logs hold their lots until both are given up.
+- If nothing was read under an old name, the day waits for it until it's given up or terms.json is removed.
+- A device that answers under a dead one's name is noticed only if one of its events is read under both names.
 - Adding a device and rerunning a closed day holds its lots until it's read or given up.
-- Accepting an overnight car forgives its earlier stays that day. Dropping its evening entry charges them,
-  and works on a second night too.
+
+**Some things can't be decided or read.**
 - If a ticket has two entries, or two exits, at one moment, only one can be dropped.
+- A ticket with a blank name can't be decided, since a row needs a subject. It stays held as `unknown_lot`, with
+  whatever was paid on it.
 - A spreadsheet may rewrite the day as `1/6/2027`, which is refused. Keep that column as text.
 - `"events": null` is malformed, and so is `"cents": 0` on an entry.
+- A TLS handshake has 25 seconds at most, so an https device that needs longer is never read.
+
+**Large days take memory and time.**
+- A day of 500,000 tickets took about 3 seconds and 750 MB to settle from its saved logs. With a million
+  decisions, it took about 4 seconds and 1.1 GB.
 - Memory grows with held tickets times unread devices. A day with 50,000 and 100 took 1.1 GB.
 - Renaming 1,000 devices took a run from under a second to 8 seconds.
+- A run needs a connection for each device, so the hard limit on open files has to be above their number.
 
 ## What's proved
 
-These hold whatever the logs and the rates are. They start from the site file, the decisions and the logs as
-the program has read them, and end at each ticket's *verdict*: its settled visits, or why it's held. Reading
-and writing the files is only tested. A lot's devices are those that are listed for it, and any that has
+The compiler proves the following, whatever the logs and the rates are. The proofs start from the site file, the
+decisions and the logs as the program has read them. They end at each ticket's *verdict*, which is its settled
+visits or the reason why it's held. Here, a lot's devices are those that are listed for it, and any that has
 logged one of its tickets.
 
 **Whatever the office decides**
@@ -263,14 +330,17 @@ logged one of its tickets.
   out, and refusing a page that names another device or day, are only tested.
 - A device's log holds only events of its kind, or of a kind that the day's earlier runs listed it as. A
   saved log that names another device or day is never taken.
-- Two logs are *the same* if they have an identical event, and one device may be the other renamed. Otherwise
-  they also have to be equally long, and differ on no number. A number that's in both then counts just once,
-  and not as the one that's later in the day's terms has it. That this is the older name is only tested.
-- If an old name's and a new name's logs are the same but differ on some number, neither counts as read.
-- Any other log counts in full. No event is left out unless it, or a renamed device's other version of it, is
-  in another log.
-- If two different devices have the same log, neither counts as read. A rerun never takes names that were
-  listed together for one renamed device.
+- Two logs are *related* in two cases. One is that they have an identical event, and one name may be the other
+  renamed. The other is that two different devices' logs have an identical event, are equally long and differ
+  on no number.
+- A number that's in two related logs counts just once, and never as the log that's later in the day's terms has
+  it. A rerun puts the site file's devices first in the terms, and keeps the others in their order. That the
+  newer name's version then wins, over any series of renames, is only tested.
+- If an old name's log and a new name's conflict, neither counts as read.
+- If two different devices' logs are related, neither counts as read. A rerun never takes names that were listed
+  together for one renamed device.
+- A log that's related to no other counts in full. No event is left out unless it, or a renamed device's other
+  version of it, is in another log.
 - A device that's still in the site file is never taken as read because another is.
 
 **The site file**
@@ -287,39 +357,59 @@ logged one of its tickets.
 
 ## What's only tested
 
-- That the files hold what was saved: the logs, the terms and the two lists, and that a crash leaves each
-  visit in a list. The whole program is run against fake devices, with lost replies, kills, power cuts,
-  failing disks, and a site file that changes between runs.
-- That the rates and devices are taken from the site file as they're written there.
-- Fetching, the cutoff and the exit codes, and that a slow device doesn't hold up the others.
-- That connecting gets the same growing time as an answer, up to a minute. Stet limits the TLS handshake
-  within that to 25 seconds. test/slow_connections.py reads a station whose handshake takes 12.
-- That reruns come to every missing page. Bad pages and short cutoffs are generated.
-- That just a page's malformed events are left out, and that second 60 is read as 59. Flawed logs and times
-  are generated.
-- The text of the lists and the summary, including `waiting_for`. Generated verdicts are written and
-  read back.
-- That reading just the devices that a held ticket names is enough to settle it. Generated days are
-  compared with a plain model, and with the same days when some of their events are missing.
-- That a renamed device's old name stops being waited for, and that a settled driver's payments come out
-  right over a series of renames. Generated renames are compared with what each real station holds.
-- That a saved log whose device isn't in the terms stops the run.
-- That removing terms.json turns no write-off into a debt. Changes to the given-up device's listing are
-  generated.
-- That a refused site file exits with 2, prints no summary, and has each incomplete lot named with what
-  it lacks. Generated series of site files are compared with a plain model.
-- Reading a decisions file and refusing its mistakes, keeping a day's set through reruns and crashes, and
-  each row's outcome. Generated days and decisions are compared with a plain model.
-- That a bad re-entry fee is refused, and that one left out of the site file or of saved terms is 0.
-- That any device name that's accepted can be saved and read back.
-- test/busy_day.py closes 50,000 tickets from 120 devices over real HTTP. By hand, a day of 500,000
-  took about 3 seconds and 750 MB to settle from its saved logs. test/decided_day.py finishes 50,000
-  tickets by 100,000 decisions. By hand, ten times that took about 4 seconds and 1.1 GB.
-  test/many_stations.py reruns 600 unread devices under a limit of 1,024 open files.
+The tests run the whole program against fake devices, with lost replies, kills, power cuts, failing disks, and a
+site file that changes between runs. Many of their inputs are generated. No proof covers the following.
 
-## What's checked as it runs
+**Reading and writing**
+- The rates and the devices are taken from the site file as they're written there. A bad re-entry fee is
+  refused, and one that's left out of the site file or of saved terms is 0.
+- A refused site file exits with 2 and prints no summary, and each incomplete lot is named with what it lacks.
+  Generated series of site files are compared with a plain model.
+- The logs, the terms and the two lists hold what was saved, under any device name that's accepted. A crash
+  leaves each visit in a list.
+- The lists, the summary and the warnings say what they should, including `waiting_for`. Generated verdicts are
+  written and read back.
+- Each run ends with the right exit code.
 
-Pages, the site file, the decisions and saved files are checked as they're read, including that a page
-names the device and the day that were asked for. Nothing can check that the site file lists all of a
-device's lots, that a clock that shows a good time is right, or that what answers under a device's name is
-that device.
+**Collecting**
+- The asking ends at the cutoff, and a slow device doesn't hold up the others.
+- Connecting gets the same growing time as an answer, up to a minute.
+- Reruns come to every missing page, whichever pages are bad and however short the cutoff is.
+- Only a page's malformed events are left out, and second 60 is read as 59.
+
+**Settling and deciding**
+- Reading just the devices that a held ticket names is enough to settle it. Generated days are compared with a
+  plain model, and with the same days when some of their events are missing.
+- A renamed device's old name stops being waited for, and a settled driver's payments come out right over a
+  series of renames.
+- A saved log whose device isn't in the terms stops the run, and removing terms.json turns no write-off into a
+  debt.
+- A decisions file is read as it's written, and its mistakes are refused. A day's set is kept through reruns and
+  crashes, and each row has the right outcome. Generated days and decisions are compared with a plain model.
+
+**The built program**
+- test/busy_day.py closes 50,000 tickets from 120 devices over real HTTP.
+- test/decided_day.py finishes 50,000 tickets by 100,000 decisions.
+- test/many_stations.py reruns 600 unread devices under a limit of 1,024 open files.
+- test/slow_connections.py reads a station whose TLS handshake takes 12 seconds.
+
+Pages, the site file, the decisions and saved files are also checked on every run, as they're read.
+
+## Finding your way in the code
+
+Start with `close_day` in src/main.stet, which takes these steps in order.
+
+| Step | Modules in src/ |
+|-|-|
+| Read the site file and the decisions. | site, rates, devices, decisions, times |
+| Open the books, and choose the day's terms. | books, terms, missing_terms, given_up |
+| Ask the devices for their logs. | collector, pages, logs, sources |
+| Count a log once if it has two names. | repeats |
+| Settle or hold each ticket. | settlement, tickets, bills, verdicts, finality |
+| Apply the decisions, and write off shortfalls. | closing, rulings |
+| Write the lists and the summary. | reports |
+
+A module's claims are in its .stet file, and its tests are in the .tests file beside it. The tests of the whole
+program begin in src/main.tests, and go on by topic in src/scenes/. NOTES.md has the rules that must always
+hold, and the finer ones that aren't given here. To check a change, run `stet prove --thorough` and then
+`stet test --thorough --scripts`.
