@@ -13,6 +13,7 @@ pub type Source {
   pub readonly log: Log,
   pub readonly is_in_doubt: Bool = false,  // The log may be another device's.
   pub readonly is_given_up: Bool = false,  // The office no longer waits for it.
+
   // An earlier name in the day's terms has this log too.
   pub readonly same_log_as: DeviceName? = none,
 }

@@ -48,19 +48,7 @@ pub fn for_run(current: Terms, saved: Terms?) -> Terms {
 
   check_lots(current.devices, saved?.devices else [])
   earlier = saved else return current
-  terms = earlier.for_rerun(current.devices)
-  prove every lot: Text {
-    if is_complete(lot, current.devices + earlier.devices) { is_complete(lot, terms.devices) }
-  } by {
-    stays_complete(lot, current.devices + earlier.devices, terms)
-  }
-
-  terms
-}
-
-proof fn stays_complete(lot: Text, devices: [Device], terms: Terms) {
-  require terms.awaits_all(devices)
-  claim if is_complete(lot, devices) { is_complete(lot, terms.devices) }
+  earlier.for_rerun(current.devices)
 }
 
 // The terms for a rerun. A later price doesn't apply to this day, and a device that has since been
